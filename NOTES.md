@@ -1,0 +1,45 @@
+# Notes
+
+## Open questions
+SPEC.md is a brief. Each of these was decided as it says here, and the owner may want otherwise.
+
+- **What are the numbers?** A transfer waits 7 days, a lineup may borrow 2 players, and the 3rd
+  match played up ties a person. The organizer may change them while no match has a score. After
+  that they're fixed, since a change would rejudge matches that were played under the old ones.
+- **Is a "later" transfer one that's dated later, or recorded later?** Both. A transfer has no effect
+  before its date, and a backdated one is refused if it would make a past appearance illegal. To
+  say that a roster really was wrong, the organizer corrects the roster, which can cause forfeits.
+- **Whom may a team borrow?** An employee on another team's roster, in the same division or a weaker
+  one, unless that team is the opponent.
+- **What does a tie forbid?** Playing in any weaker division, even for one's own team. A tied person
+  may still play in a stronger one. Matches played up are counted for each division separately.
+- **Are there seasons?** No. A database is one competition, a tie never ends, and a team that has
+  matches stays in its division.
+
+## Rules that must always hold
+1. I'm judged by how things stood on match day: whether I was employed, whose roster I was on, and
+   whether I was still waiting after a transfer.
+2. A later transfer never makes my earlier appearance illegal.
+3. Once I've played up too often, I'm tied to that division from then on.
+4. A team that fields an ineligible player forfeits, even if its opponent did too, and a team that
+   fields none is never made to forfeit for it.
+5. Every completed match counts exactly once in each team's record, however often it's corrected.
+6. If I'm told that I may borrow someone, then by the records so far it's legal to.
+7. Only my captain or the organizer names my team's lineup, and only the organizer changes a
+   completed match.
+
+## Other rules
+- Days are calendar days, and "today" is the day in UTC. A period includes its first and last day.
+- A person is on one roster at most on any day.
+- A person waits if they were on another team's roster on any of the last 7 days, so a short gap
+  between rosters doesn't avoid it. While they wait, they can't play for anyone. A first roster has
+  no wait.
+- A match played up counts once it has a score, even if it was forfeited or the person was
+  ineligible. The tie begins on the day after the match that caused it.
+- If a lineup borrows too many, all of its borrowed players are ineligible.
+- A lineup with an ineligible player is accepted, since it records who played. Its reply says so.
+- Nobody can be in both lineups of a match. The second lineup to name them is refused.
+- An empty lineup means that the team didn't turn up, and it forfeits.
+- A match is completed by its score, which needs both lineups and can't come before match day.
+  Either captain may give it. There are no draws.
+- Two teams meet once a day at most.
