@@ -1,0 +1,23 @@
+// The tables.
+import server/db
+import server/idempotency_sql
+
+pub type Migrations {}
+
+// At startup the server runs any of these that it hasn't run before. To change a table, add a step
+// at the end, and never edit one that has run.
+pub Migrations is db.Schema {
+  steps = [
+    db.app_id("370200a6040440b3"),
+    idempotency_sql.create_table,
+    db.step(
+      "create_division",
+      """
+        create table division (
+          id bigserial primary key,
+          name text not null unique,
+          tier bigint not null unique check (tier >= 1))
+        """,
+    ),
+  ]
+}
