@@ -1,0 +1,78 @@
+// One person's dated records, and what they say about a given day. A lower tier is a stronger
+// division.
+import time
+
+pub type Day = time.DayNumber
+
+// It includes both days, and has no last one if it hasn't ended.
+pub data Period { first: Day, last: Day? }
+
+pub fn Period.covers(self, day: Day) -> Bool {
+  claim result == (@first <= day <= (@last else day))
+
+  @first <= day and not @ends_before(day)
+}
+
+fn Period.ends_before(self, day: Int) -> Bool { @last is some(last) and last < day }
+
+pub data Team { id: Int, tier: Int }
+
+// A time on one team's roster.
+pub data Spell { team: Team, period: Period }
+
+// A match that the person played in.
+pub data Appearance { day: Day, tier: Int }
+
+// The lists may be in any order. The database keeps a person's spells from overlapping.
+pub data Career {
+  employment: List<Period> = [],
+  spells: List<Spell> = [],
+  appearances: List<Appearance> = [],
+}
+
+pub fn Career.is_employed(self, day: Day) -> Bool {
+  claim result == any period in @employment { period.covers(day) }
+
+  @employment.any(period => period.covers(day))
+}
+
+pub fn Career.team_on(self, day: Day) -> Team? {
+  claim (result is none) == every spell in @spells { not spell.period.covers(day) }
+  claim if result is some(team) {
+    any spell in @spells { spell.team == team and spell.period.covers(day) }
+  }
+
+  found = try @spells.first_where(spell => spell.period.covers(day))
+  found.team
+}
+
+pub type WaitDays = Int where 0 <= it <= 366
+
+// The wait follows from the rosters alone, so it's the same however the move was recorded.
+pub fn Career.is_waiting(self, own_team_id: Int, day: Day, wait_days: WaitDays) -> Bool {
+  @spells.any(spell => {
+    spell.team.id != own_team_id
+      and spell.period.first < day
+      and not spell.period.ends_before(day - wait_days)
+  })
+}
+
+// This goes by the roster on the day of the appearance, and not by today's.
+fn Career.was_playing_up(self, appearance: Appearance) -> Bool {
+  @team_on(appearance.day) is some(own) and appearance.tier < own.tier
+}
+
+// Counts the matches that the person played up in this tier before `day`.
+pub fn Career.play_ups(self, tier: Int, day: Day) -> Int {
+  @appearances.count(past => past.tier == tier and past.day < day and @was_playing_up(past))
+}
+
+// Whether, by `day`, the person is tied to a division that's stronger than `tier`.
+pub fn Career.is_tied_above(self, tier: Int, day: Day, play_ups_to_tie: Int) -> Bool {
+  @appearances.any(past => {
+    past.tier < tier
+      and past.day < day
+      and @was_playing_up(past)
+      and @play_ups(past.tier, day) >= play_ups_to_tie
+  })
+}

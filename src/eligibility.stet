@@ -1,0 +1,127 @@
+// Whether a person may play for a team in a match, as of match day.
+import json { Json }
+import sql { Row }
+import ./career { Career, Day, Team, WaitDays }
+
+pub type Count = Int where it >= 0
+pub type PositiveCount = Int where it >= 1
+
+pub data Rules is Json, Row {
+  transfer_wait_days: WaitDays,
+  max_borrowed: Count,
+  play_ups_to_tie: PositiveCount,
+}
+
+// A match, from the side of the team that's fielding players.
+pub data Fixture { day: Day, team: Team, opponent_id: Int }
+
+// If several faults apply, a player gets the first.
+pub table Verdict           | is_eligible: Bool {
+  own                       | true
+  borrowed                  | true
+  not_employed              | false
+  not_rostered              | false
+  transfer_wait             | false
+  tied_to_stronger_division | false
+  from_stronger_division    | false
+  from_opponent             | false
+  too_many_borrowed         | false
+}
+
+pub Verdict is Json
+
+// Judges one person, whoever else is in the lineup.
+pub fn judge_player(person: Career, fixture: Fixture, rules: Rules) -> Verdict {
+  claim result.is_eligible == may_play(person, fixture, rules)
+  claim if result.is_eligible { (result is :borrowed) == is_guest(person, fixture) }
+
+  // No ringers: nobody from outside the company, and nobody on a stronger division's roster.
+  claim if result.is_eligible {
+    any period in person.employment {
+      period.first <= fixture.day <= (period.last else fixture.day)
+    }
+  }
+
+  claim if result is :borrowed {
+    any spell in person.spells {
+      spell.period.covers(fixture.day) and spell.team.tier >= fixture.team.tier
+    }
+  }
+
+  day = fixture.day
+  if not person.is_employed(day) { return :not_employed }
+  own = person.team_on(day) else return :not_rostered
+  if person.is_waiting(own.id, day, rules.transfer_wait_days) { return :transfer_wait }
+  if person.is_tied_above(fixture.team.tier, day, rules.play_ups_to_tie) {
+    return :tied_to_stronger_division
+  }
+
+  if own.id == fixture.team.id { return :own }
+  if own.tier < fixture.team.tier { return :from_stronger_division }
+  if own.id == fixture.opponent_id { return :from_opponent }
+  :borrowed
+}
+
+// Returns a verdict for each player, in the same order.
+pub fn judge_lineup(players: [Career], fixture: Fixture, rules: Rules) -> List<Verdict> {
+  claim result.size == players.size
+  claim every i in 0..players.size {
+    result[i].is_eligible
+      == (may_play(players[i], fixture, rules)
+        and not (is_guest(players[i], fixture)
+          and guests(players, fixture, rules) > rules.max_borrowed))
+  }
+
+  claim result.count(verdict => verdict is :borrowed) <= rules.max_borrowed
+
+  verdicts = players.map(player => judge_player(player, fixture, rules))
+  if verdicts.count(verdict => verdict is :borrowed) <= rules.max_borrowed { return verdicts }
+  verdicts.map(verdict => if verdict is :borrowed { Verdict.too_many_borrowed } else { verdict })
+}
+
+// ## The rules, as the claims state them
+
+spec fn may_play(person: Career, fixture: Fixture, rules: Rules) -> Bool {
+  own = person.team_on(fixture.day) else return false
+  may_be_lent = own.tier >= fixture.team.tier and own.id != fixture.opponent_id
+  has_waited = every spell in person.spells {
+    if spell.team.id != own.id and spell.period.first < fixture.day {
+      spell.period.last is some(last) and fixture.day - last > rules.transfer_wait_days
+    }
+  }
+
+  is_untied = every past in person.appearances {
+    if past.tier < fixture.team.tier {
+      times_played_up(person, past.tier, fixture.day) < rules.play_ups_to_tie
+    }
+  }
+
+  person.is_employed(fixture.day)
+    and has_waited
+    and is_untied
+    and (own.id == fixture.team.id or may_be_lent)
+}
+
+spec fn times_played_up(person: Career, tier: Int, before: Day) -> Int {
+  person.appearances.count(past => {
+    past.day < before
+      and past.tier == tier
+      and (person.team_on(past.day) is some(own) and own.tier > tier)
+  })
+}
+
+spec fn is_guest(person: Career, fixture: Fixture) -> Bool {
+  person.team_on(fixture.day) is some(own) and own.id != fixture.team.id
+}
+
+spec fn guests(players: [Career], fixture: Fixture, rules: Rules) -> Int {
+  players.count(player => may_play(player, fixture, rules) and is_guest(player, fixture))
+}
+
+// Someone who has played up too often never plays in a weaker division again, for any team.
+pub proof fn a_tie_lasts(person: Career, tier: Int, tied_by: Day, fixture: Fixture, rules: Rules) {
+  require times_played_up(person, tier, tied_by) >= rules.play_ups_to_tie
+  require fixture.day >= tied_by and fixture.team.tier > tier
+
+  claim not judge_player(person, fixture, rules).is_eligible
+}
