@@ -1,0 +1,74 @@
+// Moving a person from one roster to another.
+import ./career { Career, Day, Period, Spell, Team }
+import ./eligibility { Fixture, Rules }
+
+pub type Refusal = not_rostered | already_on_team
+
+// Returns the person's spells once they've moved to `team` on `day`. The spell that covered that
+// day is split there, so the new team's part ends when the old one would have.
+pub fn moved(spells: [Spell], team: Team, day: Day) -> List<Spell> {
+  claim succeeds
+    == (spells.first_where(spell => is_split(spell, day)) is some(current)
+      and current.team.id != team.id)
+  claim if succeeds {
+    any spell in result { spell.team == team and spell.period.first == day }
+  }
+
+  current = spells.first_where(spell => is_split(spell, day)) else fail Refusal.not_rostered
+  if current.team.id == team.id { fail Refusal.already_on_team }
+
+  var after = spells.map(spell => ended_before(spell, day))
+  after.push(Spell { team, period: Period { first: day, last: current.period.last } })
+  after
+}
+
+// A spell that begins on the day itself has no earlier part to keep.
+fn is_split(spell: Spell, day: Day) -> Bool {
+  spell.period.first < day and spell.period.covers(day)
+}
+
+fn ended_before(spell: Spell, day: Day) -> Spell {
+  if not is_split(spell, day) { return spell }
+  Spell { team: spell.team, period: Period { first: spell.period.first, last: day - 1 } }
+}
+
+// A person's verdict for any match before a transfer's day is the same with the transfer as
+// without.
+pub proof fn earlier_matches_are_untouched(
+  before: Career,
+  after: Career,
+  team: Team,
+  day: Day,
+  fixture: Fixture,
+  rules: Rules,
+) {
+  require after.employment == before.employment and after.appearances == before.appearances
+  require after.spells == moved(before.spells, team, day)
+  require fixture.day < day
+
+  claim eligibility.judge_player(after, fixture, rules)
+    == eligibility.judge_player(before, fixture, rules)
+
+  prove every past: Day {
+    if past < day { after.team_on(past) == before.team_on(past) }
+  } by {
+    same_roster(before, after, team, day, past)
+  }
+
+  prove every tier: Int {
+    after.play_ups(tier, fixture.day) == before.play_ups(tier, fixture.day)
+  }
+
+  prove after.is_tied_above(fixture.team.tier, fixture.day, rules.play_ups_to_tie)
+    == before.is_tied_above(fixture.team.tier, fixture.day, rules.play_ups_to_tie)
+  prove every own_id: Int {
+    after.is_waiting(own_id, fixture.day, rules.transfer_wait_days)
+      == before.is_waiting(own_id, fixture.day, rules.transfer_wait_days)
+  }
+}
+
+proof fn same_roster(before: Career, after: Career, team: Team, day: Day, past: Day) {
+  require after.spells == moved(before.spells, team, day) and past < day
+
+  claim after.team_on(past) == before.team_on(past)
+}
