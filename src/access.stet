@@ -16,12 +16,23 @@ pub type Role = captain | organizer
 
 pub type Organizer = Staff<Text>
 
+data TokenOwner is Row { id: Int }
+
+// The organizer's token is a setting. A captain's is stored as its hash, and signs them in under
+// their team's id.
 pub fn sign_in(request: http.SignInRequest, organizer_token: keys.Key) -> auth.SignIn<Text> {
   proof = auth.verify_key("ORGANIZER_TOKEN", request.bearer(), organizer_token) catch e {
     return auth.key_unavailable(e)
   }
 
-  auth.by_proof_lookup(proof, _ => :found("organizer", Int(Role.organizer)))
+  if proof is not none {
+    return auth.by_proof_lookup(proof, _ => :found("organizer", Int(Role.organizer)))
+  }
+
+  auth.by_hash(request.bearer(), hash => {
+    team = Teams.whole().find_by_token<TokenOwner>("token_hash", hash) else return :unknown
+    :found("{team.id}", Int(Role.captain))
+  })
 }
 
 // ## Tables
@@ -47,4 +58,23 @@ pub fn divisions() -> sql.Rows<Division> { Divisions.readable() }
 
 pub fn divisions_for(organizer: Organizer) -> sql.Writable<Divisions, sql.Everyone> {
   Divisions.whole().for_staff(organizer)
+}
+
+pub type Teams {}
+pub data Team is Json, Row { id: Id<Teams>, name: Text, division_id: Int }
+
+Teams is tables.Unowned {
+  name = "team"
+  Public = Team
+}
+
+pub Teams is row_ids.Table {
+  Key = Int
+  fn column() -> row_ids.Column { Teams.whole().ids_in("id") }
+}
+
+pub fn teams() -> sql.Rows<Team> { Teams.readable() }
+
+pub fn teams_for(organizer: Organizer) -> sql.Writable<Teams, sql.Everyone> {
+  Teams.whole().for_staff(organizer)
 }

@@ -19,5 +19,16 @@ pub Migrations is db.Schema {
           tier bigint not null unique check (tier >= 1))
         """,
     ),
+    db.step(
+      "create_team",
+      """
+        create table team (
+          id bigserial primary key,
+          name text not null unique,
+          division_id bigint not null references division,
+          token_hash bytea unique,
+          unique (division_id, id))
+        """,
+    ),
   ]
 }

@@ -42,3 +42,37 @@ test "divisions are listed from the strongest, and no two share a tier" {
     expect anonymous().get("/divisions").status() == 401
   })
 }
+
+// ## Teams
+
+data Club { id: Int, captain: TestClient }
+
+fn team_body(name: Str, division_id: Int) -> Text {
+  json.object().put("name", name).put("division_id", division_id).finish()
+}
+
+fn add_team(name: Str, division_id: Int) -> Club {
+  id = organizer().post("/teams", team_body(name, division_id)).int_at("id")
+  Club { id, captain: with_token(name, organizer().post("/teams/{id}/token", "").text_at("token")) }
+}
+
+test "only the organizer hands out a captain's token, and a new one ends the last" {
+  with_server(() => {
+    aces = add_team("Aces", add_division("Premier", 1).int_at("id"))
+    expect aces.captain.get("/teams").json_at("items.0") == `{"id":1,"name":"Aces","division_id":1}`
+    expect aces.captain.post("/teams/{aces.id}/token", "").status() == 403
+    expect organizer().post("/teams/{aces.id}/token", "").status() == 201
+    expect aces.captain.get("/teams").status() == 401
+  })
+}
+
+test "a team needs a division and a name of its own" {
+  with_server(() => {
+    premier = add_division("Premier", 1).int_at("id")
+    aces = add_team("Aces", premier)
+    expect organizer().post("/teams", team_body("Aces", premier)).status() == 409
+    expect organizer().post("/teams", team_body("Digs", 99)).text_at("field") == "division_id"
+    expect organizer().put("/teams/{aces.id}", team_body("Kings", premier)).text_at("name")
+      == "Kings"
+  })
+}
