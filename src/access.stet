@@ -78,3 +78,27 @@ pub fn teams() -> sql.Rows<Team> { Teams.readable() }
 pub fn teams_for(organizer: Organizer) -> sql.Writable<Teams, sql.Everyone> {
   Teams.whole().for_staff(organizer)
 }
+
+pub type People {}
+pub data Person is Json, Row { id: Id<People>, name: Text }
+
+People is tables.Unowned {
+  name = "person"
+  Public = Person
+}
+
+pub People is row_ids.Table {
+  Key = Int
+  fn column() -> row_ids.Column { People.whole().ids_in("id") }
+}
+
+pub fn people() -> sql.Rows<Person> { People.readable() }
+
+pub fn people_for(organizer: Organizer) -> sql.Writable<People, sql.Everyone> {
+  People.whole().for_staff(organizer)
+}
+
+pub type Employment {}
+Employment is tables.Shared { name = "employment" }
+
+pub fn employment_for(_: Organizer) -> sql.Writable<Employment, sql.Everyone> { Employment.rows() }

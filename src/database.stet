@@ -30,5 +30,16 @@ pub Migrations is db.Schema {
           unique (division_id, id))
         """,
     ),
+    db.step(
+      "create_person",
+      """
+        create table person (id bigserial primary key, name text not null);
+        create table employment (
+          person_id bigint not null references person,
+          first_day date not null,
+          last_day date check (last_day >= first_day));
+        create index employment_by_person on employment (person_id)
+        """,
+    ),
   ]
 }

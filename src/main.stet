@@ -11,11 +11,13 @@ import server/http
 import ./access { Role }
 import ./database
 import ./divisions
+import ./people
 import ./teams
 
 fn add_routes(edit router: http.Router<Text>) {
   divisions.add_routes(edit router)
   teams.add_routes(edit router)
+  people.add_routes(edit router)
   router.health("/healthz", () => true)
 }
 

@@ -76,3 +76,49 @@ test "a team needs a division and a name of its own" {
       == "Kings"
   })
 }
+
+// ## People
+
+fn add_person(name: Str) -> Int {
+  organizer().post("/people", json.object().put("name", name).finish()).int_at("id")
+}
+
+// The fields of a period, without the braces around them.
+fn period_fields(first_day: Str, last_day: Str?) -> Text {
+  end = if last_day is some(day) { ",\"last_day\":\"{day}\"" } else { "" }
+  "\"first_day\":\"{first_day}\"{end}"
+}
+
+fn employ(person: Int, first_day: Str, last_day: Str? = none) -> Reply {
+  body = "\{\"periods\":[\{{period_fields(first_day, last_day)}\}]\}"
+  organizer().put("/people/{person}/employment", body)
+}
+
+test "employment is replaced as a whole, and only the organizer sees it" {
+  with_server(() => {
+    aces = add_team("Aces", add_division("Premier", 1).int_at("id"))
+    ann = add_person("Anne")
+    expect organizer().put("/people/{ann}", `{"name":"Ann"}`).status() == 200
+    expect aces.captain.get("/people").text_at("items.0.name") == "Ann"
+
+    path = "/people/{ann}/employment"
+    rehired =
+      `{"periods":[{"first_day":"2020-01-01","last_day":"2021-01-01"},{"first_day":"2026-05-01"}]}`
+    expect employ(ann, "2020-01-01").status() == 204
+    expect organizer().put(path, rehired).status() == 204
+    expect organizer().get(path).body == rehired
+    expect aces.captain.get(path).status() == 403
+  })
+}
+
+test "a period needs real dates, in order, and a person" {
+  with_server(() => {
+    ann = add_person("Ann")
+    expect employ(ann, "2027-01-02", "2027-01-01").status() == 400
+    expect employ(ann, "2027-02-30").status() == 400 and employ(ann, "0000-01-01").status() == 400
+    expect employ(ann, "0001-01-01", "9999-12-31").status() == 204
+    expect organizer().get("/people/{ann}/employment").text_at("periods.0.first_day")
+      == "0001-01-01"
+    expect employ(99, "2027-01-01").status() == 404
+  })
+}
