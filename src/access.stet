@@ -4,6 +4,7 @@
 import json { Json }
 import keys
 import sql { Row }
+import time { Date }
 import server/auth
 import server/http { Staff }
 import server/row_ids { Id }
@@ -102,3 +103,17 @@ pub type Employment {}
 Employment is tables.Shared { name = "employment" }
 
 pub fn employment_for(_: Organizer) -> sql.Writable<Employment, sql.Everyone> { Employment.rows() }
+
+pub type Rosters {}
+pub data RosterRow is Row { person_id: Int, team_id: Int, first_day: Date, last_day: Date? }
+
+Rosters is tables.Unowned {
+  name = "roster"
+  Public = RosterRow
+}
+
+pub fn rosters() -> sql.Rows<RosterRow> { Rosters.readable() }
+
+pub fn rosters_for(organizer: Organizer) -> sql.Writable<Rosters, sql.Everyone> {
+  Rosters.whole().for_staff(organizer)
+}

@@ -41,5 +41,21 @@ pub Migrations is db.Schema {
         create index employment_by_person on employment (person_id)
         """,
     ),
+    // The person's id is made a range so that the constraint needs no extension.
+    db.step(
+      "create_roster",
+      """
+        create table roster (
+          person_id bigint not null references person,
+          team_id bigint not null references team,
+          first_day date not null,
+          last_day date check (last_day >= first_day),
+          primary key (person_id, first_day),
+          constraint one_roster_a_day exclude using gist (
+            int8range(person_id, person_id, '[]') with &&,
+            daterange(first_day, last_day, '[]') with &&));
+        create index roster_by_team on roster (team_id)
+        """,
+    ),
   ]
 }

@@ -11,6 +11,7 @@ import server/http
 import ./access { Role }
 import ./database
 import ./divisions
+import ./rosters
 import ./people
 import ./teams
 
@@ -18,6 +19,7 @@ fn add_routes(edit router: http.Router<Text>) {
   divisions.add_routes(edit router)
   teams.add_routes(edit router)
   people.add_routes(edit router)
+  rosters.add_routes(edit router)
   router.health("/healthz", () => true)
 }
 

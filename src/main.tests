@@ -122,3 +122,37 @@ test "a period needs real dates, in order, and a person" {
     expect employ(99, "2027-01-01").status() == 404
   })
 }
+
+// ## Rosters
+
+fn spell(team: Club, first_day: Str, last_day: Str? = none) -> Text {
+  "\{\"team_id\":{team.id},{period_fields(first_day, last_day)}\}"
+}
+
+fn history(spells: [Text]) -> Text { "\{\"spells\":[{spells.join(",")}]\}" }
+
+fn set_rosters(person: Int, spells: [Text]) -> Reply {
+  organizer().put("/people/{person}/rosters", history(spells))
+}
+
+fn roster_size(team: Club, query: Str) -> Int {
+  team.captain.get("/teams/{team.id}/roster{query}").int_at("players.size")
+}
+
+test "a roster is shown as of a day, and a person is on only one at a time" {
+  with_server(() => {
+    premier = add_division("Premier", 1).int_at("id")
+    (aces, kings, ann) = (add_team("Aces", premier), add_team("Kings", premier), add_person("Ann"))
+    spells = [spell(aces, "2027-01-01", "2027-01-31"), spell(kings, "2027-02-01")]
+    expect set_rosters(ann, spells).status() == 204
+    expect roster_size(aces, "?on=2027-01-31") == 1 and roster_size(kings, "?on=2027-01-31") == 0
+    expect roster_size(aces, "") == 0 and roster_size(kings, "") == 1
+
+    overlapping = [spell(aces, "2027-01-01", "2027-02-01"), spell(kings, "2027-02-01")]
+    expect set_rosters(ann, overlapping).text_at("code") == "spells_overlap"
+    expect set_rosters(ann, [spell(Club { ..copy aces, id: 99 }, "2027-01-01")]).status() == 400
+    expect aces.captain.get("/people/{ann}/rosters").body == history(spells)
+
+    expect set_rosters(ann, []).status() == 204 and roster_size(kings, "") == 0
+  })
+}
