@@ -117,3 +117,17 @@ pub fn rosters() -> sql.Rows<RosterRow> { Rosters.readable() }
 pub fn rosters_for(organizer: Organizer) -> sql.Writable<Rosters, sql.Everyone> {
   Rosters.whole().for_staff(organizer)
 }
+
+pub type Matches {}
+pub data Match is Json, Row { id: Int, day: Date, division_id: Int, home_id: Int, away_id: Int }
+
+Matches is tables.Unowned {
+  name = "league_match"
+  Public = Match
+}
+
+pub fn matches() -> sql.Rows<Match> { Matches.readable() }
+
+pub fn matches_for(organizer: Organizer) -> sql.Writable<Matches, sql.Everyone> {
+  Matches.whole().for_staff(organizer)
+}

@@ -57,5 +57,22 @@ pub Migrations is db.Schema {
         create index roster_by_team on roster (team_id)
         """,
     ),
+    db.step(
+      "create_match",
+      """
+        create table league_match (
+          id bigserial primary key,
+          day date not null,
+          division_id bigint not null,
+          home_id bigint not null,
+          away_id bigint not null check (away_id <> home_id),
+          foreign key (division_id, home_id) references team (division_id, id),
+          foreign key (division_id, away_id) references team (division_id, id));
+        create unique index teams_meet_once_a_day
+          on league_match (day, least(home_id, away_id), greatest(home_id, away_id));
+        create index match_by_day on league_match (day, id);
+        create index match_by_division on league_match (division_id)
+        """,
+    ),
   ]
 }

@@ -11,6 +11,7 @@ import server/http
 import ./access { Role }
 import ./database
 import ./divisions
+import ./schedule
 import ./rosters
 import ./people
 import ./teams
@@ -20,6 +21,7 @@ fn add_routes(edit router: http.Router<Text>) {
   teams.add_routes(edit router)
   people.add_routes(edit router)
   rosters.add_routes(edit router)
+  schedule.add_routes(edit router)
   router.health("/healthz", () => true)
 }
 

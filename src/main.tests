@@ -156,3 +156,57 @@ test "a roster is shown as of a day, and a person is on only one at a time" {
     expect set_rosters(ann, []).status() == 204 and roster_size(kings, "") == 0
   })
 }
+
+// ## The schedule
+
+// The Aces and the Kings are in the premier division, and the others in the social one below it.
+data League { premier: Int, social: Int, aces: Club, kings: Club, digs: Club, nets: Club }
+
+fn new_league() -> League {
+  premier = add_division("Premier", 1).int_at("id")
+  social = add_division("Social", 2).int_at("id")
+  League {
+    premier,
+    social,
+    aces: add_team("Aces", premier),
+    kings: add_team("Kings", premier),
+    digs: add_team("Digs", social),
+    nets: add_team("Nets", social),
+  }
+}
+
+fn match_body(day: Str, home: Club, away: Club) -> Text {
+  json.object().put("day", day).put("home_id", home.id).put("away_id", away.id).finish()
+}
+
+fn add_match(day: Str, home: Club, away: Club) -> Int {
+  organizer().post("/matches", match_body(day, home, away)).int_at("id")
+}
+
+fn move_match(id: Int, day: Str) -> Reply {
+  organizer().put("/matches/{id}/day", json.object().put("day", day).finish())
+}
+
+test "a match is between two teams of one division, and is entered once" {
+  with_server(() => {
+    League { aces, kings, digs, social, .. } = new_league()
+    _ = add_match("2027-03-02", aces, kings)
+    expect organizer().post("/matches", match_body("2027-03-02", kings, aces)).status() == 409
+    expect organizer().post("/matches", match_body("2027-03-03", aces, digs)).status() == 409
+    expect organizer().post("/matches", match_body("2027-03-03", aces, aces)).status() == 400
+    expect organizer().put("/teams/{aces.id}", team_body("Aces", social)).status() == 409
+  })
+}
+
+test "matches are listed by day, and can be moved or removed" {
+  with_server(() => {
+    League { aces, kings, digs, nets, .. } = new_league()
+    (first, second) = (add_match("2027-03-02", aces, kings), add_match("2027-03-03", digs, nets))
+    expect move_match(first, "2027-03-04").status() == 200
+    expect aces.captain.get("/matches").int_at("items.0.id") == second
+    expect aces.captain.get("/matches?team_id={kings.id}").int_at("items.0.id") == first
+    expect aces.captain.get("/matches?from=2027-03-04").int_at("items.size") == 1
+    expect organizer().delete("/matches/{first}").status() == 204
+    expect organizer().delete("/matches/{first}").status() == 404
+  })
+}

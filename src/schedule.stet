@@ -1,0 +1,56 @@
+// The organizer schedules matches between teams of one division.
+import error
+import json { Json }
+import server/db { Page, Tx }
+import server/http { Created, SignedIn }
+import server/owned
+import server/row
+import server/verbs { Verbs }
+import ./access { Match, Organizer, Team }
+import ./dates { CalendarDay }
+
+pub fn add_routes(edit router: http.Router<Text>) {
+  router.read("GET /matches", list_matches)
+  router.change("POST /matches", add_match)
+  router.change("PUT /matches/:id/day", move_match)
+  router.change("DELETE /matches/:id", remove_match)
+}
+
+data Filter is http.Query { team_id: Int? = none, from: CalendarDay? = none }
+
+fn list_matches(_: SignedIn<Text>, filter: Filter, paging: owned.Wanted<100>) -> Page<Match> {
+  var rows = access.matches()
+  if filter.team_id is some(id) { rows = rows.where("{id} in (home_id, away_id)") }
+  if filter.from is some(day) { rows = rows.where("day >= {day}") }
+  db.page<Match>(rows, "day, id", paging.page())
+}
+
+data NewMatch is Json { day: CalendarDay, home_id: Int, away_id: Int }
+  where home_id != away_id, "needs two different teams"
+
+fn add_match(organizer: Organizer, edit tx: Tx, new: NewMatch) -> Created<Match> {
+  home = error.check_field("home_id", tx.find<Team>(access.teams(), new.home_id), "isn't a team")
+  away = error.check_field("away_id", tx.find<Team>(access.teams(), new.away_id), "isn't a team")
+  if home.division_id != away.division_id {
+    fail error.conflict("the teams are in different divisions", code: "different_divisions")
+  }
+
+  Created(row.required(tx.execute_one<Match>("""
+    insert into {access.matches_for(organizer)} (day, division_id, home_id, away_id)
+    values ({new.day}, {home.division_id}, {new.home_id}, {new.away_id}) returning *
+    """)))
+}
+
+data NewDay is Json { day: CalendarDay }
+
+fn move_match(organizer: Organizer, edit tx: Tx, id: Int, new: NewDay) -> Match {
+  error.found(
+    tx.execute_one<Match>(
+      "update {access.matches_for(organizer)} set day = {new.day} where id = {id} returning *"
+    )
+  )
+}
+
+fn remove_match(organizer: Organizer, edit tx: Tx, id: Int) {
+  tx.must_change("delete from {access.matches_for(organizer)} where id = {id}")
+}
