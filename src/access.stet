@@ -9,6 +9,7 @@ import server/auth
 import server/http { Staff }
 import server/row_ids { Id }
 import server/tables
+import ./eligibility { Rules }
 
 // ## Callers
 
@@ -130,4 +131,17 @@ pub fn matches() -> sql.Rows<Match> { Matches.readable() }
 
 pub fn matches_for(organizer: Organizer) -> sql.Writable<Matches, sql.Everyone> {
   Matches.whole().for_staff(organizer)
+}
+
+pub type LeagueRules {}
+
+LeagueRules is tables.Unowned {
+  name = "league_rules"
+  Public = Rules
+}
+
+pub fn rules() -> sql.Rows<Rules> { LeagueRules.readable() }
+
+pub fn rules_for(organizer: Organizer) -> sql.Writable<LeagueRules, sql.Everyone> {
+  LeagueRules.whole().for_staff(organizer)
 }

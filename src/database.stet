@@ -74,5 +74,16 @@ pub Migrations is db.Schema {
         create index match_by_division on league_match (division_id)
         """,
     ),
+    db.step(
+      "create_rules",
+      """
+        create table league_rules (
+          is_only_row boolean primary key default true check (is_only_row),
+          transfer_wait_days bigint not null check (transfer_wait_days between 0 and 366),
+          max_borrowed bigint not null check (max_borrowed >= 0),
+          play_ups_to_tie bigint not null check (play_ups_to_tie >= 1));
+        insert into league_rules (transfer_wait_days, max_borrowed, play_ups_to_tie) values (7, 2, 3)
+        """,
+    ),
   ]
 }

@@ -11,6 +11,7 @@ import server/http
 import ./access { Role }
 import ./database
 import ./divisions
+import ./league_rules
 import ./schedule
 import ./rosters
 import ./people
@@ -22,6 +23,7 @@ fn add_routes(edit router: http.Router<Text>) {
   people.add_routes(edit router)
   rosters.add_routes(edit router)
   schedule.add_routes(edit router)
+  league_rules.add_routes(edit router)
   router.health("/healthz", () => true)
 }
 

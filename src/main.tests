@@ -210,3 +210,30 @@ test "matches are listed by day, and can be moved or removed" {
     expect organizer().delete("/matches/{first}").status() == 404
   })
 }
+
+// ## The league's numbers
+
+fn rules_body(wait_days: Int, max_borrowed: Int, play_ups_to_tie: Int) -> Text {
+  json.object()
+    .put("transfer_wait_days", wait_days)
+    .put("max_borrowed", max_borrowed)
+    .put("play_ups_to_tie", play_ups_to_tie)
+    .finish()
+}
+
+test "the league starts with its usual numbers, and the organizer can change them" {
+  with_server(() => {
+    expect organizer().get("/rules").body == rules_body(7, 2, 3)
+    expect organizer().put("/rules", rules_body(0, 0, 1)).status() == 200
+    for bad in [
+      rules_body(-1, 2, 3),
+      rules_body(367, 2, 3),
+      rules_body(7, -1, 3),
+      rules_body(7, 2, 0),
+    ] {
+      expect organizer().put("/rules", bad).status() == 400
+    }
+
+    expect organizer().get("/rules").body == rules_body(0, 0, 1)
+  })
+}
