@@ -1,12 +1,13 @@
 // Who is calling, and which rows they may reach. A statement takes each table from one of these
 // functions, so a handler can't write to one without the right caller.
 
+import error
 import json { Json }
 import keys
 import sql { Row }
 import time { Date }
 import server/auth
-import server/http { Staff }
+import server/http { MaybeStaff, Staff }
 import server/row_ids { Id }
 import server/tables
 import ./eligibility { Rules }
@@ -17,6 +18,9 @@ import ./eligibility { Rules }
 pub type Role = captain | organizer
 
 pub type Organizer = Staff<Text>
+
+// The organizer or a captain.
+pub type Member = MaybeStaff<Text>
 
 data TokenOwner is Row { id: Int }
 
@@ -35,6 +39,18 @@ pub fn sign_in(request: http.SignInRequest, organizer_token: keys.Key) -> auth.S
     team = Teams.whole().find_by_token<TokenOwner>("token_hash", hash) else return :unknown
     :found("{team.id}", Int(Role.captain))
   })
+}
+
+// The right to act for one team, which only `act_for` gives.
+pub type ActingFor { team_id: Int }
+
+// Fails with 403 unless the caller is the team's captain or the organizer.
+pub fn act_for(member: Member, team_id: Int) -> ActingFor {
+  if member.staff is none and member.caller.id != "{team_id}" {
+    fail error.forbidden("only that team's captain or the organizer may do this")
+  }
+
+  ActingFor { team_id }
 }
 
 // ## Tables
@@ -105,6 +121,9 @@ Employment is tables.Shared { name = "employment" }
 
 pub fn employment_for(_: Organizer) -> sql.Writable<Employment, sql.Everyone> { Employment.rows() }
 
+// A captain's request needs these for its verdicts. package.stet lets only records.stet call this.
+pub fn employment_for_judging() -> sql.Rows<Employment> { Employment.rows().read_only() }
+
 pub type Rosters {}
 pub data RosterRow is Row { person_id: Int, team_id: Int, first_day: Date, last_day: Date? }
 
@@ -144,4 +163,22 @@ pub fn rules() -> sql.Rows<Rules> { LeagueRules.readable() }
 
 pub fn rules_for(organizer: Organizer) -> sql.Writable<LeagueRules, sql.Everyone> {
   LeagueRules.whole().for_staff(organizer)
+}
+
+pub type Lineups {}
+Lineups is tables.Shared { name = "lineup" }
+
+pub fn lineups() -> sql.Rows<Lineups> { Lineups.rows().read_only() }
+
+pub fn ActingFor.lineups(self) -> sql.Writable<Lineups, sql.Everyone> {
+  Lineups.rows().restrict_to("team_id = {@team_id}")
+}
+
+pub type Appearances {}
+Appearances is tables.Shared { name = "appearance" }
+
+pub fn appearances() -> sql.Rows<Appearances> { Appearances.rows().read_only() }
+
+pub fn ActingFor.appearances(self) -> sql.Writable<Appearances, sql.Everyone> {
+  Appearances.rows().restrict_to("team_id = {@team_id}")
 }

@@ -85,5 +85,21 @@ pub Migrations is db.Schema {
         insert into league_rules (transfer_wait_days, max_borrowed, play_ups_to_tie) values (7, 2, 3)
         """,
     ),
+    db.step(
+      "create_lineup",
+      """
+        create table lineup (
+          match_id bigint not null references league_match on delete cascade,
+          team_id bigint not null references team,
+          primary key (match_id, team_id));
+        create table appearance (
+          match_id bigint not null,
+          team_id bigint not null,
+          person_id bigint not null references person,
+          primary key (match_id, person_id),
+          foreign key (match_id, team_id) references lineup on delete cascade);
+        create index appearance_by_person on appearance (person_id)
+        """,
+    ),
   ]
 }

@@ -63,7 +63,7 @@ pub fn judge_player(person: Career, fixture: Fixture, rules: Rules) -> Verdict {
 }
 
 // Returns a verdict for each player, in the same order.
-pub fn judge_lineup(players: [Career], fixture: Fixture, rules: Rules) -> List<Verdict> {
+pub fn judge_lineup(players: [Frozen<Career>], fixture: Fixture, rules: Rules) -> List<Verdict> {
   claim result.size == players.size
   claim every i in 0..players.size {
     result[i].is_eligible
@@ -114,7 +114,7 @@ spec fn is_guest(person: Career, fixture: Fixture) -> Bool {
   person.team_on(fixture.day) is some(own) and own.id != fixture.team.id
 }
 
-spec fn guests(players: [Career], fixture: Fixture, rules: Rules) -> Int {
+spec fn guests(players: [Frozen<Career>], fixture: Fixture, rules: Rules) -> Int {
   players.count(player => may_play(player, fixture, rules) and is_guest(player, fixture))
 }
 

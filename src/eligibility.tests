@@ -82,7 +82,7 @@ test "each division's matches are counted separately" {
 }
 
 test "a third borrowed player makes all three ineligible" {
-  (own, guest) = (employee([spell(blocks, 0)]), employee([spell(digs, 0)]))
+  (own, guest) = (Frozen.of(employee([spell(blocks, 0)])), Frozen.of(employee([spell(digs, 0)])))
   fixture = Fixture { day: 5, team: blocks, opponent_id: opponent.id }
   expect judge_lineup([guest, own, guest], fixture, rules) == [:borrowed, :own, :borrowed]
   expect judge_lineup([guest, own, guest, guest], fixture, rules)

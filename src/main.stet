@@ -11,6 +11,7 @@ import server/http
 import ./access { Role }
 import ./database
 import ./divisions
+import ./matches
 import ./league_rules
 import ./schedule
 import ./rosters
@@ -24,6 +25,7 @@ fn add_routes(edit router: http.Router<Text>) {
   rosters.add_routes(edit router)
   schedule.add_routes(edit router)
   league_rules.add_routes(edit router)
+  matches.add_routes(edit router)
   router.health("/healthz", () => true)
 }
 

@@ -2,6 +2,7 @@
 // The clock starts on Monday 2027-03-01.
 import json
 import keys { FakeKeys }
+import tasks
 import server/db { Schema }
 import server/scenarios { Reply, TestClient, anonymous, as_user }
 import server/test_db
@@ -235,5 +236,63 @@ test "the league starts with its usual numbers, and the organizer can change the
     }
 
     expect organizer().get("/rules").body == rules_body(0, 0, 1)
+  })
+}
+
+// ## Lineups
+
+// Adds someone who has been employed, and on this team, since long before any match.
+fn add_player(name: Str, team: Club) -> Int {
+  id = add_person(name)
+  expect employ(id, "2020-01-01").status() == 204
+  expect set_rosters(id, [spell(team, "2020-01-01")]).status() == 204
+  id
+}
+
+fn set_lineup(by: TestClient, id: Int, team: Club, players: [Int]) -> Reply {
+  by.put("/matches/{id}/lineups/{team.id}", "\{\"players\":{json.encode(players)}\}")
+}
+
+// The verdicts on the "home" or the "away" side's players, in order of their ids.
+fn verdicts(report: Reply, side: Str) -> List<Text> {
+  count = report.int_at("{side}.players.size")
+  List.filled_by(count, i => report.text_at("{side}.players.{i}.verdict"))
+}
+
+test "a lineup is judged as of match day, and again when the match moves" {
+  with_server(() => {
+    League { aces, kings, digs, .. } = new_league()
+    players = [add_player("Ann", aces), add_player("Bo", digs), add_player("Cy", kings)]
+    _ = employ(players[0], "2020-01-01", "2027-03-02")
+    id = add_match("2027-03-02", kings, aces)
+    expect verdicts(set_lineup(aces.captain, id, aces, players), "away")
+      == ["own", "borrowed", "from_opponent"]
+
+    _ = move_match(id, "2027-03-03")
+    expect verdicts(digs.captain.get("/matches/{id}"), "away")[0] == "not_employed"
+  })
+}
+
+test "a captain names only their own team's lineup" {
+  with_server(() => {
+    League { aces, kings, digs, .. } = new_league()
+    (ann, id) = (add_player("Ann", aces), add_match("2027-03-02", aces, kings))
+    expect set_lineup(kings.captain, id, aces, [ann]).status() == 403
+    expect set_lineup(digs.captain, id, digs, [ann]).status() == 404
+    expect set_lineup(organizer(), id, aces, [ann]).status() == 200
+    expect set_lineup(aces.captain, id, aces, [ann, ann]).status() == 400
+    expect set_lineup(aces.captain, id, aces, [99]).text_at("code") == "unknown_person"
+    expect verdicts(aces.captain.get("/matches/{id}"), "home") == ["own"]
+    expect verdicts(set_lineup(aces.captain, id, aces, []), "home") == []
+  })
+}
+
+test "when both captains borrow one person at once, only one gets them" {
+  with_server(() => {
+    League { aces, kings, digs, .. } = new_league()
+    (bo, id) = (add_player("Bo", digs), add_match("2027-03-02", aces, kings))
+    teams = [aces, kings]
+    statuses = tasks.map_index(2, i => set_lineup(teams[i].captain, id, teams[i], [bo]).status())
+    expect statuses.sorted() == [200, 409]
   })
 }

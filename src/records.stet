@@ -1,0 +1,68 @@
+// Reads what the rules need from the database: people's careers, and matches with their lineups.
+import sql { Row }
+import time { Date }
+import server/db { Tx }
+import ./access { Match }
+import ./career { Career, Spell, Team }
+import ./dates
+
+// A match, and the ids of who plays for each side. A lineup is none until it's been submitted.
+pub data Sheet is Row {
+  scheduled: Match,
+  tier: Int,
+  home_players: List<Int>?,
+  away_players: List<Int>?,
+}
+
+pub fn Sheet.players(self) -> List<Int> { (@home_players else []) + (@away_players else []) }
+
+pub fn sheets(edit tx: Tx, matches: sql.Rows<Match>) -> List<Sheet> {
+  tx.all<Sheet>("""
+    select m.*, division.tier,
+      (select array(
+          select person_id from {access.appearances()}
+          where match_id = m.id and team_id = m.home_id order by person_id)
+        from {access.lineups()} where match_id = m.id and team_id = m.home_id) as home_players,
+      (select array(
+          select person_id from {access.appearances()}
+          where match_id = m.id and team_id = m.away_id order by person_id)
+        from {access.lineups()} where match_id = m.id and team_id = m.away_id) as away_players
+    from (select * from {matches}) m join {access.divisions()} on division.id = m.division_id
+    order by m.day, m.id
+    """)
+}
+
+pub fn sheet(edit tx: Tx, match_id: Int) -> Sheet? {
+  sheets(edit tx, access.matches().where("id = {match_id}")).first()
+}
+
+data Employed is Row { person_id: Int, first_day: Date, last_day: Date? }
+data Listed is Row { person_id: Int, team_id: Int, tier: Int, first_day: Date, last_day: Date? }
+
+// Returns a career for each of the ids, which may repeat.
+pub fn careers(edit tx: Tx, person_ids: [Int]) -> Map<Int, Frozen<Career>> {
+  var found = Map.of(person_ids, id => (id, Career {}))
+  ids = found.keys()
+
+  for row in tx.all<Employed>(
+    "select * from {access.employment_for_judging()} where person_id = any({ids})"
+  ) {
+    edit person = found.get(row.person_id) else panic("only these people were asked for")
+    person.employment.push(dates.period(row.first_day, row.last_day))
+  }
+
+  for row in tx.all<Listed>("""
+    select roster.*, division.tier from {access.rosters()}
+    join {access.teams()} on team.id = roster.team_id
+    join {access.divisions()} on division.id = team.division_id
+    where roster.person_id = any({ids})
+    """) {
+    edit person = found.get(row.person_id) else panic("only these people were asked for")
+    team = Team { id: row.team_id, tier: row.tier }
+    person.spells.push(Spell { team, period: dates.period(row.first_day, row.last_day) })
+  }
+
+  var frozen = Map<Int, Frozen<Career>>()
+  for id, person in take found { frozen[id] = Frozen.of(person) }
+  frozen
+}
