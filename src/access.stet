@@ -11,6 +11,7 @@ import server/http { MaybeStaff, Staff }
 import server/row_ids { Id }
 import server/tables
 import ./eligibility { Rules }
+import ./results { Sets }
 
 // ## Callers
 
@@ -41,12 +42,23 @@ pub fn sign_in(request: http.SignInRequest, organizer_token: keys.Key) -> auth.S
   })
 }
 
+fn speaks_for(member: Member, team_id: Int) -> Bool {
+  member.staff is not none or member.caller.id == "{team_id}"
+}
+
+// Otherwise a captain could drop a ringer from the record, or overwrite a loss.
+pub fn check_may_change(member: Member, scheduled: Match) {
+  if scheduled.is_completed() and member.staff is none {
+    fail error.forbidden("only the organizer may correct a completed match", code: "completed")
+  }
+}
+
 // The right to act for one team, which only `act_for` gives.
 pub type ActingFor { team_id: Int }
 
 // Fails with 403 unless the caller is the team's captain or the organizer.
 pub fn act_for(member: Member, team_id: Int) -> ActingFor {
-  if member.staff is none and member.caller.id != "{team_id}" {
+  if not speaks_for(member, team_id) {
     fail error.forbidden("only that team's captain or the organizer may do this")
   }
 
@@ -139,12 +151,23 @@ pub fn rosters_for(organizer: Organizer) -> sql.Writable<Rosters, sql.Everyone> 
 }
 
 pub type Matches {}
-pub data Match is Json, Row { id: Int, day: Date, division_id: Int, home_id: Int, away_id: Int }
+
+pub data Match is Json, Row {
+  id: Int,
+  day: Date,
+  division_id: Int,
+  home_id: Int,
+  away_id: Int,
+  home_sets: Sets?,
+  away_sets: Sets?,
+}
 
 Matches is tables.Unowned {
   name = "league_match"
   Public = Match
 }
+
+pub fn Match.is_completed(self) -> Bool { @home_sets is not none }
 
 pub fn matches() -> sql.Rows<Match> { Matches.readable() }
 
@@ -163,6 +186,15 @@ pub fn rules() -> sql.Rows<Rules> { LeagueRules.readable() }
 
 pub fn rules_for(organizer: Organizer) -> sql.Writable<LeagueRules, sql.Everyone> {
   LeagueRules.whole().for_staff(organizer)
+}
+
+// Fails with 403 unless the caller is one of the match's captains or the organizer.
+pub fn match_to_score(member: Member, scheduled: Match) -> sql.Writable<Matches, sql.Everyone> {
+  if not speaks_for(member, scheduled.home_id) and not speaks_for(member, scheduled.away_id) {
+    fail error.forbidden("only this match's captains or the organizer may score it")
+  }
+
+  Matches.whole().shared().where("id = {scheduled.id}")
 }
 
 pub type Lineups {}

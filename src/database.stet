@@ -1,5 +1,6 @@
 // The tables.
 import server/db
+import server/db_rules
 import server/idempotency_sql
 
 pub type Migrations {}
@@ -99,6 +100,25 @@ pub Migrations is db.Schema {
           primary key (match_id, person_id),
           foreign key (match_id, team_id) references lineup on delete cascade);
         create index appearance_by_person on appearance (person_id)
+        """,
+    ),
+    db.step(
+      "add_score",
+      """
+        alter table league_match
+          add home_sets bigint check (home_sets between 0 and 3),
+          add away_sets bigint check (away_sets between 0 and 3),
+          add constraint score_is_whole check ((home_sets is null) = (away_sets is null)),
+          add constraint no_draws check (home_sets <> away_sets)
+        """,
+    ),
+    db_rules.always(
+      "score_needs_both_lineups",
+      "league_match",
+      """
+        home_sets is null or 2 = (
+          select count(*) from lineup
+          where match_id = league_match.id and team_id in (league_match.home_id, league_match.away_id))
         """,
     ),
   ]

@@ -296,3 +296,85 @@ test "when both captains borrow one person at once, only one gets them" {
     expect statuses.sorted() == [200, 409]
   })
 }
+
+// ## Scores
+
+fn set_score(by: TestClient, id: Int, home_sets: Int, away_sets: Int) -> Reply {
+  body = json.object().put("home_sets", home_sets).put("away_sets", away_sets).finish()
+  by.put("/matches/{id}/score", body)
+}
+
+// Schedules a match, and has both captains submit their lineups.
+fn line_up(day: Str, home: Club, home_players: [Int], away: Club, away_players: [Int]) -> Int {
+  id = add_match(day, home, away)
+  expect set_lineup(home.captain, id, home, home_players).status() == 200
+  expect set_lineup(away.captain, id, away, away_players).status() == 200
+  id
+}
+
+// The home team wins 2-1 on the court.
+fn play(day: Str, home: Club, home_players: [Int], away: Club, away_players: [Int]) -> Int {
+  id = line_up(day, home, home_players, away, away_players)
+  expect set_score(home.captain, id, 2, 1).status() == 200
+  id
+}
+
+// What the match counts as, for the home team and then the away one.
+fn endings(id: Int) -> (Text, Text) {
+  report = organizer().get("/matches/{id}")
+  (report.text_at("home.outcome.result"), report.text_at("away.outcome.result"))
+}
+
+test "a score needs both lineups, a winner, and match day to have come" {
+  with_server(() => {
+    League { aces, kings, digs, .. } = new_league()
+    id = add_match("2027-03-02", aces, kings)
+    _ = set_lineup(aces.captain, id, aces, [add_player("Ann", aces)])
+    expect set_score(aces.captain, id, 2, 0).text_at("code") == "too_early"
+    _ = move_match(id, "2027-03-01")
+    expect set_score(aces.captain, id, 2, 0).text_at("code") == "lineup_missing"
+
+    _ = set_lineup(organizer(), id, kings, [])
+    expect set_score(aces.captain, id, 1, 1).status() == 400
+    expect set_score(aces.captain, id, 4, 1).status() == 400
+    expect set_score(digs.captain, id, 2, 0).status() == 403
+    expect set_score(aces.captain, id, 2, 0).status() == 200
+    expect endings(id) == ("won", "forfeited")
+    expect move_match(id, "2027-03-02").text_at("code") == "too_early"
+    expect organizer().put("/rules", rules_body(7, 0, 3)).text_at("code") == "league_started"
+  })
+}
+
+test "only the organizer corrects a completed match" {
+  with_server(() => {
+    League { aces, kings, .. } = new_league()
+    (ann, cy, ringer) = (add_player("Ann", aces), add_player("Cy", kings), add_person("Ringer"))
+    id = play("2027-02-01", aces, [ann, ringer], kings, [cy])
+    expect endings(id) == ("forfeited", "won")
+    expect set_lineup(aces.captain, id, aces, [ann]).text_at("code") == "completed"
+    expect set_score(kings.captain, id, 1, 2).text_at("code") == "completed"
+    expect set_score(kings.captain, id, 2, 1).status() == 200
+    expect kings.captain.delete("/matches/{id}/score").status() == 403
+
+    expect set_lineup(organizer(), id, aces, [ann]).status() == 200
+      and endings(id) == ("won", "lost")
+    expect set_score(organizer(), id, 0, 2).status() == 200 and endings(id) == ("lost", "won")
+    expect organizer().delete("/matches/{id}/score").status() == 204
+    expect not organizer().get("/matches/{id}").contains("outcome")
+  })
+}
+
+test "a late score for an earlier match can tie a player, and forfeit a later one" {
+  with_server(() => {
+    League { aces, kings, digs, nets, .. } = new_league()
+    (bo, cy, di) = (add_player("Bo", digs), add_player("Cy", kings), add_player("Di", nets))
+    for day in ["2027-02-01", "2027-02-03"] { _ = play(day, aces, [bo], kings, [cy]) }
+    late = line_up("2027-02-02", aces, [bo], kings, [cy])
+    own = play("2027-02-04", digs, [bo], nets, [di])
+    expect endings(own) == ("won", "lost")
+
+    expect verdicts(set_score(kings.captain, late, 2, 0), "home") == ["borrowed"]
+    expect verdicts(digs.captain.get("/matches/{own}"), "home") == ["tied_to_stronger_division"]
+    expect endings(own) == ("forfeited", "won")
+  })
+}

@@ -1,17 +1,21 @@
-// Captains submit their lineups, and anyone in the league can see how a match is judged.
+// Captains submit their lineups and scores, and anyone in the league can see how a match is judged.
 import error
 import json { Json }
 import sql { Row }
 import server/db { Tx }
 import server/http { SignedIn }
 import server/verbs { Verbs }
-import ./access { Member }
+import ./access { Match, Member, Organizer }
+import ./dates
 import ./records
 import ./referee { Report }
+import ./results { Sets }
 
 pub fn add_routes(edit router: http.Router<Text>) {
   router.query("GET /matches/:id", show_match)
   router.change("PUT /matches/:id/lineups/:team_id", set_lineup)
+  router.change("PUT /matches/:id/score", set_score)
+  router.change("DELETE /matches/:id/score", remove_score)
 }
 
 fn report(edit tx: Tx, id: Int) -> Report {
@@ -31,11 +35,12 @@ data AppearanceRow is Row { match_id: Int, team_id: Int, person_id: Int }
 // A lineup with an ineligible player is still saved, since it's the record of who played.
 fn set_lineup(member: Member, edit tx: Tx, id: Int, team_id: Int, new: NewLineup) -> Report {
   team = access.act_for(member, team_id)
-  scheduled = error.found(records.sheet(edit tx, id)).scheduled
+  scheduled = error.found(tx.find<Match>(access.matches(), id))
   if team_id != scheduled.home_id and team_id != scheduled.away_id {
     fail error.not_found("that team isn't in this match")
   }
 
+  access.check_may_change(member, scheduled)
   known = tx.all<Int>("select id from {access.people()} where id = any({new.players})")
   error.check(
     known.size == new.players.size,
@@ -51,4 +56,36 @@ fn set_lineup(member: Member, edit tx: Tx, id: Int, team_id: Int, new: NewLineup
   }
 
   report(edit tx, id)
+}
+
+data Score is Json { home_sets: Sets, away_sets: Sets }
+  where home_sets != away_sets, "can't be a draw"
+
+fn set_score(member: Member, edit tx: Tx, id: Int, new: Score) -> Report {
+  sheet = error.found(records.sheet(edit tx, id))
+  scheduled = sheet.scheduled
+  to_score = access.match_to_score(member, scheduled)
+
+  // Both captains may report the match, and agreeing with the first isn't a correction.
+  scored = Match { ..scheduled, home_sets: new.home_sets, away_sets: new.away_sets }
+  if scored == scheduled { return report(edit tx, id) }
+
+  access.check_may_change(member, scheduled)
+  if scheduled.day > dates.today() {
+    fail error.conflict("match day hasn't come", code: "too_early")
+  }
+
+  if sheet.home_players is none or sheet.away_players is none {
+    fail error.conflict("a score needs both teams' lineups", code: "lineup_missing")
+  }
+
+  tx.save(to_score, scheduled, scored)
+  report(edit tx, id)
+}
+
+// The match goes back to being unplayed, and keeps its lineups.
+fn remove_score(organizer: Organizer, edit tx: Tx, id: Int) {
+  tx.must_change(
+    "update {access.matches_for(organizer)} set home_sets = null, away_sets = null where id = {id}"
+  )
 }

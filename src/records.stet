@@ -3,7 +3,7 @@ import sql { Row }
 import time { Date }
 import server/db { Tx }
 import ./access { Match }
-import ./career { Career, Spell, Team }
+import ./career { Appearance, Career, Spell, Team }
 import ./dates
 
 // A match, and the ids of who plays for each side. A lineup is none until it's been submitted.
@@ -38,6 +38,7 @@ pub fn sheet(edit tx: Tx, match_id: Int) -> Sheet? {
 
 data Employed is Row { person_id: Int, first_day: Date, last_day: Date? }
 data Listed is Row { person_id: Int, team_id: Int, tier: Int, first_day: Date, last_day: Date? }
+data Played is Row { person_id: Int, day: Date, tier: Int }
 
 // Returns a career for each of the ids, which may repeat.
 pub fn careers(edit tx: Tx, person_ids: [Int]) -> Map<Int, Frozen<Career>> {
@@ -60,6 +61,16 @@ pub fn careers(edit tx: Tx, person_ids: [Int]) -> Map<Int, Frozen<Career>> {
     edit person = found.get(row.person_id) else panic("only these people were asked for")
     team = Team { id: row.team_id, tier: row.tier }
     person.spells.push(Spell { team, period: dates.period(row.first_day, row.last_day) })
+  }
+
+  for row in tx.all<Played>("""
+    select appearance.person_id, league_match.day, division.tier from {access.appearances()}
+    join {access.matches()} on league_match.id = appearance.match_id
+    join {access.divisions()} on division.id = league_match.division_id
+    where appearance.person_id = any({ids}) and league_match.home_sets is not null
+    """) {
+    edit person = found.get(row.person_id) else panic("only these people were asked for")
+    person.appearances.push(Appearance { day: row.day.day_number(), tier: row.tier })
   }
 
   var frozen = Map<Int, Frozen<Career>>()

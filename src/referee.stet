@@ -6,9 +6,18 @@ import ./career { Career, Team }
 import ./eligibility { Fixture, Rules, Verdict }
 import ./league_rules
 import ./records { Sheet }
+import ./results { Completed, Outcome, Sets, Side }
 
 pub data Player is Json { person_id: Int, verdict: Verdict }
-pub data SideReport is Json { team_id: Int, players: List<Player>? }
+
+// `sets` is as it was played, and `outcome` is what the match counts as. Both come with the score.
+pub data SideReport is Json {
+  team_id: Int,
+  players: List<Player>?,
+  sets: Sets? = none,
+  outcome: Outcome? = none,
+}
+
 pub data Report is Json { id: Int, day: Date, home: SideReport, away: SideReport }
 
 // Returns a report for each sheet, in the same order.
@@ -30,12 +39,32 @@ pub fn fixture(sheet: Sheet, team_id: Int) -> Fixture {
 
 fn report(sheet: Sheet, careers: Map<Int, Frozen<Career>>, rules: Rules) -> Report {
   scheduled = sheet.scheduled
-  Report {
+  var judged = Report {
     id: scheduled.id,
     day: scheduled.day,
     home: side_report(sheet.home_players, fixture(sheet, scheduled.home_id), careers, rules),
     away: side_report(sheet.away_players, fixture(sheet, scheduled.away_id), careers, rules),
   }
+
+  judged.home.sets = scheduled.home_sets
+  judged.away.sets = scheduled.away_sets
+  if judged.completed() is some(Completed { home, away }) {
+    judged.home.outcome = results.outcome(home, away)
+    judged.away.outcome = results.outcome(away, home)
+  }
+
+  judged
+}
+
+// This is none until the match has a score.
+pub fn Report.completed(self) -> Completed? {
+  Completed { home: try @home.side(), away: try @away.side() }
+}
+
+fn SideReport.side(self) -> Side? {
+  sets = try @sets
+  players = @players else panic("the database only takes a score after both lineups")
+  Side { team_id: @team_id, verdicts: players.map(player => player.verdict), sets }
 }
 
 fn side_report(

@@ -44,11 +44,14 @@ fn add_match(organizer: Organizer, edit tx: Tx, new: NewMatch) -> Created<Match>
 data NewDay is Json { day: CalendarDay }
 
 fn move_match(organizer: Organizer, edit tx: Tx, id: Int, new: NewDay) -> Match {
-  error.found(
-    tx.execute_one<Match>(
-      "update {access.matches_for(organizer)} set day = {new.day} where id = {id} returning *"
-    )
-  )
+  scheduled = error.found(tx.find<Match>(access.matches(), id))
+  if scheduled.is_completed() and new.day > dates.today() {
+    fail error.conflict("a completed match can't be in the future", code: "too_early")
+  }
+
+  moved = Match { ..scheduled, day: new.day }
+  tx.save(access.matches_for(organizer), scheduled, moved)
+  moved
 }
 
 fn remove_match(organizer: Organizer, edit tx: Tx, id: Int) {
