@@ -11,6 +11,7 @@ import server/http
 import ./access { Role }
 import ./database
 import ./divisions
+import ./standings
 import ./matches
 import ./league_rules
 import ./schedule
@@ -26,6 +27,7 @@ fn add_routes(edit router: http.Router<Text>) {
   schedule.add_routes(edit router)
   league_rules.add_routes(edit router)
   matches.add_routes(edit router)
+  standings.add_routes(edit router)
   router.health("/healthz", () => true)
 }
 

@@ -4,7 +4,7 @@ import json
 import keys { FakeKeys }
 import tasks
 import server/db { Schema }
-import server/scenarios { Reply, TestClient, anonymous, as_user }
+import server/scenarios { Reply, TestClient, anonymous, as_user, kill, start }
 import server/test_db
 
 with scenarios
@@ -376,5 +376,63 @@ test "a late score for an earlier match can tie a player, and forfeit a later on
     expect verdicts(set_score(kings.captain, late, 2, 0), "home") == ["borrowed"]
     expect verdicts(digs.captain.get("/matches/{own}"), "home") == ["tied_to_stronger_division"]
     expect endings(own) == ("forfeited", "won")
+  })
+}
+
+// ## Standings
+
+// Each line is a place, a name, the matches played, won, lost and forfeited, and the points.
+fn standings_of(division: Int) -> List<Text> {
+  reply = organizer().get("/divisions/{division}/standings")
+  List.filled_by(reply.int_at("teams.size"), i => {
+    counts = ["played", "won", "lost", "forfeited", "points"].map(
+      field => "{reply.int_at("teams.{i}.record.{field}")}"
+    )
+    "{reply.int_at("teams.{i}.place")} {reply.text_at("teams.{i}.name")} {counts.join(" ")}"
+  })
+}
+
+test "each correction reaches the standings, and the match still counts once" {
+  with_server(() => {
+    League { premier, aces, kings, .. } = new_league()
+    (ann, cy) = (add_player("Ann", aces), add_player("Cy", kings))
+    _ = line_up("2027-02-02", aces, [ann], kings, [cy])
+    expect standings_of(premier) == ["1 Aces 0 0 0 0 0", "1 Kings 0 0 0 0 0"]
+
+    id = play("2027-02-01", aces, [ann], kings, [cy])
+    expect standings_of(premier) == ["1 Aces 1 1 0 0 2", "2 Kings 1 0 1 0 1"]
+    _ = employ(ann, "2020-01-01", "2027-01-31")
+    expect standings_of(premier) == ["1 Kings 1 1 0 0 2", "2 Aces 1 0 0 1 0"]
+    _ = set_rosters(cy, [spell(kings, "2027-02-02")])
+    expect standings_of(premier) == ["1 Aces 1 0 0 1 0", "1 Kings 1 0 0 1 0"]
+    _ = employ(ann, "2020-01-01", "2027-02-01")
+    expect standings_of(premier) == ["1 Aces 1 1 0 0 2", "2 Kings 1 0 0 1 0"]
+    _ = organizer().delete("/matches/{id}")
+    expect standings_of(premier) == ["1 Aces 0 0 0 0 0", "1 Kings 0 0 0 0 0"]
+  })
+}
+
+test "when both captains claim the win at once, one score stands and counts once" {
+  with_server(() => {
+    League { premier, aces, kings, .. } = new_league()
+    id = line_up("2027-03-01", aces, [add_player("Ann", aces)], kings, [add_player("Cy", kings)])
+    captains = [aces.captain, kings.captain]
+    statuses = tasks.map_index(2, i => set_score(captains[i], id, 2 - i, 1 + i).status())
+    expect statuses.sorted() == [200, 403]
+    (winner, loser) = if statuses[0] == 200 { ("Aces", "Kings") } else { ("Kings", "Aces") }
+    expect standings_of(premier) == ["1 {winner} 1 1 0 0 2", "2 {loser} 1 0 1 0 1"]
+  })
+}
+
+test "a score that's sent again after a lost reply counts once, and outlasts a restart" {
+  set_time_limit(120s)
+  with_server(() => {
+    League { premier, aces, kings, .. } = new_league()
+    id = line_up("2027-03-01", aces, [add_player("Ann", aces)], kings, [add_player("Cy", kings)])
+    _ = simulate(only: [:lost_reply], () => set_score(aces.captain, id, 2, 0))
+    expect set_score(aces.captain, id, 2, 0).status() == 200
+    kill()
+    start([])
+    expect standings_of(premier) == ["1 Aces 1 1 0 0 2", "2 Kings 1 0 1 0 1"]
   })
 }

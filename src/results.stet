@@ -109,6 +109,14 @@ pub fn record_of(team_id: Int, matches: [Completed]) -> Record {
   record
 }
 
+// Teams are ranked by points, and then by the difference in sets. Those that are level share a
+// place.
+pub fn place(record: Record, division: [Record]) -> Int {
+  1 + division.count(other => other.merit() > record.merit())
+}
+
+fn Record.merit(self) -> (Int, Int) { (@points, @sets_won - @sets_lost) }
+
 spec fn offends(team_id: Int, completed: Completed) -> Bool {
   (completed.home.team_id == team_id and not is_legal(completed.home))
     or (completed.away.team_id == team_id and not is_legal(completed.away))

@@ -32,3 +32,12 @@ test "a record adds up a team's own matches, at home and away" {
     == Record { played: 3, won: 1, lost: 1, forfeited: 1, sets_won: 2, sets_lost: 6, points: 3 }
   expect record_of(4, matches).played == 0
 }
+
+fn record(points: Int, sets_won: Int, sets_lost: Int) -> Record {
+  Record { played: 0, won: 0, lost: 0, forfeited: 0, sets_won, sets_lost, points }
+}
+
+test "places go by points and then sets, and level teams share one" {
+  division = [record(3, 2, 3), record(4, 1, 9), record(3, 4, 3), record(3, 3, 2)]
+  expect division.map(each => place(each, division)) == [4, 1, 2, 2]
+}

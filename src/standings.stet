@@ -1,0 +1,39 @@
+// A division's table. It's worked out afresh each time, so it always has the latest corrections.
+import error
+import json { Json }
+import sql { Row }
+import server/db { Tx }
+import server/http { SignedIn }
+import server/verbs { Verbs }
+import ./access { Division }
+import ./records
+import ./referee
+import ./results { Record }
+
+pub fn add_routes(edit router: http.Router<Text>) {
+  router.query("GET /divisions/:id/standings", show_standings)
+}
+
+data Entrant is Row { id: Int, name: Text }
+data Line is Json { place: Int, team_id: Int, name: Text, record: Record }
+data Standings is Json { teams: List<Line> }
+
+fn show_standings(_: SignedIn<Text>, edit tx: Tx, id: Int) -> Standings {
+  _ = error.found(tx.find<Division>(access.divisions(), id))
+  teams =
+    tx.all<Entrant>("select id, name from {access.teams()} where division_id = {id} order by name")
+  sheets =
+    records.sheets(edit tx, access.matches().where("division_id = {id} and home_sets is not null"))
+  completed =
+    referee.reports(edit tx, sheets).map(report => report.completed() else panic("it has a score"))
+
+  team_records = teams.map(team => results.record_of(team.id, completed))
+  lines = List.filled_by(teams.size, i => Line {
+    place: results.place(team_records[i], team_records),
+    team_id: teams[i].id,
+    name: teams[i].name,
+    record: team_records[i],
+  })
+
+  Standings { teams: lines.sorted_by(line => line.place) }
+}
