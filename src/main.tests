@@ -436,3 +436,65 @@ test "a score that's sent again after a lost reply counts once, and outlasts a r
     expect standings_of(premier) == ["1 Aces 1 1 0 0 2", "2 Kings 1 0 1 0 1"]
   })
 }
+
+// ## Transfers
+
+fn transfer_to(team: Club, person: Int, day: Str) -> Reply {
+  body = json.object().put("team_id", team.id).put("day", day).finish()
+  organizer().post("/people/{person}/transfers", body)
+}
+
+test "a transfer leaves earlier matches alone, and starts a wait" {
+  with_server(() => {
+    League { aces, kings, digs, nets, .. } = new_league()
+    (bo, cy, di) = (add_player("Bo", digs), add_player("Cy", kings), add_player("Di", nets))
+    earlier = play("2027-02-01", digs, [bo], nets, [di])
+    expect transfer_to(aces, bo, "2027-02-02").status() == 204
+    expect aces.captain.get("/people/{bo}/rosters").body
+      == history([spell(digs, "2020-01-01", "2027-02-01"), spell(aces, "2027-02-02")])
+
+    expect endings(earlier) == ("won", "lost")
+    expect endings(play("2027-02-08", aces, [bo], kings, [cy])) == ("forfeited", "won")
+    expect endings(play("2027-02-09", aces, [bo], kings, [cy])) == ("won", "lost")
+    expect transfer_to(aces, bo, "2027-03-01").text_at("code") == "already_on_team"
+    expect transfer_to(aces, bo, "2019-03-01").text_at("code") == "not_rostered"
+  })
+}
+
+test "a backdated transfer can't make a past appearance illegal, scored or not" {
+  with_server(() => {
+    League { aces, digs, nets, .. } = new_league()
+    (bo, di) = (add_player("Bo", digs), add_player("Di", nets))
+    scored = play("2027-02-01", digs, [bo], nets, [di])
+    _ = line_up("2027-02-15", digs, [bo], nets, [di])
+    upcoming = line_up("2027-03-08", digs, [bo], nets, [di])
+    for day in ["2027-01-01", "2027-02-01", "2027-02-15"] {
+      expect transfer_to(aces, bo, day).text_at("code") == "earlier_appearance"
+    }
+
+    expect endings(scored) == ("won", "lost") and roster_size(digs, "") == 1
+    expect transfer_to(aces, bo, "2027-02-16").status() == 204
+    expect verdicts(digs.captain.get("/matches/{upcoming}"), "home") == ["from_stronger_division"]
+  })
+}
+
+test "a transfer that was recorded late can lift a forfeit" {
+  with_server(() => {
+    League { aces, digs, nets, .. } = new_league()
+    ann = add_player("Ann", aces)
+    id = play("2027-02-01", digs, [ann], nets, [add_player("Di", nets)])
+    expect endings(id) == ("forfeited", "won")
+    expect transfer_to(digs, ann, "2027-01-01").status() == 204 and endings(id) == ("won", "lost")
+  })
+}
+
+test "a backdated transfer can't push teammates over the borrowing limit" {
+  with_server(() => {
+    League { aces, kings, digs, .. } = new_league()
+    cy = add_player("Cy", kings)
+    id = play("2027-02-01", aces, [cy, add_player("Bo", digs), add_player("Di", digs)], kings, [])
+    expect verdicts(aces.captain.get("/matches/{id}"), "home")
+      == ["from_opponent", "borrowed", "borrowed"]
+    expect transfer_to(digs, cy, "2027-01-01").text_at("code") == "earlier_appearance"
+  })
+}

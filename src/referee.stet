@@ -61,6 +61,16 @@ pub fn Report.completed(self) -> Completed? {
   Completed { home: try @home.side(), away: try @away.side() }
 }
 
+// `earlier` is a report on the same lineups, from before a change to the records.
+pub fn Report.bars_anyone_eligible_in(self, earlier: Report) -> Bool {
+  not Set.of(@eligible_ids()).has_all(Set.of(earlier.eligible_ids()))
+}
+
+fn Report.eligible_ids(self) -> List<Int> {
+  players = (@home.players else []) + (@away.players else [])
+  players.filter(player => player.verdict.is_eligible).map(player => player.person_id)
+}
+
 fn SideReport.side(self) -> Side? {
   sets = try @sets
   players = @players else panic("the database only takes a score after both lineups")

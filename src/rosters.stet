@@ -5,15 +5,21 @@ import sql { Row }
 import time { Date }
 import server/db { Tx }
 import server/http { SignedIn }
+import server/row
 import server/verbs { Verbs }
-import ./access { Organizer, Person, RosterRow, Team }
+import ./access { Division, Organizer, Person, RosterRow, Team }
 import ./dates { CalendarDay }
 import ./people
+import ./career { Spell }
+import ./records
+import ./referee
+import ./transfer
 
 pub fn add_routes(edit router: http.Router<Text>) {
   router.query("GET /teams/:id/roster", show_roster)
   router.query("GET /people/:id/rosters", show_history)
   router.change("PUT /people/:id/rosters", set_history)
+  router.change("POST /people/:id/transfers", add_transfer)
 }
 
 data OnDay is http.Query { on: CalendarDay? = none }
@@ -54,6 +60,51 @@ fn set_history(organizer: Organizer, edit tx: Tx, id: Int, new: History) {
   known = tx.all<Int>("select id from {access.teams()} where id = any({team_ids})")
   error.check(known.size == team_ids.size, "a spell's team_id isn't a team", code: "unknown_team")
   save(organizer, edit tx, id, new.spells)
+}
+
+data NewTransfer is Json { team_id: Int, day: CalendarDay }
+
+// `day` is the person's first on the new team's roster.
+fn add_transfer(organizer: Organizer, edit tx: Tx, id: Int, new: NewTransfer) {
+  people.check_exists(edit tx, id)
+  team = error.check_field("team_id", tx.find<Team>(access.teams(), new.team_id), "isn't a team")
+  division = row.required(tx.find<Division>(access.divisions(), team.division_id))
+  careers = records.careers(edit tx, [id])
+  person = careers.get(id) else panic("the career was asked for")
+  joining = career.Team { id: new.team_id, tier: division.tier }
+  spells = transfer.moved(person.spells, joining, new.day.day_number()) catch e {
+    fail match e {
+      :not_rostered =>
+        error.conflict("they have no roster to leave on that day", code: "not_rostered")
+      :already_on_team => error.conflict("they're already on that team", code: "already_on_team")
+    }
+  }
+
+  // A backdated transfer reaches matches that have been played. It can change the verdicts on the
+  // person's teammates too, through the borrowing limit, so whole lineups are compared.
+  played = records.sheets(edit tx, access.matches().where("""
+    day between {new.day} and {dates.today()} and id in (
+      select appearance.match_id from {access.appearances()} where appearance.person_id = {id})
+    """))
+
+  before = referee.reports(edit tx, played)
+  save(organizer, edit tx, id, spells.map(spell => listing(spell)))
+  for i, after in referee.reports(edit tx, played) {
+    if after.bars_anyone_eligible_in(before[i]) {
+      fail error.conflict(
+        "that would make an appearance in match {after.id} illegal, so date it after that match",
+        code: "earlier_appearance",
+      )
+    }
+  }
+}
+
+fn listing(spell: Spell) -> Listing {
+  Listing {
+    team_id: spell.team.id,
+    first_day: Date.from_day_number(spell.period.first),
+    last_day: spell.period.last.map(day => Date.from_day_number(day)),
+  }
 }
 
 fn save(organizer: Organizer, edit tx: Tx, person_id: Int, spells: [Listing]) {
