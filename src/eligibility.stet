@@ -79,6 +79,14 @@ pub fn judge_lineup(players: [Frozen<Career>], fixture: Fixture, rules: Rules) -
   verdicts.map(verdict => if verdict is :borrowed { Verdict.too_many_borrowed } else { verdict })
 }
 
+// Whether the team may borrow this person, in a lineup that keeps to the limit.
+pub fn may_borrow(person: Career, fixture: Fixture, rules: Rules) -> Bool {
+  claim result
+    == (may_play(person, fixture, rules) and is_guest(person, fixture) and rules.max_borrowed > 0)
+
+  rules.max_borrowed > 0 and judge_player(person, fixture, rules) is :borrowed
+}
+
 // ## The rules, as the claims state them
 
 spec fn may_play(person: Career, fixture: Fixture, rules: Rules) -> Bool {
@@ -124,4 +132,16 @@ pub proof fn a_tie_lasts(person: Career, tier: Int, tied_by: Day, fixture: Fixtu
   require fixture.day >= tied_by and fixture.team.tier > tier
 
   claim not judge_player(person, fixture, rules).is_eligible
+}
+
+// A captain who adds no more than the limit of borrowable people to their own eligible players has
+// a legal lineup.
+pub proof fn advice_is_safe(players: [Frozen<Career>], fixture: Fixture, rules: Rules) {
+  require every player in players {
+    may_borrow(player, fixture, rules) or judge_player(player, fixture, rules) is :own
+  }
+
+  require players.count(player => is_guest(player, fixture)) <= rules.max_borrowed
+
+  claim every verdict in judge_lineup(players, fixture, rules) { verdict.is_eligible }
 }

@@ -88,3 +88,9 @@ test "a third borrowed player makes all three ineligible" {
   expect judge_lineup([guest, own, guest, guest], fixture, rules)
     == [:too_many_borrowed, :own, :too_many_borrowed, :too_many_borrowed]
 }
+
+test "nobody may be borrowed in a league whose limit is 0" {
+  fixture = Fixture { day: 5, team: blocks, opponent_id: opponent.id }
+  expect may_borrow(employee([spell(digs, 0)]), fixture, rules)
+  expect not may_borrow(employee([spell(digs, 0)]), fixture, Rules { ..rules, max_borrowed: 0 })
+}

@@ -11,6 +11,7 @@ import server/http
 import ./access { Role }
 import ./database
 import ./divisions
+import ./borrowing
 import ./standings
 import ./matches
 import ./league_rules
@@ -28,6 +29,7 @@ fn add_routes(edit router: http.Router<Text>) {
   league_rules.add_routes(edit router)
   matches.add_routes(edit router)
   standings.add_routes(edit router)
+  borrowing.add_routes(edit router)
   router.health("/healthz", () => true)
 }
 

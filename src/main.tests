@@ -498,3 +498,52 @@ test "a backdated transfer can't push teammates over the borrowing limit" {
     expect transfer_to(digs, cy, "2027-01-01").text_at("code") == "earlier_appearance"
   })
 }
+
+// ## Borrowing
+
+fn borrowable(team: Club, query: Str = "") -> Reply {
+  team.captain.get("/teams/{team.id}/borrowable{query}")
+}
+
+fn names_for(advice: Reply, at: Int) -> List<Text> {
+  count = advice.int_at("matches.{at}.people.size")
+  List.filled_by(count, i => advice.text_at("matches.{at}.people.{i}.name"))
+}
+
+test "a captain is told whom they may borrow on each of next week's match days" {
+  with_server(() => {
+    League { aces, kings, digs, nets, .. } = new_league()
+    (_, _) = (add_player("Ann", aces), add_player("Cy", kings))
+    (bo, di, ed) = (add_player("Bo", digs), add_player("Di", nets), add_player("Ed", nets))
+    _ = employ(bo, "2020-01-01", "2027-03-08")
+    _ = transfer_to(digs, di, "2027-03-02")
+    for day in ["2027-03-07", "2027-03-08", "2027-03-15"] { _ = add_match(day, aces, kings) }
+    _ = set_lineup(kings.captain, add_match("2027-03-14", kings, aces), kings, [ed])
+
+    advice = borrowable(aces)
+    expect advice.text_at("week_of") == "2027-03-08" and advice.int_at("matches.size") == 2
+    expect names_for(advice, 0) == ["Bo", "Ed"] and names_for(advice, 1) == ["Di"]
+    expect names_for(borrowable(aces, "?week_of=2027-03-21"), 0) == ["Di", "Ed"]
+    for day in ["0001-01-01", "9999-12-31"] {
+      expect borrowable(aces, "?week_of={day}").int_at("matches.size") == 0
+    }
+
+    expect kings.captain.get("/teams/{aces.id}/borrowable").status() == 403
+  })
+}
+
+test "a captain is warned of a tie that an unscored match would bring" {
+  with_server(() => {
+    League { aces, kings, digs, nets, social, .. } = new_league()
+    (bo, spikes) = (add_player("Bo", digs), add_team("Spikes", social))
+    for day in ["2027-02-01", "2027-02-02"] { _ = play(day, aces, [bo], kings, []) }
+    (_, _) = (add_match("2027-03-09", nets, spikes), add_match("2027-03-09", aces, kings))
+    expect borrowable(aces).int_at("matches.0.people.0.play_ups") == 2
+    expect borrowable(nets).json_at("matches.0.people.0.may_be_tied_first") == "false"
+
+    third = line_up("2027-03-01", aces, [bo], kings, [])
+    expect borrowable(nets).json_at("matches.0.people.0.may_be_tied_first") == "true"
+    _ = set_score(aces.captain, third, 2, 0)
+    expect names_for(borrowable(nets), 0) == [] and names_for(borrowable(aces), 0) == ["Bo"]
+  })
+}

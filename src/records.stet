@@ -40,8 +40,15 @@ data Employed is Row { person_id: Int, first_day: Date, last_day: Date? }
 data Listed is Row { person_id: Int, team_id: Int, tier: Int, first_day: Date, last_day: Date? }
 data Played is Row { person_id: Int, day: Date, tier: Int }
 
+// Which lineups count as appearances. Verdicts only ever go by completed matches.
+pub type Counting = completed_matches | every_lineup
+
 // Returns a career for each of the ids, which may repeat.
-pub fn careers(edit tx: Tx, person_ids: [Int]) -> Map<Int, Frozen<Career>> {
+pub fn careers(
+  edit tx: Tx,
+  person_ids: [Int],
+  counting: Counting = :completed_matches,
+) -> Map<Int, Frozen<Career>> {
   var found = Map.of(person_ids, id => (id, Career {}))
   ids = found.keys()
 
@@ -67,7 +74,8 @@ pub fn careers(edit tx: Tx, person_ids: [Int]) -> Map<Int, Frozen<Career>> {
     select appearance.person_id, league_match.day, division.tier from {access.appearances()}
     join {access.matches()} on league_match.id = appearance.match_id
     join {access.divisions()} on division.id = league_match.division_id
-    where appearance.person_id = any({ids}) and league_match.home_sets is not null
+    where appearance.person_id = any({ids})
+      and (league_match.home_sets is not null or {counting is :every_lineup})
     """) {
     edit person = found.get(row.person_id) else panic("only these people were asked for")
     person.appearances.push(Appearance { day: row.day.day_number(), tier: row.tier })

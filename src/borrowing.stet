@@ -1,0 +1,114 @@
+// Tells a captain whom they may borrow for each of their team's matches in a week.
+import error
+import json { Json }
+import sql { Row }
+import time { Date }
+import server/db { Tx }
+import server/http
+import server/verbs { Verbs }
+import ./access { Member, Team }
+import ./career { Career }
+import ./dates { CalendarDay }
+import ./eligibility { Rules }
+import ./league_rules
+import ./records { Sheet }
+import ./referee
+
+pub fn add_routes(edit router: http.Router<Text>) {
+  router.query("GET /teams/:id/borrowable", show_borrowable)
+}
+
+// Any day of the week that's wanted, which runs from Monday. It's next week if that's left out.
+data Week is http.Query { week_of: CalendarDay? = none }
+
+data Candidate is Json {
+  person_id: Int,
+  name: Text,
+  team_id: Int,
+  // The matches that they've already played up in this division.
+  play_ups: Int,
+  // They're in earlier lineups that have no score yet, and those would tie them above this
+  // division.
+  may_be_tied_first: Bool,
+}
+
+data Choice is Json { match_id: Int, day: Date, opponent_id: Int, people: List<Candidate> }
+data Advice is Json { week_of: Date, max_borrowed: Int, matches: List<Choice> }
+
+data Named is Row { id: Int, name: Text }
+
+// `planned` is what the career will be if each lineup that they're in is played.
+data Prospect { id: Int, name: Text, career: Frozen<Career>, planned: Frozen<Career> }
+
+fn show_borrowable(member: Member, edit tx: Tx, id: Int, week: Week) -> Advice {
+  _ = access.act_for(member, id)
+  _ = error.found(tx.find<Team>(access.teams(), id))
+  day = week.week_of else dates.today().plus_days(7) else panic("today is before the year 9999")
+  monday = day.monday()
+
+  sheets = records.sheets(
+    edit tx,
+    access.matches().where(
+      "{id} in (home_id, away_id) and day between {monday} and {monday}::date + 6 and home_sets is null"
+    ),
+  )
+
+  rules = league_rules.load(edit tx)
+  rostered = prospects(edit tx, monday)
+  Advice {
+    week_of: monday,
+    max_borrowed: rules.max_borrowed,
+    matches: sheets.map(sheet => choice(sheet, id, rostered, rules)),
+  }
+}
+
+// Everyone who's on a roster at some time in the week, by name.
+fn prospects(edit tx: Tx, monday: Date) -> List<Prospect> {
+  people = tx.all<Named>("""
+    select id, name from {access.people()} where id in (
+      select person_id from {access.rosters()}
+      where first_day <= {monday}::date + 6 and (last_day is null or last_day >= {monday}))
+    order by name, id
+    """)
+
+  ids = people.map(person => person.id)
+  careers = records.careers(edit tx, ids)
+  planned = records.careers(edit tx, ids, :every_lineup)
+  people.map(person => Prospect {
+    id: person.id,
+    name: person.name,
+    career: careers.get(person.id) else panic("every career was read"),
+    planned: planned.get(person.id) else panic("every career was read"),
+  })
+}
+
+fn choice(sheet: Sheet, team_id: Int, rostered: [Prospect], rules: Rules) -> Choice {
+  fixture = referee.fixture(sheet, team_id)
+  opponents = if team_id == sheet.scheduled.home_id {
+    sheet.away_players
+  } else {
+    sheet.home_players
+  }
+
+  var people = List<Candidate>()
+  for person in rostered {
+    if opponents is some(taken) and taken.has(person.id) { continue }
+    if not eligibility.may_borrow(person.career, fixture, rules) { continue }
+
+    own = person.career.team_on(fixture.day) else panic("a borrowed player is on a roster")
+    people.push(Candidate {
+      person_id: person.id,
+      name: person.name,
+      team_id: own.id,
+      play_ups: person.career.play_ups(sheet.tier, fixture.day),
+      may_be_tied_first: not eligibility.may_borrow(person.planned, fixture, rules),
+    })
+  }
+
+  Choice {
+    match_id: sheet.scheduled.id,
+    day: sheet.scheduled.day,
+    opponent_id: fixture.opponent_id,
+    people,
+  }
+}
