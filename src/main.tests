@@ -547,3 +547,44 @@ test "a captain is warned of a tie that an unscored match would bring" {
     expect names_for(borrowable(nets), 0) == [] and names_for(borrowable(aces), 0) == ["Bo"]
   })
 }
+
+// ## Access
+
+test "a captain can use none of the organizer's routes, and a stranger none at all" {
+  with_server(() => {
+    League { aces, kings, .. } = new_league()
+    _ = play("2027-02-01", aces, [add_player("Ann", aces)], kings, [])
+    for route in [
+      "POST /divisions",
+      "PUT /divisions/1",
+      "POST /teams",
+      "PUT /teams/1",
+      "POST /teams/1/token",
+      "POST /people",
+      "PUT /people/1",
+      "GET /people/1/employment",
+      "PUT /people/1/employment",
+      "PUT /people/1/rosters",
+      "POST /people/1/transfers",
+      "PUT /rules",
+      "POST /matches",
+      "PUT /matches/1/day",
+      "DELETE /matches/1",
+      "DELETE /matches/1/score",
+    ] {
+      (method, rest) = route.cut(' ')
+      path = rest else panic("a route has a path")
+      expect aces.captain.call(method, path, "").status() == 403
+      expect anonymous().call(method, path, "").status() == 401
+    }
+
+    for path in [
+      "/divisions", "/divisions/1/standings", "/teams", "/teams/1/roster", "/teams/1/borrowable",
+      "/people", "/people/1/rosters", "/rules", "/matches", "/matches/1",
+    ] {
+      expect aces.captain.get(path).status() == 200
+      expect anonymous().get(path).status() == 401
+      expect with_token("stranger", "a token that was never issued").get(path).status() == 401
+    }
+  })
+}
