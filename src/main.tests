@@ -2,10 +2,13 @@
 // The clock starts on Monday 2027-03-01.
 import json
 import keys { FakeKeys }
+import random
 import tasks
 import server/db { Schema }
 import server/scenarios { Reply, TestClient, anonymous, as_user, kill, start }
 import server/test_db
+import ./eligibility
+import ./model { Entry, Game, Lineup, Model }
 
 with scenarios
 
@@ -586,5 +589,156 @@ test "a captain can use none of the organizer's routes, and a stranger none at a
       expect anonymous().get(path).status() == 401
       expect with_token("stranger", "a token that was never issued").get(path).status() == 401
     }
+  })
+}
+
+// ## The server against a plain model
+
+const season_people = 8
+
+// The model's season is in February, so all of it has passed. `people` and `clubs` are in the
+// model's order.
+data Season { model: Model, clubs: List<Club>, people: List<Int>, rng: random.Rng }
+
+fn date_of(day: Int) -> Text { "2027-02-{(day + 1).zero_pad(2)}" }
+
+fn new_season(seed: Int) -> Season {
+  numbers = rules_body(model.wait_days, model.max_borrowed, model.play_ups_to_tie)
+  expect organizer().put("/rules", numbers).status() == 200
+  for tier in 1..=3 {
+    expect add_division("Division {tier}", tier).int_at("id") == tier
+  }
+
+  blank = List.filled(model.days, Entry { is_employed: false, team: none, begins_spell: false })
+  var season = Season {
+    model: Model { diaries: List.filled(season_people, blank), games: [] },
+    clubs: List.filled_by(model.team_tiers.size, i => add_team("Team {i}", model.team_tiers[i])),
+    people: List.filled_by(season_people, i => add_person("Person {i}")),
+    rng: random.new(seed),
+  }
+
+  for person in 0..season_people { season.rewrite_history(person) }
+  season
+}
+
+// Gives the person new employment and two new spells, with a gap of up to a day between them.
+fn Season.rewrite_history(edit self, person: Int) {
+  (hired, left) = (@rng.below(2), model.days - 1 - @rng.below(2))
+  (cut, gap) = (@rng.below(model.days - 2), @rng.below(2))
+  (first, second) = (@rng.below(@clubs.size), @rng.below(@clubs.size))
+  @model.diaries[person] = List.filled_by(model.days, day => Entry {
+    is_employed: hired <= day <= left,
+    team: if day <= cut { first } else if day > cut + gap { second } else { none },
+    begins_spell: day == 0 or day == cut + gap + 1,
+  })
+
+  spells = [
+    spell(@clubs[first], date_of(0), date_of(cut)),
+    spell(@clubs[second], date_of(cut + gap + 1)),
+  ]
+  expect employ(@people[person], date_of(hired), date_of(left)).status() == 204
+  expect set_rosters(@people[person], spells).status() == 204
+}
+
+// Adds a match with its lineups, unless those teams already meet on the day that's drawn.
+fn Season.add_game(edit self) {
+  (home, day) = (@rng.below(@clubs.size), @rng.below(model.days))
+  var rivals = List.filled_by(@clubs.size, team => team)
+  rivals.retain(team => team != home and model.team_tiers[team] == model.team_tiers[home])
+  away = rivals[@rng.below(rivals.size)]
+  if @model.games.any(
+    game => game.day == day and game.sides.all(side => [home, away].has(side.team))
+  ) {
+    return
+  }
+
+  var order = List.filled_by(season_people, person => person)
+  @rng.shuffle(edit order)
+  (ours, theirs) = (copy order[..@rng.below(4)], copy order[4..5 + @rng.below(2)])
+  id = line_up(
+    date_of(day),
+    @clubs[home],
+    ours.map(person => @people[person]),
+    @clubs[away],
+    theirs.map(person => @people[person]),
+  )
+
+  sides: List<Lineup> = [
+    Lineup { team: home, players: ours },
+    Lineup { team: away, players: theirs },
+  ]
+  @model.games.push(Game { id, day, sides, sets: none })
+  if @rng.below(5) > 0 { @score(@model.games.size - 1) }
+}
+
+fn Season.score(edit self, at: Int) {
+  var sets: List<Int> = [2 + @rng.below(2), @rng.below(2)]
+  @rng.shuffle(edit sets)
+  expect set_score(organizer(), @model.games[at].id, sets[0], sets[1]).status() == 200
+  @model.games[at].sets = sets
+}
+
+fn Season.step(edit self) {
+  (person, at) = (@rng.below(season_people), @rng.below(@model.games.size))
+  match @rng.below(8) {
+    0 => @rewrite_history(person)
+    1 => @score(at)
+    2 => expect organizer().delete("/matches/{@model.games.remove(at).id}").status() == 204
+    3 | 4 => {
+      (team, day) = (@rng.below(@clubs.size), @rng.below(model.days))
+      status = transfer_to(@clubs[team], @people[person], date_of(day)).status()
+      expect status == if @model.transfer(person, team, day) { 204 } else { 409 }
+    }
+    else => @add_game()
+  }
+}
+
+fn Season.compare_standings(self) {
+  fields = ["played", "won", "lost", "forfeited", "sets_won", "sets_lost", "points"]
+  for tier in 1..=3 {
+    reply = organizer().get("/divisions/{tier}/standings")
+    expect reply.int_at("teams.size") == model.team_tiers.count(each => each == tier)
+    for i in 0..reply.int_at("teams.size") {
+      id = reply.int_at("teams.{i}.team_id")
+      team =
+        @clubs.find_where(club => club.id == id) else panic("the standings have a strange team")
+      expect fields.map(field => reply.int_at("teams.{i}.record.{field}")) == @model.record(team)
+    }
+  }
+}
+
+fn Season.compare_advice(self, game: Game) {
+  advice = borrowable(@clubs[game.sides[0].team], "?week_of={date_of(game.day)}")
+  ids = List.filled_by(advice.int_at("matches.size"), i => advice.int_at("matches.{i}.match_id"))
+  allowed = List.filled_by(season_people, person => person).filter(person => {
+    @model.verdict(person, game, 0) == "borrowed" and not game.sides[1].players.has(person)
+  })
+
+  at = ids.find(game.id) else panic("the advice leaves out a match")
+  expect names_for(advice, at) == allowed.map(person => "Person {person}")
+}
+
+test "verdicts, transfers, advice and standings agree with a plain model" {
+  set_time_limit(5m)
+  seed = each(1..=4)
+  with_server(() => {
+    var season = new_season(seed), seen = Set<Text>()
+    for _ in 0..25 { season.add_game() }
+    for _ in 0..4 {
+      for _ in 0..10 { season.step() }
+      season.compare_standings()
+      for game in season.model.games {
+        report = organizer().get("/matches/{game.id}")
+        for side, name in ["home", "away"] {
+          expect verdicts(report, name) == season.model.verdicts(game, side)
+          seen.extend(verdicts(report, name))
+        }
+
+        if game.sets is none { season.compare_advice(game) }
+      }
+    }
+
+    // The season was busy enough to reach every kind of verdict.
+    expect seen.size == eligibility.Verdict.all.size
   })
 }

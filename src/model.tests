@@ -1,0 +1,115 @@
+// A slow, plain league, written from SPEC.md and NOTES.md. It lives through a short season one day
+// at a time, and calls none of the server's code. People and teams are numbered from 0.
+
+pub const days = 12
+pub const wait_days = 2
+pub const max_borrowed = 1
+pub const play_ups_to_tie = 2
+pub const team_tiers: List<Int> = [1, 1, 2, 2, 3, 3, 3]
+
+// What the organizer has recorded about one person on one day.
+pub data Entry { is_employed: Bool, team: Int?, begins_spell: Bool }
+
+pub data Lineup { team: Int, players: List<Int> }
+pub data Game { id: Int, day: Int, sides: List<Lineup>, sets: List<Int>? }
+pub data Model { diaries: List<List<Entry>>, games: List<Game> }
+
+// The strongest tier that the person is tied to on the morning of `day`.
+fn Model.tied_to(self, person: Int, day: Int) -> Int? {
+  var counts = Map<Int, Int>(), tied = List<Int>()
+  for past in 0..day {
+    own = @diaries[person][past].team else continue
+    for game in @games.filter(game => game.day == past and game.sets is not none) {
+      tier = team_tiers[game.sides[0].team]
+      if tier < team_tiers[own] and game.sides.any(side => side.players.has(person)) {
+        counts.increment(tier)
+        if counts.get(tier) == play_ups_to_tie { tied.push(tier) }
+      }
+    }
+  }
+
+  tied.min()
+}
+
+pub fn Model.verdict(self, person: Int, game: Game, side: Int) -> Text {
+  (diary, team) = (@diaries[person], game.sides[side].team)
+  if not diary[game.day].is_employed { return "not_employed" }
+  own = diary[game.day].team else return "not_rostered"
+  for past in max(game.day - wait_days, 0)..game.day {
+    if diary[past].team is some(other) and other != own { return "transfer_wait" }
+  }
+
+  if @tied_to(person, game.day) is some(tier) and tier < team_tiers[team] {
+    return "tied_to_stronger_division"
+  }
+
+  if own == team { return "own" }
+  if team_tiers[own] < team_tiers[team] { return "from_stronger_division" }
+  if own == game.sides[1 - side].team { "from_opponent" } else { "borrowed" }
+}
+
+pub fn Model.verdicts(self, game: Game, side: Int) -> List<Text> {
+  var found = game.sides[side].players.sorted().map(person => @verdict(person, game, side))
+  if found.count(verdict => verdict == "borrowed") > max_borrowed {
+    for edit verdict in found {
+      if verdict == "borrowed" { verdict = "too_many_borrowed" }
+    }
+  }
+
+  found
+}
+
+fn is_legal(verdict: Str) -> Bool { verdict == "own" or verdict == "borrowed" }
+
+fn Model.forfeits(self, game: Game, side: Int) -> Bool {
+  game.sides[side].players.is_empty() or not @verdicts(game, side).all(each => is_legal(each))
+}
+
+// The matches played, won, lost and forfeited, the sets won and lost, and the points.
+pub fn Model.record(self, team: Int) -> List<Int> {
+  var totals = List.filled(7, 0)
+  for game in @games {
+    sets = game.sets else continue
+    side = game.sides.find_where(each => each.team == team) else continue
+    (own, other) = (sets[side], sets[1 - side])
+    counted = if @forfeits(game, side) {
+      [1, 0, 0, 1, 0, 3, 0]
+    } else if @forfeits(game, 1 - side) {
+      [1, 1, 0, 0, 3, 0, 2]
+    } else if own > other {
+      [1, 1, 0, 0, own, other, 2]
+    } else {
+      [1, 0, 1, 0, own, other, 1]
+    }
+
+    for i, n in counted { totals[i] += n }
+  }
+
+  totals
+}
+
+// Returns false, and changes nothing, if the transfer is refused.
+pub fn Model.transfer(edit self, person: Int, team: Int, day: Int) -> Bool {
+  entry = copy @diaries[person][day]
+  if entry.team is none or entry.team == team or entry.begins_spell { return false }
+
+  var after = copy self
+  for later in day..days {
+    edit next = after.diaries[person][later]
+    if next.team is none or next.begins_spell { break }
+    next.team = team
+    next.begins_spell = later == day
+  }
+
+  for game in @games {
+    for side in 0..2 {
+      (was, now) = (@verdicts(game, side), after.verdicts(game, side))
+      for i in 0..was.size {
+        if is_legal(was[i]) and not is_legal(now[i]) { return false }
+      }
+    }
+  }
+
+  self = after
+  true
+}
