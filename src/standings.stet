@@ -11,7 +11,10 @@ import ./referee
 import ./results { Record }
 
 pub fn add_routes(edit router: http.Router<Text>) {
-  router.query("GET /divisions/:id/standings", show_standings)
+  // This judges every match that the division has ever played, so it gets more time than most.
+  router.with(http.Options { cpu: 2s }, group => {
+    group.query("GET /divisions/:id/standings", show_standings)
+  })
 }
 
 data Entrant is Row { id: Int, name: Text }

@@ -1,0 +1,128 @@
+#!/usr/bin/env python3
+"""Plays years of a league through the built server, from several clients at once, and then sends
+the largest bodies that it allows. Set WEEKS and DIVISIONS to try a larger league."""
+import datetime
+import http.client
+import json
+import os
+import secrets
+import subprocess
+import threading
+import time
+from concurrent.futures import ThreadPoolExecutor
+
+WEEKS = int(os.environ.get("WEEKS", 100))
+DIVISIONS = int(os.environ.get("DIVISIONS", 2))
+TEAMS, ROSTER, MAX_BODY = 12, 10, 65536
+TOKEN = secrets.token_hex(16)
+NEXT_WEEK = datetime.datetime.now(datetime.timezone.utc).date() + datetime.timedelta(7)
+local = threading.local()
+
+
+def call(method, path, body=None, status=200):
+    if not hasattr(local, "connection"):
+        local.connection = http.client.HTTPConnection("127.0.0.1", int(os.environ["PORT"]))
+    headers = {"authorization": f"Bearer {TOKEN}", "content-type": "application/json"}
+    text = None if body is None else json.dumps(body, separators=(",", ":"))
+    local.connection.request(method, path, text, headers)
+    reply = local.connection.getresponse()
+    text = reply.read()
+    assert reply.status == status, (method, path, reply.status, text)
+    return json.loads(text) if text else None
+
+
+def timed(method, path, body=None, status=200):
+    start = time.monotonic()
+    reply = call(method, path, body, status)
+    print(f"{time.monotonic() - start:6.3f} s  {method} {path}", flush=True)
+    return reply
+
+
+def wait_for(server):
+    for _ in range(600):
+        assert server.poll() is None, "the server stopped"
+        try:
+            return call("GET", "/rules")
+        except OSError:
+            del local.connection
+            time.sleep(0.1)
+    raise TimeoutError("the server didn't start")
+
+
+def add_team(name, division):
+    team = call("POST", "/teams", {"name": name, "division_id": division}, 201)["id"]
+    players = [call("POST", "/people", {"name": f"{name} {n}"}, 201)["id"] for n in range(ROSTER)]
+    for person in players:
+        since = {"first_day": "1990-01-01"}
+        call("PUT", f"/people/{person}/employment", {"periods": [since]}, 204)
+        call("PUT", f"/people/{person}/rosters", {"spells": [{"team_id": team, **since}]}, 204)
+    return {"id": team, "players": players}
+
+
+def add_match(day, home, away):
+    body = {"day": str(day), "home_id": home["id"], "away_id": away["id"]}
+    return call("POST", "/matches", body, 201)["id"]
+
+
+def play_week(teams, week):
+    """The first team is always at home, and every home team wins."""
+    day = NEXT_WEEK - datetime.timedelta(7 * (week + 2))
+    for home, away in zip(teams[::2], teams[1::2]):
+        match = add_match(day, home, away)
+        for team in home, away:
+            call("PUT", f"/matches/{match}/lineups/{team['id']}", {"players": team["players"][:6]})
+        call("PUT", f"/matches/{match}/score", {"home_sets": 2, "away_sets": 1})
+
+
+def records(division):
+    lines = timed("GET", f"/divisions/{division}/standings")["teams"]
+    return {line["team_id"]: line["record"] for line in lines}
+
+
+def check_league():
+    league = {}
+    for tier in range(1, DIVISIONS + 1):
+        division = call("POST", "/divisions", {"name": f"D{tier}", "tier": tier}, 201)["id"]
+        league[division] = [add_team(f"T{tier}.{n}", division) for n in range(TEAMS)]
+    with ThreadPoolExecutor(4) as pool:
+        jobs = [pool.submit(play_week, teams, w) for teams in league.values() for w in range(WEEKS)]
+        for job in jobs:
+            job.result()
+
+    division, teams = next(iter(league.items()))
+    home, away = teams[:2]
+    found = records(division)
+    assert [found[team["id"]]["played"] for team in teams] == [WEEKS] * TEAMS
+    assert found[home["id"]]["won"] == WEEKS
+
+    match = add_match(NEXT_WEEK, home, away)
+    [advice] = timed("GET", f"/teams/{home['id']}/borrowable?week_of={NEXT_WEEK}")["matches"]
+    assert len(advice["people"]) == (DIVISIONS * TEAMS - 2) * ROSTER
+
+    star = home["players"][0]
+    transfer = {"team_id": away["id"], "day": "1991-01-01"}
+    assert timed("POST", f"/people/{star}/transfers", transfer, 409)["code"] == "earlier_appearance"
+
+    crowd = [person for team in teams for person in team["players"]]
+    timed("PUT", f"/matches/{match}/lineups/{home['id']}", {"players": crowd[:30]})
+    call("PUT", f"/matches/{match}/lineups/{home['id']}", {"players": crowd[:31]}, 400)
+
+    # Histories that nearly fill a request, and that end before the first match.
+    days = [str(datetime.date(1980, 1, 1) + datetime.timedelta(n)) for n in range(MAX_BODY // 52)]
+    periods = [{"first_day": day, "last_day": day} for day in days]
+    spells = [{"team_id": home["id"], **period} for period in periods[: MAX_BODY // 66]]
+    timed("PUT", f"/people/{star}/employment", {"periods": periods}, 204)
+    timed("PUT", f"/people/{star}/rosters", {"spells": spells}, 204)
+    found = records(division)
+    assert found[home["id"]]["forfeited"] == found[away["id"]]["won"] == WEEKS
+
+
+server = subprocess.Popen(
+    [os.environ["PROGRAM"]], env={**os.environ, "ORGANIZER_TOKEN": TOKEN}, stderr=open("log", "w")
+)
+try:
+    wait_for(server)
+    check_league()
+finally:
+    server.terminate()
+    server.wait()
