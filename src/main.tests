@@ -1,5 +1,6 @@
 // These tests run the real server beside an empty database, on a simulated network and clock.
 // The clock starts on Monday 2027-03-01.
+import error
 import json
 import keys { FakeKeys }
 import random
@@ -345,6 +346,21 @@ test "a score needs both lineups, a winner, and match day to have come" {
     expect endings(id) == ("won", "forfeited")
     expect move_match(id, "2027-03-02").text_at("code") == "too_early"
     expect organizer().put("/rules", rules_body(7, 0, 3)).text_at("code") == "league_started"
+  })
+}
+
+test "the database itself keeps both lineups of a completed match" {
+  with_server(() => {
+    League { aces, kings, .. } = new_league()
+    id = play("2027-02-01", aces, [add_player("Ann", aces)], kings, [])
+    with db.Pool = db.new_pool(), db.Db = test_db.of_scene() {
+      expect db.transaction(tx => tx.execute("delete from lineup")) fails error.Error {
+        status: 500,
+        ..,
+      }
+    }
+
+    expect endings(id) == ("won", "forfeited")
   })
 }
 
