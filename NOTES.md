@@ -43,3 +43,10 @@ SPEC.md is a brief. Each of these was decided as it says here, and the owner may
 - A match is completed by its score, which needs both lineups and can't come before match day.
   Either captain may give it. There are no draws.
 - Two teams meet once a day at most.
+- A transfer needs a roster spell that began before its day. The new spell ends when that one would
+  have.
+- "Past appearance", for a backdated transfer, means any lineup for today or earlier, scored or not.
+- Changing a division's tier, or the division of a team with no matches, is a correction: it applies
+  to past matches too.
+- A captain may send a completed match's score again, but not a different one.
+- Only the organizer sees employment dates. A captain sees just the verdicts that follow from them.

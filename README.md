@@ -1,3 +1,95 @@
 # Ringers in the Lunch League
 
-An HTTP service for a company volleyball league, which keeps its data in Postgres.
+An HTTP service for a company volleyball league, which keeps its data in Postgres. The organizer
+records employment, rosters and transfers, and captains submit lineups and scores. The service judges
+each appearance as of match day, turns ineligible players into forfeits, and tells captains whom they
+may borrow. Verdicts and standings are worked out on each request, so a correction reaches them at
+once. NOTES.md has the league's rules, and the questions that are open for the owner.
+
+## Running it
+`stet build` writes the program to tmp/main. It needs Postgres 14 or later, and creates its own tables.
+
+    export ORGANIZER_TOKEN=$(openssl rand -hex 16)
+    kit/bin/with-database tmp/main &
+
+That serves http://127.0.0.1:8080, on a development database. For a real one, set `DATABASE_URL` and
+run the program by itself. `HOST` and `PORT` say where it listens, and `HOSTS` lists its public names.
+
+Here the Aces win on the court, but their only player had left the company, so the Kings lead:
+
+    api() { curl -s -X "$1" "127.0.0.1:8080$2" -H "Authorization: Bearer $ORGANIZER_TOKEN" ${3:+--json "$3"}; echo; }
+    api POST /divisions '{"name": "Premier", "tier": 1}'
+    api POST /teams '{"name": "Aces", "division_id": 1}'
+    api POST /teams '{"name": "Kings", "division_id": 1}'
+    api POST /people '{"name": "Ann"}'
+    api POST /people '{"name": "Bo"}'
+    api PUT /people/1/employment '{"periods": [{"first_day": "2025-01-01", "last_day": "2026-10-31"}]}'
+    api PUT /people/2/employment '{"periods": [{"first_day": "2025-01-01"}]}'
+    api PUT /people/1/rosters '{"spells": [{"team_id": 1, "first_day": "2026-09-01"}]}'
+    api PUT /people/2/rosters '{"spells": [{"team_id": 2, "first_day": "2026-09-01"}]}'
+    api POST /matches '{"day": "2026-11-03", "home_id": 1, "away_id": 2}'
+    api PUT /matches/1/lineups/1 '{"players": [1]}'
+    api PUT /matches/1/lineups/2 '{"players": [2]}'
+    api PUT /matches/1/score '{"home_sets": 2, "away_sets": 0}'
+    api GET /divisions/1/standings
+
+## Routes
+Every route but `GET /healthz` needs a bearer token: the organizer's, or a captain's. The organizer may
+do whatever a captain may. A list gives `items`, and a `next` to pass as `?after=` if there are more.
+
+| Route | Who | Body or query |
+|-|-|-|
+| `GET /divisions`, `/teams`, `/people`, `/rules` | Any captain | |
+| `POST /divisions`, `PUT /divisions/:id` | Organizer | `name`, `tier` (1 is the strongest) |
+| `POST /teams`, `PUT /teams/:id` | Organizer | `name`, `division_id` |
+| `POST /teams/:id/token` | Organizer | Returns the captain's token, and ends the last one |
+| `POST /people`, `PUT /people/:id` | Organizer | `name` |
+| `GET`, `PUT /people/:id/employment` | Organizer | All their `periods`: `first_day`, optional `last_day` |
+| `PUT /people/:id/rosters` | Organizer | All their `spells`: `team_id`, `first_day`, optional `last_day` |
+| `GET /people/:id/rosters`, `/teams/:id/roster` | Any captain | The second takes `?on=DAY` |
+| `POST /people/:id/transfers` | Organizer | `team_id`, and `day`, their first on its roster |
+| `PUT /rules` | Organizer | `transfer_wait_days` (up to 366), `max_borrowed`, `play_ups_to_tie` |
+| `POST /matches` | Organizer | `day`, `home_id`, `away_id`, which share a division |
+| `PUT /matches/:id/day` | Organizer | `day` |
+| `DELETE /matches/:id`, `/matches/:id/score` | Organizer | |
+| `GET /matches` | Any captain | `?team_id=`, `?from=DAY` |
+| `GET /matches/:id` | Any captain | Returns each player's verdict, and each side's outcome |
+| `PUT /matches/:id/lineups/:team_id` | That team's captain | `players`, up to 30 people's ids |
+| `PUT /matches/:id/score` | Either team's captain | `home_sets`, `away_sets`, from 0 to 3 |
+| `GET /divisions/:id/standings` | Any captain | |
+| `GET /teams/:id/borrowable` | That team's captain | Next week, or `?week_of=DAY` |
+
+- **Verdicts.** `own` and `borrowed` are eligible. The others are `not_employed`, `not_rostered`,
+  `transfer_wait`, `tied_to_stronger_division`, `from_stronger_division`, `from_opponent` and
+  `too_many_borrowed`.
+- **Standings.** A win is 2 points, a loss 1 and a forfeit 0. A forfeit counts as 0-3 in sets, and as a
+  3-0 win for an opponent that didn't forfeit too. Teams are ranked by points and then by set
+  difference, and share a place if they're level.
+- **Borrowing.** The reply lists people for each of the team's unscored matches from Monday to Sunday,
+  and a lineup may have up to `max_borrowed` of them. `play_ups` is how often each has played up in
+  this division. `may_be_tied_first` warns that their earlier unscored matches would make them ineligible.
+
+## What's proved
+These hold for any records that the rules are given.
+- A player is eligible exactly when, on match day, they're employed, on a roster, past any transfer
+  wait, not tied to a stronger division, and either the team's own or lawfully borrowed within the limit.
+- A transfer doesn't change the person's verdict for any match before its day.
+- Someone who has played up too often is ineligible in every weaker division on every later day.
+- A side forfeits exactly when it fields an ineligible player or nobody, whatever its opponent did.
+  No team gains sets by its own offense, or loses any by its opponent's.
+- A team's record counts each of its completed matches once, as a win, a loss or a forfeit, and its
+  points follow from those.
+- A lineup of a team's own eligible players, and of borrowable people up to the limit, is all eligible.
+
+## What's checked at run time
+- Each transfer rejudges the person's past matches from its day on, and is refused if an eligible
+  player would become ineligible.
+- The database refuses overlapping rosters, a person in both lineups, a match across divisions or
+  entered twice, and a score without both lineups.
+
+## What's only tested
+Everything between the rules and the caller: reading the right records from the database, who may use
+each route, the borrowing list and its warning, which fault an ineligible player is shown, and the
+standings' set totals and order. The tests run the real server on Postgres, with racing captains, lost
+replies and a restart, and compare it with a plain model over random seasons. test/large-league.py
+drives the built program. With 480 people and 12,000 matches, a division's standings took under 0.4 s.
