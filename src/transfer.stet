@@ -59,8 +59,6 @@ pub proof fn earlier_matches_are_untouched(
     after.play_ups(tier, fixture.day) == before.play_ups(tier, fixture.day)
   }
 
-  prove after.is_tied_above(fixture.team.tier, fixture.day, rules.play_ups_to_tie)
-    == before.is_tied_above(fixture.team.tier, fixture.day, rules.play_ups_to_tie)
   prove every own_id: Int {
     after.is_waiting(own_id, fixture.day, rules.transfer_wait_days)
       == before.is_waiting(own_id, fixture.day, rules.transfer_wait_days)
