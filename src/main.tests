@@ -6,7 +6,7 @@ import keys { FakeKeys }
 import random
 import tasks
 import server/db { Schema }
-import server/scenarios { Reply, TestClient, anonymous, as_user, kill, start }
+import server/scenarios { Reply, TestClient, anonymous, as_user, kill, move_clock, start }
 import server/test_db
 import ./eligibility
 import ./model { Entry, Game, Lineup, Model }
@@ -349,6 +349,28 @@ test "a score needs both lineups, a winner, and match day to have come" {
   })
 }
 
+test "a completed match can be moved to today, and is judged as of then" {
+  with_server(() => {
+    League { aces, kings, .. } = new_league()
+    ann = add_player("Ann", aces)
+    id = play("2027-02-01", aces, [ann], kings, [add_player("Cy", kings)])
+    _ = employ(ann, "2020-01-01", "2027-02-28")
+    expect move_match(id, "2027-02-28").status() == 200 and endings(id) == ("won", "lost")
+    expect move_match(id, "2027-03-01").status() == 200 and endings(id) == ("forfeited", "won")
+  })
+}
+
+test "a match day begins at midnight in UTC" {
+  with_server(() => {
+    League { aces, kings, .. } = new_league()
+    id = line_up("2027-03-02", aces, [], kings, [])
+    move_clock(14h + 58m)
+    expect set_score(aces.captain, id, 2, 0).text_at("code") == "too_early"
+    move_clock(2m)
+    expect set_score(aces.captain, id, 2, 0).status() == 200
+  })
+}
+
 test "the database itself keeps both lineups of a completed match" {
   with_server(() => {
     League { aces, kings, .. } = new_league()
@@ -494,6 +516,46 @@ test "a backdated transfer can't make a past appearance illegal, scored or not" 
     expect endings(scored) == ("won", "lost") and roster_size(digs, "") == 1
     expect transfer_to(aces, bo, "2027-02-16").status() == 204
     expect verdicts(digs.captain.get("/matches/{upcoming}"), "home") == ["from_stronger_division"]
+  })
+}
+
+test "a transfer can't spoil today's match, scored or not, at home or away" {
+  (is_scored, at) = (each(false, true), each(0, 1))
+  with_server(() => {
+    League { aces, digs, nets, .. } = new_league()
+    players = [add_player("Bo", digs), add_player("Di", nets)]
+    id = line_up("2027-03-01", digs, [players[0]], nets, [players[1]])
+    if is_scored { expect set_score(digs.captain, id, 2, 1).status() == 200 }
+
+    judged = organizer().get("/matches/{id}")
+    for day in ["2027-02-28", "2027-03-01"] {
+      expect transfer_to(aces, players[at], day).text_at("code") == "earlier_appearance"
+    }
+
+    expect transfer_to(aces, players[at], "2027-03-02").status() == 204
+    expect organizer().get("/matches/{id}").body == judged.body
+  })
+}
+
+test "a lineup for tomorrow doesn't hold up a transfer" {
+  with_server(() => {
+    League { aces, digs, nets, .. } = new_league()
+    bo = add_player("Bo", digs)
+    id = line_up("2027-03-02", digs, [bo], nets, [])
+    expect transfer_to(aces, bo, "2027-03-01").status() == 204
+    expect verdicts(digs.captain.get("/matches/{id}"), "home") == ["transfer_wait"]
+  })
+}
+
+test "a backdated transfer can't turn old matches into a tie that spoils a later one" {
+  with_server(() => {
+    League { aces, kings, digs, nets, .. } = new_league()
+    ann = add_player("Ann", aces)
+    _ = set_rosters(ann, [spell(aces, "2020-01-01", "2027-01-31"), spell(digs, "2027-02-01")])
+    for day in ["2027-01-11", "2027-01-12", "2027-01-13"] { _ = play(day, aces, [ann], kings, []) }
+    later = play("2027-02-22", digs, [ann], nets, [add_player("Di", nets)])
+    expect transfer_to(digs, ann, "2027-01-01").contains("match {later} illegal")
+    expect endings(later) == ("won", "lost")
   })
 }
 
