@@ -586,6 +586,10 @@ fn borrowable(team: Club, query: Str = "") -> Reply {
   team.captain.get("/teams/{team.id}/borrowable{query}")
 }
 
+fn advised_matches(advice: Reply) -> List<Int> {
+  List.filled_by(advice.int_at("matches.size"), i => advice.int_at("matches.{i}.match_id"))
+}
+
 fn names_for(advice: Reply, at: Int) -> List<Text> {
   count = advice.int_at("matches.{at}.people.size")
   List.filled_by(count, i => advice.text_at("matches.{at}.people.{i}.name"))
@@ -610,6 +614,43 @@ test "a captain is told whom they may borrow on each of next week's match days" 
     }
 
     expect kings.captain.get("/teams/{aces.id}/borrowable").status() == 403
+  })
+}
+
+test "someone who's on a roster for just one day of the week can be borrowed on that day" {
+  with_server(() => {
+    League { aces, kings, digs, .. } = new_league()
+    for name, day in Map.of_pairs([("Mo", "08"), ("Wendy", "10"), ("Sunny", "14")]) {
+      date = "2027-03-{day}"
+      expect set_rosters(add_player(name, digs), [spell(digs, date, date)]).status() == 204
+      _ = add_match(date, aces, kings)
+    }
+
+    advice = borrowable(aces)
+    expect List.filled_by(3, at => names_for(advice, at)) == [["Mo"], ["Wendy"], ["Sunny"]]
+  })
+}
+
+test "advice is for the team's own matches, while they have no score" {
+  with_server(() => {
+    League { aces, kings, digs, nets, .. } = new_league()
+    scored = play("2027-03-01", aces, [], kings, [])
+    (unscored, _) = (add_match("2027-03-02", kings, aces), add_match("2027-03-02", digs, nets))
+    expect advised_matches(borrowable(aces, "?week_of=2027-03-01")) == [unscored]
+    _ = organizer().delete("/matches/{scored}/score")
+    expect advised_matches(borrowable(aces, "?week_of=2027-03-01")) == [scored, unscored]
+  })
+}
+
+test "next week begins on the coming Monday, whichever day it is now" {
+  with_server(() => {
+    League { aces, .. } = new_league()
+    for _ in 0..7 {
+      expect borrowable(aces).text_at("week_of") == "2027-03-08"
+      move_clock(24h)
+    }
+
+    expect borrowable(aces).text_at("week_of") == "2027-03-15"
   })
 }
 
@@ -785,15 +826,34 @@ fn Season.compare_standings(self) {
   }
 }
 
-fn Season.compare_advice(self, game: Game) {
-  advice = borrowable(@clubs[game.sides[0].team], "?week_of={date_of(game.day)}")
-  ids = List.filled_by(advice.int_at("matches.size"), i => advice.int_at("matches.{i}.match_id"))
-  allowed = List.filled_by(season_people, person => person).filter(person => {
-    @model.verdict(person, game, 0) == "borrowed" and not game.sides[1].players.has(person)
-  })
+fn Season.compare_advice(self, game: Game, side: Int) {
+  team = game.sides[side].team
+  advice = borrowable(@clubs[team], "?week_of={date_of(game.day)}")
+  ids = advised_matches(advice)
+  expect ids == @model.unscored_in_week(team, game.day)
+  expect advice.int_at("max_borrowed") == model.max_borrowed
 
   at = ids.find(game.id) else panic("the advice leaves out a match")
+  expect advice.text_at("matches.{at}.day") == date_of(game.day)
+  expect advice.int_at("matches.{at}.opponent_id") == @clubs[game.sides[1 - side].team].id
+
+  allowed = List.filled_by(season_people, person => person).filter(person => {
+    @model.verdict(person, game, side) == "borrowed"
+      and not game.sides[1 - side].players.has(person)
+  })
+
   expect names_for(advice, at) == allowed.map(person => "Person {person}")
+  all_scored = @model.with_every_game_scored()
+  for i, person in allowed {
+    path = "matches.{at}.people.{i}"
+    own = @model.diaries[person][game.day].team else panic("they were allowed")
+    expect advice.int_at("{path}.person_id") == @people[person]
+    expect advice.int_at("{path}.team_id") == @clubs[own].id
+    expect advice.int_at("{path}.play_ups")
+      == @model.play_ups(person, model.team_tiers[team], game.day)
+    expect advice.json_at("{path}.may_be_tied_first")
+      == "{all_scored.verdict(person, game, side) != "borrowed"}"
+  }
 }
 
 test "verdicts, transfers, advice and standings agree with a plain model" {
@@ -810,9 +870,8 @@ test "verdicts, transfers, advice and standings agree with a plain model" {
         for side, name in ["home", "away"] {
           expect verdicts(report, name) == season.model.verdicts(game, side)
           seen.extend(verdicts(report, name))
+          if game.sets is none { season.compare_advice(game, side) }
         }
-
-        if game.sets is none { season.compare_advice(game) }
       }
     }
 

@@ -88,6 +88,33 @@ pub fn Model.record(self, team: Int) -> List<Int> {
   totals
 }
 
+// The ids of the team's games that have no score, in the week of `day`. Day 0 is a Monday.
+pub fn Model.unscored_in_week(self, team: Int, day: Int) -> List<Int> {
+  @games
+    .filter(game => game.sets is none and game.day / 7 == day / 7)
+    .filter(game => game.sides.any(side => side.team == team))
+    .sorted_by(game => (game.day, game.id))
+    .map(game => game.id)
+}
+
+// How often the person has played up in this tier, by the morning of `day`.
+pub fn Model.play_ups(self, person: Int, tier: Int, day: Int) -> Int {
+  @games.count(game => {
+    own = @diaries[person][game.day].team else return false
+    game.sets is not none
+      and game.day < day
+      and team_tiers[game.sides[0].team] == tier
+      and team_tiers[own] > tier
+      and game.sides.any(side => side.players.has(person))
+  })
+}
+
+pub fn Model.with_every_game_scored(self) -> Model {
+  var scored = copy self
+  for edit game in scored.games { game.sets = [2, 0] }
+  scored
+}
+
 // Returns false, and changes nothing, if the transfer is refused.
 pub fn Model.transfer(edit self, person: Int, team: Int, day: Int) -> Bool {
   entry = copy @diaries[person][day]
