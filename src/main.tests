@@ -453,6 +453,19 @@ test "each correction reaches the standings, and the match still counts once" {
   })
 }
 
+test "teams on equal points are ranked by sets, and level ones are listed by name" {
+  with_server(() => {
+    League { social, digs, nets, .. } = new_league()
+    _ = add_team("Blocks", social)
+    expect standings_of(social) == ["1 Blocks 0 0 0 0 0", "1 Digs 0 0 0 0 0", "1 Nets 0 0 0 0 0"]
+
+    (bo, di) = (add_player("Bo", digs), add_player("Di", nets))
+    _ = play("2027-02-01", digs, [bo], nets, [di])
+    _ = set_score(nets.captain, line_up("2027-02-02", digs, [bo], nets, [di]), 0, 3)
+    expect standings_of(social) == ["1 Nets 2 1 1 0 3", "2 Digs 2 1 1 0 3", "3 Blocks 0 0 0 0 0"]
+  })
+}
+
 test "when both captains claim the win at once, one score stands and counts once" {
   with_server(() => {
     League { premier, aces, kings, .. } = new_league()

@@ -37,6 +37,9 @@ pub fn outcome(own: Side, other: Side) -> Outcome {
     result.sets_won == own.sets and result.sets_lost == other.sets
   }
 
+  claim if not is_legal(own) { result.sets_won == 0 and result.sets_lost == 3 }
+  claim if is_legal(own) and not is_legal(other) { result.sets_won == 3 and result.sets_lost == 0 }
+
   // A team never gains by its own offense, or loses by its opponent's.
   claim if not is_legal(own) { result.sets_won == 0 and result.sets_lost >= other.sets }
   claim if is_legal(own) {
@@ -82,6 +85,13 @@ pub fn record_of(team_id: Int, matches: [Completed]) -> Record {
   })
 
   claim result.points == 2 * result.won + result.lost
+  claim result.sets_won == matches.sum(each => {
+    sets_for(team_id, each.home, each.away) + sets_for(team_id, each.away, each.home)
+  })
+
+  claim result.sets_lost == matches.sum(each => {
+    sets_against(team_id, each.home, each.away) + sets_against(team_id, each.away, each.home)
+  })
 
   var record = Record {
     played: 0,
@@ -112,6 +122,8 @@ pub fn record_of(team_id: Int, matches: [Completed]) -> Record {
 // Teams are ranked by points, and then by the difference in sets. Those that are level share a
 // place.
 pub fn place(record: Record, division: [Record]) -> Int {
+  claim result == 1 + division.count(other => is_ahead(other, record))
+
   1 + division.count(other => other.merit() > record.merit())
 }
 
@@ -124,4 +136,20 @@ spec fn offends(team_id: Int, completed: Completed) -> Bool {
 
 spec fn beats(team_id: Int, own: Side, other: Side) -> Bool {
   own.team_id == team_id and is_legal(own) and (not is_legal(other) or own.sets > other.sets)
+}
+
+spec fn sets_for(team_id: Int, own: Side, other: Side) -> Int {
+  if own.team_id != team_id or not is_legal(own) { return 0 }
+  if is_legal(other) { own.sets } else { 3 }
+}
+
+spec fn sets_against(team_id: Int, own: Side, other: Side) -> Int {
+  if own.team_id != team_id { return 0 }
+  if not is_legal(own) { return 3 }
+  if is_legal(other) { other.sets } else { 0 }
+}
+
+pub spec fn is_ahead(a: Record, b: Record) -> Bool {
+  a.points > b.points
+    or (a.points == b.points and a.sets_won - a.sets_lost > b.sets_won - b.sets_lost)
 }

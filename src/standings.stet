@@ -8,7 +8,7 @@ import server/verbs { Verbs }
 import ./access { Division }
 import ./records
 import ./referee
-import ./results { Record }
+import ./results { Completed, Record }
 
 pub fn add_routes(edit router: http.Router<Text>) {
   // This judges every match that the division has ever played, so it gets more time than most.
@@ -30,6 +30,23 @@ fn show_standings(_: SignedIn<Text>, edit tx: Tx, id: Int) -> Standings {
   completed =
     referee.reports(edit tx, sheets).map(report => report.completed() else panic("it has a score"))
 
+  Standings { teams: ranked(teams, completed) }
+}
+
+fn ranked(teams: [Entrant], completed: [Completed]) -> List<Line> {
+  // Each team has one line, with its own name and record.
+  claim is_permutation(result.map(line => Entrant { id: line.team_id, name: line.name }), teams)
+  claim every line in result { line.record == results.record_of(line.team_id, completed) }
+
+  claim every line in result {
+    line.place == 1 + result.count(other => results.is_ahead(other.record, line.record))
+  }
+
+  // No team is listed below one that it's ahead of.
+  claim every i in 0..result.size {
+    every j in 0..i { not results.is_ahead(result[i].record, result[j].record) }
+  }
+
   team_records = teams.map(team => results.record_of(team.id, completed))
   lines = List.filled_by(teams.size, i => Line {
     place: results.place(team_records[i], team_records),
@@ -38,5 +55,21 @@ fn show_standings(_: SignedIn<Text>, edit tx: Tx, id: Int) -> Standings {
     record: team_records[i],
   })
 
-  Standings { teams: lines.sorted_by(line => line.place) }
+  prove lines.map(line => line.record) == team_records
+  prove every line in lines {
+    line.place == 1 + team_records.count(other => results.is_ahead(other, line.record))
+  }
+
+  prove every line in lines {
+    line.place == 1 + lines.count(other => results.is_ahead(other.record, line.record))
+  }
+
+  spec unsorted = lines
+  sorted = lines.sorted_by(line => line.place)
+  prove every line in sorted {
+    unsorted.count(other => results.is_ahead(other.record, line.record))
+      == sorted.count(other => results.is_ahead(other.record, line.record))
+  }
+
+  sorted
 }
