@@ -34,6 +34,7 @@ pub Verdict is Json
 pub fn judge_player(person: Career, fixture: Fixture, rules: Rules) -> Verdict {
   claim result.is_eligible == may_play(person, fixture, rules)
   claim if result.is_eligible { (result is :borrowed) == is_guest(person, fixture) }
+  claim result == player_verdict(person, fixture, rules)
 
   // No ringers: nobody from outside the company, and nobody on a stronger division's roster.
   claim if result.is_eligible {
@@ -72,6 +73,10 @@ pub fn judge_lineup(players: [Frozen<Career>], fixture: Fixture, rules: Rules) -
           and guests(players, fixture, rules) > rules.max_borrowed))
   }
 
+  claim every i in 0..players.size {
+    result[i] == lineup_verdict(players[i], players, fixture, rules)
+  }
+
   claim result.count(verdict => verdict is :borrowed) <= rules.max_borrowed
 
   verdicts = players.map(player => judge_player(player, fixture, rules))
@@ -89,25 +94,54 @@ pub fn may_borrow(person: Career, fixture: Fixture, rules: Rules) -> Bool {
 
 // ## The rules, as the claims state them
 
-spec fn may_play(person: Career, fixture: Fixture, rules: Rules) -> Bool {
+pub spec fn may_play(person: Career, fixture: Fixture, rules: Rules) -> Bool {
   own = person.team_on(fixture.day) else return false
   may_be_lent = own.tier >= fixture.team.tier and own.id != fixture.opponent_id
-  has_waited = every spell in person.spells {
-    if spell.team.id != own.id and spell.period.first < fixture.day {
-      spell.period.last is some(last) and fixture.day - last > rules.transfer_wait_days
-    }
+  person.is_employed(fixture.day)
+    and has_waited(person, own, fixture.day, rules)
+    and is_untied(person, fixture, rules)
+    and (own.id == fixture.team.id or may_be_lent)
+}
+
+// The first fault that applies, or else the kind of player that they are.
+pub spec fn player_verdict(person: Career, fixture: Fixture, rules: Rules) -> Verdict {
+  if may_play(person, fixture, rules) {
+    return if is_guest(person, fixture) { :borrowed } else { :own }
   }
 
-  is_untied = every past in person.appearances {
+  if not person.is_employed(fixture.day) { return :not_employed }
+  own = person.team_on(fixture.day) else return :not_rostered
+  if not has_waited(person, own, fixture.day, rules) { return :transfer_wait }
+  if not is_untied(person, fixture, rules) { return :tied_to_stronger_division }
+  if own.tier < fixture.team.tier { :from_stronger_division } else { :from_opponent }
+}
+
+// The verdict on `person`, who is one of the `lineup`.
+pub spec fn lineup_verdict(
+  person: Career,
+  lineup: [Frozen<Career>],
+  fixture: Fixture,
+  rules: Rules,
+) -> Verdict {
+  alone = player_verdict(person, fixture, rules)
+  is_over_limit = guests(lineup, fixture, rules) > rules.max_borrowed
+  if alone is :borrowed and is_over_limit { :too_many_borrowed } else { alone }
+}
+
+spec fn has_waited(person: Career, own: Team, day: Day, rules: Rules) -> Bool {
+  every spell in person.spells {
+    if spell.team.id != own.id and spell.period.first < day {
+      spell.period.last is some(last) and day - last > rules.transfer_wait_days
+    }
+  }
+}
+
+spec fn is_untied(person: Career, fixture: Fixture, rules: Rules) -> Bool {
+  every past in person.appearances {
     if past.tier < fixture.team.tier {
       times_played_up(person, past.tier, fixture.day) < rules.play_ups_to_tie
     }
   }
-
-  person.is_employed(fixture.day)
-    and has_waited
-    and is_untied
-    and (own.id == fixture.team.id or may_be_lent)
 }
 
 spec fn times_played_up(person: Career, tier: Int, before: Day) -> Int {

@@ -43,12 +43,11 @@ data Played is Row { person_id: Int, day: Date, tier: Int }
 // Which lineups count as appearances. Verdicts only ever go by completed matches.
 pub type Counting = completed_matches | every_lineup
 
+// By each person's id.
+pub type Careers = Map<Int, Frozen<Career>>
+
 // Returns a career for each of the ids, which may repeat.
-pub fn careers(
-  edit tx: Tx,
-  person_ids: [Int],
-  counting: Counting = :completed_matches,
-) -> Map<Int, Frozen<Career>> {
+pub fn careers(edit tx: Tx, person_ids: [Int], counting: Counting = :completed_matches) -> Careers {
   var found = Map.of(person_ids, id => (id, Career {}))
   ids = found.keys()
 

@@ -5,7 +5,7 @@ import server/db { Tx }
 import ./career { Career, Team }
 import ./eligibility { Fixture, Rules, Verdict }
 import ./league_rules
-import ./records { Sheet }
+import ./records { Careers, Sheet }
 import ./results { Completed, Outcome, Sets, Side }
 
 pub data Player is Json { person_id: Int, verdict: Verdict }
@@ -29,6 +29,9 @@ pub fn reports(edit tx: Tx, sheets: [Sheet]) -> List<Report> {
 
 // Returns the match from the side of `team_id`, which is one of its two teams.
 pub fn fixture(sheet: Sheet, team_id: Int) -> Fixture {
+  claim if team_id == sheet.scheduled.home_id { result == at_home(sheet) }
+  claim if team_id == sheet.scheduled.away_id { result == away_from_home(sheet) }
+
   scheduled = sheet.scheduled
   Fixture {
     day: scheduled.day.day_number(),
@@ -37,7 +40,19 @@ pub fn fixture(sheet: Sheet, team_id: Int) -> Fixture {
   }
 }
 
-fn report(sheet: Sheet, careers: Map<Int, Frozen<Career>>, rules: Rules) -> Report {
+pub fn report(sheet: Sheet, careers: Careers, rules: Rules) -> Report {
+  claim result.id == sheet.scheduled.id and result.day == sheet.scheduled.day
+  claim result.home.team_id == sheet.scheduled.home_id
+  claim result.away.team_id == sheet.scheduled.away_id
+  claim result.home.sets == sheet.scheduled.home_sets
+  claim result.away.sets == sheet.scheduled.away_sets
+
+  // Each side's own lineup is judged, against the other team, on the match's day.
+  claim is_judged(result.home.players, sheet.home_players, at_home(sheet), careers, rules)
+  claim is_judged(result.away.players, sheet.away_players, away_from_home(sheet), careers, rules)
+
+  claim has_outcome(result.home, result.away) and has_outcome(result.away, result.home)
+
   scheduled = sheet.scheduled
   var judged = Report {
     id: scheduled.id,
@@ -58,6 +73,9 @@ fn report(sheet: Sheet, careers: Map<Int, Frozen<Career>>, rules: Rules) -> Repo
 
 // This is none until the match has a score.
 pub fn Report.completed(self) -> Completed? {
+  claim (result is none) == (@home.sets is none or @away.sets is none)
+  claim if result is some(played) { is_side(played.home, @home) and is_side(played.away, @away) }
+
   Completed { home: try @home.side(), away: try @away.side() }
 }
 
@@ -77,15 +95,71 @@ fn SideReport.side(self) -> Side? {
   Side { team_id: @team_id, verdicts: players.map(player => player.verdict), sets }
 }
 
-fn side_report(
-  lineup: List<Int>?,
-  side: Fixture,
-  careers: Map<Int, Frozen<Career>>,
-  rules: Rules,
-) -> SideReport {
+fn side_report(lineup: List<Int>?, side: Fixture, careers: Careers, rules: Rules) -> SideReport {
+  claim is_judged(result.players, lineup, side, careers, rules)
+
   ids = lineup else return SideReport { team_id: side.team.id, players: none }
   fielded = ids.map(id => careers.get(id) else panic("every player's career was read"))
   verdicts = eligibility.judge_lineup(fielded, side, rules)
   players = List.filled_by(ids.size, i => Player { person_id: ids[i], verdict: verdicts[i] })
   SideReport { team_id: side.team.id, players }
+}
+
+// ## What a report should say, as the claims state it
+
+pub spec fn at_home(sheet: Sheet) -> Fixture {
+  Fixture {
+    day: sheet.scheduled.day.day_number(),
+    team: Team { id: sheet.scheduled.home_id, tier: sheet.tier },
+    opponent_id: sheet.scheduled.away_id,
+  }
+}
+
+pub spec fn away_from_home(sheet: Sheet) -> Fixture {
+  Fixture {
+    day: sheet.scheduled.day.day_number(),
+    team: Team { id: sheet.scheduled.away_id, tier: sheet.tier },
+    opponent_id: sheet.scheduled.home_id,
+  }
+}
+
+spec fn is_judged(
+  judged: List<Player>?,
+  lineup: List<Int>?,
+  side: Fixture,
+  careers: Careers,
+  rules: Rules,
+) -> Bool {
+  ids = lineup else return judged is none
+  players = judged else return false
+  fielded = ids.map(id => careers.get(id) else Frozen.of(Career {}))
+  players.size == ids.size and every i in 0..ids.size {
+    players[i].person_id == ids[i]
+      and players[i].verdict == eligibility.lineup_verdict(fielded[i], fielded, side, rules)
+  }
+}
+
+spec fn is_side(side: Side, reported: SideReport) -> Bool {
+  side.team_id == reported.team_id
+    and reported.sets == some(side.sets)
+    and (reported.players is some(players) and side.verdicts == players.map(each => each.verdict))
+}
+
+spec fn fields_legally(side: SideReport) -> Bool {
+  side.players is some(players)
+    and players.size > 0
+    and every player in players { player.verdict.is_eligible }
+}
+
+spec fn has_outcome(own: SideReport, other: SideReport) -> Bool {
+  won = own.sets else return own.outcome is none
+  lost = other.sets else return own.outcome is none
+  own.outcome
+    == if not fields_legally(own) {
+      Outcome { result: :forfeited, sets_won: 0, sets_lost: 3 }
+    } else if not fields_legally(other) {
+      Outcome { result: :won, sets_won: 3, sets_lost: 0 }
+    } else {
+      Outcome { result: if won > lost { :won } else { :lost }, sets_won: won, sets_lost: lost }
+    }
 }
