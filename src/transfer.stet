@@ -14,6 +14,29 @@ pub fn moved(spells: [Spell], team: Team, day: Day) -> List<Spell> {
     any spell in result { spell.team == team and spell.period.first == day }
   }
 
+  // The other spells are kept as they were, and just one is added.
+  claim if succeeds {
+    result.size == spells.size + 1 and every i, spell in spells {
+      if not spell.period.covers(day) { result[i] == spell }
+    }
+  }
+
+  claim if succeeds and are_apart(spells) { are_apart(result) }
+
+  // The person is on the new team for the rest of the spell that they left. No other day changes.
+  claim if succeeds and are_apart(spells) {
+    every id: Int {
+      every on: Day {
+        is_on(result, id, on)
+          == if on >= day and is_same_spell(spells, day, on) {
+            id == team.id
+          } else {
+            is_on(spells, id, on)
+          }
+      }
+    }
+  }
+
   current = spells.first_where(spell => is_split(spell, day)) else fail Refusal.not_rostered
   if current.team.id == team.id { fail Refusal.already_on_team }
 
@@ -31,6 +54,29 @@ fn ended_before(spell: Spell, day: Day) -> Spell {
   if not is_split(spell, day) { return spell }
   Spell { team: spell.team, period: Period { first: spell.period.first, last: day - 1 } }
 }
+
+// ## What the claims say of spells
+
+// No two of them share a day.
+spec fn are_apart(spells: [Spell]) -> Bool {
+  every i in 0..spells.size {
+    every j in 0..i {
+      is_before(spells[i].period, spells[j].period) or is_before(spells[j].period, spells[i].period)
+    }
+  }
+}
+
+spec fn is_before(a: Period, b: Period) -> Bool { a.last is some(last) and last < b.first }
+
+spec fn is_on(spells: [Spell], team_id: Int, day: Day) -> Bool {
+  any spell in spells { spell.team.id == team_id and spell.period.covers(day) }
+}
+
+spec fn is_same_spell(spells: [Spell], a: Day, b: Day) -> Bool {
+  any spell in spells { spell.period.covers(a) and spell.period.covers(b) }
+}
+
+// ## A transfer and the matches before it
 
 // A person's verdict for any match before a transfer's day is the same with the transfer as
 // without.
