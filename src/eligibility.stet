@@ -156,7 +156,7 @@ spec fn is_guest(person: Career, fixture: Fixture) -> Bool {
   person.team_on(fixture.day) is some(own) and own.id != fixture.team.id
 }
 
-spec fn guests(players: [Frozen<Career>], fixture: Fixture, rules: Rules) -> Int {
+pub spec fn guests(players: [Frozen<Career>], fixture: Fixture, rules: Rules) -> Int {
   players.count(player => may_play(player, fixture, rules) and is_guest(player, fixture))
 }
 

@@ -1,4 +1,6 @@
 // Judges recorded matches by the records as they are now.
+part proofs/referee
+
 import json { Json }
 import time { Date }
 import server/db { Tx }
@@ -81,10 +83,14 @@ pub fn Report.completed(self) -> Completed? {
 
 // `earlier` is a report on the same lineups, from before a change to the records.
 pub fn Report.bars_anyone_eligible_in(self, earlier: Report) -> Bool {
+  claim result == any id: Int { is_eligible_in(earlier, id) and not is_eligible_in(self, id) }
+
   not Set.of(@eligible_ids()).has_all(Set.of(earlier.eligible_ids()))
 }
 
 fn Report.eligible_ids(self) -> List<Int> {
+  claim every id: Int { result.has(id) == is_eligible_in(self, id) }
+
   players = (@home.players else []) + (@away.players else [])
   players.filter(player => player.verdict.is_eligible).map(player => player.person_id)
 }
@@ -132,11 +138,19 @@ spec fn is_judged(
 ) -> Bool {
   ids = lineup else return judged is none
   players = judged else return false
-  fielded = ids.map(id => careers.get(id) else Frozen.of(Career {}))
+  fielded = careers_of(ids, careers)
   players.size == ids.size and every i in 0..ids.size {
     players[i].person_id == ids[i]
       and players[i].verdict == eligibility.lineup_verdict(fielded[i], fielded, side, rules)
   }
+}
+
+spec fn career_of(id: Int, careers: Careers) -> Frozen<Career> {
+  careers.get(id) else Frozen.of(Career {})
+}
+
+spec fn careers_of(ids: [Int], careers: Careers) -> [Frozen<Career>] {
+  ids.map(id => career_of(id, careers))
 }
 
 spec fn is_side(side: Side, reported: SideReport) -> Bool {
@@ -162,4 +176,12 @@ spec fn has_outcome(own: SideReport, other: SideReport) -> Bool {
     } else {
       Outcome { result: if won > lost { :won } else { :lost }, sets_won: won, sets_lost: lost }
     }
+}
+
+spec fn is_eligible_in(judged: Report, id: Int) -> Bool {
+  is_eligible_for(judged.home, id) or is_eligible_for(judged.away, id)
+}
+
+spec fn is_eligible_for(side: SideReport, id: Int) -> Bool {
+  any player in side.players else [] { player.person_id == id and player.verdict.is_eligible }
 }

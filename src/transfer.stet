@@ -1,6 +1,8 @@
 // Moving a person from one roster to another.
 import ./career { Career, Day, Period, Spell, Team }
 import ./eligibility { Fixture, Rules }
+import ./records { Careers, Sheet }
+import ./referee
 
 pub type Refusal = not_rostered | already_on_team
 
@@ -77,6 +79,43 @@ spec fn is_same_spell(spells: [Spell], a: Day, b: Day) -> Bool {
 }
 
 // ## A transfer and the matches before it
+
+// A transfer changes nothing in the report on a match that's before its day, or that the person
+// isn't in: not their verdict, nor a teammate's, nor either side's outcome. So only the other
+// matches have to be judged again when a transfer is recorded.
+pub proof fn other_reports_are_untouched(
+  before: Careers,
+  after: Careers,
+  person_id: Int,
+  team: Team,
+  day: Day,
+  sheet: Sheet,
+  rules: Rules,
+) {
+  require every id: Int {
+    if id != person_id { after.get(id) == before.get(id) }
+  }
+
+  require before.get(person_id) is some(was)
+    and after.get(person_id) is some(now)
+    and now.employment == was.employment
+    and now.appearances == was.appearances
+    and now.spells == moved(was.spells, team, day)
+  require sheet.scheduled.day.day_number() < day or not sheet.players().has(person_id)
+  require referee.report(sheet, before, rules) returns _
+    and referee.report(sheet, after, rules) returns _
+
+  claim referee.report(sheet, after, rules) == referee.report(sheet, before, rules)
+
+  was = before.get(person_id) else return
+  now = after.get(person_id) else return
+  if sheet.scheduled.day.day_number() < day {
+    earlier_matches_are_untouched(was, now, team, day, referee.at_home(sheet), rules)
+    earlier_matches_are_untouched(was, now, team, day, referee.away_from_home(sheet), rules)
+  }
+
+  referee.goes_by_each_verdict(sheet, before, after, rules)
+}
 
 // A person's verdict for any match before a transfer's day is the same with the transfer as
 // without.
