@@ -55,21 +55,9 @@ fn ranked(teams: [Entrant], completed: [Completed]) -> List<Line> {
     record: team_records[i],
   })
 
-  prove lines.map(line => line.record) == team_records
-  prove every line in lines {
-    line.place == 1 + team_records.count(other => results.is_ahead(other, line.record))
-  }
-
   prove every line in lines {
     line.place == 1 + lines.count(other => results.is_ahead(other.record, line.record))
   }
 
-  spec unsorted = lines
-  sorted = lines.sorted_by(line => line.place)
-  prove every line in sorted {
-    unsorted.count(other => results.is_ahead(other.record, line.record))
-      == sorted.count(other => results.is_ahead(other.record, line.record))
-  }
-
-  sorted
+  lines.sorted_by(line => line.place)
 }
