@@ -1,4 +1,6 @@
 // Tells a captain whom they may borrow for each of their team's matches in a week.
+part proofs/borrowing
+
 import error
 import json { Json }
 import sql { Row }
@@ -9,9 +11,9 @@ import server/verbs { Verbs }
 import ./access { Member, Team }
 import ./career { Career }
 import ./dates { CalendarDay }
-import ./eligibility { Rules }
+import ./eligibility { Fixture, Rules }
 import ./league_rules
-import ./records { Sheet }
+import ./records { Careers, Sheet }
 import ./referee
 
 pub fn add_routes(edit router: http.Router<Text>) {
@@ -83,6 +85,21 @@ fn prospects(edit tx: Tx, monday: Date) -> List<Prospect> {
 }
 
 fn choice(sheet: Sheet, team_id: Int, rostered: [Prospect], rules: Rules) -> Choice {
+  spec side = referee.fixture(sheet, team_id)
+  claim result.match_id == sheet.scheduled.id and result.day == sheet.scheduled.day
+  claim result.opponent_id == side.opponent_id
+
+  // It lists everyone whom the team may borrow, and nobody else.
+  claim result.people.map(listed => listed.person_id)
+    == rostered
+      .filter(person => is_available(person, sheet, team_id, rules))
+      .map(person => person.id)
+  claim every listed in result.people {
+    any person in rostered {
+      is_available(person, sheet, team_id, rules) and describes(listed, person, side, rules)
+    }
+  }
+
   fixture = referee.fixture(sheet, team_id)
   opponents = if team_id == sheet.scheduled.home_id {
     sheet.away_players
@@ -111,4 +128,25 @@ fn choice(sheet: Sheet, team_id: Int, rostered: [Prospect], rules: Rules) -> Cho
     opponent_id: fixture.opponent_id,
     people,
   }
+}
+
+// ## What the list should say, as the claims state it
+
+spec fn is_available(person: Prospect, sheet: Sheet, team_id: Int, rules: Rules) -> Bool {
+  side = referee.fixture(sheet, team_id)
+  is_at_home = team_id == sheet.scheduled.home_id
+  opponents = if is_at_home { sheet.away_players } else { sheet.home_players }
+  eligibility.may_play(person.career, side, rules)
+    and eligibility.is_guest(person.career, side)
+    and rules.max_borrowed > 0
+    and not (opponents else []).has(person.id)
+}
+
+spec fn describes(listed: Candidate, person: Prospect, side: Fixture, rules: Rules) -> Bool {
+  listed.person_id == person.id
+    and listed.name == person.name
+    and person.career.team_on(side.day)?.id == listed.team_id
+    and listed.play_ups == eligibility.times_played_up(person.career, side.team.tier, side.day)
+    and listed.may_be_tied_first
+      == (eligibility.player_verdict(person.planned, side, rules) != :borrowed)
 }

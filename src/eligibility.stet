@@ -144,7 +144,7 @@ spec fn is_untied(person: Career, fixture: Fixture, rules: Rules) -> Bool {
   }
 }
 
-spec fn times_played_up(person: Career, tier: Int, before: Day) -> Int {
+pub spec fn times_played_up(person: Career, tier: Int, before: Day) -> Int {
   person.appearances.count(past => {
     past.day < before
       and past.tier == tier
@@ -152,7 +152,7 @@ spec fn times_played_up(person: Career, tier: Int, before: Day) -> Int {
   })
 }
 
-spec fn is_guest(person: Career, fixture: Fixture) -> Bool {
+pub spec fn is_guest(person: Career, fixture: Fixture) -> Bool {
   person.team_on(fixture.day) is some(own) and own.id != fixture.team.id
 }
 

@@ -149,7 +149,7 @@ spec fn career_of(id: Int, careers: Careers) -> Frozen<Career> {
   careers.get(id) else Frozen.of(Career {})
 }
 
-spec fn careers_of(ids: [Int], careers: Careers) -> [Frozen<Career>] {
+pub spec fn careers_of(ids: [Int], careers: Careers) -> [Frozen<Career>] {
   ids.map(id => career_of(id, careers))
 }
 
