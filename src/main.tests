@@ -683,6 +683,104 @@ test "a captain is warned of a tie that an unscored match would bring" {
   })
 }
 
+// ## Races
+
+// Sends both requests at once. The test is run again for each order of the server's work.
+fn race(first: concurrent fn() -> Reply, second: concurrent fn() -> Reply) -> (Reply, Reply) {
+  simulate(only: [], () => tasks.all(first, second))
+}
+
+test "a transfer that races a lineup can't spoil an appearance that was reported legal" {
+  set_time_limit(120s)
+  with_server(() => {
+    League { aces, digs, nets, .. } = new_league()
+    (bo, id) = (add_player("Bo", digs), add_match("2027-03-01", digs, nets))
+    (moved, named) = race(
+      () => transfer_to(aces, bo, "2027-03-01"),
+      () => set_lineup(digs.captain, id, digs, [bo]),
+    )
+
+    if moved.status() == 204 {
+      expect verdicts(named, "home") == ["transfer_wait"]
+    } else {
+      expect moved.text_at("code") == "earlier_appearance" and verdicts(named, "home") == ["own"]
+    }
+
+    expect organizer().get("/matches/{id}").body == named.body
+  })
+}
+
+test "a captain who races the score can't drop a ringer from a completed match" {
+  set_time_limit(120s)
+  with_server(() => {
+    League { aces, kings, .. } = new_league()
+    (ann, cy, ringer) = (add_player("Ann", aces), add_player("Cy", kings), add_person("Ringer"))
+    id = line_up("2027-03-01", aces, [ann, ringer], kings, [cy])
+    (named, scored) = race(
+      () => set_lineup(aces.captain, id, aces, [ann]),
+      () => set_score(kings.captain, id, 2, 1),
+    )
+
+    if named.status() == 200 {
+      expect not named.contains("outcome") and endings(id) == ("won", "lost")
+    } else {
+      expect named.text_at("code") == "completed" and endings(id) == ("forfeited", "won")
+    }
+
+    expect organizer().get("/matches/{id}").body == scored.body
+  })
+}
+
+test "a change of the numbers that races the first score can't rejudge that match" {
+  set_time_limit(120s)
+  with_server(() => {
+    League { aces, kings, digs, .. } = new_league()
+    id = line_up("2027-03-01", aces, [add_player("Bo", digs)], kings, [add_player("Cy", kings)])
+    (changed, scored) = race(
+      () => organizer().put("/rules", rules_body(7, 0, 3)),
+      () => set_score(aces.captain, id, 2, 1),
+    )
+
+    if changed.status() == 200 {
+      expect endings(id) == ("forfeited", "won")
+    } else {
+      expect changed.text_at("code") == "league_started" and endings(id) == ("won", "lost")
+    }
+
+    expect organizer().get("/matches/{id}").body == scored.body
+  })
+}
+
+test "a match that's put off as it's scored is never completed in the future" {
+  set_time_limit(120s)
+  with_server(() => {
+    League { aces, kings, .. } = new_league()
+    id = line_up("2027-03-01", aces, [], kings, [])
+    (moved, scored) =
+      race(() => move_match(id, "2027-03-02"), () => set_score(aces.captain, id, 2, 1))
+
+    (accepted, refused) = if moved.status() == 200 { (moved, scored) } else { (scored, moved) }
+    expect accepted.status() == 200 and refused.text_at("code") == "too_early"
+  })
+}
+
+test "two transfers of one person at once are both kept" {
+  set_time_limit(120s)
+  with_server(() => {
+    League { aces, kings, digs, .. } = new_league()
+    bo = add_player("Bo", digs)
+    (first, second) =
+      race(() => transfer_to(aces, bo, "2027-04-01"), () => transfer_to(kings, bo, "2027-05-01"))
+
+    expect first.status() == 204 and second.status() == 204
+    expect digs.captain.get("/people/{bo}/rosters").body == history([
+      spell(digs, "2020-01-01", "2027-03-31"),
+      spell(aces, "2027-04-01", "2027-04-30"),
+      spell(kings, "2027-05-01"),
+    ])
+  })
+}
+
 // ## Access
 
 test "a captain can use none of the organizer's routes, and a stranger none at all" {
