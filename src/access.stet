@@ -46,8 +46,14 @@ fn speaks_for(member: Member, team_id: Int) -> Bool {
   member.staff is not none or member.caller.id == "{team_id}"
 }
 
+spec fn is_captain(member: Member, team_id: Int) -> Bool {
+  member.caller.id == signed_decimal(team_id)
+}
+
 // Otherwise a captain could drop a ringer from the record, or overwrite a loss.
 pub fn check_may_change(member: Member, scheduled: Match) {
+  claim succeeds == (member.staff is not none or scheduled.home_sets is none)
+
   if scheduled.is_completed() and member.staff is none {
     fail error.forbidden("only the organizer may correct a completed match", code: "completed")
   }
@@ -58,6 +64,9 @@ pub type ActingFor { team_id: Int }
 
 // Fails with 403 unless the caller is the team's captain or the organizer.
 pub fn act_for(member: Member, team_id: Int) -> ActingFor {
+  claim succeeds == (member.staff is not none or is_captain(member, team_id))
+  claim if succeeds { result.team_id == team_id }
+
   if not speaks_for(member, team_id) {
     fail error.forbidden("only that team's captain or the organizer may do this")
   }
@@ -190,6 +199,11 @@ pub fn rules_for(organizer: Organizer) -> sql.Writable<LeagueRules, sql.Everyone
 
 // Fails with 403 unless the caller is one of the match's captains or the organizer.
 pub fn match_to_score(member: Member, scheduled: Match) -> sql.Writable<Matches, sql.Everyone> {
+  claim succeeds
+    == (member.staff is not none
+      or is_captain(member, scheduled.home_id)
+      or is_captain(member, scheduled.away_id))
+
   if not speaks_for(member, scheduled.home_id) and not speaks_for(member, scheduled.away_id) {
     fail error.forbidden("only this match's captains or the organizer may score it")
   }

@@ -20,6 +20,19 @@ import ./rosters
 import ./people
 import ./teams
 
+// A route is the organizer's alone unless it's listed here, and only the health check is public.
+claim before http.Router.adds(_, route, _) {
+  match route.text {
+    "GET /healthz" => not route.writes
+    "GET /divisions" | "GET /divisions/:id/standings" | "GET /teams" | "GET /teams/:id/roster"
+      | "GET /people" | "GET /people/:id/rosters" | "GET /rules" | "GET /matches"
+      | "GET /matches/:id" => route.entry is :credential and not route.writes
+    "GET /teams/:id/borrowable" | "PUT /matches/:id/lineups/:team_id" | "PUT /matches/:id/score" =>
+      route.entry is :maybe_staff
+    else => route.entry is :staff
+  }
+}
+
 fn add_routes(edit router: http.Router<Text>) {
   divisions.add_routes(edit router)
   teams.add_routes(edit router)

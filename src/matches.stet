@@ -34,6 +34,10 @@ data AppearanceRow is Row { match_id: Int, team_id: Int, person_id: Int }
 
 // A lineup with an ineligible player is still saved, since it's the record of who played.
 fn set_lineup(member: Member, edit tx: Tx, id: Int, team_id: Int, new: NewLineup) -> Report {
+  claim before db.Db.write {
+    access.act_for(member, team_id) returned _ and access.check_may_change returned _
+  }
+
   team = access.act_for(member, team_id)
   scheduled = error.found(tx.find<Match>(access.matches(), id))
   if team_id != scheduled.home_id and team_id != scheduled.away_id {
@@ -62,6 +66,10 @@ data Score is Json { home_sets: Sets, away_sets: Sets }
   where home_sets != away_sets, "can't be a draw"
 
 fn set_score(member: Member, edit tx: Tx, id: Int, new: Score) -> Report {
+  claim before db.Db.write {
+    access.match_to_score returned _ and access.check_may_change returned _
+  }
+
   sheet = error.found(records.sheet(edit tx, id))
   scheduled = sheet.scheduled
   to_score = access.match_to_score(member, scheduled)
