@@ -5,6 +5,7 @@ import json
 import keys { FakeKeys }
 import random
 import tasks
+import server/access_test { Customer }
 import server/db { Schema }
 import server/scenarios { Reply, TestClient, anonymous, as_user, kill, move_clock, start }
 import server/test_db
@@ -820,6 +821,63 @@ test "a captain can use none of the organizer's routes, and a stranger none at a
       expect with_token("stranger", "a token that was never issued").get(path).status() == 401
     }
   })
+}
+
+// One team's captain, in a division that has matches of every kind: their own and other teams',
+// completed and not.
+fn set_up_captain(name: Str) -> Customer {
+  tier = 1 + (access_test.names.find(name) else panic("it's one of the test's names"))
+  division = add_division("{name} division", tier).int_at("id")
+  own = add_team("{name} Aces", division)
+  (rival, third) = (add_team("{name} Kings", division), add_team("{name} Digs", division))
+  (ann, cy) = (add_player("{name} Ann", own), add_player("{name} Cy", rival))
+  expect employ(cy, "2019-05-17").status() == 204
+  expect transfer_to(third, cy, "2027-06-01").status() == 204
+  _ = play("2027-02-01", own, [ann], rival, [cy])
+  _ = play("2027-02-02", rival, [cy], third, [])
+  _ = line_up("2027-02-03", rival, [cy], third, [])
+  _ = line_up("2027-02-04", own, [ann, add_player("{name} Bo", own)], rival, [cy])
+  _ = add_match("2027-03-09", own, third)
+  expect organizer().put("/rules", rules_body(7, 2, 3)).status() == 200
+
+  // The third team's captain is replaced.
+  expect organizer().post("/teams/{third.id}/token", "").status() == 201
+
+  captain = own.captain
+  Customer {
+    people: [captain],
+    staff: [organizer()],
+    staff_only: [
+      "POST DELETE /*",
+      "PUT /* except /matches/:id/lineups/:team_id /matches/:id/score",
+      "GET /people/:id/employment",
+    ],
+    never_changes: [
+      ([captain], "select * from lineup where team_id <> {own.id}"),
+      ([captain], "select * from appearance where team_id <> {own.id}"),
+      ([captain], "select * from league_match where {own.id} not in (home_id, away_id)"),
+      ([captain], "select * from league_match where day = '2027-02-01'"),
+      (
+        [captain],
+        "select appearance.* from appearance join league_match on id = match_id where day = '2027-02-01'",
+      ),
+      ([captain], "select id, day, home_id, away_id from league_match"),
+      ([captain], "select * from roster"),
+      ([captain], "select * from employment"),
+      ([captain], "select * from league_rules"),
+      ([captain], "select id, name, division_id, token_hash::text from team"),
+      ([captain], "select * from division"),
+      ([captain], "select * from person"),
+    ],
+    never_sees: [([captain], "select first_day from employment where person_id = {cy}")],
+    refused: [(third.captain, "/* except /healthz")],
+  }
+}
+
+// This finds the routes by itself, so it covers those that are added later.
+test "no route lets a captain change what isn't theirs" {
+  set_time_limit(5m)
+  access_test.run(with_server, set_up_captain, [:shared("/*")], read_rows: test_db.rows)
 }
 
 // ## The server against a plain model
