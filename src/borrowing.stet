@@ -94,11 +94,19 @@ fn choice(sheet: Sheet, team_id: Int, rostered: [Prospect], rules: Rules) -> Cho
     == rostered
       .filter(person => is_available(person, sheet, team_id, rules))
       .map(person => person.id)
-  claim every listed in result.people {
-    any person in rostered {
-      is_available(person, sheet, team_id, rules) and describes(listed, person, side, rules)
-    }
+  claim result.people == rostered.filter_map(person => entry(person, sheet, team_id, rules))
+
+  Choice {
+    match_id: sheet.scheduled.id,
+    day: sheet.scheduled.day,
+    opponent_id: referee.fixture(sheet, team_id).opponent_id,
+    people: rostered.filter_map(person => candidate(person, sheet, team_id, rules)),
   }
+}
+
+// This is none if the team may not borrow the person.
+fn candidate(person: Prospect, sheet: Sheet, team_id: Int, rules: Rules) -> Candidate? {
+  claim result == entry(person, sheet, team_id, rules)
 
   fixture = referee.fixture(sheet, team_id)
   opponents = if team_id == sheet.scheduled.home_id {
@@ -107,26 +115,16 @@ fn choice(sheet: Sheet, team_id: Int, rostered: [Prospect], rules: Rules) -> Cho
     sheet.home_players
   }
 
-  var people = List<Candidate>()
-  for person in rostered {
-    if opponents is some(taken) and taken.has(person.id) { continue }
-    if not eligibility.may_borrow(person.career, fixture, rules) { continue }
+  if opponents is some(taken) and taken.has(person.id) { return none }
+  if not eligibility.may_borrow(person.career, fixture, rules) { return none }
 
-    own = person.career.team_on(fixture.day) else panic("a borrowed player is on a roster")
-    people.push(Candidate {
-      person_id: person.id,
-      name: person.name,
-      team_id: own.id,
-      play_ups: person.career.play_ups(sheet.tier, fixture.day),
-      may_be_tied_first: not eligibility.may_borrow(person.planned, fixture, rules),
-    })
-  }
-
-  Choice {
-    match_id: sheet.scheduled.id,
-    day: sheet.scheduled.day,
-    opponent_id: fixture.opponent_id,
-    people,
+  own = person.career.team_on(fixture.day) else panic("a borrowed player is on a roster")
+  Candidate {
+    person_id: person.id,
+    name: person.name,
+    team_id: own.id,
+    play_ups: person.career.play_ups(sheet.tier, fixture.day),
+    may_be_tied_first: not eligibility.may_borrow(person.planned, fixture, rules),
   }
 }
 
@@ -142,11 +140,15 @@ spec fn is_available(person: Prospect, sheet: Sheet, team_id: Int, rules: Rules)
     and not (opponents else []).has(person.id)
 }
 
-spec fn describes(listed: Candidate, person: Prospect, side: Fixture, rules: Rules) -> Bool {
-  listed.person_id == person.id
-    and listed.name == person.name
-    and person.career.team_on(side.day)?.id == listed.team_id
-    and listed.play_ups == eligibility.times_played_up(person.career, side.team.tier, side.day)
-    and listed.may_be_tied_first
-      == (eligibility.player_verdict(person.planned, side, rules) != :borrowed)
+spec fn entry(person: Prospect, sheet: Sheet, team_id: Int, rules: Rules) -> Candidate? {
+  if not is_available(person, sheet, team_id, rules) { return none }
+  side = referee.fixture(sheet, team_id)
+  own = try person.career.team_on(side.day)
+  Candidate {
+    person_id: person.id,
+    name: person.name,
+    team_id: own.id,
+    play_ups: eligibility.times_played_up(person.career, side.team.tier, side.day),
+    may_be_tied_first: eligibility.player_verdict(person.planned, side, rules) != :borrowed,
+  }
 }

@@ -179,3 +179,16 @@ pub proof fn advice_is_safe(players: [Frozen<Career>], fixture: Fixture, rules: 
 
   claim every verdict in judge_lineup(players, fixture, rules) { verdict.is_eligible }
 }
+
+// They differ at most in their employment on other days, which only the organizer may know.
+pub spec fn look_alike(a: Career, b: Career, day: Day) -> Bool {
+  a.spells == b.spells
+    and a.appearances == b.appearances
+    and a.is_employed(day) == b.is_employed(day)
+}
+
+pub proof fn hides_employment_dates(a: Career, b: Career, fixture: Fixture, rules: Rules) {
+  require look_alike(a, b, fixture.day)
+
+  claim player_verdict(a, fixture, rules) == player_verdict(b, fixture, rules)
+}

@@ -9,6 +9,7 @@ import server/access_test { Customer }
 import server/db { Schema }
 import server/scenarios { Reply, TestClient, anonymous, as_user, kill, move_clock, start }
 import server/test_db
+import server/two_worlds
 import ./eligibility
 import ./model { Entry, Game, Lineup, Model }
 
@@ -878,6 +879,29 @@ fn set_up_captain(name: Str) -> Customer {
 test "no route lets a captain change what isn't theirs" {
   set_time_limit(5m)
   access_test.run(with_server, set_up_captain, [:shared("/*")], read_rows: test_db.rows)
+}
+
+// In both worlds Bo is employed on the same match days, but his dates and his rehire differ.
+test "a captain learns nothing of employment dates beyond the verdicts" {
+  set_time_limit(5m)
+  two_worlds.run(with_server, worlds => {
+    League { aces, kings, digs, .. } = new_league()
+    (bo, cy) = (add_player("Bo", digs), add_player("Cy", kings))
+    _ = play("2027-02-01", aces, [bo], kings, [cy])
+    _ = line_up("2027-03-09", aces, [bo], kings, [cy])
+    later = add_match("2027-03-12", aces, kings)
+
+    rehired = "\{\"periods\":[\{{period_fields("2027-02-01", "2027-02-01")}\},\{{period_fields("2027-03-09", "2027-03-09")}\}]\}"
+    _ = worlds.secretly_either(
+      owner: organizer(),
+      outsiders: [aces.captain, digs.captain, anonymous()],
+      () => employ(bo, "2019-05-17", "2027-03-11"),
+      () => organizer().put("/people/{bo}/employment", rehired),
+    )
+
+    expect verdicts(set_lineup(aces.captain, later, aces, [bo]), "home") == ["not_employed"]
+    expect names_for(borrowable(aces), 0) == ["Bo"]
+  })
 }
 
 // ## The server against a plain model

@@ -41,3 +41,35 @@ pub proof fn following_the_list_is_safe(
 
   prove eligibility.guests(fielded, side, rules) == lineup.count(id => listed.has(id))
 }
+
+// All that the list shows of anyone's employment is whether it covers the match's day.
+pub proof fn hides_employment_dates(
+  sheet: Sheet,
+  team_id: Int,
+  a: [Prospect],
+  b: [Prospect],
+  rules: Rules,
+) {
+  spec side = referee.fixture(sheet, team_id)
+
+  require a.size == b.size and every i in 0..a.size {
+    a[i].id == b[i].id
+      and a[i].name == b[i].name
+      and eligibility.look_alike(a[i].career, b[i].career, side.day)
+      and eligibility.look_alike(a[i].planned, b[i].planned, side.day)
+  }
+
+  claim choice(sheet, team_id, a, rules) == choice(sheet, team_id, b, rules)
+
+  prove every i in 0..a.size {
+    entry(a[i], sheet, team_id, rules) == entry(b[i], sheet, team_id, rules)
+  } by {
+    eligibility.hides_employment_dates(a[i].career, b[i].career, side, rules)
+    eligibility.hides_employment_dates(a[i].planned, b[i].planned, side, rules)
+    prove eligibility.times_played_up(a[i].career, side.team.tier, side.day)
+      == eligibility.times_played_up(b[i].career, side.team.tier, side.day)
+  }
+
+  prove a.map(person => entry(person, sheet, team_id, rules))
+    == b.map(person => entry(person, sheet, team_id, rules))
+}

@@ -58,6 +58,38 @@ spec fn is_no_worse(was: SideReport, now: SideReport) -> Bool {
     and (now.outcome?.result != :forfeited or was.outcome?.result == :forfeited)
 }
 
+// All that a report shows of anyone's employment is whether it covered the match's day.
+pub proof fn hides_employment_dates(sheet: Sheet, a: Careers, b: Careers, rules: Rules) {
+  require every id: Int {
+    eligibility.look_alike(career_of(id, a), career_of(id, b), sheet.scheduled.day.day_number())
+  }
+
+  require report(sheet, a, rules) returns _ and report(sheet, b, rules) returns _
+
+  claim report(sheet, a, rules) == report(sheet, b, rules)
+
+  prove every id: Int {
+    eligibility.player_verdict(career_of(id, a), at_home(sheet), rules)
+      == eligibility.player_verdict(career_of(id, b), at_home(sheet), rules)
+  } by {
+    eligibility.hides_employment_dates(career_of(id, a), career_of(id, b), at_home(sheet), rules)
+  }
+
+  prove every id: Int {
+    eligibility.player_verdict(career_of(id, a), away_from_home(sheet), rules)
+      == eligibility.player_verdict(career_of(id, b), away_from_home(sheet), rules)
+  } by {
+    eligibility.hides_employment_dates(
+      career_of(id, a),
+      career_of(id, b),
+      away_from_home(sheet),
+      rules,
+    )
+  }
+
+  goes_by_each_verdict(sheet, a, b, rules)
+}
+
 // A report depends on people's records only through the verdict that each player would get alone.
 pub proof fn goes_by_each_verdict(sheet: Sheet, a: Careers, b: Careers, rules: Rules) {
   require are_judged_alike(sheet.home_players else [], at_home(sheet), a, b, rules)
