@@ -153,6 +153,7 @@ test "a roster is shown as of a day, and a person is on only one at a time" {
     spells = [spell(aces, "2027-01-01", "2027-01-31"), spell(kings, "2027-02-01")]
     expect set_rosters(ann, spells).status() == 204
     expect roster_size(aces, "?on=2027-01-31") == 1 and roster_size(kings, "?on=2027-01-31") == 0
+    expect roster_size(aces, "?on=2027-02-01") == 0 and roster_size(kings, "?on=2027-02-01") == 1
     expect roster_size(aces, "") == 0 and roster_size(kings, "") == 1
 
     overlapping = [spell(aces, "2027-01-01", "2027-02-01"), spell(kings, "2027-02-01")]
@@ -215,6 +216,25 @@ test "matches are listed by day, and can be moved or removed" {
     expect aces.captain.get("/matches?from=2027-03-04").int_at("items.size") == 1
     expect organizer().delete("/matches/{first}").status() == 204
     expect organizer().delete("/matches/{first}").status() == 404
+  })
+}
+
+test "a page of matches can end within a day, and none is lost or repeated" {
+  with_server(() => {
+    League { premier, aces, kings, .. } = new_league()
+    rivals = [kings, add_team("Queens", premier), add_team("Jacks", premier)]
+    var ids = List<Int>()
+    for n in 0..102 {
+      ids.push(add_match("{2030 + n / 3}-01-01", aces, rivals[n % 3]))
+    }
+
+    first = aces.captain.get("/matches")
+    second = aces.captain.get("/matches?after={first.text_at("next")}")
+    listed = [first, second].flat_map(page => {
+      List.filled_by(page.int_at("items.size"), i => page.int_at("items.{i}.id"))
+    })
+
+    expect listed == ids
   })
 }
 
@@ -351,6 +371,15 @@ test "a score needs both lineups, a winner, and match day to have come" {
   })
 }
 
+test "a score needs the home team's lineup too" {
+  with_server(() => {
+    League { aces, kings, .. } = new_league()
+    id = add_match("2027-03-01", aces, kings)
+    _ = set_lineup(kings.captain, id, kings, [])
+    expect set_score(kings.captain, id, 0, 2).text_at("code") == "lineup_missing"
+  })
+}
+
 test "a completed match can be moved to today, and is judged as of then" {
   with_server(() => {
     League { aces, kings, .. } = new_league()
@@ -396,6 +425,8 @@ test "only the organizer corrects a completed match" {
     expect endings(id) == ("forfeited", "won")
     expect set_lineup(aces.captain, id, aces, [ann]).text_at("code") == "completed"
     expect set_score(kings.captain, id, 1, 2).text_at("code") == "completed"
+    expect set_score(kings.captain, id, 2, 0).text_at("code") == "completed"
+    expect set_score(kings.captain, id, 3, 1).text_at("code") == "completed"
     expect set_score(kings.captain, id, 2, 1).status() == 200
     expect kings.captain.delete("/matches/{id}/score").status() == 403
 
@@ -419,6 +450,77 @@ test "a late score for an earlier match can tie a player, and forfeit a later on
     expect verdicts(set_score(kings.captain, late, 2, 0), "home") == ["borrowed"]
     expect verdicts(digs.captain.get("/matches/{own}"), "home") == ["tied_to_stronger_division"]
     expect endings(own) == ("forfeited", "won")
+  })
+}
+
+test "two matches played up on one day both count" {
+  with_server(() => {
+    League { premier, aces, kings, digs, nets, .. } = new_league()
+    (bo, queens) = (add_player("Bo", digs), add_team("Queens", premier))
+    _ = play("2027-02-01", aces, [bo], kings, [])
+    for rival in [kings, queens] { _ = play("2027-02-02", aces, [bo], rival, []) }
+    expect endings(play("2027-02-02", digs, [bo], nets, [])) == ("won", "forfeited")
+    expect endings(play("2027-02-03", digs, [bo], nets, [])) == ("forfeited", "forfeited")
+  })
+}
+
+test "a division's strength is its tier, and correcting that reaches past matches" {
+  with_server(() => {
+    League { premier, social, aces, kings, digs, nets } = new_league()
+    (ann, bo) = (add_player("Ann", aces), add_player("Bo", digs))
+    for day in ["2027-02-01", "2027-02-02", "2027-02-03"] { _ = play(day, digs, [ann], nets, []) }
+    own = play("2027-02-04", aces, [ann, bo], kings, [])
+    expect verdicts(organizer().get("/matches/{own}"), "home") == ["own", "borrowed"]
+
+    expect organizer().put("/divisions/{premier}", `{"name":"Premier","tier":9}`).status() == 200
+    expect organizer().put("/divisions/{social}", `{"name":"Social","tier":5}`).status() == 200
+    expect verdicts(organizer().get("/matches/{own}"), "home")
+      == ["tied_to_stronger_division", "from_stronger_division"]
+    expect endings(play("2027-02-05", digs, [ann, bo], nets, [])) == ("won", "forfeited")
+  })
+}
+
+test "each of a person's employment periods counts" {
+  with_server(() => {
+    League { aces, kings, .. } = new_league()
+    (ann, days) = (add_player("Ann", aces), ["2027-02-05", "2027-02-01", "2027-02-03"])
+    periods = days.map(day => "\{{period_fields(day, day)}\}").join(",")
+    _ = organizer().put("/people/{ann}/employment", "\{\"periods\":[{periods}]\}")
+    for day in days { expect endings(play(day, aces, [ann], kings, [])).0 == "won" }
+    expect endings(play("2027-02-02", aces, [ann], kings, [])).0 == "forfeited"
+  })
+}
+
+test "a correction to one match leaves the others as they were" {
+  with_server(() => {
+    League { aces, kings, .. } = new_league()
+    (ann, cy) = (add_player("Ann", aces), add_player("Cy", kings))
+    ids = ["2027-02-01", "2027-02-02", "2027-02-03"].map(day => play(day, aces, [ann], kings, [cy]))
+    others = [ids[0], ids[2]]
+    before = others.map(id => organizer().get("/matches/{id}").body)
+
+    expect set_lineup(organizer(), ids[1], aces, []).status() == 200
+    expect set_score(organizer(), ids[1], 0, 3).status() == 200
+    expect move_match(ids[1], "2027-02-09").status() == 200
+    expect organizer().delete("/matches/{ids[1]}/score").status() == 204
+    expect organizer().delete("/matches/{ids[1]}").status() == 204
+    expect others.map(id => organizer().get("/matches/{id}").body) == before
+  })
+}
+
+test "any score fixes each of the league's numbers, until it's removed" {
+  (home_sets, away_sets) = each((0, 3), (3, 0))
+  with_server(() => {
+    League { aces, kings, .. } = new_league()
+    id = line_up("2027-02-01", aces, [], kings, [])
+    expect set_score(aces.captain, id, home_sets, away_sets).status() == 200
+    for changed in [rules_body(8, 2, 3), rules_body(7, 3, 3), rules_body(7, 2, 4)] {
+      expect organizer().put("/rules", changed).text_at("code") == "league_started"
+    }
+
+    expect organizer().put("/rules", rules_body(7, 2, 3)).status() == 200
+    _ = organizer().delete("/matches/{id}/score")
+    expect organizer().put("/rules", rules_body(8, 3, 4)).status() == 200
   })
 }
 
