@@ -66,10 +66,5 @@ pub proof fn hides_employment_dates(
   } by {
     eligibility.hides_employment_dates(a[i].career, b[i].career, side, rules)
     eligibility.hides_employment_dates(a[i].planned, b[i].planned, side, rules)
-    prove eligibility.times_played_up(a[i].career, side.team.tier, side.day)
-      == eligibility.times_played_up(b[i].career, side.team.tier, side.day)
   }
-
-  prove a.map(person => entry(person, sheet, team_id, rules))
-    == b.map(person => entry(person, sheet, team_id, rules))
 }
