@@ -70,26 +70,59 @@ do whatever a captain may. A list gives `items`, and a `next` to pass as `?after
   this division. `may_be_tied_first` warns that their earlier unscored matches would make them ineligible.
 
 ## What's proved
-These hold for any records that the rules are given.
-- A player is eligible exactly when, on match day, they're employed, on a roster, past any transfer
-  wait, not tied to a stronger division, and either the team's own or lawfully borrowed within the limit.
-- A transfer doesn't change the person's verdict for any match before its day.
-- Someone who has played up too often is ineligible in every weaker division on every later day.
-- A side forfeits exactly when it fields an ineligible player or nobody, whatever its opponent did.
-  No team gains sets by its own offense, or loses any by its opponent's.
-- A team's record counts each of its completed matches once, as a win, a loss or a forfeit, and its
-  points follow from those.
-- A lineup of a team's own eligible players, and of borrowable people up to the limit, is all eligible.
+The proofs of the league's rules begin with the records that were read from the database, and end at
+the reply, before it's written as JSON. They hold for any records, but say nothing of a request that
+panics, as one would on a draw or on a score without lineups. The numbers are those of NOTES.md's rules.
+
+- **Verdicts (1).** A player is eligible exactly when, on match day, they're employed, on a roster,
+  past any transfer wait, not tied to a stronger division, and either the team's own or lawfully
+  borrowed within the limit. Otherwise they're shown the first fault that applies. A match's report
+  judges each side's own lineup, against the other team, on the match's day.
+- **Transfers (2).** A transfer puts the person on the new team for the rest of the spell that they
+  left. It keeps their other spells, changes no other day and makes no overlap, given that there was
+  none. It changes nothing in the report on a match that's before its day, or that they aren't in:
+  not their verdict, nor a teammate's, nor an outcome.
+- **Ties (3).** Someone who has played up too often is ineligible in every weaker division on every
+  later day.
+- **Forfeits (4).** A side forfeits exactly when it fields an ineligible player or nobody, whatever its
+  opponent did. That counts as 0-3, and as 3-0 for an opponent that didn't forfeit too. Any other
+  completed match counts as it was played.
+- **Standings (5).** A team's record counts each of the completed matches that were read for it once,
+  as a win, a loss or a forfeit, and its sets and points follow from those. Each team has one line.
+  Its place is one more than the number of teams ahead of it, and it's listed below them.
+- **Borrowing (6).** Of the people who were read, a match's list has exactly those whom the team may
+  borrow, each with the right team, `play_ups` and warning. If a lineup has only the team's own
+  eligible players, and people from the list up to the limit, then a report from the same records
+  finds it all eligible.
+- **Access (7).** Every route, including any that's added later, is the organizer's alone unless it's
+  listed in src/main.stet. Only the health check is public, and only the routes for a lineup and a
+  score let a captain save anything. Those two save nothing until their checks have passed, which they
+  do exactly for the organizer, and for the right captain while the match has no score. That the checks
+  are given the right match, and that a token signs in the right caller, is only tested.
+- **Employment dates.** A match's report and its borrowing list show nothing of anyone's employment but
+  whether it covers that match's day. For other replies, and for refusals, that's only tested.
 
 ## What's checked at run time
-- Each transfer rejudges the person's past matches from its day on, and is refused if an eligible
-  player would become ineligible.
+- Each transfer rejudges the person's matches from its day until today, and is refused if an eligible
+  player would become ineligible. It's proved that a match which passes keeps every eligible player and
+  gains no forfeit, given that nobody is named twice in it. Finding those matches, and checking each of
+  them, is only tested.
 - The database refuses overlapping rosters, a person in both lineups, a match across divisions or
-  entered twice, and a score without both lineups.
+  entered twice, a draw, and a score without both lineups.
 
 ## What's only tested
-Everything between the rules and the caller: reading the right records from the database, who may use
-each route, the borrowing list and its warning, which fault an ineligible player is shown, and the
-standings' set totals and order. The tests run the real server on Postgres, with racing captains, lost
-replies and a restart, and compare it with a plain model over random seasons. test/large-league.py
-drives the built program. With 480 people and 12,000 matches, a division's standings took under 0.4 s.
+Everything between the rules and the caller. The tests run the real server on Postgres.
+- **The SQL and the handlers:** that the right people, matches and weeks are read, that a change saves
+  what was sent, what "today" is, that the league's numbers are fixed by the first score, and that
+  level teams are listed by name. Besides examples, the server is compared with a plain model over
+  random seasons.
+- **Races,** each in some of its possible orders: a transfer against a lineup or another transfer, and
+  a score against a lineup, a new match day or a change of the numbers. Two captains also race for one
+  player, and for the score. A score outlasts a lost reply and a restart.
+- **Access.** A captain tries every route, including new ones, and mustn't change a completed match,
+  another team's lineup or the organizer's records. That search can miss a request that needs several
+  ids to agree, so a new route for captains needs a test of its own too.
+- **Employment dates.** Captains get the same replies from every route in two leagues that differ only
+  in one person's dates between match days.
+- **Size.** test/large-league.py drives the built program. With 480 people and 12,000 matches, a
+  division's standings took under 0.4 s.
