@@ -27,8 +27,8 @@ claim before http.Router.adds(_, route, _) {
     "GET /divisions" | "GET /divisions/:id/standings" | "GET /teams" | "GET /teams/:id/roster"
       | "GET /people" | "GET /people/:id/rosters" | "GET /rules" | "GET /matches"
       | "GET /matches/:id" => route.entry is :credential and not route.writes
-    "GET /teams/:id/borrowable" | "PUT /matches/:id/lineups/:team_id" | "PUT /matches/:id/score" =>
-      route.entry is :maybe_staff
+    "GET /teams/:id/borrowable" => route.entry is :maybe_staff and not route.writes
+    "PUT /matches/:id/lineups/:team_id" | "PUT /matches/:id/score" => route.entry is :maybe_staff
     else => route.entry is :staff
   }
 }
