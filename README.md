@@ -125,4 +125,4 @@ Everything between the rules and the caller. The tests run the real server on Po
 - **Employment dates.** Captains get the same replies from every route in two leagues that differ only
   in one person's dates between match days.
 - **Size.** test/large-league.py drives the built program. With 480 people and 12,000 matches, a
-  division's standings took under 0.4 s.
+  division's standings took from 0.3 to 0.7 s.
