@@ -676,6 +676,45 @@ test "a backdated transfer can't turn old matches into a tie that spoils a later
   })
 }
 
+test "a backdated transfer can't lay a tie that a late score would bring about" {
+  with_server(() => {
+    League { aces, kings, digs, nets, .. } = new_league()
+    ann = add_player("Ann", aces)
+    _ = set_rosters(ann, [spell(aces, "2020-01-01", "2027-01-31"), spell(digs, "2027-02-01")])
+    for day in ["2027-01-11", "2027-01-12"] { _ = play(day, aces, [ann], kings, []) }
+    late = line_up("2027-01-13", aces, [ann], kings, [])
+    later = play("2027-02-22", digs, [ann], nets, [add_player("Di", nets)])
+
+    moved = transfer_to(digs, ann, "2027-01-01")
+    expect set_score(aces.captain, late, 2, 0).status() == 200
+    expect endings(later) == ("won", "lost")
+    expect moved.text_at("code") == "earlier_appearance" and moved.contains("match {later} illegal")
+  })
+}
+
+// Ann's three lineups in December would tie her anyway, but one of those matches is never played.
+test "a backdated transfer can't lay a tie that only some of the late scores would bring about" {
+  with_server(() => {
+    League { aces, kings, digs, nets, .. } = new_league()
+    ann = add_player("Ann", digs)
+    _ = set_rosters(ann, [
+      spell(digs, "2020-01-01", "2026-12-20"),
+      spell(aces, "2026-12-21", "2027-01-31"),
+      spell(digs, "2027-02-01"),
+    ])
+
+    late =
+      ["2026-12-01", "2026-12-02", "2026-12-03"].map(day => line_up(day, aces, [ann], kings, []))
+    _ = play("2027-01-11", aces, [ann], kings, [])
+    later = play("2027-02-22", digs, [ann], nets, [add_player("Di", nets)])
+
+    moved = transfer_to(digs, ann, "2027-01-01")
+    for id in late[..2] { expect set_score(aces.captain, id, 2, 0).status() == 200 }
+    expect endings(later) == ("won", "lost")
+    expect moved.text_at("code") == "earlier_appearance"
+  })
+}
+
 test "a transfer that was recorded late can lift a forfeit" {
   with_server(() => {
     League { aces, digs, nets, .. } = new_league()
