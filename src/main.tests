@@ -1055,17 +1055,22 @@ data Season { model: Model, clubs: List<Club>, people: List<Int>, rng: random.Rn
 
 fn date_of(day: Int) -> Text { "2027-02-{(day + 1).zero_pad(2)}" }
 
-fn new_season(seed: Int) -> Season {
+// Sets up the model's numbers, divisions and teams.
+fn new_clubs() -> List<Club> {
   numbers = rules_body(model.wait_days, model.max_borrowed, model.play_ups_to_tie)
   expect organizer().put("/rules", numbers).status() == 200
   for tier in 1..=3 {
     expect add_division("Division {tier}", tier).int_at("id") == tier
   }
 
+  List.filled_by(model.team_tiers.size, i => add_team("Team {i}", model.team_tiers[i]))
+}
+
+fn new_season(seed: Int) -> Season {
   blank = List.filled(model.days, Entry { is_employed: false, team: none, begins_spell: false })
   var season = Season {
     model: Model { diaries: List.filled(season_people, blank), games: [] },
-    clubs: List.filled_by(model.team_tiers.size, i => add_team("Team {i}", model.team_tiers[i])),
+    clubs: new_clubs(),
     people: List.filled_by(season_people, i => add_person("Person {i}")),
     rng: random.new(seed),
   }
@@ -1211,5 +1216,105 @@ test "verdicts, transfers, advice and standings agree with a plain model" {
 
     // The season was busy enough to reach every kind of verdict.
     expect seen.size == eligibility.Verdict.all.size
+  })
+}
+
+// ## Backdated transfers against the model
+
+// One person's season, and a transfer to try.
+data Backdating { model: Model, team: Int, day: Int }
+
+// They have three spells, and play in any division. Half of their games have no score.
+fn draw_backdating(edit rng: random.Rng) -> Backdating {
+  team_count = model.team_tiers.size
+  teams = List.filled_by(3, _ => rng.below(team_count))
+  starts = [0, 1 + rng.below(3), 5 + rng.below(4)]
+  diary = List.filled_by(model.days, day => Entry {
+    is_employed: true,
+    team: teams[starts.count(start => start <= day) - 1],
+    begins_spell: starts.has(day),
+  })
+
+  var games = List<Game>()
+  for day in 0..model.days {
+    if rng.below(3) == 0 { continue }
+    home = 2 * rng.below(3)
+    sides: List<Lineup> = [
+      Lineup { team: home, players: [0] },
+      Lineup { team: home + 1, players: [] },
+    ]
+    games.push(Game { id: 0, day, sides, sets: if rng.below(2) == 0 { [2, 0] } else { none } })
+  }
+
+  Backdating {
+    model: Model { diaries: [diary], games },
+    team: rng.below(team_count),
+    day: rng.below(model.days),
+  }
+}
+
+// The transfers that spoil nothing at once, but are nearest to doing so once late scores come.
+table CloseCall                    | status: Int {
+  adds_play_ups_but_spoils_nothing | 204
+  tie_would_come_anyway            | 204
+  spoils_if_all_are_scored         | 409
+  spoils_if_some_are_scored        | 409
+}
+
+fn Backdating.close_call(self) -> CloseCall? {
+  after = try @model.with_move(0, @team, @day)
+  if after.is_worse_than([copy @model]) { return none }
+
+  (unmoved, moved) = (@model.with_every_game_scored(), after.with_every_game_scored())
+  if not moved.is_worse_than([copy @model]) {
+    adds = moved.play_ups(0, 1, model.days) > unmoved.play_ups(0, 1, model.days)
+    return if adds { :adds_play_ups_but_spoils_nothing } else { none }
+  }
+
+  if moved.is_worse_than([copy @model, unmoved]) { return :spoils_if_all_are_scored }
+  var tried = copy @model
+  if tried.transfer(0, @team, @day) { :tie_would_come_anyway } else { :spoils_if_some_are_scored }
+}
+
+// Records the season, sends the transfer, and removes the matches again.
+fn Backdating.send(self, clubs: [Club]) -> Reply {
+  person = add_player("Mover", clubs[0])
+  diary = @model.diaries[0]
+  starts = List.filled_by(model.days, day => day).filter(day => diary[day].begins_spell)
+  spells = List.filled_by(starts.size, i => {
+    team = diary[starts[i]].team else panic("they're always on a roster")
+    spell(clubs[team], date_of(starts[i]), date_of((starts.get(i + 1) else model.days) - 1))
+  })
+
+  expect set_rosters(person, spells).status() == 204
+  ids = @model.games.map(game => {
+    id = line_up(
+      date_of(game.day),
+      clubs[game.sides[0].team],
+      [person],
+      clubs[game.sides[1].team],
+      [],
+    )
+    if game.sets is not none { expect set_score(organizer(), id, 2, 0).status() == 200 }
+    id
+  })
+
+  reply = transfer_to(clubs[@team], person, date_of(@day))
+  for id in ids { expect organizer().delete("/matches/{id}").status() == 204 }
+  reply
+}
+
+test "a backdated transfer is refused exactly when some late scores would make it spoil a match" {
+  set_time_limit(5m)
+  wanted = each(CloseCall.all)
+  with_server(() => {
+    clubs = new_clubs()
+    var rng = random.new(1), sent = 0
+    while sent < 8 {
+      drawn = draw_backdating(edit rng)
+      if drawn.close_call() != wanted { continue }
+      expect drawn.send(clubs).status() == wanted.status
+      sent += 1
+    }
   })
 }

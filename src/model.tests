@@ -115,10 +115,10 @@ pub fn Model.with_every_game_scored(self) -> Model {
   scored
 }
 
-// Returns false, and changes nothing, if the transfer is refused.
-pub fn Model.transfer(edit self, person: Int, team: Int, day: Int) -> Bool {
-  entry = copy @diaries[person][day]
-  if entry.team is none or entry.team == team or entry.begins_spell { return false }
+// The league once the person has moved, or none if they have no other team to leave that day.
+pub fn Model.with_move(self, person: Int, team: Int, day: Int) -> Model? {
+  entry = @diaries[person][day]
+  if entry.team is none or entry.team == team or entry.begins_spell { return none }
 
   var after = copy self
   for later in day..days {
@@ -128,13 +128,40 @@ pub fn Model.transfer(edit self, person: Int, team: Int, day: Int) -> Bool {
     next.begins_spell = later == day
   }
 
+  after
+}
+
+// Whether an appearance is illegal here that's legal in all of `others`, which have the same
+// lineups.
+pub fn Model.is_worse_than(self, others: [Model]) -> Bool {
   for game in @games {
     for side in 0..2 {
-      (was, now) = (@verdicts(game, side), after.verdicts(game, side))
-      for i in 0..was.size {
-        if is_legal(was[i]) and not is_legal(now[i]) { return false }
+      for i, verdict in @verdicts(game, side) {
+        if not is_legal(verdict) and others.all(other => is_legal(other.verdicts(game, side)[i])) {
+          return true
+        }
       }
     }
+  }
+
+  false
+}
+
+// Returns false, and changes nothing, if the transfer is refused. It mustn't spoil an appearance,
+// whichever of the person's unscored games go on to get a score, so this tries every choice.
+pub fn Model.transfer(edit self, person: Int, team: Int, day: Int) -> Bool {
+  after = @with_move(person, team, day) else return false
+  var futures: List<List<Game>> = [copy @games]
+  for at, game in @games {
+    if game.sets is not none or not game.sides.any(side => side.players.has(person)) { continue }
+    var scored = copy futures
+    for edit games in scored { games[at].sets = [2, 0] }
+    futures.append(scored)
+  }
+
+  for games in futures {
+    (unmoved, moved) = (Model { diaries: @diaries, games }, Model { diaries: after.diaries, games })
+    if moved.is_worse_than([copy self, unmoved]) { return false }
   }
 
   self = after
