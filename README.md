@@ -105,8 +105,10 @@ panics, as one would on a draw or on a score without lineups. The numbers are th
 ## What's checked at run time
 - Each transfer rejudges the person's matches from its day until today, and is refused if an eligible
   player would become ineligible. It's proved that a match which passes keeps every eligible player and
-  gains no forfeit, given that nobody is named twice in it. Finding those matches, and checking each of
-  them, is only tested.
+  gains no forfeit, given that nobody is named twice in it. The transfer is also refused if it turns a
+  match into one played up, and scores that are still to come could make that part of a tie. It's proved
+  that one which passes brings no tie, whichever of those scores come. Finding the matches, and checking
+  each of them, is only tested.
 - The database refuses overlapping rosters, a person in both lineups, a match across divisions or
   entered twice, a draw, and a score without both lineups.
 

@@ -58,7 +58,7 @@ pub fn Career.is_waiting(self, own_team_id: Int, day: Day, wait_days: WaitDays) 
 }
 
 // This goes by the roster on the day of the appearance, and not by today's.
-fn Career.was_playing_up(self, appearance: Appearance) -> Bool {
+pub fn Career.was_playing_up(self, appearance: Appearance) -> Bool {
   @team_on(appearance.day) is some(own) and appearance.tier < own.tier
 }
 

@@ -136,7 +136,7 @@ spec fn has_waited(person: Career, own: Team, day: Day, rules: Rules) -> Bool {
   }
 }
 
-spec fn is_untied(person: Career, fixture: Fixture, rules: Rules) -> Bool {
+pub spec fn is_untied(person: Career, fixture: Fixture, rules: Rules) -> Bool {
   every past in person.appearances {
     if past.tier < fixture.team.tier {
       times_played_up(person, past.tier, fixture.day) < rules.play_ups_to_tie

@@ -88,7 +88,7 @@ pub fn Report.bars_anyone_eligible_in(self, earlier: Report) -> Bool {
   not Set.of(@eligible_ids()).has_all(Set.of(earlier.eligible_ids()))
 }
 
-fn Report.eligible_ids(self) -> List<Int> {
+pub fn Report.eligible_ids(self) -> List<Int> {
   claim every id: Int { result.has(id) == is_eligible_in(self, id) }
 
   players = (@home.players else []) + (@away.players else [])

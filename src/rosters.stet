@@ -10,7 +10,8 @@ import server/verbs { Verbs }
 import ./access { Division, Organizer, Person, RosterRow, Team }
 import ./dates { CalendarDay }
 import ./people
-import ./career { Spell }
+import ./career { Career, Spell }
+import ./league_rules
 import ./records
 import ./referee
 import ./transfer
@@ -69,7 +70,7 @@ fn add_transfer(organizer: Organizer, edit tx: Tx, id: Int, new: NewTransfer) {
   people.check_exists(edit tx, id)
   team = error.check_field("team_id", tx.find<Team>(access.teams(), new.team_id), "isn't a team")
   division = row.required(tx.find<Division>(access.divisions(), team.division_id))
-  careers = records.careers(edit tx, [id])
+  careers = records.careers(edit tx, [id], :every_lineup)
   person = careers.get(id) else panic("the career was asked for")
   joining = career.Team { id: new.team_id, tier: division.tier }
   spells = transfer.moved(person.spells, joining, new.day.day_number()) catch e {
@@ -87,10 +88,14 @@ fn add_transfer(organizer: Organizer, edit tx: Tx, id: Int, new: NewTransfer) {
       select appearance.match_id from {access.appearances()} where appearance.person_id = {id})
     """))
 
+  rules = league_rules.load(edit tx)
+  moved = Career { ..person, spells }
   before = referee.reports(edit tx, played)
   save(organizer, edit tx, id, spells.map(spell => listing(spell)))
   for i, after in referee.reports(edit tx, played) {
-    if after.bars_anyone_eligible_in(before[i]) {
+    could_be_tied = before[i].eligible_ids().has(id)
+      and transfer.could_bring_tie(person, moved, played[i].tier, after.day.day_number(), rules)
+    if could_be_tied or after.bars_anyone_eligible_in(before[i]) {
       fail error.conflict(
         "that would make an appearance in match {after.id} illegal, so date it after that match",
         code: "earlier_appearance",

@@ -1,5 +1,5 @@
 // Moving a person from one roster to another.
-import ./career { Career, Day, Period, Spell, Team }
+import ./career { Appearance, Career, Day, Period, Spell, Team }
 import ./eligibility { Fixture, Rules }
 import ./records { Careers, Sheet }
 import ./referee
@@ -55,6 +55,18 @@ fn is_split(spell: Spell, day: Day) -> Bool {
 fn ended_before(spell: Spell, day: Day) -> Spell {
   if not is_split(spell, day) { return spell }
   Spell { team: spell.team, period: Period { first: spell.period.first, last: day - 1 } }
+}
+
+// Whether the transfer turns a match into one that's played up, where that could help to tie the
+// person above `tier` by `day`. Both careers count every lineup, since any may yet get its score.
+pub fn could_bring_tie(before: Career, after: Career, tier: Int, day: Day, rules: Rules) -> Bool {
+  after.appearances.any(past => {
+    past.tier < tier
+      and past.day < day
+      and after.was_playing_up(past)
+      and not before.was_playing_up(past)
+      and after.play_ups(past.tier, day) >= rules.play_ups_to_tie
+  })
 }
 
 // ## What the claims say of spells
@@ -154,4 +166,23 @@ proof fn same_roster(before: Career, after: Career, team: Team, day: Day, past: 
   require after.spells == moved(before.spells, team, day) and past < day
 
   claim after.team_on(past) == before.team_on(past)
+}
+
+// ## A transfer and the scores that come after it
+
+// If a transfer passes `could_bring_tie`, then whichever of the person's matches get a score, it
+// doesn't leave them tied where they'd otherwise be free to play.
+pub proof fn late_scores_bring_no_tie(
+  before: Career,
+  after: Career,
+  scored: List<Appearance>,
+  unscored: List<Appearance>,
+  fixture: Fixture,
+  rules: Rules,
+) {
+  require is_permutation(after.appearances, scored + unscored)
+  require not could_bring_tie(before, after, fixture.team.tier, fixture.day, rules)
+  require eligibility.is_untied(Career { ..before, appearances: scored }, fixture, rules)
+
+  claim eligibility.is_untied(Career { ..after, appearances: scored }, fixture, rules)
 }
