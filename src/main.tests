@@ -654,6 +654,21 @@ test "a transfer can't spoil today's match, scored or not, at home or away" {
   })
 }
 
+// The same happens if one copy of the server takes the score, and a slower one the transfer.
+test "a transfer can't spoil a completed match once the clock has been set back past midnight" {
+  with_server(() => {
+    League { aces, digs, nets, .. } = new_league()
+    bo = add_player("Bo", digs)
+    move_clock(15h)
+    id = play("2027-03-02", digs, [bo], nets, [add_player("Di", nets)])
+    move_clock(-1m)
+
+    moved = transfer_to(aces, bo, "2027-03-01")
+    expect endings(id) == ("won", "lost")
+    expect moved.text_at("code") == "earlier_appearance"
+  })
+}
+
 test "a lineup for tomorrow doesn't hold up a transfer" {
   with_server(() => {
     League { aces, digs, nets, .. } = new_league()
