@@ -1278,20 +1278,20 @@ table CloseCall                    | status: Int {
 
 fn Backdating.close_call(self) -> CloseCall? {
   after = try @model.with_move(0, @team, @day)
-  if after.is_worse_than([copy @model]) { return none }
+  if after.is_worse_than(@model, @model) { return none }
 
   (unmoved, moved) = (@model.with_every_game_scored(), after.with_every_game_scored())
-  if not moved.is_worse_than([copy @model]) {
+  if not moved.is_worse_than(@model, @model) {
     adds = moved.play_ups(0, 1, model.days) > unmoved.play_ups(0, 1, model.days)
     return if adds { :adds_play_ups_but_spoils_nothing } else { none }
   }
 
-  if moved.is_worse_than([copy @model, unmoved]) { return :spoils_if_all_are_scored }
+  if moved.is_worse_than(@model, unmoved) { return :spoils_if_all_are_scored }
   var tried = copy @model
   if tried.transfer(0, @team, @day) { :tie_would_come_anyway } else { :spoils_if_some_are_scored }
 }
 
-// Records the season, sends the transfer, and removes the matches again.
+// Records the season, sends the transfer on the model's today, and removes the matches again.
 fn Backdating.send(self, clubs: [Club]) -> Reply {
   person = add_player("Mover", clubs[0])
   diary = @model.diaries[0]
@@ -1314,7 +1314,11 @@ fn Backdating.send(self, clubs: [Club]) -> Reply {
     id
   })
 
+  back = 24h * (28 - @model.today)  // The clock is on March 1, which would be day 28.
+  move_clock(-back)
   reply = transfer_to(clubs[@team], person, date_of(@day))
+  move_clock(back)
+
   for id in ids { expect organizer().delete("/matches/{id}").status() == 204 }
   reply
 }
@@ -1331,5 +1335,28 @@ test "a backdated transfer is refused exactly when some late scores would make i
       expect drawn.send(clubs).status() == wanted.status
       sent += 1
     }
+  })
+}
+
+test "a transfer spares the matches that have come or have a score, whatever day the clock says" {
+  set_time_limit(5m)
+  with_server(() => {
+    clubs = new_clubs()
+    var rng = random.new(2), sent = 0, accepted = 0
+    while sent < 24 {
+      var drawn = draw_backdating(edit rng)
+
+      // Only a transfer that spoils some match is worth sending.
+      after = drawn.model.with_move(0, drawn.team, drawn.day) else continue
+      if not after.is_worse_than(drawn.model, drawn.model) { continue }
+
+      drawn.model.today = rng.below(model.days)
+      status = drawn.send(clubs).status()
+      expect status == if drawn.model.transfer(0, drawn.team, drawn.day) { 204 } else { 409 }
+      sent += 1
+      if status == 204 { accepted += 1 }
+    }
+
+    expect 0 < accepted < sent
   })
 }

@@ -12,7 +12,7 @@ pub data Entry { is_employed: Bool, team: Int?, begins_spell: Bool }
 
 pub data Lineup { team: Int, players: List<Int> }
 pub data Game { id: Int, day: Int, sides: List<Lineup>, sets: List<Int>? }
-pub data Model { diaries: List<List<Entry>>, games: List<Game> }
+pub data Model { diaries: List<List<Entry>>, games: List<Game>, today: Int = days }
 
 // The strongest tier that the person is tied to on the morning of `day`.
 fn Model.tied_to(self, person: Int, day: Int) -> Int? {
@@ -131,13 +131,15 @@ pub fn Model.with_move(self, person: Int, team: Int, day: Int) -> Model? {
   after
 }
 
-// Whether an appearance is illegal here that's legal in all of `others`, which have the same
-// lineups.
-pub fn Model.is_worse_than(self, others: [Model]) -> Bool {
-  for game in @games {
+// Whether a past appearance is illegal here that's legal in the `present` league, and in `unmoved`.
+// They have the same lineups. A game is past once its day has come or it has a score.
+pub fn Model.is_worse_than(self, present: Model, unmoved: Model) -> Bool {
+  for game in present.games.filter(game => game.day <= present.today or game.sets is not none) {
     for side in 0..2 {
       for i, verdict in @verdicts(game, side) {
-        if not is_legal(verdict) and others.all(other => is_legal(other.verdicts(game, side)[i])) {
+        if not is_legal(verdict)
+            and is_legal(present.verdicts(game, side)[i])
+            and is_legal(unmoved.verdicts(game, side)[i]) {
           return true
         }
       }
@@ -161,7 +163,7 @@ pub fn Model.transfer(edit self, person: Int, team: Int, day: Int) -> Bool {
 
   for games in futures {
     (unmoved, moved) = (Model { diaries: @diaries, games }, Model { diaries: after.diaries, games })
-    if moved.is_worse_than([copy self, unmoved]) { return false }
+    if moved.is_worse_than(self, unmoved) { return false }
   }
 
   self = after
