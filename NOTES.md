@@ -45,7 +45,8 @@ SPEC.md is a brief. Each of these was decided as it says here, and the owner may
 - Two teams meet once a day at most.
 - A transfer needs a roster spell that began before its day. The new spell ends when that one would
   have.
-- "Past appearance", for a backdated transfer, means any lineup for today or earlier, scored or not.
+- "Past appearance", for a backdated transfer, means any lineup for today or earlier, scored or not,
+  and any that has a score, whatever the clock says.
 - A backdated transfer is also refused if scores that are still to come could, because of it, tie the
   person in time to spoil such an appearance.
 - A backdated transfer may lift a forfeit, and so take away the win that the opponent had from it.

@@ -103,7 +103,7 @@ panics, as one would on a draw or on a score without lineups. The numbers are th
   whether it covers that match's day. For other replies, and for refusals, that's only tested.
 
 ## What's checked at run time
-- Each transfer rejudges the person's matches from its day until today, and is refused if an eligible
+- Each transfer rejudges the person's past matches from its day on, and is refused if an eligible
   player would become ineligible. It's proved that a match which passes keeps every eligible player and
   gains no forfeit, given that nobody is named twice in it. The transfer is also refused if it turns a
   match into one played up, and scores that are still to come could make that part of a tie. It's proved
