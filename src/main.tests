@@ -570,6 +570,33 @@ test "teams on equal points are ranked by sets, and level ones are listed by nam
   })
 }
 
+// Each day for four years, six of the Digs play up for the Aces or play for their own team.
+test "the standings are still shown after years in a league that has turned ties off" {
+  set_time_limit(120s)
+  with_server(() => {
+    League { social, aces, digs, .. } = new_league()
+    expect organizer().put("/rules", rules_body(7, 6, 1_000_000)).status() == 200
+    for n in 0..6 { _ = add_player("Dig {n}", digs) }
+    with db.Pool = db.new_pool(), db.Db = test_db.of_scene() {
+      db.transaction(tx => {
+        tx.execute("""
+          insert into league_match (day, division_id, home_id, away_id, home_sets, away_sets)
+          select date '2023-01-01' + n, 1 + n % 2, 1 + n % 2 * 2, 2 + n % 2 * 2, 2, 0
+          from generate_series(1, 1500) n
+          """)
+        tx.execute("""
+          insert into lineup select id, unnest(array[home_id, away_id]) from league_match
+          """)
+        tx.execute(
+          "insert into appearance select m.id, m.home_id, person.id from league_match m, person"
+        )
+      })
+    }
+
+    expect standings_of(social) == ["1 Digs 750 750 0 0 1500", "2 Nets 750 0 0 750 0"]
+  })
+}
+
 test "when both captains claim the win at once, one score stands and counts once" {
   with_server(() => {
     League { premier, aces, kings, .. } = new_league()
