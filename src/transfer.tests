@@ -1,3 +1,6 @@
+import random
+import tasks
+
 const blocks = Team { id: 2, tier: 2 }
 const cuts = Team { id: 3, tier: 2 }
 
@@ -15,4 +18,30 @@ test "a transfer needs another team to leave" {
   expect moved([], cuts, 10) fails :not_rostered
   expect moved([spell(blocks, 5, 9)], cuts, each(4, 5, 10)) fails :not_rostered
   expect moved([spell(cuts, 0)], cuts, 10) fails :already_on_team
+}
+
+// A long career takes a few passes to judge. One pass for each of its matches would far exceed
+// this.
+test "judging a person or their transfer takes a few passes over their matches" (
+  rules: Rules,
+  seed: u16,
+) {
+  match_count = 10_000
+  var rng = random.new(seed)
+  appearances =
+    List.filled_by(match_count, _ => Appearance { day: rng.below(3650), tier: 1 + rng.below(5) })
+  (own, joining) = (Team { id: 1, tier: 1 + rng.below(5) }, Team { id: 2, tier: 1 + rng.below(5) })
+  before = Career {
+    employment: [Period { first: 0, last: none }],
+    spells: [spell(own, 0)],
+    appearances,
+  }
+
+  after = Career { ..copy before, spells: moved(before.spells, joining, 1 + rng.below(3650)) }
+  fixture = Fixture { day: 4100, team: joining, opponent_id: 3 }
+
+  tasks.isolated(limits: tasks.Limits { cpu: :total(50ms) }, () => {
+    _ = eligibility.judge_player(after, fixture, rules)
+    _ = could_bring_tie(before, after, joining.tier, fixture.day, rules)
+  })
 }
