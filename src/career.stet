@@ -67,12 +67,29 @@ pub fn Career.play_ups(self, tier: Int, day: Day) -> Int {
   @appearances.count(past => past.tier == tier and past.day < day and @was_playing_up(past))
 }
 
-// Whether, by `day`, the person is tied to a division that's stronger than `tier`.
-pub fn Career.is_tied_above(self, tier: Int, day: Day, play_ups_to_tie: Int) -> Bool {
-  @appearances.any(past => {
-    past.tier < tier
-      and past.day < day
-      and @was_playing_up(past)
-      and @play_ups(past.tier, day) >= play_ups_to_tie
-  })
+// The divisions stronger than `tier` that the person is tied to by `day`. Each is counted just
+// once, since they may have played in it for years.
+pub fn Career.ties_above(self, tier: Int, day: Day, play_ups_to_tie: Int) -> List<Int> {
+  claim every past in @appearances {
+    result.has(past.tier) == (past.tier < tier and @play_ups(past.tier, day) >= play_ups_to_tie)
+  }
+
+  claim every tied in result {
+    any past in @appearances { past.tier == tied }
+  }
+
+  var tiers = List<Int>()
+  for at, past in @appearances {
+    invariant every seen in @appearances[..at] {
+      if seen.tier < tier { tiers.has(seen.tier) }
+    }
+
+    invariant every found in tiers {
+      found < tier and any seen in @appearances { seen.tier == found }
+    }
+
+    if past.tier < tier { tiers.push_unique(past.tier) }
+  }
+
+  tiers.filter(stronger => @play_ups(stronger, day) >= play_ups_to_tie)
 }

@@ -53,7 +53,7 @@ pub fn judge_player(person: Career, fixture: Fixture, rules: Rules) -> Verdict {
   if not person.is_employed(day) { return :not_employed }
   own = person.team_on(day) else return :not_rostered
   if person.is_waiting(own.id, day, rules.transfer_wait_days) { return :transfer_wait }
-  if person.is_tied_above(fixture.team.tier, day, rules.play_ups_to_tie) {
+  if not person.ties_above(fixture.team.tier, day, rules.play_ups_to_tie).is_empty() {
     return :tied_to_stronger_division
   }
 

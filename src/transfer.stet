@@ -60,12 +60,12 @@ fn ended_before(spell: Spell, day: Day) -> Spell {
 // Whether the transfer turns a match into one that's played up, where that could help to tie the
 // person above `tier` by `day`. Both careers count every lineup, since any may yet get its score.
 pub fn could_bring_tie(before: Career, after: Career, tier: Int, day: Day, rules: Rules) -> Bool {
+  ties = after.ties_above(tier, day, rules.play_ups_to_tie)
   after.appearances.any(past => {
-    past.tier < tier
+    ties.has(past.tier)
       and past.day < day
       and after.was_playing_up(past)
       and not before.was_playing_up(past)
-      and after.play_ups(past.tier, day) >= rules.play_ups_to_tie
   })
 }
 
@@ -185,4 +185,35 @@ pub proof fn late_scores_bring_no_tie(
   require eligibility.is_untied(Career { ..before, appearances: scored }, fixture, rules)
 
   claim eligibility.is_untied(Career { ..after, appearances: scored }, fixture, rules)
+
+  prove every past in scored { after.appearances.has(past) }
+  prove every past in scored {
+    if past.tier < fixture.team.tier {
+      eligibility.times_played_up(Career { ..after, appearances: scored }, past.tier, fixture.day)
+        < rules.play_ups_to_tie
+    }
+  } by {
+    count_is_bounded(before, after, scored, unscored, past.tier, fixture.day)
+  }
+}
+
+proof fn count_is_bounded(
+  before: Career,
+  after: Career,
+  scored: List<Appearance>,
+  unscored: List<Appearance>,
+  tier: Int,
+  day: Day,
+) {
+  require is_permutation(after.appearances, scored + unscored)
+
+  spec count = eligibility.times_played_up(Career { ..after, appearances: scored }, tier, day)
+  claim count <= after.play_ups(tier, day)
+  claim count <= eligibility.times_played_up(Career { ..before, appearances: scored }, tier, day)
+    or any past in scored {
+      past.tier == tier
+        and past.day < day
+        and after.was_playing_up(past)
+        and not before.was_playing_up(past)
+    }
 }
