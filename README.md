@@ -96,9 +96,10 @@ panics, as one would on a draw or on a score without lineups. The numbers are th
   finds it all eligible.
 - **Access (7).** Every route, including any that's added later, is the organizer's alone unless it's
   listed in src/main.stet. Only the health check is public, and only the routes for a lineup and a
-  score let a captain save anything. Those two save nothing until their checks have passed, which they
-  do exactly for the organizer, and for the right captain while the match has no score. That the checks
-  are given the right match, and that a token signs in the right caller, is only tested.
+  score let a captain save anything. For a captain, those two save nothing unless the match in the path was
+  read and had no score, and the lineup or the match is their team's. Only a team's captain or the
+  organizer gets its borrowing list. That what's saved goes to that match, and that a token signs in the
+  right caller, is only tested.
 - **Employment dates.** A match's report and its borrowing list show nothing of anyone's employment but
   whether it covers that match's day. For other replies, and for refusals, that's only tested.
 

@@ -46,7 +46,7 @@ fn speaks_for(member: Member, team_id: Int) -> Bool {
   member.staff is not none or member.caller.id == "{team_id}"
 }
 
-spec fn is_captain(member: Member, team_id: Int) -> Bool {
+pub spec fn is_captain(member: Member, team_id: Int) -> Bool {
   member.caller.id == signed_decimal(team_id)
 }
 

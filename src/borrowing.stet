@@ -43,6 +43,8 @@ data Named is Row { id: Int, name: Text }
 data Prospect { id: Int, name: Text, career: Frozen<Career>, planned: Frozen<Career> }
 
 fn show_borrowable(member: Member, edit tx: Tx, id: Int, week: Week) -> Advice {
+  claim if succeeds { member.staff is not none or access.is_captain(member, id) }
+
   _ = access.act_for(member, id)
   _ = error.found(tx.find<Team>(access.teams(), id))
   day = week.week_of else dates.today().plus_days(7) else panic("today is before the year 9999")

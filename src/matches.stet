@@ -38,8 +38,16 @@ fn set_lineup(member: Member, edit tx: Tx, id: Int, team_id: Int, new: NewLineup
     access.act_for(member, team_id) returned _ and access.check_may_change returned _
   }
 
+  // A captain saves only for their own team, and only if this match was read and had no score.
+  claim before db.Db.write {
+    member.staff is not none
+      or (access.is_captain(member, team_id) and any records.sheet(_, wanted) returned found {
+        wanted == id and found is some(sheet) and sheet.scheduled.home_sets is none
+      })
+  }
+
   team = access.act_for(member, team_id)
-  scheduled = error.found(tx.find<Match>(access.matches(), id))
+  scheduled = error.found(records.sheet(edit tx, id)).scheduled
   if team_id != scheduled.home_id and team_id != scheduled.away_id {
     fail error.not_found("that team isn't in this match")
   }
@@ -68,6 +76,17 @@ data Score is Json { home_sets: Sets, away_sets: Sets }
 fn set_score(member: Member, edit tx: Tx, id: Int, new: Score) -> Report {
   claim before db.Db.write {
     access.match_to_score returned _ and access.check_may_change returned _
+  }
+
+  // A captain saves only if this match was read, had no score, and is their own team's.
+  claim before db.Db.write {
+    member.staff is not none or any records.sheet(_, wanted) returned found {
+      wanted == id
+        and found is some(read_sheet)
+        and read_sheet.scheduled.home_sets is none
+        and (access.is_captain(member, read_sheet.scheduled.home_id)
+          or access.is_captain(member, read_sheet.scheduled.away_id))
+    }
   }
 
   sheet = error.found(records.sheet(edit tx, id))
