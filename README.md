@@ -70,8 +70,9 @@ do whatever a captain may. A list gives `items`, and a `next` to pass as `?after
   this division. `may_be_tied_first` warns that their earlier unscored matches would make them ineligible.
 
 ## What's proved
-The proofs of the league's rules begin with the records that were read from the database, and end at
-the reply, before it's written as JSON. They hold for any records, but say nothing of a request that
+The proofs of the league's rules begin with the matches and people's careers that were read from the
+database. They end at a match's report, the standings or the borrowing list, before it's written as
+JSON. They hold for any records, but say nothing of a request that
 panics, as one would on a draw or on a score without lineups. The numbers are those of NOTES.md's rules.
 
 - **Verdicts (1).** A player is eligible exactly when, on match day, they're employed, on a roster,
@@ -88,7 +89,7 @@ panics, as one would on a draw or on a score without lineups. The numbers are th
   opponent did. That counts as 0-3, and as 3-0 for an opponent that didn't forfeit too. Any other
   completed match counts as it was played.
 - **Standings (5).** A team's record counts each of the completed matches that were read for it once,
-  as a win, a loss or a forfeit, and its sets and points follow from those. Each team has one line.
+  as the win, loss or forfeit that the match's report shows, and its sets and points follow from those. Each team has one line.
   Its place is one more than the number of teams ahead of it, and it's listed below them.
 - **Borrowing (6).** Of the people who were read, a match's list has exactly those whom the team may
   borrow, each with the right team, `play_ups` and warning. If a lineup has only the team's own
@@ -115,7 +116,8 @@ panics, as one would on a draw or on a score without lineups. The numbers are th
 
 ## What's only tested
 Everything between the rules and the caller. The tests run the real server on Postgres.
-- **The SQL and the handlers:** that the right people, matches and weeks are read, that a change saves
+- **The SQL and the handlers:** that the right people, matches and weeks are read, that their rows
+  become the right careers, that a match's routes reply with its own report, that a change saves
   what was sent, what "today" is, that the league's numbers are fixed by the first score, and that
   level teams are listed by name. Besides examples, the server is compared with a plain model over
   random seasons.

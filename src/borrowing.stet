@@ -45,6 +45,23 @@ data Prospect { id: Int, name: Text, career: Frozen<Career>, planned: Frozen<Car
 fn show_borrowable(member: Member, edit tx: Tx, id: Int, week: Week) -> Advice {
   claim if succeeds { member.staff is not none or access.is_captain(member, id) }
 
+  // Each match that was read has a list, which is this team's, by the league's numbers.
+  claim if succeeds {
+    any records.sheets returned found {
+      any league_rules.load returned numbers {
+        any prospects returned people {
+          result.max_borrowed == numbers.max_borrowed
+            and result.matches.size == found.size
+            and every i in 0..found.size {
+              result.matches[i].match_id == found[i].scheduled.id
+                and result.matches[i].people
+                  == people.filter_map(person => entry(person, found[i], id, numbers))
+            }
+        }
+      }
+    }
+  }
+
   _ = access.act_for(member, id)
   _ = error.found(tx.find<Team>(access.teams(), id))
   day = week.week_of else dates.today().plus_days(7) else panic("today is before the year 9999")

@@ -24,6 +24,16 @@ pub data Report is Json { id: Int, day: Date, home: SideReport, away: SideReport
 
 // Returns a report for each sheet, in the same order.
 pub fn reports(edit tx: Tx, sheets: [Sheet]) -> List<Report> {
+  claim if succeeds {
+    any league_rules.load returned numbers {
+      any records.careers(_, _, counting) returned found {
+        counting is :completed_matches
+          and result.size == sheets.size
+          and every i in 0..sheets.size { is_report_on(result[i], sheets[i], found, numbers) }
+      }
+    }
+  }
+
   rules = league_rules.load(edit tx)
   careers = records.careers(edit tx, sheets.flat_map(sheet => sheet.players()))
   sheets.map(sheet => report(sheet, careers, rules))
@@ -113,6 +123,18 @@ fn side_report(lineup: List<Int>?, side: Fixture, careers: Careers, rules: Rules
 
 // ## What a report should say, as the claims state it
 
+spec fn is_report_on(judged: Report, sheet: Sheet, careers: Careers, rules: Rules) -> Bool {
+  judged.id == sheet.scheduled.id
+    and judged.home.team_id == sheet.scheduled.home_id
+    and judged.away.team_id == sheet.scheduled.away_id
+    and judged.home.sets == sheet.scheduled.home_sets
+    and judged.away.sets == sheet.scheduled.away_sets
+    and is_judged(judged.home.players, sheet.home_players, at_home(sheet), careers, rules)
+    and is_judged(judged.away.players, sheet.away_players, away_from_home(sheet), careers, rules)
+    and has_outcome(judged.home, judged.away)
+    and has_outcome(judged.away, judged.home)
+}
+
 pub spec fn at_home(sheet: Sheet) -> Fixture {
   Fixture {
     day: sheet.scheduled.day.day_number(),
@@ -153,7 +175,7 @@ pub spec fn careers_of(ids: [Int], careers: Careers) -> [Frozen<Career>] {
   ids.map(id => career_of(id, careers))
 }
 
-spec fn is_side(side: Side, reported: SideReport) -> Bool {
+pub spec fn is_side(side: Side, reported: SideReport) -> Bool {
   side.team_id == reported.team_id
     and reported.sets == some(side.sets)
     and (reported.players is some(players) and side.verdicts == players.map(each => each.verdict))
@@ -165,7 +187,7 @@ spec fn fields_legally(side: SideReport) -> Bool {
     and every player in players { player.verdict.is_eligible }
 }
 
-spec fn has_outcome(own: SideReport, other: SideReport) -> Bool {
+pub spec fn has_outcome(own: SideReport, other: SideReport) -> Bool {
   won = own.sets else return own.outcome is none
   lost = other.sets else return own.outcome is none
   own.outcome

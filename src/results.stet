@@ -129,12 +129,12 @@ pub fn place(record: Record, division: [Record]) -> Int {
 
 fn Record.merit(self) -> (Int, Int) { (@points, @sets_won - @sets_lost) }
 
-spec fn offends(team_id: Int, completed: Completed) -> Bool {
+pub spec fn offends(team_id: Int, completed: Completed) -> Bool {
   (completed.home.team_id == team_id and not is_legal(completed.home))
     or (completed.away.team_id == team_id and not is_legal(completed.away))
 }
 
-spec fn beats(team_id: Int, own: Side, other: Side) -> Bool {
+pub spec fn beats(team_id: Int, own: Side, other: Side) -> Bool {
   own.team_id == team_id and is_legal(own) and (not is_legal(other) or own.sets > other.sets)
 }
 

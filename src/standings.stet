@@ -1,4 +1,6 @@
 // A division's table. It's worked out afresh each time, so it always has the latest corrections.
+part proofs/standings
+
 import error
 import json { Json }
 import sql { Row }
@@ -7,8 +9,8 @@ import server/http { SignedIn }
 import server/verbs { Verbs }
 import ./access { Division }
 import ./records
-import ./referee
-import ./results { Completed, Record }
+import ./referee { Report }
+import ./results { Completed, Ending, Record }
 
 pub fn add_routes(edit router: http.Router<Text>) {
   // This judges every match that the division has ever played, so it gets more time than most.
@@ -22,15 +24,38 @@ data Line is Json { place: Int, team_id: Int, name: Text, record: Record }
 data Standings is Json { teams: List<Line> }
 
 fn show_standings(_: SignedIn<Text>, edit tx: Tx, id: Int) -> Standings {
+  // Each match that was read counts once for both of its teams, as its own report says it ended.
+  claim if succeeds {
+    any referee.reports(_, judged) returned found {
+      (any records.sheets returned all_read { all_read == judged })
+        and found.size == judged.size
+        and every line in result.teams { counts_each_once(line, found) }
+    }
+  }
+
   _ = error.found(tx.find<Division>(access.divisions(), id))
   teams =
     tx.all<Entrant>("select id, name from {access.teams()} where division_id = {id} order by name")
   sheets =
     records.sheets(edit tx, access.matches().where("division_id = {id} and home_sets is not null"))
-  completed =
-    referee.reports(edit tx, sheets).map(report => report.completed() else panic("it has a score"))
+  Standings { teams: lines_for(teams, referee.reports(edit tx, sheets)) }
+}
 
-  Standings { teams: ranked(teams, completed) }
+fn lines_for(teams: [Entrant], reports: [Report]) -> List<Line> {
+  proved require every report in reports {
+    referee.has_outcome(report.home, report.away) and referee.has_outcome(report.away, report.home)
+  }
+
+  claim is_permutation(result.map(line => Entrant { id: line.team_id, name: line.name }), teams)
+  claim every line in result { counts_each_once(line, reports) }
+
+  completed = reports.map(report => report.completed() else panic("it has a score"))
+  lines = ranked(teams, completed)
+  prove every line in lines { counts_each_once(line, reports) } by {
+    record_follows_reports(line, reports, completed)
+  }
+
+  lines
 }
 
 fn ranked(teams: [Entrant], completed: [Completed]) -> List<Line> {
@@ -60,4 +85,19 @@ fn ranked(teams: [Entrant], completed: [Completed]) -> List<Line> {
   }
 
   lines.sorted_by(line => line.place)
+}
+
+// ## What a line should say, as the claims state it
+
+spec fn counts_each_once(line: Line, reports: [Report]) -> Bool {
+  line.record.played == reports.count(
+    report => report.home.team_id == line.team_id or report.away.team_id == line.team_id
+  )
+    and line.record.won == reports.count(report => ends_as(:won, report, line.team_id))
+    and line.record.forfeited == reports.count(report => ends_as(:forfeited, report, line.team_id))
+}
+
+spec fn ends_as(ending: Ending, report: Report, team_id: Int) -> Bool {
+  (report.home.team_id == team_id and report.home.outcome?.result == ending)
+    or (report.away.team_id == team_id and report.away.outcome?.result == ending)
 }
