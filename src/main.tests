@@ -7,7 +7,9 @@ import random
 import tasks
 import server/access_test { Customer }
 import server/db { Schema }
-import server/scenarios { Reply, TestClient, anonymous, as_user, kill, move_clock, start }
+import server/scenarios {
+  Reply, TestClient, anonymous, as_user, kill, move_clock, set_peer, start, wait,
+}
 import server/test_db
 import server/two_worlds
 import ./eligibility
@@ -1007,6 +1009,35 @@ test "a captain can use none of the organizer's routes, and a stranger none at a
   })
 }
 
+test "a captain who's replaced while their request trickles in saves nothing" {
+  with_server(() => {
+    League { aces, kings, .. } = new_league()
+    id = line_up("2027-03-01", aces, [add_player("Ann", aces)], kings, [])
+    (late, replaced) = tasks.all(
+      () => set_lineup(aces.captain.with_slow_body(10s), id, aces, []),
+      () => {
+        wait(1s)
+        organizer().post("/teams/{aces.id}/token", "")
+      },
+    )
+
+    expect replaced.status() == 201 and late.status() == 503
+    expect verdicts(organizer().get("/matches/{id}"), "home") == ["own"]
+  })
+}
+
+test "while the database is down a captain is told to try again, and not that their token is bad" {
+  with_server(() => {
+    League { aces, kings, .. } = new_league()
+    id = line_up("2027-03-01", aces, [], kings, [])
+    set_peer("sql", :down)
+    expect set_score(aces.captain, id, 2, 0).status() == 503
+    set_peer("sql", :ok)
+    wait(1m)
+    expect set_score(aces.captain, id, 0, 2).status() == 200
+  })
+}
+
 // One team's captain, in a division that has matches of every kind: their own and other teams',
 // completed and not.
 fn set_up_captain(name: Str) -> Customer {
@@ -1027,7 +1058,17 @@ fn set_up_captain(name: Str) -> Customer {
   // The third team's captain is replaced.
   expect organizer().post("/teams/{third.id}/token", "").status() == 201
 
+  // The test copies these, to ask for a later page.
   captain = own.captain
+  expect add_division("{name} reserves", 100 + tier).status() == 201
+  for path in ["/divisions", "/matches", "/people", "/teams"] {
+    next = captain.get("{path}?limit=1").text_at("next")
+    expect captain.get("{path}?limit=1&after={next}").int_at("items.size") == 1
+  }
+
+  // This team has no matches, so there's nothing that its captain may save.
+  idle = add_team("{name} Nets", division)
+
   Customer {
     people: [captain],
     staff: [organizer()],
@@ -1054,7 +1095,7 @@ fn set_up_captain(name: Str) -> Customer {
       ([captain], "select * from person"),
     ],
     never_sees: [([captain], "select first_day from employment where person_id = {cy}")],
-    refused: [(third.captain, "/* except /healthz")],
+    refused: [(third.captain, "/* except /healthz"), (idle.captain, "POST PUT PATCH DELETE /*")],
   }
 }
 
