@@ -152,10 +152,6 @@ pub proof fn earlier_matches_are_untouched(
     same_roster(before, after, team, day, past)
   }
 
-  prove every tier: Int {
-    after.play_ups(tier, fixture.day) == before.play_ups(tier, fixture.day)
-  }
-
   prove every own_id: Int {
     after.is_waiting(own_id, fixture.day, rules.transfer_wait_days)
       == before.is_waiting(own_id, fixture.day, rules.transfer_wait_days)
@@ -186,7 +182,6 @@ pub proof fn late_scores_bring_no_tie(
 
   claim eligibility.is_untied(Career { ..after, appearances: scored }, fixture, rules)
 
-  prove every past in scored { after.appearances.has(past) }
   prove every past in scored {
     if past.tier < fixture.team.tier {
       eligibility.times_played_up(Career { ..after, appearances: scored }, past.tier, fixture.day)
