@@ -33,6 +33,9 @@ fn show_standings(_: SignedIn<Text>, edit tx: Tx, id: Int) -> Standings {
     }
   }
 
+  // The places, the order and the sets reach the reply as they were ranked.
+  claim if succeeds { ranked returned result.teams }
+
   _ = error.found(tx.find<Division>(access.divisions(), id))
   teams =
     tx.all<Entrant>("select id, name from {access.teams()} where division_id = {id} order by name")
@@ -48,6 +51,12 @@ fn lines_for(teams: [Entrant], reports: [Report]) -> List<Line> {
 
   claim is_permutation(result.map(line => Entrant { id: line.team_id, name: line.name }), teams)
   claim every line in result { counts_each_once(line, reports) }
+  claim before ranked(_, given) {
+    given.size == reports.size
+      and every i, report in reports { report.completed() == some(given[i]) }
+  }
+
+  claim ranked returned result
 
   completed = reports.map(report => report.completed() else panic("it has a score"))
   lines = ranked(teams, completed)
