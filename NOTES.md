@@ -9,6 +9,20 @@ SPEC.md is a brief. Each of these was decided as it says here, and the owner may
 - **Is a "later" transfer one that's dated later, or recorded later?** Both. A transfer has no effect
   before its date, and a backdated one is refused if it would make a past appearance illegal. To
   say that a roster really was wrong, the organizer corrects the roster, which can cause forfeits.
+- **May a backdated transfer lift a forfeit?** Yes, as a correction. That takes away the win that the
+  opponent had from it, and it can undo a tie too. The alternative is to refuse any transfer that
+  changes a completed match's outcome.
+- **Is one captain's word enough?** Yes, and the organizer corrects any abuse. The alternative is to have
+  the other captain, or the organizer, confirm a match. As it is, a captain can:
+  - name another team's player in three lineups and score those matches, however late. That ties the
+    player, and their own team forfeits the matches that they've played for it since.
+  - name the opponent's own players first, so that the opponent's lineup is refused until that's undone.
+  - give a score on the morning of match day, which also fixes the opponent's lineup.
+- **Which time zone?** UTC. At more than 12 hours east of it, a noon match is still "tomorrow", so its
+  score has to wait, and a transfer that's recorded meanwhile isn't checked against it.
+- **Should captains be limited?** They aren't. Each write that has an `Idempotency-Key` keeps its reply,
+  of about 1 KB, for a day, so a runaway script could store gigabytes until its token is replaced. The
+  alternative is a rate limit, or to ignore those keys on lineups and scores.
 - **Whom may a team borrow?** An employee on another team's roster, in the same division or a weaker
   one, unless that team is the opponent.
 - **What does a tie forbid?** Playing in any weaker division, even for one's own team. A tied person
@@ -26,7 +40,7 @@ SPEC.md is a brief. Each of these was decided as it says here, and the owner may
 5. Every completed match counts exactly once in each team's record, however often it's corrected.
 6. If I'm told that I may borrow someone, then by the records so far it's legal to.
 7. Only my captain or the organizer names my team's lineup, and only the organizer changes a
-   completed match.
+   completed match's lineups, score or day.
 
 ## Other rules
 - Days are calendar days, and "today" is the day in UTC. A period includes its first and last day.
@@ -49,8 +63,8 @@ SPEC.md is a brief. Each of these was decided as it says here, and the owner may
   and any that has a score, whatever the clock says.
 - A backdated transfer is also refused if scores that are still to come could, because of it, tie the
   person in time to spoil such an appearance.
-- A backdated transfer may lift a forfeit, and so take away the win that the opponent had from it.
 - Changing a division's tier, or the division of a team with no matches, is a correction: it applies
   to past matches too.
 - A captain may send a completed match's score again, but not a different one.
+- A token that's been replaced starts no new request. One that's under way has about 2 s to finish.
 - Only the organizer sees employment dates. A captain sees just the verdicts that follow from them.

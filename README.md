@@ -72,8 +72,8 @@ do whatever a captain may. A list gives `items`, and a `next` to pass as `?after
 ## What's proved
 The proofs of the league's rules begin with the matches and people's careers that were read from the
 database. They end at a match's report, the standings or the borrowing list, before it's written as
-JSON. They hold for any records, but say nothing of a request that
-panics, as one would on a draw or on a score without lineups. The numbers are those of NOTES.md's rules.
+JSON. They hold for any records, but say nothing of a request that panics, as one would on a draw or on
+a score without lineups. The numbers are those of NOTES.md's rules.
 
 - **Verdicts (1).** A player is eligible exactly when, on match day, they're employed, on a roster,
   past any transfer wait, not tied to a stronger division, and either the team's own or lawfully
@@ -89,18 +89,19 @@ panics, as one would on a draw or on a score without lineups. The numbers are th
   opponent did. That counts as 0-3, and as 3-0 for an opponent that didn't forfeit too. Any other
   completed match counts as it was played.
 - **Standings (5).** A team's record counts each of the completed matches that were read for it once,
-  as the win, loss or forfeit that the match's report shows, and its sets and points follow from those. Each team has one line.
-  Its place is one more than the number of teams ahead of it, and it's listed below them.
+  as the win, loss or forfeit that the match's report shows, and its sets and points follow from those.
+  Each team that was read has one line. Its place is one more than the number of teams ahead of it, and
+  it's listed below them.
 - **Borrowing (6).** Of the people who were read, a match's list has exactly those whom the team may
   borrow, each with the right team, `play_ups` and warning. If a lineup has only the team's own
   eligible players, and people from the list up to the limit, then a report from the same records
   finds it all eligible.
 - **Access (7).** Every route, including any that's added later, is the organizer's alone unless it's
   listed in src/main.stet. Only the health check is public, and only the routes for a lineup and a
-  score let a captain save anything. For a captain, those two save nothing unless the match in the path was
-  read and had no score, and the lineup or the match is their team's. Only a team's captain or the
-  organizer gets its borrowing list. That what's saved goes to that match, and that a token signs in the
-  right caller, is only tested.
+  score let a captain save anything. For a captain, those two save nothing unless the match in the path
+  was read and had no score, and the lineup or the match is their team's. Only a team's captain or the
+  organizer gets its borrowing list. That what's saved goes to that match, and that a token signs in
+  the right caller, is only tested.
 - **Employment dates.** A match's report and its borrowing list show nothing of anyone's employment but
   whether it covers that match's day. For other replies, and for refusals, that's only tested.
 
@@ -108,26 +109,28 @@ panics, as one would on a draw or on a score without lineups. The numbers are th
 - Each transfer rejudges the person's past matches from its day on, and is refused if an eligible
   player would become ineligible. It's proved that a match which passes keeps every eligible player and
   gains no forfeit, given that nobody is named twice in it. The transfer is also refused if it turns a
-  match into one played up, and scores that are still to come could make that part of a tie. It's proved
-  that one which passes brings no tie, whichever of those scores come. Finding the matches, and checking
-  each of them, is only tested.
+  match into one played up, and scores that are still to come could make that part of a tie. It's
+  proved that where this passes, it brings no tie by that match's day, whichever of those scores come.
+  Finding the matches, and checking each of them, is only tested.
 - The database refuses overlapping rosters, a person in both lineups, a match across divisions or
   entered twice, a draw, and a score without both lineups.
 
 ## What's only tested
 Everything between the rules and the caller. The tests run the real server on Postgres.
 - **The SQL and the handlers:** that the right people, matches and weeks are read, that their rows
-  become the right careers, that a match's routes reply with its own report, that a change saves
-  what was sent, what "today" is, that the league's numbers are fixed by the first score, and that
-  level teams are listed by name. Besides examples, the server is compared with a plain model over
-  random seasons.
+  become the right careers, that a match's routes reply with its own report, that a change saves what
+  was sent, what "today" is, that the league's numbers are fixed by the first score, and that level
+  teams are listed by name. Besides examples, the server is compared with a plain model over random
+  seasons, and over drawn transfers with late scores and with the clock on any day.
 - **Races,** each in some of its possible orders: a transfer against a lineup or another transfer, and
   a score against a lineup, a new match day or a change of the numbers. Two captains also race for one
   player, and for the score. A score outlasts a lost reply and a restart.
 - **Access.** A captain tries every route, including new ones, and mustn't change a completed match,
-  another team's lineup or the organizer's records. That search can miss a request that needs several
-  ids to agree, so a new route for captains needs a test of its own too.
+  another team's lineup or the organizer's records. One whose team has no matches may save nothing.
+  That search can miss a request that needs several ids to agree, so a new route for captains needs a
+  test of its own too. A captain who's replaced early in a ten-second request saves nothing.
 - **Employment dates.** Captains get the same replies from every route in two leagues that differ only
   in one person's dates between match days.
 - **Size.** test/large-league.py drives the built program. With 480 people and 12,000 matches, a
-  division's standings took from 0.3 to 0.7 s.
+  division's standings took from 0.2 to 0.7 s. Other tests limit the work of judging a long career,
+  whatever the league's numbers are.
