@@ -270,10 +270,10 @@ test "the league starts with its usual numbers, and the organizer can change the
 // ## Lineups
 
 // Adds someone who has been employed, and on this team, since long before any match.
-fn add_player(name: Str, team: Club) -> Int {
+fn add_player(name: Str, team: Club, since: Str = "2020-01-01") -> Int {
   id = add_person(name)
-  expect employ(id, "2020-01-01").status() == 204
-  expect set_rosters(id, [spell(team, "2020-01-01")]).status() == 204
+  expect employ(id, since).status() == 204
+  expect set_rosters(id, [spell(team, since)]).status() == 204
   id
 }
 
@@ -777,6 +777,112 @@ test "a backdated transfer can't push teammates over the borrowing limit" {
     expect verdicts(aces.captain.get("/matches/{id}"), "home")
       == ["from_opponent", "borrowed", "borrowed"]
     expect transfer_to(digs, cy, "2027-01-01").text_at("code") == "earlier_appearance"
+  })
+}
+
+// ## One captain and another team's matches
+
+// A league on 15 December 2026, where each team has one player. The Lobs are in the social
+// division.
+data December { league: League, lobs: Club, al: Int, kim: Int, dee: Int, ned: Int, lou: Int }
+
+fn new_december() -> December {
+  move_clock(-(24h * 76))
+  league = new_league()
+  (lobs, since) = (add_team("Lobs", league.social), "2026-01-01")
+  December {
+    al: add_player("Al", league.aces, since),
+    kim: add_player("Kim", league.kings, since),
+    dee: add_player("Dee", league.digs, since),
+    ned: add_player("Ned", league.nets, since),
+    lou: add_player("Lou", lobs, since),
+    league,
+    lobs,
+  }
+}
+
+fn December.line_up_digs(self, day: Str) -> Int {
+  line_up(day, @league.digs, [@dee], @league.nets, [@ned])
+}
+
+fn December.win_for_digs(self, day: Str) -> Int {
+  id = @line_up_digs(day)
+  expect set_score(@league.digs.captain, id, 2, 0).status() == 200
+  id
+}
+
+// The Aces name Dee in three matches, and score the first two. Returns the third.
+fn December.play_dee_up(self) -> Int {
+  ids = ["2026-10-06", "2026-10-13", "2026-10-20"].map(
+    day => line_up(day, @league.aces, [@al, @dee], @league.kings, [@kim])
+  )
+
+  for id in ids[..2] {
+    expect set_score(@league.aces.captain, id, 2, 0).status() == 200
+  }
+
+  ids[2]
+}
+
+test "a captain's score can't turn another team's win into a forfeit" {
+  with_server(() => {
+    december = new_december()
+    League { social, aces, kings, .. } = december.league
+    won = december.win_for_digs("2026-10-27")
+    third = december.play_dee_up()
+    for captain in [aces.captain, kings.captain] {
+      refused = set_score(captain, third, 2, 0)
+      expect refused.status() == 409 and refused.text_at("code") == "needs_organizer"
+      expect refused.contains("match {won} ")
+    }
+
+    expect not organizer().get("/matches/{third}").contains("sets")
+    expect standings_of(social) == ["1 Digs 1 1 0 0 2", "2 Nets 1 0 1 0 1", "3 Lobs 0 0 0 0 0"]
+  })
+}
+
+test "the organizer may give a score that brings a forfeit, and a captain may then repeat it" {
+  with_server(() => {
+    december = new_december()
+    League { social, aces, .. } = december.league
+    won = december.win_for_digs("2026-10-27")
+    third = december.play_dee_up()
+    expect set_score(organizer(), third, 2, 0).status() == 200
+    expect verdicts(organizer().get("/matches/{won}"), "home") == ["tied_to_stronger_division"]
+    expect standings_of(social) == ["1 Nets 1 1 0 0 2", "2 Lobs 0 0 0 0 0", "3 Digs 1 0 0 1 0"]
+    expect set_score(aces.captain, third, 2, 0).status() == 200
+  })
+}
+
+test "a lineup for today holds up a captain's score, and one for tomorrow doesn't" {
+  with_server(() => {
+    december = new_december()
+    (own, captain) = (december.line_up_digs("2026-12-15"), december.league.aces.captain)
+    third = december.play_dee_up()
+    refused = set_score(captain, third, 2, 0)
+    expect refused.status() == 409 and refused.text_at("code") == "needs_organizer"
+
+    expect move_match(own, "2026-12-16").status() == 200
+    expect set_score(captain, third, 2, 0).status() == 200
+    expect verdicts(captain.get("/matches/{own}"), "home") == ["tied_to_stronger_division"]
+  })
+}
+
+test "a match on the same day doesn't hold up a captain's score" {
+  with_server(() => {
+    december = new_december()
+    _ = december.win_for_digs("2026-10-20")
+    expect set_score(december.league.aces.captain, december.play_dee_up(), 2, 0).status() == 200
+    expect standings_of(december.league.social)[0] == "1 Digs 1 1 0 0 2"
+  })
+}
+
+test "an appearance that's illegal already doesn't hold up a captain's score" {
+  with_server(() => {
+    december = new_december()
+    expect employ(december.dee, "2026-01-01", "2026-10-25").status() == 204
+    expect endings(december.win_for_digs("2026-10-27")) == ("forfeited", "won")
+    expect set_score(december.league.aces.captain, december.play_dee_up(), 2, 0).status() == 200
   })
 }
 
