@@ -1057,6 +1057,54 @@ test "a match that's put off as it's scored is never completed in the future" {
   })
 }
 
+test "of two captains' scores that would together spoil a win, only one is saved" {
+  set_time_limit(120s)
+  with_server(() => {
+    League { aces, kings, digs, nets, .. } = new_league()
+    bo = add_player("Bo", digs)
+    won = play("2027-02-04", digs, [bo], nets, [])
+    _ = play("2027-02-01", aces, [bo], kings, [])
+    second = line_up("2027-02-02", aces, [bo], kings, [])
+    third = line_up("2027-02-03", aces, [], kings, [bo])
+    (by_aces, by_kings) =
+      race(() => set_score(aces.captain, second, 2, 0), () => set_score(kings.captain, third, 0, 2))
+
+    expect endings(won) == ("won", "forfeited")
+    (saved, refused) = if by_aces.status() == 200 {
+      (by_aces, by_kings)
+    } else {
+      (by_kings, by_aces)
+    }
+
+    expect saved.status() == 200 and refused.text_at("code") == "needs_organizer"
+  })
+}
+
+test "a match that's played as a tying score comes in still ends as its captain was told" {
+  set_time_limit(120s)
+  with_server(() => {
+    League { aces, kings, digs, nets, .. } = new_league()
+    bo = add_player("Bo", digs)
+    for day in ["2027-02-01", "2027-02-02"] { _ = play(day, aces, [bo], kings, []) }
+    third = line_up("2027-02-03", aces, [bo], kings, [])
+    own = line_up("2027-02-04", digs, [], nets, [])
+    (tying, scored) = race(
+      () => set_score(aces.captain, third, 2, 0),
+      () => {
+        expect set_lineup(digs.captain, own, digs, [bo]).status() == 200
+        set_score(digs.captain, own, 2, 0)
+      },
+    )
+
+    expect organizer().get("/matches/{own}").body == scored.body
+    if tying.status() == 200 {
+      expect endings(own) == ("forfeited", "forfeited")
+    } else {
+      expect tying.text_at("code") == "needs_organizer" and endings(own) == ("won", "forfeited")
+    }
+  })
+}
+
 test "two transfers of one person at once are both kept" {
   set_time_limit(120s)
   with_server(() => {
@@ -1288,7 +1336,7 @@ fn Season.rewrite_history(edit self, person: Int) {
 }
 
 // Adds a match with its lineups, unless those teams already meet on the day that's drawn.
-fn Season.add_game(edit self) {
+fn Season.add_game(edit self, unscored_in_five: Int = 1) {
   (home, day) = (@rng.below(@clubs.size), @rng.below(model.days))
   var rivals = List.filled_by(@clubs.size, team => team)
   rivals.retain(team => team != home and model.team_tiers[team] == model.team_tiers[home])
@@ -1315,7 +1363,7 @@ fn Season.add_game(edit self) {
     Lineup { team: away, players: theirs },
   ]
   @model.games.push(Game { id, day, sides, sets: none })
-  if @rng.below(5) > 0 { @score(@model.games.size - 1) }
+  if @rng.below(5) >= unscored_in_five { @score(@model.games.size - 1) }
 }
 
 fn Season.score(edit self, at: Int) {
@@ -1405,6 +1453,64 @@ test "verdicts, transfers, advice and standings agree with a plain model" {
 
     // The season was busy enough to reach every kind of verdict.
     expect seen.size == eligibility.Verdict.all.size
+  })
+}
+
+// ## Captains against the model
+
+// What the match counts as, for both sides.
+fn outcomes(report: Reply) -> Text {
+  "{report.json_at("home.outcome")} {report.json_at("away.outcome")}"
+}
+
+// One of the game's captains sends a score. Returns the code that it's refused with, if it is.
+fn Season.score_as_captain(edit self, at: Int) -> Text? {
+  game = @model.games[at]
+  reply = set_score(@clubs[game.sides[@rng.below(2)].team].captain, game.id, 2, 0)
+  spoiled = @model.spoiled_by_score(at)
+  refusal: Text? = if game.sets is some(sets) {
+    if sets == [2, 0] { none } else { "completed" }
+  } else if game.day > @model.today {
+    "too_early"
+  } else if not spoiled.is_empty() {
+    "needs_organizer"
+  } else {
+    none
+  }
+
+  expect code_of(reply) == refusal
+  if refusal == "needs_organizer" { expect spoiled.any(id => reply.contains("match {id} ")) }
+  if refusal is none { @model.games[at].sets = [2, 0] }
+  refusal
+}
+
+fn code_of(reply: Reply) -> Text? {
+  if reply.status() < 300 { none } else { reply.text_at("code") }
+}
+
+test "nothing that a captain sends changes how a completed match ended, and no more is refused" {
+  set_time_limit(5m)
+  seed = each(1..=6)
+  with_server(() => {
+    var season = new_season(seed), ended = Map<Int, Text>(), refusals = List<Text?>()
+    for _ in 0..30 { season.add_game(unscored_in_five: 4) }
+    season.model.today = model.days - 1 - season.rng.below(4)
+    move_clock(-(24h * (28 - season.model.today)))
+
+    var order = List.filled_by(season.model.games.size, at => at)
+    season.rng.shuffle(edit order)
+    for at in order {
+      for game in season.model.games {
+        if game.sets is none or ended.has(game.id) { continue }
+        ended[game.id] = outcomes(organizer().get("/matches/{game.id}"))
+      }
+
+      refusals.push(season.score_as_captain(at))
+    }
+
+    for id, was in ended { expect outcomes(organizer().get("/matches/{id}")) == was }
+    season.compare_standings()
+    expect refusals.has("needs_organizer") and refusals.has(none)
   })
 }
 

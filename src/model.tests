@@ -131,10 +131,15 @@ pub fn Model.with_move(self, person: Int, team: Int, day: Int) -> Model? {
   after
 }
 
+// A game is past once its day has come or it has a score.
+fn Model.past_games(self) -> List<Game> {
+  @games.filter(game => game.day <= @today or game.sets is not none)
+}
+
 // Whether a past appearance is illegal here that's legal in the `present` league, and in `unmoved`.
-// They have the same lineups. A game is past once its day has come or it has a score.
+// They have the same lineups.
 pub fn Model.is_worse_than(self, present: Model, unmoved: Model) -> Bool {
-  for game in present.games.filter(game => game.day <= present.today or game.sets is not none) {
+  for game in present.past_games() {
     for side in 0..2 {
       for i, verdict in @verdicts(game, side) {
         if not is_legal(verdict)
@@ -168,4 +173,21 @@ pub fn Model.transfer(edit self, person: Int, team: Int, day: Int) -> Bool {
 
   self = after
   true
+}
+
+// The ids of the past games in which someone who's eligible now wouldn't be, if the game at `at`
+// had a score.
+pub fn Model.spoiled_by_score(self, at: Int) -> List<Int> {
+  var scored = copy self, spoiled = List<Int>()
+  scored.games[at].sets = [2, 0]
+  for game in @past_games() {
+    for side in 0..2 {
+      now = @verdicts(game, side)
+      for i, verdict in scored.verdicts(game, side) {
+        if is_legal(now[i]) and not is_legal(verdict) { spoiled.push_unique(game.id) }
+      }
+    }
+  }
+
+  spoiled
 }
