@@ -14,8 +14,8 @@ SPEC.md is a brief. Each of these was decided as it says here, and the owner may
   changes a completed match's outcome.
 - **Is one captain's word enough?** Yes, and the organizer corrects any abuse. The alternative is to have
   the other captain, or the organizer, confirm a match. As it is, a captain can:
-  - name another team's player in three lineups and score those matches, however late. That ties the
-    player, and their own team forfeits the matches that they've played for it since.
+  - name another team's player in three lineups and score those matches. That ties the player for
+    matches to come.
   - name the opponent's own players first, so that the opponent's lineup is refused until that's undone.
   - give a score on the morning of match day, which also fixes the opponent's lineup.
 - **Which time zone?** UTC. At more than 12 hours east of it, a noon match is still "tomorrow", so its
@@ -41,6 +41,8 @@ SPEC.md is a brief. Each of these was decided as it says here, and the owner may
 6. If I'm told that I may borrow someone, then by the records so far it's legal to.
 7. Only my captain or the organizer names my team's lineup, and only the organizer changes a
    completed match's lineups, score or day.
+8. Nothing that a captain sends changes how a match that's already completed ended, even when several
+   requests come at once.
 
 ## Other rules
 - Days are calendar days, and "today" is the day in UTC. A period includes its first and last day.
@@ -59,10 +61,13 @@ SPEC.md is a brief. Each of these was decided as it says here, and the owner may
 - Two teams meet once a day at most.
 - A transfer needs a roster spell that began before its day. The new spell ends when that one would
   have.
-- "Past appearance", for a backdated transfer, means any lineup for today or earlier, scored or not,
-  and any that has a score, whatever the clock says.
+- A "past appearance" is any lineup for today or earlier, scored or not, and any that has a score,
+  whatever the clock says.
+- A captain's score is refused (409 `needs_organizer`) if it would make a player who's eligible now
+  ineligible in a past appearance in another match, whoever they played for. That comes after a score's
+  other refusals, and names the earliest such match. The organizer may give the score.
 - A backdated transfer is also refused if scores that are still to come could, because of it, tie the
-  person in time to spoil such an appearance.
+  person in time to spoil a past appearance.
 - Changing a division's tier, or the division of a team with no matches, is a correction: it applies
   to past matches too.
 - A captain may send a completed match's score again, but not a different one.

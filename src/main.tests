@@ -440,7 +440,7 @@ test "only the organizer corrects a completed match" {
   })
 }
 
-test "a late score for an earlier match can tie a player, and forfeit a later one" {
+test "the organizer's late score for an earlier match can tie a player, and forfeit a later one" {
   with_server(() => {
     League { aces, kings, digs, nets, .. } = new_league()
     (bo, cy, di) = (add_player("Bo", digs), add_player("Cy", kings), add_player("Di", nets))
@@ -449,7 +449,7 @@ test "a late score for an earlier match can tie a player, and forfeit a later on
     own = play("2027-02-04", digs, [bo], nets, [di])
     expect endings(own) == ("won", "lost")
 
-    expect verdicts(set_score(kings.captain, late, 2, 0), "home") == ["borrowed"]
+    expect verdicts(set_score(organizer(), late, 2, 0), "home") == ["borrowed"]
     expect verdicts(digs.captain.get("/matches/{own}"), "home") == ["tied_to_stronger_division"]
     expect endings(own) == ("forfeited", "won")
   })
@@ -1493,7 +1493,7 @@ test "nothing that a captain sends changes how a completed match ended, and no m
   seed = each(1..=6)
   with_server(() => {
     var season = new_season(seed), ended = Map<Int, Text>(), refusals = List<Text?>()
-    for _ in 0..30 { season.add_game(unscored_in_five: 4) }
+    for _ in 0..45 { season.add_game(unscored_in_five: 4) }
     season.model.today = model.days - 1 - season.rng.below(4)
     move_clock(-(24h * (28 - season.model.today)))
 

@@ -7,6 +7,7 @@ import server/http { SignedIn }
 import server/verbs { Verbs }
 import ./access { Match, Member, Organizer }
 import ./dates
+import ./late_score
 import ./records
 import ./referee { Report }
 import ./results { Sets }
@@ -104,6 +105,13 @@ fn set_score(member: Member, edit tx: Tx, id: Int, new: Score) -> Report {
 
   if sheet.home_players is none or sheet.away_players is none {
     fail error.conflict("a score needs both teams' lineups", code: "lineup_missing")
+  }
+
+  if member.staff is none and late_score.find_spoiled(edit tx, sheet) is some(spoiled) {
+    fail error.conflict(
+      "that would make an appearance in match {spoiled.scheduled.id} illegal, so ask the organizer",
+      code: "needs_organizer",
+    )
   }
 
   tx.save(to_score, scheduled, scored)

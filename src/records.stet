@@ -36,6 +36,16 @@ pub fn sheet(edit tx: Tx, match_id: Int) -> Sheet? {
   sheets(edit tx, access.matches().where("id = {match_id}")).first()
 }
 
+// Those of the matches in which any of the people has a past appearance, scored or not. A match
+// that has a score was played, even if this server's clock hasn't reached its day.
+pub fn past_sheets(edit tx: Tx, matches: sql.Rows<Match>, person_ids: [Int]) -> List<Sheet> {
+  sheets(edit tx, matches.where("""
+    (day <= {dates.today()} or home_sets is not null) and id in (
+      select appearance.match_id from {access.appearances()}
+      where appearance.person_id = any({person_ids}))
+    """))
+}
+
 data Employed is Row { person_id: Int, first_day: Date, last_day: Date? }
 data Listed is Row { person_id: Int, team_id: Int, tier: Int, first_day: Date, last_day: Date? }
 data Played is Row { person_id: Int, day: Date, tier: Int }

@@ -82,13 +82,8 @@ fn add_transfer(organizer: Organizer, edit tx: Tx, id: Int, new: NewTransfer) {
   }
 
   // A backdated transfer reaches matches that have been played. It can change the verdicts on the
-  // person's teammates too, through the borrowing limit, so whole lineups are compared. A match
-  // that has a score was played, even if this server's clock hasn't reached its day.
-  played = records.sheets(edit tx, access.matches().where("""
-    day >= {new.day} and (day <= {dates.today()} or home_sets is not null) and id in (
-      select appearance.match_id from {access.appearances()} where appearance.person_id = {id})
-    """))
-
+  // person's teammates too, through the borrowing limit, so whole lineups are compared.
+  played = records.past_sheets(edit tx, access.matches().where("day >= {new.day}"), [id])
   rules = league_rules.load(edit tx)
   moved = Career { ..person, spells }
   before = referee.reports(edit tx, played)
