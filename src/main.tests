@@ -886,6 +886,40 @@ test "an appearance that's illegal already doesn't hold up a captain's score" {
   })
 }
 
+test "a captain can't keep the opponent from naming its own player" {
+  with_server(() => {
+    December { league, lobs, lou, ned, .. } = new_december()
+    id = add_match("2026-11-03", lobs, league.nets)
+    expect set_lineup(lobs.captain, id, lobs, [lou]).status() == 200
+    saved = lobs.captain.get("/matches/{id}").body
+
+    refused = set_lineup(lobs.captain, id, lobs, [lou, ned])
+    expect refused.status() == 409 and refused.text_at("code") == "opponents_player"
+    expect refused.contains("person {ned} ")
+    expect lobs.captain.get("/matches/{id}").body == saved
+
+    expect set_lineup(league.nets.captain, id, league.nets, [ned]).status() == 200
+    expect set_lineup(lobs.captain, id, lobs, [lou, ned]).text_at("code") == "opponents_player"
+  })
+}
+
+test "the organizer may record a lineup with the opponent's player" {
+  with_server(() => {
+    December { league, lobs, lou, ned, .. } = new_december()
+    named = set_lineup(organizer(), add_match("2026-11-03", lobs, league.nets), lobs, [lou, ned])
+    expect named.status() == 200 and verdicts(named, "home") == ["from_opponent", "own"]
+  })
+}
+
+test "a captain may borrow someone who left the opponent before match day" {
+  with_server(() => {
+    December { league, lobs, lou, ned, .. } = new_december()
+    expect transfer_to(league.digs, ned, "2026-10-21").status() == 204
+    named = set_lineup(lobs.captain, add_match("2026-11-03", lobs, league.nets), lobs, [lou, ned])
+    expect named.status() == 200 and verdicts(named, "home") == ["borrowed", "own"]
+  })
+}
+
 // ## Borrowing
 
 fn borrowable(team: Club, query: Str = "") -> Reply {
