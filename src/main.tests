@@ -332,11 +332,18 @@ fn set_score(by: TestClient, id: Int, home_sets: Int, away_sets: Int) -> Reply {
   by.put("/matches/{id}/score", body)
 }
 
-// Schedules a match, and has both captains submit their lineups.
-fn line_up(day: Str, home: Club, home_players: [Int], away: Club, away_players: [Int]) -> Int {
+// Schedules a match, and has both captains submit their lineups, unless `by` submits them.
+fn line_up(
+  day: Str,
+  home: Club,
+  home_players: [Int],
+  away: Club,
+  away_players: [Int],
+  by: TestClient? = none,
+) -> Int {
   id = add_match(day, home, away)
-  expect set_lineup(home.captain, id, home, home_players).status() == 200
-  expect set_lineup(away.captain, id, away, away_players).status() == 200
+  expect set_lineup(by else home.captain, id, home, home_players).status() == 200
+  expect set_lineup(by else away.captain, id, away, away_players).status() == 200
   id
 }
 
@@ -1037,6 +1044,25 @@ test "a transfer that races a lineup can't spoil an appearance that was reported
   })
 }
 
+test "a captain who races a transfer to the opponent can't name that player" {
+  set_time_limit(120s)
+  with_server(() => {
+    League { aces, kings, digs, .. } = new_league()
+    (bo, id) = (add_player("Bo", digs), add_match("2027-03-01", aces, kings))
+    (moved, named) = race(
+      () => transfer_to(kings, bo, "2027-02-01"),
+      () => set_lineup(aces.captain, id, aces, [bo]),
+    )
+
+    if moved.status() == 204 {
+      expect named.status() == 409 and named.text_at("code") == "opponents_player"
+    } else {
+      expect moved.text_at("code") == "earlier_appearance"
+      expect verdicts(named, "home") == ["borrowed"]
+    }
+  })
+}
+
 test "a captain who races the score can't drop a ringer from a completed match" {
   set_time_limit(120s)
   with_server(() => {
@@ -1390,6 +1416,7 @@ fn Season.add_game(edit self, unscored_in_five: Int = 1) {
     ours.map(person => @people[person]),
     @clubs[away],
     theirs.map(person => @people[person]),
+    by: organizer(),
   )
 
   sides: List<Lineup> = [
@@ -1497,6 +1524,41 @@ fn outcomes(report: Reply) -> Text {
   "{report.json_at("home.outcome")} {report.json_at("away.outcome")}"
 }
 
+fn code_of(reply: Reply) -> Text? {
+  if reply.status() < 300 { none } else { reply.text_at("code") }
+}
+
+// One of the game's captains sends a lineup. Returns the code that it's refused with, if it is.
+fn Season.line_up_as_captain(edit self, at: Int) -> Text? {
+  (game, side) = (@model.games[at], @rng.below(2))
+  var players = List.filled_by(season_people, person => person)
+  @rng.shuffle(edit players)
+  players.truncate(@rng.below(4))
+
+  club = @clubs[game.sides[side].team]
+  reply = set_lineup(club.captain, game.id, club, players.map(person => @people[person]))
+  opponents = @model.opponents_among(players, game, side)
+  refusal: Text? = if game.sets is not none {
+    "completed"
+  } else if not opponents.is_empty() {
+    "opponents_player"
+  } else if players.any(person => game.sides[1 - side].players.has(person)) {
+    "in_both_lineups"
+  } else {
+    none
+  }
+
+  expect code_of(reply) == refusal
+  if refusal == "opponents_player" {
+    expect opponents.any(person => reply.contains("person {@people[person]} "))
+  }
+
+  if refusal is none { @model.games[at].sides[side].players = players }
+  expect verdicts(club.captain.get("/matches/{game.id}"), ["home", "away"][side])
+    == @model.verdicts(@model.games[at], side)
+  refusal
+}
+
 // One of the game's captains sends a score. Returns the code that it's refused with, if it is.
 fn Season.score_as_captain(edit self, at: Int) -> Text? {
   game = @model.games[at]
@@ -1518,11 +1580,7 @@ fn Season.score_as_captain(edit self, at: Int) -> Text? {
   refusal
 }
 
-fn code_of(reply: Reply) -> Text? {
-  if reply.status() < 300 { none } else { reply.text_at("code") }
-}
-
-test "nothing that a captain sends changes how a completed match ended, and no more is refused" {
+test "captains' lineups and scores are refused as the model says, and change no completed match" {
   set_time_limit(5m)
   seed = each(1..=6)
   with_server(() => {
@@ -1539,12 +1597,16 @@ test "nothing that a captain sends changes how a completed match ended, and no m
         ended[game.id] = outcomes(organizer().get("/matches/{game.id}"))
       }
 
+      refusals.push(season.line_up_as_captain(at))
       refusals.push(season.score_as_captain(at))
     }
 
     for id, was in ended { expect outcomes(organizer().get("/matches/{id}")) == was }
     season.compare_standings()
-    expect refusals.has("needs_organizer") and refusals.has(none)
+
+    // The season was busy enough to reach each of these answers.
+    expect refusals.has(none) and refusals.has("needs_organizer")
+    expect refusals.has("opponents_player") and refusals.has("in_both_lineups")
   })
 }
 
@@ -1623,6 +1685,7 @@ fn Backdating.send(self, clubs: [Club]) -> Reply {
       [person],
       clubs[game.sides[1].team],
       [],
+      by: organizer(),
     )
     if game.sets is not none { expect set_score(organizer(), id, 2, 0).status() == 200 }
     id

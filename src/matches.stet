@@ -6,6 +6,7 @@ import server/db { Tx }
 import server/http { SignedIn }
 import server/verbs { Verbs }
 import ./access { Match, Member, Organizer }
+import ./career { Career }
 import ./dates
 import ./late_score
 import ./records
@@ -47,6 +48,18 @@ fn set_lineup(member: Member, edit tx: Tx, id: Int, team_id: Int, new: NewLineup
       })
   }
 
+  // A captain saves nobody who, by the records that were read, is the opponent's on match day.
+  claim before db.Db.write {
+    member.staff is not none or any records.sheet(_, wanted) returned found {
+      any records.careers returned named {
+        wanted == id and found is some(read_sheet) and every person_id in new.players {
+          named.get(person_id) is some(person)
+            and not is_opponents(person, read_sheet.scheduled, team_id)
+        }
+      }
+    }
+  }
+
   team = access.act_for(member, team_id)
   scheduled = error.found(records.sheet(edit tx, id)).scheduled
   if team_id != scheduled.home_id and team_id != scheduled.away_id {
@@ -69,6 +82,12 @@ fn set_lineup(member: Member, edit tx: Tx, id: Int, team_id: Int, new: NewLineup
   }
 
   report(edit tx, id)
+}
+
+spec fn is_opponents(person: Career, scheduled: Match, team_id: Int) -> Bool {
+  person.team_on(scheduled.day.day_number()) is some(own)
+    and own.id != team_id
+    and (own.id == scheduled.home_id or own.id == scheduled.away_id)
 }
 
 data Score is Json { home_sets: Sets, away_sets: Sets }

@@ -191,3 +191,8 @@ pub fn Model.spoiled_by_score(self, at: Int) -> List<Int> {
 
   spoiled
 }
+
+// Those of the players who are on the other side's roster on the game's day.
+pub fn Model.opponents_among(self, players: [Int], game: Game, side: Int) -> List<Int> {
+  players.filter(person => @diaries[person][game.day].team == game.sides[1 - side].team)
+}
