@@ -16,7 +16,6 @@ SPEC.md is a brief. Each of these was decided as it says here, and the owner may
   the other captain, or the organizer, confirm a match. As it is, a captain can:
   - name another team's player in three lineups and score those matches. That ties the player for
     matches to come.
-  - name the opponent's own players first, so that the opponent's lineup is refused until that's undone.
   - give a score on the morning of match day, which also fixes the opponent's lineup.
 - **Which time zone?** UTC. At more than 12 hours east of it, a noon match is still "tomorrow", so its
   score has to wait, and a transfer that's recorded meanwhile isn't checked against it.
@@ -43,6 +42,8 @@ SPEC.md is a brief. Each of these was decided as it says here, and the owner may
    completed match's lineups, score or day.
 8. Nothing that a captain sends changes how a match that's already completed ended, even when several
    requests come at once.
+9. A captain never saves a lineup with someone who, by the records so far, is on the opponent's roster
+   on match day.
 
 ## Other rules
 - Days are calendar days, and "today" is the day in UTC. A period includes its first and last day.
@@ -53,7 +54,11 @@ SPEC.md is a brief. Each of these was decided as it says here, and the owner may
 - A match played up counts once it has a score, even if it was forfeited or the person was
   ineligible. The tie begins on the day after the match that caused it.
 - If a lineup borrows too many, all of its borrowed players are ineligible.
-- A lineup with an ineligible player is accepted, since it records who played. Its reply says so.
+- A captain's lineup is refused (409 `opponents_player`, with the person's id) if it names anyone on
+  the opponent's roster on match day, whatever their verdict would be. That comes before
+  `in_both_lineups`. The organizer may record such a lineup, and one that's already saved stays, even
+  if a transfer or a new match day is what made it so.
+- A lineup with any other ineligible player is accepted, since it records who played. Its reply says so.
 - Nobody can be in both lineups of a match. The second lineup to name them is refused.
 - An empty lineup means that the team didn't turn up, and it forfeits.
 - A match is completed by its score, which needs both lineups and can't come before match day.

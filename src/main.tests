@@ -293,7 +293,7 @@ test "a lineup is judged as of match day, and again when the match moves" {
     players = [add_player("Ann", aces), add_player("Bo", digs), add_player("Cy", kings)]
     _ = employ(players[0], "2020-01-01", "2027-03-02")
     id = add_match("2027-03-02", kings, aces)
-    expect verdicts(set_lineup(aces.captain, id, aces, players), "away")
+    expect verdicts(set_lineup(organizer(), id, aces, players), "away")
       == ["own", "borrowed", "from_opponent"]
 
     _ = move_match(id, "2027-03-03")
@@ -780,7 +780,9 @@ test "a backdated transfer can't push teammates over the borrowing limit" {
   with_server(() => {
     League { aces, kings, digs, .. } = new_league()
     cy = add_player("Cy", kings)
-    id = play("2027-02-01", aces, [cy, add_player("Bo", digs), add_player("Di", digs)], kings, [])
+    players = [cy, add_player("Bo", digs), add_player("Di", digs)]
+    id = line_up("2027-02-01", aces, players, kings, [], by: organizer())
+    expect set_score(aces.captain, id, 2, 1).status() == 200
     expect verdicts(aces.captain.get("/matches/{id}"), "home")
       == ["from_opponent", "borrowed", "borrowed"]
     expect transfer_to(digs, cy, "2027-01-01").text_at("code") == "earlier_appearance"
@@ -907,6 +909,21 @@ test "a captain can't keep the opponent from naming its own player" {
 
     expect set_lineup(league.nets.captain, id, league.nets, [ned]).status() == 200
     expect set_lineup(lobs.captain, id, lobs, [lou, ned]).text_at("code") == "opponents_player"
+  })
+}
+
+test "the opponent's player is refused even when they'd be shown another fault" {
+  with_server(() => {
+    December { league, lobs, dee, ned, .. } = new_december()
+    expect employ(ned, "2026-01-01", "2026-11-02").status() == 204
+    expect transfer_to(league.nets, dee, "2026-11-03").status() == 204
+    id = add_match("2026-11-03", league.nets, lobs)
+    for person in [ned, dee] {
+      expect set_lineup(lobs.captain, id, lobs, [person]).text_at("code") == "opponents_player"
+    }
+
+    expect verdicts(set_lineup(organizer(), id, lobs, [dee, ned]), "away")
+      == ["transfer_wait", "not_employed"]
   })
 }
 

@@ -8,6 +8,7 @@ import server/verbs { Verbs }
 import ./access { Match, Member, Organizer }
 import ./career { Career }
 import ./dates
+import ./eligibility { Fixture }
 import ./late_score
 import ./records
 import ./referee { Report }
@@ -34,7 +35,8 @@ type PlayerIds = List<Int>
 data NewLineup is Json { players: PlayerIds }
 data AppearanceRow is Row { match_id: Int, team_id: Int, person_id: Int }
 
-// A lineup with an ineligible player is still saved, since it's the record of who played.
+// A lineup with an ineligible player is still saved, since it's the record of who played. But only
+// the organizer may name one of the opponent's.
 fn set_lineup(member: Member, edit tx: Tx, id: Int, team_id: Int, new: NewLineup) -> Report {
   claim before db.Db.write {
     access.act_for(member, team_id) returned _ and access.check_may_change returned _
@@ -61,7 +63,8 @@ fn set_lineup(member: Member, edit tx: Tx, id: Int, team_id: Int, new: NewLineup
   }
 
   team = access.act_for(member, team_id)
-  scheduled = error.found(records.sheet(edit tx, id)).scheduled
+  sheet = error.found(records.sheet(edit tx, id))
+  scheduled = sheet.scheduled
   if team_id != scheduled.home_id and team_id != scheduled.away_id {
     fail error.not_found("that team isn't in this match")
   }
@@ -74,6 +77,10 @@ fn set_lineup(member: Member, edit tx: Tx, id: Int, team_id: Int, new: NewLineup
     code: "unknown_person",
   )
 
+  if member.staff is none {
+    check_none_is_opponents(edit tx, new.players, referee.fixture(sheet, team_id))
+  }
+
   tx.execute("delete from {team.lineups()} where match_id = {id}")
   tx.execute("insert into {team.lineups()} (match_id, team_id) values ({id}, {team_id})")
   rows = new.players.map(person_id => AppearanceRow { match_id: id, team_id, person_id })
@@ -82,6 +89,21 @@ fn set_lineup(member: Member, edit tx: Tx, id: Int, team_id: Int, new: NewLineup
   }
 
   report(edit tx, id)
+}
+
+// Otherwise a captain could keep the opponent from naming its own player. This goes by the roster,
+// since a verdict shows only a player's first fault.
+fn check_none_is_opponents(edit tx: Tx, players: [Int], fixture: Fixture) {
+  careers = records.careers(edit tx, players)
+  for id in players {
+    person = careers.get(id) else panic("every player's career was read")
+    if person.team_on(fixture.day)?.id == fixture.opponent_id {
+      fail error.conflict(
+        "person {id} is on the opponent's roster on match day",
+        code: "opponents_player",
+      )
+    }
+  }
 }
 
 spec fn is_opponents(person: Career, scheduled: Match, team_id: Int) -> Bool {
