@@ -944,6 +944,21 @@ test "a captain may borrow someone who left the opponent before match day" {
   })
 }
 
+test "a transfer that's sent twice says that the person is on that team already" {
+  with_server(() => {
+    December { league, lobs, lou, .. } = new_december()
+    expect transfer_to(league.nets, lou, "2026-12-01").status() == 204
+    again = transfer_to(league.nets, lou, "2026-12-01")
+    expect again.status() == 409 and again.text_at("code") == "already_on_team"
+
+    elsewhere = transfer_to(league.digs, lou, "2026-12-01")
+    expect elsewhere.status() == 409 and elsewhere.text_at("code") == "not_rostered"
+    expect elsewhere.contains("spell begins that day") and elsewhere.contains("correct")
+    expect organizer().get("/people/{lou}/rosters").body
+      == history([spell(lobs, "2026-01-01", "2026-11-30"), spell(league.nets, "2026-12-01")])
+  })
+}
+
 // ## Borrowing
 
 fn borrowable(team: Club, query: Str = "") -> Reply {
