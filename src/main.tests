@@ -1476,6 +1476,10 @@ fn Season.step(edit self) {
       (team, day) = (@rng.below(@clubs.size), @rng.below(model.days))
       status = transfer_to(@clubs[team], @people[person], date_of(day)).status()
       expect status == if @model.transfer(person, team, day) { 204 } else { 409 }
+
+      // Whatever became of it, sending it again changes nothing.
+      again = transfer_to(@clubs[team], @people[person], date_of(day))
+      expect again.text_at("code") == @model.transfer_refusal(person, team, day)
     }
     else => @add_game()
   }

@@ -154,6 +154,13 @@ pub fn Model.is_worse_than(self, present: Model, unmoved: Model) -> Bool {
   false
 }
 
+// The code that a transfer gets, given that it's refused.
+pub fn Model.transfer_refusal(self, person: Int, team: Int, day: Int) -> Text {
+  entry = @diaries[person][day]
+  if entry.team == team { return "already_on_team" }
+  if entry.team is none or entry.begins_spell { "not_rostered" } else { "earlier_appearance" }
+}
+
 // Returns false, and changes nothing, if the transfer is refused. It mustn't spoil an appearance,
 // whichever of the person's unscored games go on to get a score, so this tries every choice.
 pub fn Model.transfer(edit self, person: Int, team: Int, day: Int) -> Bool {

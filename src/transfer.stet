@@ -12,6 +12,14 @@ pub fn moved(spells: [Spell], team: Team, day: Day) -> List<Spell> {
   claim succeeds
     == (spells.first_where(spell => is_split(spell, day)) is some(current)
       and current.team.id != team.id)
+
+  // A refusal's reason is true of the person's roster on that day.
+  claim if are_apart(spells) {
+    (fails Refusal.already_on_team) == is_on(spells, team.id, day)
+  }
+
+  claim (fails Refusal.not_rostered) == every spell in spells { not spell.period.covers(day) }
+
   claim if succeeds {
     any spell in result { spell.team == team and spell.period.first == day }
   }
