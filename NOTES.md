@@ -64,8 +64,9 @@ SPEC.md is a brief. Each of these was decided as it says here, and the owner may
 - A match is completed by its score, which needs both lineups and can't come before match day.
   Either captain may give it. There are no draws.
 - Two teams meet once a day at most.
-- A transfer needs a roster spell that began before its day. The new spell ends when that one would
-  have.
+- A transfer gets `already_on_team` whenever the person is on that team's roster on its day. Otherwise
+  it needs a roster spell that began before its day, or it gets `not_rostered`. On a spell's first day,
+  the message says to correct the roster instead. The new spell ends when the old one would have.
 - A "past appearance" is any lineup for today or earlier, scored or not, and any that has a score,
   whatever the clock says.
 - A captain's score is refused (409 `needs_organizer`) if it would make a player who's eligible now

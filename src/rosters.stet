@@ -77,6 +77,10 @@ fn add_transfer(organizer: Organizer, edit tx: Tx, id: Int, new: NewTransfer) {
     fail match e {
       :not_rostered =>
         error.conflict("they have no roster to leave on that day", code: "not_rostered")
+      :spell_begins_that_day => error.conflict(
+        "their spell begins that day, so correct their roster instead",
+        code: "not_rostered",
+      )
       :already_on_team => error.conflict("they're already on that team", code: "already_on_team")
     }
   }

@@ -4,14 +4,15 @@ import ./eligibility { Fixture, Rules }
 import ./records { Careers, Sheet }
 import ./referee
 
-pub type Refusal = not_rostered | already_on_team
+pub type Refusal = not_rostered | already_on_team | spell_begins_that_day
 
 // Returns the person's spells once they've moved to `team` on `day`. The spell that covered that
 // day is split there, so the new team's part ends when the old one would have.
 pub fn moved(spells: [Spell], team: Team, day: Day) -> List<Spell> {
   claim succeeds
-    == (spells.first_where(spell => is_split(spell, day)) is some(current)
-      and current.team.id != team.id)
+    == (spells.first_where(spell => spell.period.covers(day)) is some(current)
+      and current.team.id != team.id
+      and current.period.first < day)
 
   // A refusal's reason is true of the person's roster on that day.
   claim if are_apart(spells) {
@@ -19,6 +20,9 @@ pub fn moved(spells: [Spell], team: Team, day: Day) -> List<Spell> {
   }
 
   claim (fails Refusal.not_rostered) == every spell in spells { not spell.period.covers(day) }
+  claim if fails Refusal.spell_begins_that_day {
+    any spell in spells { spell.period.first == day and spell.team.id != team.id }
+  }
 
   claim if succeeds {
     any spell in result { spell.team == team and spell.period.first == day }
@@ -47,8 +51,9 @@ pub fn moved(spells: [Spell], team: Team, day: Day) -> List<Spell> {
     }
   }
 
-  current = spells.first_where(spell => is_split(spell, day)) else fail Refusal.not_rostered
+  current = spells.first_where(spell => spell.period.covers(day)) else fail Refusal.not_rostered
   if current.team.id == team.id { fail Refusal.already_on_team }
+  if not is_split(current, day) { fail Refusal.spell_begins_that_day }
 
   var after = spells.map(spell => ended_before(spell, day))
   after.push(Spell { team, period: Period { first: day, last: current.period.last } })

@@ -16,8 +16,9 @@ test "a transfer splits the spell that covers its day" {
 
 test "a transfer needs another team to leave" {
   expect moved([], cuts, 10) fails :not_rostered
-  expect moved([spell(blocks, 5, 9)], cuts, each(4, 5, 10)) fails :not_rostered
-  expect moved([spell(cuts, 0)], cuts, 10) fails :already_on_team
+  expect moved([spell(blocks, 5, 9)], cuts, each(4, 10)) fails :not_rostered
+  expect moved([spell(blocks, 5, 9)], cuts, 5) fails :spell_begins_that_day
+  expect moved([spell(cuts, 0)], cuts, each(0, 10)) fails :already_on_team
 }
 
 // A long career takes a few passes to judge. One pass for each of its matches would far exceed
