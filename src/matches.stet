@@ -17,8 +17,12 @@ import ./results { Sets }
 pub fn add_routes(edit router: http.Router<Text>) {
   router.query("GET /matches/:id", show_match)
   router.change("PUT /matches/:id/lineups/:team_id", set_lineup)
-  router.change("PUT /matches/:id/score", set_score)
   router.change("DELETE /matches/:id/score", remove_score)
+
+  // A late score can have years of matches to judge, so it gets as much time as the standings.
+  router.with(http.Options { cpu: 2s }, group => {
+    group.change("PUT /matches/:id/score", set_score)
+  })
 }
 
 fn report(edit tx: Tx, id: Int) -> Report {

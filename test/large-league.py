@@ -19,10 +19,10 @@ NEXT_WEEK = datetime.datetime.now(datetime.timezone.utc).date() + datetime.timed
 local = threading.local()
 
 
-def call(method, path, body=None, status=200):
+def call(method, path, body=None, status=200, token=TOKEN):
     if not hasattr(local, "connection"):
         local.connection = http.client.HTTPConnection("127.0.0.1", int(os.environ["PORT"]))
-    headers = {"authorization": f"Bearer {TOKEN}", "content-type": "application/json"}
+    headers = {"authorization": f"Bearer {token}", "content-type": "application/json"}
     text = None if body is None else json.dumps(body, separators=(",", ":"))
     local.connection.request(method, path, text, headers)
     reply = local.connection.getresponse()
@@ -31,9 +31,9 @@ def call(method, path, body=None, status=200):
     return json.loads(text) if text else None
 
 
-def timed(method, path, body=None, status=200):
+def timed(method, path, body=None, status=200, token=TOKEN):
     start = time.monotonic()
-    reply = call(method, path, body, status)
+    reply = call(method, path, body, status, token)
     print(f"{time.monotonic() - start:6.3f} s  {method} {path}", flush=True)
     return reply
 
@@ -79,6 +79,20 @@ def records(division):
     return {line["team_id"]: line["record"] for line in lines}
 
 
+def check_late_scores(home, away, weaker):
+    """Two captains name all the regulars that they may from weaker teams, in three matches that are
+    older than any other. Each score is checked against every match of those teams."""
+    regulars = [team["players"][n] for n in range(6) for team in weaker]
+    tokens = [call("POST", f"/teams/{team['id']}/token", None, 201)["token"] for team in (home, away)]
+    for n, status in enumerate([200, 200, 409]):
+        match = add_match(datetime.date(1990, 2, 1 + n), home, away)
+        for team, token, players in zip((home, away), tokens, (regulars[:30], regulars[30:60])):
+            timed("PUT", f"/matches/{match}/lineups/{team['id']}", {"players": players}, 200, token)
+        score = {"home_sets": 2, "away_sets": 1}
+        reply = timed("PUT", f"/matches/{match}/score", score, status, tokens[0])
+    assert reply["code"] == "needs_organizer"
+
+
 def check_league():
     league = {}
     for tier in range(1, DIVISIONS + 1):
@@ -88,6 +102,7 @@ def check_league():
         jobs = [pool.submit(play_week, teams, w) for teams in league.values() for w in range(WEEKS)]
         for job in jobs:
             job.result()
+    local.connection.close()  # The server may have dropped it, after minutes of silence.
 
     division, teams = next(iter(league.items()))
     home, away = teams[:2]
@@ -115,6 +130,8 @@ def check_league():
     timed("PUT", f"/people/{star}/rosters", {"spells": spells}, 204)
     found = records(division)
     assert found[home["id"]]["forfeited"] == found[away["id"]]["won"] == WEEKS
+
+    check_late_scores(home, away, [team for lower in list(league.values())[1:] for team in lower])
 
 
 server = subprocess.Popen(
