@@ -1,14 +1,34 @@
 // A score makes its match count as played. That can tie its players, and so reach the matches that
 // they've played in since.
+part proofs/late_score
+
 import server/db { Tx }
 import ./access
 import ./career { Appearance, Career }
+import ./eligibility { Fixture, Rules }
 import ./league_rules
 import ./records { Careers, Sheet }
-import ./referee
+import ./referee { SideReport, at_home, away_from_home, career_of }
 
 // Finds a past match in which someone who's eligible now wouldn't be, if `scoring` had a score.
 pub fn find_spoiled(edit tx: Tx, scoring: Sheet) -> Sheet? {
+  // Every match that was read is checked, by the league's numbers and the scores that are in.
+  claim if succeeds {
+    any records.past_sheets(_, _, people) returned found {
+      people == scoring.players()
+        and if found.is_empty() {
+          result is none
+        } else {
+          any league_rules.load returned numbers {
+            any records.careers(_, _, counting) returned careers {
+              counting is :completed_matches
+                and first_spoiled(found, scoring, careers, numbers) returned result
+            }
+          }
+        }
+    }
+  }
+
   // A tie only bars a person from weaker divisions, and from the next day.
   in_reach = access.matches().where("""
     day > {scoring.scheduled.day} and division_id in (
@@ -19,23 +39,38 @@ pub fn find_spoiled(edit tx: Tx, scoring: Sheet) -> Sheet? {
   if past.is_empty() { return none }
 
   rules = league_rules.load(edit tx)
-  before = records.careers(edit tx, past.flat_map(sheet => sheet.players()))
+  careers = records.careers(edit tx, past.flat_map(sheet => sheet.players()))
+  first_spoiled(past, scoring, careers, rules)
+}
+
+fn first_spoiled(past: [Sheet], scoring: Sheet, before: Careers, rules: Rules) -> Sheet? {
+  claim any with_score(given, scored) returned after {
+    given == before
+      and scored == scoring
+      and (result is none) == every sheet in past { not bars_anyone(sheet, before, after, rules) }
+      and if result is some(sheet) { past.has(sheet) and bars_anyone(sheet, before, after, rules) }
+  }
+
   after = with_score(before, scoring)
-  past.first_where(sheet => {
-    referee.report(sheet, after, rules)
-      .bars_anyone_eligible_in(referee.report(sheet, before, rules))
-  })
+  past.first_where(sheet => bars_anyone(sheet, before, after, rules))
+}
+
+fn bars_anyone(sheet: Sheet, before: Careers, after: Careers, rules: Rules) -> Bool {
+  referee.report(sheet, after, rules).bars_anyone_eligible_in(referee.report(sheet, before, rules))
 }
 
 // The same people's careers, as they'll be once the match has a score.
 fn with_score(careers: Careers, scoring: Sheet) -> Careers {
+  claim is_with_score(result, careers, scoring)
+
   played = Appearance { day: scoring.scheduled.day.day_number(), tier: scoring.tier }
   players = scoring.players()
   var after = copy careers
-  for id, person in careers {
-    if players.has(id) {
-      after[id] = Frozen.of(Career { ..person, appearances: person.appearances + [played] })
-    }
+  for at, id in players {
+    invariant is_added_for(players[..at], after, careers, scoring)
+
+    person = careers.get(id) else continue
+    after[id] = Frozen.of(Career { ..person, appearances: person.appearances + [played] })
   }
 
   after

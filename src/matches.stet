@@ -135,6 +135,15 @@ fn set_score(member: Member, edit tx: Tx, id: Int, new: Score) -> Report {
     }
   }
 
+  // A captain saves only once this match's score has been found to spoil no other.
+  claim before db.Db.write {
+    member.staff is not none or any records.sheet(_, wanted) returned found {
+      wanted == id
+        and found is some(read_sheet)
+        and late_score.find_spoiled(_, read_sheet) returned none
+    }
+  }
+
   sheet = error.found(records.sheet(edit tx, id))
   scheduled = sheet.scheduled
   to_score = access.match_to_score(member, scheduled)

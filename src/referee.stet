@@ -151,7 +151,7 @@ pub spec fn away_from_home(sheet: Sheet) -> Fixture {
   }
 }
 
-spec fn is_judged(
+pub spec fn is_judged(
   judged: List<Player>?,
   lineup: List<Int>?,
   side: Fixture,
@@ -167,7 +167,7 @@ spec fn is_judged(
   }
 }
 
-spec fn career_of(id: Int, careers: Careers) -> Frozen<Career> {
+pub spec fn career_of(id: Int, careers: Careers) -> Frozen<Career> {
   careers.get(id) else Frozen.of(Career {})
 }
 
@@ -181,7 +181,7 @@ pub spec fn is_side(side: Side, reported: SideReport) -> Bool {
     and (reported.players is some(players) and side.verdicts == players.map(each => each.verdict))
 }
 
-spec fn fields_legally(side: SideReport) -> Bool {
+pub spec fn fields_legally(side: SideReport) -> Bool {
   side.players is some(players)
     and players.size > 0
     and every player in players { player.verdict.is_eligible }
@@ -200,10 +200,10 @@ pub spec fn has_outcome(own: SideReport, other: SideReport) -> Bool {
     }
 }
 
-spec fn is_eligible_in(judged: Report, id: Int) -> Bool {
+pub spec fn is_eligible_in(judged: Report, id: Int) -> Bool {
   is_eligible_for(judged.home, id) or is_eligible_for(judged.away, id)
 }
 
-spec fn is_eligible_for(side: SideReport, id: Int) -> Bool {
+pub spec fn is_eligible_for(side: SideReport, id: Int) -> Bool {
   any player in side.players else [] { player.person_id == id and player.verdict.is_eligible }
 }
