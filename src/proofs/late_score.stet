@@ -105,7 +105,6 @@ proof fn one_more_match(now: Career, was: Career, scoring: Sheet, side: Fixture,
       >= eligibility.times_played_up(was, tier, side.day)
   }
 
-  prove if eligibility.is_untied(now, side, rules) { eligibility.is_untied(was, side, rules) }
   prove if is_out_of_reach(side, scoring) and eligibility.is_untied(was, side, rules) {
     eligibility.is_untied(now, side, rules)
   }
@@ -168,9 +167,9 @@ pub proof fn other_reports_are_untouched(
 
   if is_out_of_reach(at_home(sheet), scoring) {
     verdicts_stand(at_home(sheet), scoring, before, after, rules)
+
+    // The away side plays on the same day, in the same division.
     verdicts_stand(away_from_home(sheet), scoring, before, after, rules)
-  } else {
-    prove every id in players_of(sheet) { career_of(id, after) == career_of(id, before) }
   }
 
   referee.goes_by_each_verdict(sheet, before, after, rules)
