@@ -895,6 +895,35 @@ test "an appearance that's illegal already doesn't hold up a captain's score" {
   })
 }
 
+test "a captain's score spares a team that borrowed the player, even with the clock set back" {
+  with_server(() => {
+    december = new_december()
+    December { league, lobs, dee, ned, .. } = copy december
+    won = play("2026-12-15", lobs, [dee], league.nets, [ned])
+    third = december.play_dee_up()
+    move_clock(-24h)
+    refused = set_score(league.aces.captain, third, 2, 0)
+    expect refused.text_at("code") == "needs_organizer" and refused.contains("match {won} ")
+  })
+}
+
+test "a score's other refusals come before the one that asks for the organizer" {
+  with_server(() => {
+    december = new_december()
+    League { aces, kings, digs, .. } = december.league
+    _ = december.win_for_digs("2026-10-27")
+    third = december.play_dee_up()
+    expect set_score(digs.captain, third, 2, 0).status() == 403
+
+    half_named = add_match("2026-10-21", aces, kings)
+    expect set_lineup(aces.captain, half_named, aces, [december.dee]).status() == 200
+    expect set_score(aces.captain, half_named, 2, 0).text_at("code") == "lineup_missing"
+
+    move_clock(-(24h * 60))
+    expect set_score(aces.captain, third, 2, 0).text_at("code") == "too_early"
+  })
+}
+
 test "a captain can't keep the opponent from naming its own player" {
   with_server(() => {
     December { league, lobs, lou, ned, .. } = new_december()
@@ -941,6 +970,18 @@ test "a captain may borrow someone who left the opponent before match day" {
     expect transfer_to(league.digs, ned, "2026-10-21").status() == 204
     named = set_lineup(lobs.captain, add_match("2026-11-03", lobs, league.nets), lobs, [lou, ned])
     expect named.status() == 200 and verdicts(named, "home") == ["borrowed", "own"]
+  })
+}
+
+test "a saved lineup stays when one of its players joins the opponent" {
+  with_server(() => {
+    December { league, lobs, dee, .. } = new_december()
+    id = line_up("2026-12-29", lobs, [dee], league.nets, [])
+    expect transfer_to(league.nets, dee, "2026-12-15").status() == 204
+    expect verdicts(lobs.captain.get("/matches/{id}"), "home") == ["from_opponent"]
+    expect set_lineup(league.nets.captain, id, league.nets, [dee]).text_at("code")
+      == "in_both_lineups"
+    expect set_lineup(lobs.captain, id, lobs, [dee]).text_at("code") == "opponents_player"
   })
 }
 
