@@ -6,7 +6,7 @@ import server/db { Tx }
 import server/http { SignedIn }
 import server/verbs { Verbs }
 import ./access { Match, Member, Organizer }
-import ./career { Career }
+import ./career { Spell }
 import ./dates
 import ./eligibility { Fixture }
 import ./late_score
@@ -57,11 +57,13 @@ fn set_lineup(member: Member, edit tx: Tx, id: Int, team_id: Int, new: NewLineup
   // A captain saves nobody who, by the records that were read, is the opponent's on match day.
   claim before db.Db.write {
     member.staff is not none or any records.sheet(_, wanted) returned found {
-      any records.careers returned named {
-        wanted == id and found is some(read_sheet) and every person_id in new.players {
-          named.get(person_id) is some(person)
-            and not is_opponents(person, read_sheet.scheduled, team_id)
-        }
+      any records.spells(_, people) returned all_held {
+        wanted == id
+          and people == new.players
+          and found is some(read_sheet)
+          and every held in all_held {
+            not is_with_opponent(held.spell, read_sheet.scheduled, team_id)
+          }
       }
     }
   }
@@ -98,22 +100,20 @@ fn set_lineup(member: Member, edit tx: Tx, id: Int, team_id: Int, new: NewLineup
 // Otherwise a captain could keep the opponent from naming its own player. This goes by the roster,
 // since a verdict shows only a player's first fault.
 fn check_none_is_opponents(edit tx: Tx, players: [Int], fixture: Fixture) {
-  careers = records.careers(edit tx, players)
-  for id in players {
-    person = careers.get(id) else panic("every player's career was read")
-    if person.team_on(fixture.day)?.id == fixture.opponent_id {
+  for held in records.spells(edit tx, players) {
+    if held.spell.team.id == fixture.opponent_id and held.spell.period.covers(fixture.day) {
       fail error.conflict(
-        "person {id} is on the opponent's roster on match day",
+        "person {held.person_id} is on the opponent's roster on match day",
         code: "opponents_player",
       )
     }
   }
 }
 
-spec fn is_opponents(person: Career, scheduled: Match, team_id: Int) -> Bool {
-  person.team_on(scheduled.day.day_number()) is some(own)
-    and own.id != team_id
-    and (own.id == scheduled.home_id or own.id == scheduled.away_id)
+spec fn is_with_opponent(spell: Spell, scheduled: Match, team_id: Int) -> Bool {
+  spell.period.covers(scheduled.day.day_number())
+    and spell.team.id != team_id
+    and (spell.team.id == scheduled.home_id or spell.team.id == scheduled.away_id)
 }
 
 data Score is Json { home_sets: Sets, away_sets: Sets }

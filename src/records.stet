@@ -50,6 +50,24 @@ data Employed is Row { person_id: Int, first_day: Date, last_day: Date? }
 data Listed is Row { person_id: Int, team_id: Int, tier: Int, first_day: Date, last_day: Date? }
 data Played is Row { person_id: Int, day: Date, tier: Int }
 
+pub data HeldSpell { person_id: Int, spell: Spell }
+
+// Every roster spell that any of the people has had, in any order.
+pub fn spells(edit tx: Tx, person_ids: [Int]) -> List<HeldSpell> {
+  rows = tx.all<Listed>("""
+    select roster.*, division.tier from {access.rosters()}
+    join {access.teams()} on team.id = roster.team_id
+    join {access.divisions()} on division.id = team.division_id
+    where roster.person_id = any({person_ids})
+    """)
+
+  rows.map(row => {
+    team = Team { id: row.team_id, tier: row.tier }
+    spell = Spell { team, period: dates.period(row.first_day, row.last_day) }
+    HeldSpell { person_id: row.person_id, spell }
+  })
+}
+
 // Which lineups count as appearances. Verdicts only ever go by completed matches.
 pub type Counting = completed_matches | every_lineup
 
@@ -68,15 +86,9 @@ pub fn careers(edit tx: Tx, person_ids: [Int], counting: Counting = :completed_m
     person.employment.push(dates.period(row.first_day, row.last_day))
   }
 
-  for row in tx.all<Listed>("""
-    select roster.*, division.tier from {access.rosters()}
-    join {access.teams()} on team.id = roster.team_id
-    join {access.divisions()} on division.id = team.division_id
-    where roster.person_id = any({ids})
-    """) {
-    edit person = found.get(row.person_id) else panic("only these people were asked for")
-    team = Team { id: row.team_id, tier: row.tier }
-    person.spells.push(Spell { team, period: dates.period(row.first_day, row.last_day) })
+  for held in spells(edit tx, ids) {
+    edit person = found.get(held.person_id) else panic("only these people were asked for")
+    person.spells.push(held.spell)
   }
 
   for row in tx.all<Played>("""
