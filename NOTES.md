@@ -1,31 +1,8 @@
 # Notes
 
 ## Open questions
-SPEC.md is a brief. Each of these was decided as it says here, and the owner may want otherwise.
+SPEC.md is a brief. This was decided as it says here, and the owner may want otherwise.
 
-- **What are the numbers?** A transfer waits 7 days, a lineup may borrow 2 players, and the 3rd
-  match played up ties a person. The organizer may change them while no match has a score. After
-  that they're fixed, since a change would rejudge matches that were played under the old ones.
-- **Is a "later" transfer one that's dated later, or recorded later?** Both. A transfer has no effect
-  before its date, and a backdated one is refused if it would make a past appearance illegal. To
-  say that a roster really was wrong, the organizer corrects the roster, which can cause forfeits.
-- **May a backdated transfer lift a forfeit?** Yes, as a correction. That takes away the win that the
-  opponent had from it, and it can undo a tie too. The alternative is to refuse any transfer that
-  changes a completed match's outcome.
-- **Is one captain's word enough?** Yes, and the organizer corrects any abuse. The alternative is to have
-  the other captain, or the organizer, confirm a match. As it is, a captain can:
-  - name another team's player in three lineups and score those matches. That ties the player for
-    matches to come.
-  - give a score on the morning of match day, which also fixes the opponent's lineup.
-- **Which time zone?** UTC. At more than 12 hours east of it, a noon match is still "tomorrow", so its
-  score has to wait, and a transfer that's recorded meanwhile isn't checked against it.
-- **Should captains be limited?** They aren't. Each write that has an `Idempotency-Key` keeps its reply,
-  of about 1 KB, for a day, so a runaway script could store gigabytes until its token is replaced. The
-  alternative is a rate limit, or to ignore those keys on lineups and scores.
-- **Whom may a team borrow?** An employee on another team's roster, in the same division or a weaker
-  one, unless that team is the opponent.
-- **What does a tie forbid?** Playing in any weaker division, even for one's own team. A tied person
-  may still play in a stronger one. Matches played up are counted for each division separately.
 - **Are there seasons?** No. A database is one competition, a tie never ends, and a team that has
   matches stays in its division.
 
@@ -47,7 +24,13 @@ SPEC.md is a brief. Each of these was decided as it says here, and the owner may
 
 ## Other rules
 - Days are calendar days, and "today" is the day in UTC. A period includes its first and last day.
+- A transfer waits 7 days, a lineup may borrow 2 players, and the 3rd match played up ties a person.
+  The organizer may change those numbers while no match has a score. After that they're fixed.
 - A person is on one roster at most on any day.
+- A team may borrow an employee on another team's roster, in the same division or a weaker one, unless
+  that team is the opponent.
+- A tie forbids playing in any weaker division, even for one's own team. A tied person may still play
+  in a stronger one. Matches played up are counted for each division separately.
 - A person waits if they were on another team's roster on any of the last 7 days, so a short gap
   between rosters doesn't avoid it. While they wait, they can't play for anyone. A first roster has
   no wait.
@@ -62,20 +45,28 @@ SPEC.md is a brief. Each of these was decided as it says here, and the owner may
 - Nobody can be in both lineups of a match. The second lineup to name them is refused.
 - An empty lineup means that the team didn't turn up, and it forfeits.
 - A match is completed by its score, which needs both lineups and can't come before match day.
-  Either captain may give it. There are no draws.
+  Either captain may give it, at any time on match day or later, and that fixes both lineups. Nobody
+  confirms a match. There are no draws.
 - Two teams meet once a day at most.
 - A transfer gets `already_on_team` whenever the person is on that team's roster on its day. Otherwise
   it needs a roster spell that began before its day, or it gets `not_rostered`. On a spell's first day,
   the message says to correct the roster instead. The new spell ends when the old one would have.
+- A "later" transfer is one that's dated later, or recorded later. It has no effect before its date, and
+  a backdated one is refused if it would make a past appearance illegal. To say that a roster really
+  was wrong, the organizer corrects the roster, which can cause forfeits.
+- A backdated transfer may lift a forfeit or undo a tie.
 - A "past appearance" is any lineup for today or earlier, scored or not, and any that has a score,
   whatever the clock says.
 - A captain's score is refused (409 `needs_organizer`) if it would make a player who's eligible now
   ineligible in a past appearance in another match, whoever they played for. That comes after a score's
-  other refusals, and names the earliest such match. The organizer may give the score.
+  other refusals, and names such a match. The organizer may give the score.
+- A tie that reaches only matches still to come doesn't stop a score. So a false lineup can tie someone
+  for those, until the organizer corrects it.
 - A backdated transfer is also refused if scores that are still to come could, because of it, tie the
   person in time to spoil a past appearance.
 - Changing a division's tier, or the division of a team with no matches, is a correction: it applies
   to past matches too.
 - A captain may send a completed match's score again, but not a different one.
+- Captains have no rate limit.
 - A token that's been replaced starts no new request. One that's under way has about 2 s to finish.
 - Only the organizer sees employment dates. A captain sees just the verdicts that follow from them.

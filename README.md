@@ -4,7 +4,7 @@ An HTTP service for a company volleyball league, which keeps its data in Postgre
 records employment, rosters and transfers, and captains submit lineups and scores. The service judges
 each appearance as of match day, turns ineligible players into forfeits, and tells captains whom they
 may borrow. Verdicts and standings are worked out on each request, so a correction reaches them at
-once. NOTES.md has the league's rules, and the questions that are open for the owner.
+once. NOTES.md has the league's rules, and the question that's open for the owner.
 
 ## Running it
 `stet build` writes the program to tmp/main. It needs Postgres 14 or later, and creates its own tables.
@@ -68,6 +68,12 @@ do whatever a captain may. A list gives `items`, and a `next` to pass as `?after
 - **Borrowing.** The reply lists people for each of the team's unscored matches from Monday to Sunday,
   and a lineup may have up to `max_borrowed` of them. `play_ups` is how often each has played up in
   this division. `may_be_tied_first` warns that their earlier unscored matches would make them ineligible.
+- **What only the organizer may record.** A captain's lineup gets 409 `opponents_player` if it names
+  anyone on the opponent's roster on match day. A captain's score gets 409 `needs_organizer` if it would
+  tie someone, and so make them ineligible in another match that has a score or whose day has come.
+
+**Nobody confirms a match,** and a score may come at any time on match day. So a captain's false lineups
+can still tie someone for matches to come, until the organizer corrects them.
 
 ## What's proved
 The proofs of the league's rules begin with the matches and people's careers that were read from the
