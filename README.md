@@ -88,7 +88,8 @@ a score without lineups. The numbers are those of NOTES.md's rules.
 - **Transfers (2).** A transfer puts the person on the new team for the rest of the spell that they
   left. It keeps their other spells, changes no other day and makes no overlap, given that there was
   none. It changes nothing in the report on a match that's before its day, or that they aren't in:
-  not their verdict, nor a teammate's, nor an outcome.
+  not their verdict, nor a teammate's, nor an outcome. It's refused as `already_on_team` exactly when
+  they're on that team's roster that day. The code and message in the reply are only tested.
 - **Ties (3).** Someone who has played up too often is ineligible in every weaker division on every
   later day.
 - **Forfeits (4).** A side forfeits exactly when it fields an ineligible player or nobody, whatever its
@@ -108,6 +109,14 @@ a score without lineups. The numbers are those of NOTES.md's rules.
   was read and had no score, and the lineup or the match is their team's. Only a team's captain or the
   organizer gets its borrowing list. That what's saved goes to that match, and that a token signs in
   the right caller, is only tested.
+- **A captain's score (8).** It's saved only if it would make no eligible player ineligible in any of
+  the past matches that were read for its players. Each of those then keeps its outcome: no forfeit comes
+  or is lifted. A score changes nothing in the report on a match that's no later than its own, or in no
+  weaker a division, or that has none of its players. Finding the other matches is only tested, and so
+  is that no more scores are refused than must be.
+- **A captain's lineup (9).** It's saved only if none of the roster spells that were read for its
+  players puts one of them with the opponent on match day. Finding those spells is only tested, and so is
+  that no more lineups are refused than must be.
 - **Employment dates.** A match's report and its borrowing list show nothing of anyone's employment but
   whether it covers that match's day. For other replies, and for refusals, that's only tested.
 
@@ -127,10 +136,12 @@ Everything between the rules and the caller. The tests run the real server on Po
   become the right careers, that a match's routes reply with its own report, that a change saves what
   was sent, what "today" is, that the league's numbers are fixed by the first score, and that level
   teams are listed by name. Besides examples, the server is compared with a plain model over random
-  seasons, and over drawn transfers with late scores and with the clock on any day.
+  seasons, over drawn transfers with late scores and with the clock on any day, and over captains'
+  lineups and scores in any order, which must leave every completed match ending as it did.
 - **Races,** each in some of its possible orders: a transfer against a lineup or another transfer, and
   a score against a lineup, a new match day or a change of the numbers. Two captains also race for one
-  player, and for the score. A score outlasts a lost reply and a restart.
+  player, and for the score. A score that would bring a tie races another, and the match that it would
+  spoil. A score outlasts a lost reply and a restart.
 - **Access.** A captain tries every route, including new ones, and mustn't change a completed match,
   another team's lineup or the organizer's records. One whose team has no matches may save nothing.
   That search can miss a request that needs several ids to agree, so a new route for captains needs a
@@ -138,5 +149,6 @@ Everything between the rules and the caller. The tests run the real server on Po
 - **Employment dates.** Captains get the same replies from every route in two leagues that differ only
   in one person's dates between match days.
 - **Size.** test/large-league.py drives the built program. With 480 people and 12,000 matches, a
-  division's standings took from 0.2 to 0.7 s. Other tests limit the work of judging a long career,
-  whatever the league's numbers are.
+  division's standings took from 0.2 to 0.7 s. A captain's score for the oldest match, with 60 players
+  from weaker teams, took 0.8 s. Other tests limit the work of judging a long career, whatever the
+  league's numbers are.
