@@ -3,17 +3,19 @@
 ## Open questions
 SPEC.md is a brief. This was decided as it says here, and the owner may want otherwise.
 
-- **Are there seasons?** No. A database is one competition, a tie never ends, and a team that has
-  matches stays in its division.
+- **May a team sit out a season in which its players have already been borrowed?** Yes, if it has no
+  match of its own there. They become `not_rostered` for the whole season, so the teams that borrowed
+  them forfeit. Giving the team its division back undoes that.
 
 ## Rules that must always hold
 1. I'm judged by how things stood on match day: whether I was employed, whose roster I was on, and
    whether I was still waiting after a transfer.
 2. A later transfer never makes my earlier appearance illegal.
-3. Once I've played up too often, I'm tied to that division from then on.
+3. Once I've played up too often, I'm tied to that division for the rest of that season.
 4. A team that fields an ineligible player forfeits, even if its opponent did too, and a team that
    fields none is never made to forfeit for it.
-5. Every completed match counts exactly once in each team's record, however often it's corrected.
+5. Every completed match counts exactly once for each of its teams, in its own season and no other,
+   however often it's corrected, and even when several requests come at once.
 6. If I'm told that I may borrow someone, then by the records so far it's legal to.
 7. Only my captain or the organizer names my team's lineup, and only the organizer changes a
    completed match's lineups, score or day.
@@ -21,19 +23,37 @@ SPEC.md is a brief. This was decided as it says here, and the owner may want oth
    requests come at once.
 9. A captain never saves a lineup with someone who, by the records so far, is on the opponent's roster
    on match day.
+10. Starting or removing a season, or changing its numbers, teams' divisions or matches, never changes
+    a verdict, an outcome or a team's record or place in another season.
 
 ## Other rules
 - Days are calendar days, and "today" is the day in UTC. A period includes its first and last day.
-- A transfer waits 7 days, a lineup may borrow 2 players, and the 3rd match played up ties a person.
-  The organizer may change those numbers while no match has a score. After that they're fixed.
+- A season runs until the day before the next begins. The first has no first day, and can't be removed.
+- A new season begins after the latest began (or 409 `out_of_order`), and after every match (or 409
+  `has_matches`). It starts with a copy of the latest's numbers and teams' divisions. Only the latest
+  can be removed (or `out_of_order`), and only while it has no matches (or `has_matches`).
+- People, employment, rosters, names, tokens and divisions' tiers are shared by all seasons.
+- In each season a team has a division, or sits out. A new team sits out the other seasons that exist.
+  Changing its division or sitting it out gets 409 `has_matches` if it has a match in that season.
+- A team that sits out has no line in the standings. Its players are `not_rostered`, unless they're
+  `not_employed`, and their appearances aren't played up. They still transfer, and wait, as usual.
+- Renaming a team takes a division too, so a team that sits out is renamed through a season that it
+  plays in.
+- A match's teams share a division in the season of its day (or 409 `different_divisions`). It can't be
+  moved into another season (409 `other_season`, after a move's other refusals). An old season's
+  matches can still be added, scored and corrected.
+- A match is judged by its own season's numbers and divisions, including the division of a player's own
+  team. So are the checks on backdated transfers and captains' scores.
+- At first a transfer waits 7 days, a lineup may borrow 2 players, and the 3rd match played up ties a
+  person. The organizer may change a season's numbers, except while one of its own matches has a score.
 - A person is on one roster at most on any day.
 - A team may borrow an employee on another team's roster, in the same division or a weaker one, unless
   that team is the opponent.
 - A tie forbids playing in any weaker division, even for one's own team. A tied person may still play
-  in a stronger one. Matches played up are counted for each division separately.
+  in a stronger one. Matches played up are counted for each division and each season separately.
 - A person waits if they were on another team's roster on any of the last 7 days, so a short gap
   between rosters doesn't avoid it. While they wait, they can't play for anyone. A first roster has
-  no wait.
+  no wait. A wait carries over into a new season, by the number in force on match day.
 - A match played up counts once it has a score, even if it was forfeited or the person was
   ineligible. The tie begins on the day after the match that caused it.
 - If a lineup borrows too many, all of its borrowed players are ineligible.
@@ -64,8 +84,10 @@ SPEC.md is a brief. This was decided as it says here, and the owner may want oth
   for those, until the organizer corrects it.
 - A backdated transfer is also refused if scores that are still to come could, because of it, tie the
   person in time to spoil a past appearance.
-- Changing a division's tier, or the division of a team with no matches, is a correction: it applies
-  to past matches too.
+- Changing a division's tier is a correction: it applies to past matches too, in every season. Changing
+  a team's division, or sitting it out, applies to the whole of that one season.
+- In a week that spans seasons, each match's borrowing list and `max_borrowed` go by its own season. The
+  week's `max_borrowed` is the lowest in force on any of its days, whether or not they have a match.
 - A captain may send a completed match's score again, but not a different one.
 - Captains have no rate limit.
 - A token that's been replaced starts no new request. One that's under way has about 2 s to finish.
