@@ -99,6 +99,20 @@ pub fn divisions_for(organizer: Organizer) -> sql.Writable<Divisions, sql.Everyo
   Divisions.whole().for_staff(organizer)
 }
 
+pub type Seasons {}
+pub data SeasonRow is Row { id: Int, first_day: Date? }
+
+Seasons is tables.Unowned {
+  name = "season"
+  Public = SeasonRow
+}
+
+pub fn seasons() -> sql.Rows<SeasonRow> { Seasons.readable() }
+
+pub fn seasons_for(organizer: Organizer) -> sql.Writable<Seasons, sql.Everyone> {
+  Seasons.whole().for_staff(organizer)
+}
+
 pub type Teams {}
 pub data Team is Json, Row { id: Id<Teams>, name: Text, division_id: Int }
 
@@ -171,14 +185,20 @@ pub data Match is Json, Row {
   away_sets: Sets?,
 }
 
+pub data MatchRow is Row { scheduled: Match, season_id: Int }
+
 Matches is tables.Unowned {
   name = "league_match"
-  Public = Match
+  Public = MatchRow
 }
 
 pub fn Match.is_completed(self) -> Bool { @home_sets is not none }
 
-pub fn matches() -> sql.Rows<Match> { Matches.readable() }
+pub fn matches() -> sql.Rows<MatchRow> { Matches.readable() }
+
+pub fn matches_in(season_id: Int) -> sql.Rows<MatchRow> {
+  matches().where("season_id = {season_id}")
+}
 
 pub fn matches_for(organizer: Organizer) -> sql.Writable<Matches, sql.Everyone> {
   Matches.whole().for_staff(organizer)

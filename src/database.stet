@@ -121,5 +121,20 @@ pub Migrations is db.Schema {
           where match_id = league_match.id and team_id in (league_match.home_id, league_match.away_id))
         """,
     ),
+    // A season's last day follows from the next one's first, so there can be no gap or overlap. An
+    // older build would mix the seasons up, so it mustn't start.
+    db.step(
+      "create_season",
+      """
+        create table season (
+          id bigserial primary key,
+          first_day date unique,
+          constraint only_the_first_is_open check ((id = 1) = (first_day is null)));
+        insert into season default values;
+        alter table league_match add season_id bigint not null default 1 references season;
+        alter table league_match alter season_id drop default;
+        create index match_by_season on league_match (season_id, division_id)
+        """,
+    ).block_rollback(),
   ]
 }

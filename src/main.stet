@@ -16,6 +16,7 @@ import ./standings
 import ./matches
 import ./league_rules
 import ./schedule
+import ./seasons
 import ./rosters
 import ./people
 import ./teams
@@ -26,7 +27,7 @@ claim before http.Router.adds(_, route, _) {
     "GET /healthz" => not route.writes
     "GET /divisions" | "GET /divisions/:id/standings" | "GET /teams" | "GET /teams/:id/roster"
       | "GET /people" | "GET /people/:id/rosters" | "GET /rules" | "GET /matches"
-      | "GET /matches/:id" => route.entry is :credential and not route.writes
+      | "GET /matches/:id" | "GET /seasons" => route.entry is :credential and not route.writes
     "GET /teams/:id/borrowable" => route.entry is :maybe_staff and not route.writes
     "PUT /matches/:id/lineups/:team_id" | "PUT /matches/:id/score" => route.entry is :maybe_staff
     else => route.entry is :staff
@@ -35,6 +36,7 @@ claim before http.Router.adds(_, route, _) {
 
 fn add_routes(edit router: http.Router<Text>) {
   divisions.add_routes(edit router)
+  seasons.add_routes(edit router)
   teams.add_routes(edit router)
   people.add_routes(edit router)
   rosters.add_routes(edit router)

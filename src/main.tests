@@ -31,6 +31,11 @@ fn with_token(name: Str, token: Str) -> TestClient {
 
 fn organizer() -> TestClient { with_token("organizer", organizer_token) }
 
+// The query that chooses a season. With none, a route means today's.
+fn in_season(season: Int?) -> Text {
+  if season is some(id) { "?season_id={id}" } else { "" }
+}
+
 // ## Divisions
 
 fn add_division(name: Str, tier: Int) -> Reply {
@@ -536,8 +541,8 @@ test "any score fixes each of the league's numbers, until it's removed" {
 // ## Standings
 
 // Each line is a place, a name, the matches played, won, lost and forfeited, and the points.
-fn standings_of(division: Int) -> List<Text> {
-  reply = organizer().get("/divisions/{division}/standings")
+fn standings_of(division: Int, season: Int? = none) -> List<Text> {
+  reply = organizer().get("/divisions/{division}/standings{in_season(season)}")
   List.filled_by(reply.int_at("teams.size"), i => {
     counts = ["played", "won", "lost", "forfeited", "points"].map(
       field => "{reply.int_at("teams.{i}.record.{field}")}"
@@ -589,8 +594,8 @@ test "the standings are still shown after years in a league that has turned ties
     with db.Pool = db.new_pool(), db.Db = test_db.of_scene() {
       db.transaction(tx => {
         tx.execute("""
-          insert into league_match (day, division_id, home_id, away_id, home_sets, away_sets)
-          select date '2023-01-01' + n, 1 + n % 2, 1 + n % 2 * 2, 2 + n % 2 * 2, 2, 0
+          insert into league_match (season_id, day, division_id, home_id, away_id, home_sets, away_sets)
+          select 1, date '2023-01-01' + n, 1 + n % 2, 1 + n % 2 * 2, 2 + n % 2 * 2, 2, 0
           from generate_series(1, 1500) n
           """)
         tx.execute("""
@@ -1090,6 +1095,140 @@ test "a captain is warned of a tie that an unscored match would bring" {
   })
 }
 
+// ## Seasons
+
+const first_season = 1
+
+fn start_season(first_day: Str, by: TestClient = organizer()) -> Reply {
+  by.post("/seasons", json.object().put("first_day", first_day).finish())
+}
+
+fn remove_season(id: Int) -> Reply { organizer().delete("/seasons/{id}") }
+
+fn listed_seasons() -> Text { organizer().get("/seasons").json_at("items") }
+
+fn is_conflict(reply: Reply, code: Str) -> Bool {
+  reply.status() == 409 and reply.text_at("code") == code
+}
+
+// In October, Dee played up three times for the Aces, and so the Digs forfeited.
+data Autumn { december: December, played_up: List<Int>, forfeited: Int }
+
+fn new_autumn() -> Autumn {
+  december = new_december()
+  League { aces, kings, .. } = december.league
+  played_up = ["2026-10-06", "2026-10-13", "2026-10-20"].map(day => {
+    id = line_up(day, aces, [december.al, december.dee], kings, [december.kim])
+    expect set_score(aces.captain, id, 2, 0).status() == 200
+    id
+  })
+
+  forfeited = december.win_for_digs("2026-10-27")
+  Autumn { december, played_up, forfeited }
+}
+
+// Starts the second season on Wednesday 2 December, and returns its id.
+fn start_winter() -> Int { start_season("2026-12-02").int_at("id") }
+
+fn expect_autumn_standings(league: League, season: Int?) {
+  expect standings_of(league.premier, season) == ["1 Aces 3 3 0 0 6", "2 Kings 3 0 3 0 3"]
+  expect standings_of(league.social, season)
+    == ["1 Nets 1 1 0 0 2", "2 Lobs 0 0 0 0 0", "3 Digs 1 0 0 1 0"]
+}
+
+test "a new season ends the last one, and has standings of its own" {
+  with_server(() => {
+    league = new_autumn().december.league
+    expect league.aces.captain.get("/seasons").json_at("items") == `[{"id":1}]`
+    expect is_conflict(start_season("2026-10-27"), "has_matches")
+    expect start_season("2026-12-02", by: league.aces.captain).status() == 403
+
+    started = start_season("2026-12-02")
+    expect started.status() == 201 and started.body == `{"id":2,"first_day":"2026-12-02"}`
+    expect listed_seasons()
+      == `[{"id":1,"last_day":"2026-12-01"},{"id":2,"first_day":"2026-12-02"}]`
+    for day in ["2026-12-02", "2026-10-27"] {
+      expect is_conflict(start_season(day), "out_of_order")
+    }
+
+    expect standings_of(league.premier) == ["1 Aces 0 0 0 0 0", "1 Kings 0 0 0 0 0"]
+    expect standings_of(league.social)
+      == ["1 Digs 0 0 0 0 0", "1 Lobs 0 0 0 0 0", "1 Nets 0 0 0 0 0"]
+    expect_autumn_standings(league, first_season)
+  })
+}
+
+test "removing the latest season undoes it, once it has no matches" {
+  with_server(() => {
+    December { league, lobs, .. } = new_autumn().december
+    expect is_conflict(remove_season(first_season), "out_of_order")
+    (winter, id) = (start_winter(), add_match("2026-12-08", league.digs, lobs))
+    expect is_conflict(remove_season(winter), "has_matches")
+    expect is_conflict(remove_season(first_season), "out_of_order")
+
+    spring = start_season("2027-03-01").int_at("id")
+    expect is_conflict(remove_season(winter), "out_of_order")
+    expect remove_season(spring).status() == 204
+
+    expect organizer().delete("/matches/{id}").status() == 204
+    expect remove_season(winter).status() == 204 and listed_seasons() == `[{"id":1}]`
+    expect_autumn_standings(league, none)
+    expect remove_season(winter).status() == 404
+    for path in ["/divisions/{league.social}/standings", "/matches"] {
+      expect organizer().get("{path}{in_season(winter)}").status() == 404
+    }
+  })
+}
+
+test "a season that's still to come becomes today's at midnight in UTC" {
+  with_server(() => {
+    League { premier, aces, kings, .. } = new_league()
+    _ = play("2027-03-01", aces, [], kings, [])
+    expect start_season("2027-03-02").status() == 201
+    move_clock(14h + 58m)
+    expect standings_of(premier)[0] == "1 Aces 1 0 0 1 0"
+    move_clock(2m)
+    expect standings_of(premier)[0] == "1 Aces 0 0 0 0 0"
+  })
+}
+
+test "a season may begin on any day, and last for just one" {
+  with_server(() => {
+    expect start_season("0000-12-31").status() == 400
+    for day in ["0001-01-01", "0001-01-02", "9999-12-31"] {
+      expect start_season(day).status() == 201
+    }
+
+    // A page's last season still ends where the next page's first begins.
+    page = organizer().get("/seasons?limit=2")
+    expect page.json_at("items.0") == `{"id":1,"last_day":"0000-12-31"}`
+    expect page.json_at("items.1") == `{"id":2,"first_day":"0001-01-01","last_day":"0001-01-01"}`
+    expect organizer().get("/seasons?after={page.text_at("next")}").text_at("items.0.last_day")
+      == "9999-12-30"
+  })
+}
+
+test "a match stays in its season, which is the last reason to refuse a move" {
+  with_server(() => {
+    League { aces, kings, .. } = new_league()
+    second = start_season("2027-03-01").int_at("id")
+    expect start_season("2027-04-01").status() == 201
+    earlier = play("2027-02-01", aces, [], kings, [])
+    later = add_match("2027-03-01", aces, kings)
+    expect move_match(earlier, "2027-02-28").status() == 200
+    expect is_conflict(move_match(earlier, "2027-03-02"), "too_early")
+
+    met = organizer().post("/matches", match_body("2027-03-01", aces, kings))
+    expect met.status() == 409 and move_match(earlier, "2027-03-01").body == met.body
+    for day in ["2027-02-27", "2027-04-01"] {
+      expect is_conflict(move_match(later, day), "other_season")
+    }
+
+    expect organizer().get("/matches{in_season(second)}").json_at("items")
+      == `[{"id":2,"day":"2027-03-01","division_id":1,"home_id":1,"away_id":2}]`
+  })
+}
+
 // ## Races
 
 // Sends both requests at once. The test is run again for each order of the server's work.
@@ -1264,6 +1403,8 @@ test "a captain can use none of the organizer's routes, and a stranger none at a
     for route in [
       "POST /divisions",
       "PUT /divisions/1",
+      "POST /seasons",
+      "DELETE /seasons/1",
       "POST /teams",
       "PUT /teams/1",
       "POST /teams/1/token",
@@ -1287,7 +1428,7 @@ test "a captain can use none of the organizer's routes, and a stranger none at a
 
     for path in [
       "/divisions", "/divisions/1/standings", "/teams", "/teams/1/roster", "/teams/1/borrowable",
-      "/people", "/people/1/rosters", "/rules", "/matches", "/matches/1",
+      "/people", "/people/1/rosters", "/rules", "/matches", "/matches/1", "/seasons",
     ] {
       expect aces.captain.get(path).status() == 200
       expect anonymous().get(path).status() == 401
@@ -1348,7 +1489,8 @@ fn set_up_captain(name: Str) -> Customer {
   // The test copies these, to ask for a later page.
   captain = own.captain
   expect add_division("{name} reserves", 100 + tier).status() == 201
-  for path in ["/divisions", "/matches", "/people", "/teams"] {
+  expect start_season("{2030 + tier}-01-01").status() == 201
+  for path in ["/divisions", "/matches", "/people", "/seasons", "/teams"] {
     next = captain.get("{path}?limit=1").text_at("next")
     expect captain.get("{path}?limit=1&after={next}").int_at("items.size") == 1
   }
@@ -1373,12 +1515,13 @@ fn set_up_captain(name: Str) -> Customer {
         [captain],
         "select appearance.* from appearance join league_match on id = match_id where day = '2027-02-01'",
       ),
-      ([captain], "select id, day, home_id, away_id from league_match"),
+      ([captain], "select id, season_id, day, home_id, away_id from league_match"),
       ([captain], "select * from roster"),
       ([captain], "select * from employment"),
       ([captain], "select * from league_rules"),
       ([captain], "select id, name, division_id, token_hash::text from team"),
       ([captain], "select * from division"),
+      ([captain], "select * from season"),
       ([captain], "select * from person"),
     ],
     never_sees: [([captain], "select first_day from employment where person_id = {cy}")],

@@ -2,7 +2,7 @@
 import sql { Row }
 import time { Date }
 import server/db { Tx }
-import ./access { Match }
+import ./access { Match, MatchRow }
 import ./career { Appearance, Career, Spell, Team }
 import ./dates
 
@@ -16,7 +16,7 @@ pub data Sheet is Row {
 
 pub fn Sheet.players(self) -> List<Int> { (@home_players else []) + (@away_players else []) }
 
-pub fn sheets(edit tx: Tx, matches: sql.Rows<Match>) -> List<Sheet> {
+pub fn sheets(edit tx: Tx, matches: sql.Rows<MatchRow>) -> List<Sheet> {
   tx.all<Sheet>("""
     select m.*, division.tier,
       (select array(
@@ -32,13 +32,17 @@ pub fn sheets(edit tx: Tx, matches: sql.Rows<Match>) -> List<Sheet> {
     """)
 }
 
+pub fn has_any(edit tx: Tx, matches: sql.Rows<MatchRow>) -> Bool {
+  tx.one<Int>("select id from {matches} limit 1") is not none
+}
+
 pub fn sheet(edit tx: Tx, match_id: Int) -> Sheet? {
   sheets(edit tx, access.matches().where("id = {match_id}")).first()
 }
 
 // Those of the matches in which any of the people has a past appearance, scored or not. A match
 // that has a score was played, even if this server's clock hasn't reached its day.
-pub fn past_sheets(edit tx: Tx, matches: sql.Rows<Match>, person_ids: [Int]) -> List<Sheet> {
+pub fn past_sheets(edit tx: Tx, matches: sql.Rows<MatchRow>, person_ids: [Int]) -> List<Sheet> {
   sheets(edit tx, matches.where("""
     (day <= {dates.today()} or home_sets is not null) and id in (
       select appearance.match_id from {access.appearances()}

@@ -6,29 +6,45 @@ import server/http { Created, SignedIn }
 import server/owned
 import server/row
 import server/verbs { Verbs }
-import ./access { Match, Organizer, Team }
+import ./access { Match, MatchRow, Organizer, Team }
 import ./dates { CalendarDay }
+import ./seasons
 
 pub fn add_routes(edit router: http.Router<Text>) {
-  router.read("GET /matches", list_matches)
+  router.query("GET /matches", list_matches)
   router.change("POST /matches", add_match)
   router.change("PUT /matches/:id/day", move_match)
   router.change("DELETE /matches/:id", remove_match)
 }
 
-data Filter is http.Query { team_id: Int? = none, from: CalendarDay? = none }
+data Filter is http.Query {
+  season_id: Int? = none,
+  team_id: Int? = none,
+  from: CalendarDay? = none,
+}
 
-fn list_matches(_: SignedIn<Text>, filter: Filter, paging: owned.Wanted<100>) -> Page<Match> {
+fn list_matches(
+  _: SignedIn<Text>,
+  edit tx: Tx,
+  filter: Filter,
+  paging: owned.Wanted<100>,
+) -> Page<Match> {
   var rows = access.matches()
+  if filter.season_id is some(id) {
+    seasons.check_exists(edit tx, id)
+    rows = access.matches_in(id)
+  }
+
   if filter.team_id is some(id) { rows = rows.where("{id} in (home_id, away_id)") }
   if filter.from is some(day) { rows = rows.where("day >= {day}") }
-  db.page<Match>(rows, "day, id", paging.page())
+  tx.page<Match>(rows, "day, id", paging.page())
 }
 
 data NewMatch is Json { day: CalendarDay, home_id: Int, away_id: Int }
   where home_id != away_id, "needs two different teams"
 
 fn add_match(organizer: Organizer, edit tx: Tx, new: NewMatch) -> Created<Match> {
+  season_id = seasons.id_on(edit tx, new.day)
   home = error.check_field("home_id", tx.find<Team>(access.teams(), new.home_id), "isn't a team")
   away = error.check_field("away_id", tx.find<Team>(access.teams(), new.away_id), "isn't a team")
   if home.division_id != away.division_id {
@@ -36,21 +52,27 @@ fn add_match(organizer: Organizer, edit tx: Tx, new: NewMatch) -> Created<Match>
   }
 
   Created(row.required(tx.execute_one<Match>("""
-    insert into {access.matches_for(organizer)} (day, division_id, home_id, away_id)
-    values ({new.day}, {home.division_id}, {new.home_id}, {new.away_id}) returning *
+    insert into {access.matches_for(organizer)} (season_id, day, division_id, home_id, away_id)
+    values ({season_id}, {new.day}, {home.division_id}, {new.home_id}, {new.away_id}) returning *
     """)))
 }
 
 data NewDay is Json { day: CalendarDay }
 
 fn move_match(organizer: Organizer, edit tx: Tx, id: Int, new: NewDay) -> Match {
-  scheduled = error.found(tx.find<Match>(access.matches(), id))
+  MatchRow { scheduled, season_id } = error.found(tx.find<MatchRow>(access.matches(), id))
   if scheduled.is_completed() and new.day > dates.today() {
     fail error.conflict("a completed match can't be in the future", code: "too_early")
   }
 
   moved = Match { ..scheduled, day: new.day }
   tx.save(access.matches_for(organizer), scheduled, moved)
+
+  // This follows the save, so that the database's refusal of a second meeting that day comes first.
+  if seasons.id_on(edit tx, new.day) != season_id {
+    fail error.conflict("a match can't be moved into another season", code: "other_season")
+  }
+
   moved
 }
 

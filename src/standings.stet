@@ -1,4 +1,5 @@
-// A division's table. It's worked out afresh each time, so it always has the latest corrections.
+// A division's table for one season. It's worked out afresh each time, so it always has the latest
+// corrections.
 part proofs/standings
 
 import error
@@ -11,9 +12,11 @@ import ./access { Division }
 import ./records
 import ./referee { Report }
 import ./results { Completed, Ending, Record }
+import ./seasons
 
 pub fn add_routes(edit router: http.Router<Text>) {
-  // This judges every match that the division has ever played, so it gets more time than most.
+  // This judges every match that the division has played in a season, so it gets more time than
+  // most.
   router.with(http.Options { cpu: 2s }, group => {
     group.query("GET /divisions/:id/standings", show_standings)
   })
@@ -23,7 +26,7 @@ data Entrant is Row { id: Int, name: Text }
 data Line is Json { place: Int, team_id: Int, name: Text, record: Record }
 data Standings is Json { teams: List<Line> }
 
-fn show_standings(_: SignedIn<Text>, edit tx: Tx, id: Int) -> Standings {
+fn show_standings(_: SignedIn<Text>, edit tx: Tx, id: Int, season: seasons.Chosen) -> Standings {
   // Each match that was read counts once for both of its teams, as its own report says it ended.
   claim if succeeds {
     any referee.reports(_, judged) returned found {
@@ -36,11 +39,14 @@ fn show_standings(_: SignedIn<Text>, edit tx: Tx, id: Int) -> Standings {
   // The places, the order and the sets reach the reply as they were ranked.
   claim if succeeds { ranked returned result.teams }
 
+  season_id = season.id(edit tx)
   _ = error.found(tx.find<Division>(access.divisions(), id))
   teams =
     tx.all<Entrant>("select id, name from {access.teams()} where division_id = {id} order by name")
-  sheets =
-    records.sheets(edit tx, access.matches().where("division_id = {id} and home_sets is not null"))
+  sheets = records.sheets(
+    edit tx,
+    access.matches_in(season_id).where("division_id = {id} and home_sets is not null"),
+  )
   Standings { teams: lines_for(teams, referee.reports(edit tx, sheets)) }
 }
 
