@@ -15,6 +15,7 @@ import ./eligibility { Fixture, Rules }
 import ./league_rules
 import ./records { Careers, Sheet }
 import ./referee
+import ./seasons
 
 pub fn add_routes(edit router: http.Router<Text>) {
   router.query("GET /teams/:id/borrowable", show_borrowable)
@@ -27,7 +28,7 @@ data Candidate is Json {
   person_id: Int,
   name: Text,
   team_id: Int,
-  // The matches that they've already played up in this division.
+  // The matches that they've already played up in this division, this season.
   play_ups: Int,
   // They're in earlier lineups that have no score yet, and those would tie them above this
   // division.
@@ -45,46 +46,58 @@ data Prospect { id: Int, name: Text, career: Frozen<Career>, planned: Frozen<Car
 fn show_borrowable(member: Member, edit tx: Tx, id: Int, week: Week) -> Advice {
   claim if succeeds { member.staff is not none or access.is_captain(member, id) }
 
+  _ = access.act_for(member, id)
+  _ = error.found(tx.find<Team>(access.teams(), id))
+  day = week.week_of else dates.today().plus_days(7) else panic("today is before the year 9999")
+  monday = day.monday()
+
+  season_ids = seasons.ids_in_week(edit tx, monday)
+  joined(season_ids.map(season_id => advice_in(edit tx, season_id, id, monday)))
+}
+
+// Joins the advice for each of a week's seasons.
+fn joined(parts: [Advice]) -> Advice {
+  Advice { ..parts[0], matches: parts.flat_map(part => part.matches) }
+}
+
+// The advice for the part of the week that's in one season.
+fn advice_in(edit tx: Tx, season_id: Int, team_id: Int, monday: Date) -> Advice {
   // Each match that was read has a list, which is this team's, by the league's numbers.
   claim if succeeds {
     any records.sheets returned found {
       any league_rules.load returned numbers {
-        any prospects returned people {
-          result.max_borrowed == numbers.max_borrowed
+        any prospects(_, played_in, _) returned people {
+          played_in == season_id
+            and result.max_borrowed == numbers.max_borrowed
             and result.matches.size == found.size
             and every i in 0..found.size {
               result.matches[i].match_id == found[i].scheduled.id
                 and result.matches[i].people
-                  == people.filter_map(person => entry(person, found[i], id, numbers))
+                  == people.filter_map(person => entry(person, found[i], team_id, numbers))
             }
         }
       }
     }
   }
 
-  _ = access.act_for(member, id)
-  _ = error.found(tx.find<Team>(access.teams(), id))
-  day = week.week_of else dates.today().plus_days(7) else panic("today is before the year 9999")
-  monday = day.monday()
-
   sheets = records.sheets(
     edit tx,
-    access.matches().where(
-      "{id} in (home_id, away_id) and day between {monday} and {monday}::date + 6 and home_sets is null"
+    access.matches_in(season_id).where(
+      "{team_id} in (home_id, away_id) and day between {monday} and {monday}::date + 6 and home_sets is null"
     ),
   )
 
   rules = league_rules.load(edit tx)
-  rostered = prospects(edit tx, monday)
+  rostered = prospects(edit tx, season_id, monday)
   Advice {
     week_of: monday,
     max_borrowed: rules.max_borrowed,
-    matches: sheets.map(sheet => choice(sheet, id, rostered, rules)),
+    matches: sheets.map(sheet => choice(sheet, team_id, rostered, rules)),
   }
 }
 
-// Everyone who's on a roster at some time in the week, by name.
-fn prospects(edit tx: Tx, monday: Date) -> List<Prospect> {
+// Everyone who's on a roster at some time in the week, by name, with their careers in the season.
+fn prospects(edit tx: Tx, season_id: Int, monday: Date) -> List<Prospect> {
   people = tx.all<Named>("""
     select id, name from {access.people()} where id in (
       select person_id from {access.rosters()}
@@ -93,8 +106,8 @@ fn prospects(edit tx: Tx, monday: Date) -> List<Prospect> {
     """)
 
   ids = people.map(person => person.id)
-  careers = records.careers(edit tx, ids)
-  planned = records.careers(edit tx, ids, :every_lineup)
+  careers = records.careers(edit tx, season_id, ids)
+  planned = records.careers(edit tx, season_id, ids, :every_lineup)
   people.map(person => Prospect {
     id: person.id,
     name: person.name,

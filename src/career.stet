@@ -1,5 +1,5 @@
-// One person's dated records, and what they say about a given day. A lower tier is a stronger
-// division.
+// One person's dated records, and what they say about a given day of one season. A lower tier is a
+// stronger division.
 import time
 
 pub type Day = time.DayNumber
@@ -23,7 +23,8 @@ pub data Spell { team: Team, period: Period }
 // A match that the person played in.
 pub data Appearance { day: Day, tier: Int }
 
-// The lists may be in any order. The database keeps a person's spells from overlapping.
+// The lists may be in any order. The database keeps a person's spells from overlapping. Employment
+// and spells span the seasons, but the appearances are one season's, so a tie ends with it.
 pub data Career {
   employment: List<Period> = [],
   spells: List<Spell> = [],

@@ -160,7 +160,7 @@ pub spec fn guests(players: [Frozen<Career>], fixture: Fixture, rules: Rules) ->
   players.count(player => may_play(player, fixture, rules) and is_guest(player, fixture))
 }
 
-// Someone who has played up too often never plays in a weaker division again, for any team.
+// Someone who has played up too often plays in no weaker division again that season, for any team.
 pub proof fn a_tie_lasts(person: Career, tier: Int, tied_by: Day, fixture: Fixture, rules: Rules) {
   require times_played_up(person, tier, tied_by) >= rules.play_ups_to_tie
   require fixture.day >= tied_by and fixture.team.tier > tier

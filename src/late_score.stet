@@ -20,8 +20,9 @@ pub fn find_spoiled(edit tx: Tx, scoring: Sheet) -> Sheet? {
           result is none
         } else {
           any league_rules.load returned numbers {
-            any records.careers(_, _, counting) returned careers {
-              counting is :completed_matches
+            any records.careers(_, played_in, _, counting) returned careers {
+              played_in == scoring.season_id
+                and counting is :completed_matches
                 and first_spoiled(found, scoring, careers, numbers) returned result
             }
           }
@@ -29,8 +30,8 @@ pub fn find_spoiled(edit tx: Tx, scoring: Sheet) -> Sheet? {
     }
   }
 
-  // A tie only bars a person from weaker divisions, and from the next day.
-  in_reach = access.matches().where("""
+  // A tie only bars a person from weaker divisions, from the next day to the end of the season.
+  in_reach = access.matches_in(scoring.season_id).where("""
     day > {scoring.scheduled.day} and division_id in (
       select division.id from {access.divisions()} where division.tier > {scoring.tier})
     """)
@@ -39,7 +40,7 @@ pub fn find_spoiled(edit tx: Tx, scoring: Sheet) -> Sheet? {
   if past.is_empty() { return none }
 
   rules = league_rules.load(edit tx)
-  careers = records.careers(edit tx, past.flat_map(sheet => sheet.players()))
+  careers = records.careers(edit tx, scoring.season_id, past.flat_map(sheet => sheet.players()))
   first_spoiled(past, scoring, careers, rules)
 }
 

@@ -1229,6 +1229,58 @@ test "a match stays in its season, which is the last reason to refuse a move" {
   })
 }
 
+fn home_verdicts(id: Int) -> List<Text> { verdicts(organizer().get("/matches/{id}"), "home") }
+
+test "a tie ends with its season" {
+  with_server(() => {
+    December { league, lobs, dee, .. } = new_autumn().december
+    winter = start_winter()
+    ids = ["2026-12-01", "2026-12-02"].map(day => line_up(day, league.digs, [dee], lobs, []))
+    expect ids.flat_map(id => home_verdicts(id)) == ["tied_to_stronger_division", "own"]
+    expect is_conflict(move_match(ids[0], "2026-12-03"), "other_season")
+    expect lobs.captain.get("/matches").int_at("items.size") == 6
+    expect lobs.captain.get("/matches{in_season(winter)}").int_at("items.size") == 1
+  })
+}
+
+test "a captain's score is checked against its own season's matches alone" {
+  with_server(() => {
+    December { league, lobs, al, kim, ned, lou, .. } = new_autumn().december
+    League { premier, aces, kings, nets, .. } = league
+    winter = start_winter()
+    won = line_up("2026-12-08", nets, [ned], lobs, [lou])
+    expect set_score(nets.captain, won, 2, 0).status() == 200
+
+    for day in ["2026-11-17", "2026-11-24", "2026-12-01", "2026-12-02", "2026-12-03"] {
+      id = line_up(day, aces, [al, ned], kings, [kim])
+      expect set_score(aces.captain, id, 2, 0).status() == 200
+    }
+
+    expect home_verdicts(won) == ["own"]
+    expect standings_of(premier, first_season)[0] == "1 Aces 6 6 0 0 12"
+    expect standings_of(premier, winter)[0] == "1 Aces 2 2 0 0 4"
+
+    tying = line_up("2026-12-04", aces, [al, ned], kings, [kim])
+    expect is_conflict(set_score(aces.captain, tying, 2, 0), "needs_organizer")
+  })
+}
+
+// If she'd been with the Digs in January, Ann's three matches for the Aces were played up.
+test "a backdated transfer may lay a tie that ends before the match that it would spoil" {
+  (first_day, status) = each(("2027-01-11", 409), ("2027-01-13", 204), ("2027-02-22", 204))
+  with_server(() => {
+    League { aces, kings, digs, nets, .. } = new_league()
+    expect start_season(first_day).status() == 201
+    ann = add_player("Ann", aces)
+    _ = set_rosters(ann, [spell(aces, "2020-01-01", "2027-01-31"), spell(digs, "2027-02-01")])
+    for day in ["2027-01-05", "2027-01-11", "2027-01-12"] { _ = play(day, aces, [ann], kings, []) }
+    _ = line_up("2027-01-13", aces, [ann], kings, [])
+    later = play("2027-02-22", digs, [ann], nets, [add_player("Di", nets)])
+    expect transfer_to(digs, ann, "2026-12-01").status() == status
+    expect endings(later) == ("won", "lost")
+  })
+}
+
 // ## Races
 
 // Sends both requests at once. The test is run again for each order of the server's work.
@@ -1490,6 +1542,7 @@ fn set_up_captain(name: Str) -> Customer {
   captain = own.captain
   expect add_division("{name} reserves", 100 + tier).status() == 201
   expect start_season("{2030 + tier}-01-01").status() == 201
+  expect remove_season(start_season("2040-01-01").int_at("id")).status() == 204
   for path in ["/divisions", "/matches", "/people", "/seasons", "/teams"] {
     next = captain.get("{path}?limit=1").text_at("next")
     expect captain.get("{path}?limit=1&after={next}").int_at("items.size") == 1

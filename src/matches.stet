@@ -27,7 +27,7 @@ pub fn add_routes(edit router: http.Router<Text>) {
 
 fn report(edit tx: Tx, id: Int) -> Report {
   sheet = error.found(records.sheet(edit tx, id))
-  referee.reports(edit tx, [sheet])[0]
+  referee.reports(edit tx, sheet.season_id, [sheet])[0]
 }
 
 fn show_match(_: SignedIn<Text>, edit tx: Tx, id: Int) -> Report { report(edit tx, id) }

@@ -9,6 +9,7 @@ import ./dates
 // A match, and the ids of who plays for each side. A lineup is none until it's been submitted.
 pub data Sheet is Row {
   scheduled: Match,
+  season_id: Int,
   tier: Int,
   home_players: List<Int>?,
   away_players: List<Int>?,
@@ -78,8 +79,13 @@ pub type Counting = completed_matches | every_lineup
 // By each person's id.
 pub type Careers = Map<Int, Frozen<Career>>
 
-// Returns a career for each of the ids, which may repeat.
-pub fn careers(edit tx: Tx, person_ids: [Int], counting: Counting = :completed_matches) -> Careers {
+// Returns a career in the season for each of the ids, which may repeat.
+pub fn careers(
+  edit tx: Tx,
+  season_id: Int,
+  person_ids: [Int],
+  counting: Counting = :completed_matches,
+) -> Careers {
   var found = Map.of(person_ids, id => (id, Career {}))
   ids = found.keys()
 
@@ -97,7 +103,7 @@ pub fn careers(edit tx: Tx, person_ids: [Int], counting: Counting = :completed_m
 
   for row in tx.all<Played>("""
     select appearance.person_id, league_match.day, division.tier from {access.appearances()}
-    join {access.matches()} on league_match.id = appearance.match_id
+    join {access.matches_in(season_id)} on league_match.id = appearance.match_id
     join {access.divisions()} on division.id = league_match.division_id
     where appearance.person_id = any({ids})
       and (league_match.home_sets is not null or {counting is :every_lineup})

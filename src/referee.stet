@@ -22,12 +22,15 @@ pub data SideReport is Json {
 
 pub data Report is Json { id: Int, day: Date, home: SideReport, away: SideReport }
 
-// Returns a report for each sheet, in the same order.
-pub fn reports(edit tx: Tx, sheets: [Sheet]) -> List<Report> {
+// Returns a report for each of a season's sheets, in the same order.
+pub fn reports(edit tx: Tx, season_id: Int, sheets: [Sheet]) -> List<Report> {
+  require sheets.all(sheet => sheet.season_id == season_id)
+
   claim if succeeds {
     any league_rules.load returned numbers {
-      any records.careers(_, _, counting) returned found {
-        counting is :completed_matches
+      any records.careers(_, played_in, _, counting) returned found {
+        played_in == season_id
+          and counting is :completed_matches
           and result.size == sheets.size
           and every i in 0..sheets.size { is_report_on(result[i], sheets[i], found, numbers) }
       }
@@ -35,7 +38,7 @@ pub fn reports(edit tx: Tx, sheets: [Sheet]) -> List<Report> {
   }
 
   rules = league_rules.load(edit tx)
-  careers = records.careers(edit tx, sheets.flat_map(sheet => sheet.players()))
+  careers = records.careers(edit tx, season_id, sheets.flat_map(sheet => sheet.players()))
   sheets.map(sheet => report(sheet, careers, rules))
 }
 

@@ -12,8 +12,8 @@ import ./dates { CalendarDay }
 import ./people
 import ./career { Career, Spell }
 import ./league_rules
-import ./records
-import ./referee
+import ./records { Sheet }
+import ./referee { Report }
 import ./transfer
 
 pub fn add_routes(edit router: http.Router<Text>) {
@@ -70,10 +70,9 @@ fn add_transfer(organizer: Organizer, edit tx: Tx, id: Int, new: NewTransfer) {
   people.check_exists(edit tx, id)
   team = error.check_field("team_id", tx.find<Team>(access.teams(), new.team_id), "isn't a team")
   division = row.required(tx.find<Division>(access.divisions(), team.division_id))
-  careers = records.careers(edit tx, [id], :every_lineup)
-  person = careers.get(id) else panic("the career was asked for")
+  held = records.spells(edit tx, [id]).map(each => each.spell)
   joining = career.Team { id: new.team_id, tier: division.tier }
-  spells = transfer.moved(person.spells, joining, new.day.day_number()) catch e {
+  spells = transfer.moved(held, joining, new.day.day_number()) catch e {
     fail match e {
       :not_rostered =>
         error.conflict("they have no roster to leave on that day", code: "not_rostered")
@@ -88,16 +87,35 @@ fn add_transfer(organizer: Organizer, edit tx: Tx, id: Int, new: NewTransfer) {
   // A backdated transfer reaches matches that have been played. It can change the verdicts on the
   // person's teammates too, through the borrowing limit, so whole lineups are compared.
   played = records.past_sheets(edit tx, access.matches().where("day >= {new.day}"), [id])
-  rules = league_rules.load(edit tx)
-  moved = Career { ..person, spells }
-  before = referee.reports(edit tx, played)
+  by_season = played.chunks_by(sheet => sheet.season_id)
+  before = by_season.map(sheets => judge(edit tx, id, sheets))
   save(organizer, edit tx, id, spells.map(spell => listing(spell)))
-  for i, after in referee.reports(edit tx, played) {
-    could_be_tied = before[i].eligible_ids().has(id)
-      and transfer.could_bring_tie(person, moved, played[i].tier, after.day.day_number(), rules)
-    if could_be_tied or after.bars_anyone_eligible_in(before[i]) {
+  for i, sheets in by_season { check_spoils_none(edit tx, id, sheets, before[i]) }
+}
+
+// A person's career in one season, counting every lineup, and the reports on some of its matches.
+data Judged { career: Frozen<Career>, reports: List<Report> }
+
+fn judge(edit tx: Tx, person_id: Int, sheets: [Sheet]) -> Judged {
+  season_id = sheets[0].season_id
+  careers = records.careers(edit tx, season_id, [person_id], :every_lineup)
+  Judged {
+    career: careers.get(person_id) else panic("the career was asked for"),
+    reports: referee.reports(edit tx, season_id, sheets),
+  }
+}
+
+// Judges one season's matches again, now that the person's transfer has been saved.
+fn check_spoils_none(edit tx: Tx, person_id: Int, sheets: [Sheet], before: Judged) {
+  rules = league_rules.load(edit tx)
+  after = judge(edit tx, person_id, sheets)
+  for i, report in after.reports {
+    (tier, day) = (sheets[i].tier, report.day.day_number())
+    could_be_tied = before.reports[i].eligible_ids().has(person_id)
+      and transfer.could_bring_tie(before.career, after.career, tier, day, rules)
+    if could_be_tied or report.bars_anyone_eligible_in(before.reports[i]) {
       fail error.conflict(
-        "that would make an appearance in match {after.id} illegal, so date it after that match",
+        "that would make an appearance in match {report.id} illegal, so date it after that match",
         code: "earlier_appearance",
       )
     }

@@ -27,6 +27,16 @@ pub fn id_on(edit tx: Tx, day: Date) -> Int {
     """))
 }
 
+// The ids of the seasons that have any of the seven days from `monday`, oldest first.
+pub fn ids_in_week(edit tx: Tx, monday: Date) -> List<Int> {
+  beginning = tx.all<Int>("""
+    select id from {access.seasons()} where first_day > {monday} and first_day <= {monday}::date + 6
+    order by id
+    """)
+
+  [id_on(edit tx, monday)] + beginning
+}
+
 // Fails with 404 if there's no such season.
 pub fn check_exists(edit tx: Tx, id: Int) {
   _ = error.found(tx.find<SeasonRow>(access.seasons(), id))

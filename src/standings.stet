@@ -29,7 +29,7 @@ data Standings is Json { teams: List<Line> }
 fn show_standings(_: SignedIn<Text>, edit tx: Tx, id: Int, season: seasons.Chosen) -> Standings {
   // Each match that was read counts once for both of its teams, as its own report says it ended.
   claim if succeeds {
-    any referee.reports(_, judged) returned found {
+    any referee.reports(_, _, judged) returned found {
       (any records.sheets returned all_read { all_read == judged })
         and found.size == judged.size
         and every line in result.teams { counts_each_once(line, found) }
@@ -47,7 +47,7 @@ fn show_standings(_: SignedIn<Text>, edit tx: Tx, id: Int, season: seasons.Chose
     edit tx,
     access.matches_in(season_id).where("division_id = {id} and home_sets is not null"),
   )
-  Standings { teams: lines_for(teams, referee.reports(edit tx, sheets)) }
+  Standings { teams: lines_for(teams, referee.reports(edit tx, season_id, sheets)) }
 }
 
 fn lines_for(teams: [Entrant], reports: [Report]) -> List<Line> {
