@@ -205,13 +205,14 @@ pub fn matches_for(organizer: Organizer) -> sql.Writable<Matches, sql.Everyone> 
 }
 
 pub type LeagueRules {}
+pub data RulesRow is Row { season_id: Int, numbers: Rules }
 
 LeagueRules is tables.Unowned {
   name = "league_rules"
-  Public = Rules
+  Public = RulesRow
 }
 
-pub fn rules() -> sql.Rows<Rules> { LeagueRules.readable() }
+pub fn rules() -> sql.Rows<RulesRow> { LeagueRules.readable() }
 
 pub fn rules_for(organizer: Organizer) -> sql.Writable<LeagueRules, sql.Everyone> {
   LeagueRules.whole().for_staff(organizer)

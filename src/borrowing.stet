@@ -35,7 +35,15 @@ data Candidate is Json {
   may_be_tied_first: Bool,
 }
 
-data Choice is Json { match_id: Int, day: Date, opponent_id: Int, people: List<Candidate> }
+data Choice is Json {
+  match_id: Int,
+  day: Date,
+  opponent_id: Int,
+  max_borrowed: Int,
+  people: List<Candidate>,
+}
+
+// `max_borrowed` is the lowest in force on any day of the week, so it's safe for every match.
 data Advice is Json { week_of: Date, max_borrowed: Int, matches: List<Choice> }
 
 data Named is Row { id: Int, name: Text }
@@ -57,21 +65,24 @@ fn show_borrowable(member: Member, edit tx: Tx, id: Int, week: Week) -> Advice {
 
 // Joins the advice for each of a week's seasons.
 fn joined(parts: [Advice]) -> Advice {
-  Advice { ..parts[0], matches: parts.flat_map(part => part.matches) }
+  strictest = parts.min_by(part => part.max_borrowed) else panic("every day is in a season")
+  Advice { ..strictest, matches: parts.flat_map(part => part.matches) }
 }
 
 // The advice for the part of the week that's in one season.
 fn advice_in(edit tx: Tx, season_id: Int, team_id: Int, monday: Date) -> Advice {
-  // Each match that was read has a list, which is this team's, by the league's numbers.
+  // Each match that was read has a list, which is this team's, by the season's numbers.
   claim if succeeds {
     any records.sheets returned found {
-      any league_rules.load returned numbers {
+      any league_rules.load(_, in_force) returned numbers {
         any prospects(_, played_in, _) returned people {
-          played_in == season_id
+          in_force == season_id
+            and played_in == season_id
             and result.max_borrowed == numbers.max_borrowed
             and result.matches.size == found.size
             and every i in 0..found.size {
               result.matches[i].match_id == found[i].scheduled.id
+                and result.matches[i].max_borrowed == numbers.max_borrowed
                 and result.matches[i].people
                   == people.filter_map(person => entry(person, found[i], team_id, numbers))
             }
@@ -87,7 +98,7 @@ fn advice_in(edit tx: Tx, season_id: Int, team_id: Int, monday: Date) -> Advice 
     ),
   )
 
-  rules = league_rules.load(edit tx)
+  rules = league_rules.load(edit tx, season_id)
   rostered = prospects(edit tx, season_id, monday)
   Advice {
     week_of: monday,
@@ -119,7 +130,7 @@ fn prospects(edit tx: Tx, season_id: Int, monday: Date) -> List<Prospect> {
 fn choice(sheet: Sheet, team_id: Int, rostered: [Prospect], rules: Rules) -> Choice {
   spec side = referee.fixture(sheet, team_id)
   claim result.match_id == sheet.scheduled.id and result.day == sheet.scheduled.day
-  claim result.opponent_id == side.opponent_id
+  claim result.opponent_id == side.opponent_id and result.max_borrowed == rules.max_borrowed
 
   // It lists everyone whom the team may borrow, and nobody else.
   claim result.people.map(listed => listed.person_id)
@@ -132,6 +143,7 @@ fn choice(sheet: Sheet, team_id: Int, rostered: [Prospect], rules: Rules) -> Cho
     match_id: sheet.scheduled.id,
     day: sheet.scheduled.day,
     opponent_id: referee.fixture(sheet, team_id).opponent_id,
+    max_borrowed: rules.max_borrowed,
     people: rostered.filter_map(person => candidate(person, sheet, team_id, rules)),
   }
 }

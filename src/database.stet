@@ -136,5 +136,14 @@ pub Migrations is db.Schema {
         create index match_by_season on league_match (season_id, division_id)
         """,
     ).block_rollback(),
+    db.step(
+      "rules_by_season",
+      """
+        alter table league_rules
+          drop is_only_row,
+          add season_id bigint not null default 1 references season on delete cascade;
+        alter table league_rules alter season_id drop default, add primary key (season_id)
+        """,
+    ),
   ]
 }

@@ -12,16 +12,17 @@ import ./referee { SideReport, at_home, away_from_home, career_of }
 
 // Finds a past match in which someone who's eligible now wouldn't be, if `scoring` had a score.
 pub fn find_spoiled(edit tx: Tx, scoring: Sheet) -> Sheet? {
-  // Every match that was read is checked, by the league's numbers and the scores that are in.
+  // Every match that was read is checked, by the season's numbers and the scores that are in.
   claim if succeeds {
     any records.past_sheets(_, _, people) returned found {
       people == scoring.players()
         and if found.is_empty() {
           result is none
         } else {
-          any league_rules.load returned numbers {
+          any league_rules.load(_, in_force) returned numbers {
             any records.careers(_, played_in, _, counting) returned careers {
-              played_in == scoring.season_id
+              in_force == scoring.season_id
+                and played_in == scoring.season_id
                 and counting is :completed_matches
                 and first_spoiled(found, scoring, careers, numbers) returned result
             }
@@ -39,7 +40,7 @@ pub fn find_spoiled(edit tx: Tx, scoring: Sheet) -> Sheet? {
   past = records.past_sheets(edit tx, in_reach, scoring.players())
   if past.is_empty() { return none }
 
-  rules = league_rules.load(edit tx)
+  rules = league_rules.load(edit tx, scoring.season_id)
   careers = records.careers(edit tx, scoring.season_id, past.flat_map(sheet => sheet.players()))
   first_spoiled(past, scoring, careers, rules)
 }

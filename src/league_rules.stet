@@ -1,4 +1,4 @@
-// The league's numbers: the transfer wait, the borrowing limit and the play-up limit.
+// A season's numbers: the transfer wait, the borrowing limit and the play-up limit.
 import error
 import server/db { Tx }
 import server/http { SignedIn }
@@ -6,22 +6,29 @@ import server/row
 import server/verbs { Verbs }
 import ./access { Organizer }
 import ./eligibility { Rules }
+import ./records
+import ./seasons
 
 pub fn add_routes(edit router: http.Router<Text>) {
   router.query("GET /rules", show_rules)
   router.change("PUT /rules", set_rules)
 }
 
-pub fn load(edit tx: Tx) -> Rules {
-  row.required(tx.one<Rules>("select * from {access.rules()}"))
+pub fn load(edit tx: Tx, season_id: Int) -> Rules {
+  row.required(tx.one<Rules>("select * from {access.rules()} where season_id = {season_id}"))
 }
 
-fn show_rules(_: SignedIn<Text>, edit tx: Tx) -> Rules { load(edit tx) }
+fn show_rules(_: SignedIn<Text>, edit tx: Tx, season: seasons.Chosen) -> Rules {
+  season_id = season.id(edit tx)
+  load(edit tx, season_id)
+}
 
-// A match is always judged by the current numbers, so they mustn't change once one is completed.
-fn set_rules(organizer: Organizer, edit tx: Tx, new: Rules) -> Rules {
-  completed = tx.one<Int>("select id from {access.matches()} where home_sets is not null limit 1")
-  if completed is not none and new != load(edit tx) {
+// A match is always judged by its season's current numbers, so they mustn't change once one of its
+// matches is completed.
+fn set_rules(organizer: Organizer, edit tx: Tx, season: seasons.Chosen, new: Rules) -> Rules {
+  season_id = season.id(edit tx)
+  completed = access.matches_in(season_id).where("home_sets is not null")
+  if records.has_any(edit tx, completed) and new != load(edit tx, season_id) {
     fail error.conflict("the rules are fixed once a match has a score", code: "league_started")
   }
 
@@ -30,6 +37,7 @@ fn set_rules(organizer: Organizer, edit tx: Tx, new: Rules) -> Rules {
       transfer_wait_days = {new.transfer_wait_days},
       max_borrowed = {new.max_borrowed},
       play_ups_to_tie = {new.play_ups_to_tie}
+    where season_id = {season_id}
     """)
   new
 }

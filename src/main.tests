@@ -1281,6 +1281,83 @@ test "a backdated transfer may lay a tie that ends before the match that it woul
   })
 }
 
+test "each season has its own numbers, and a week that spans two goes by both" {
+  with_server(() => {
+    Autumn { december, forfeited, .. } = new_autumn()
+    League { aces, kings, .. } = december.league
+    (_, numbers) = (start_winter(), rules_body(14, 1, 5))
+    expect organizer().put("/rules", numbers).status() == 200
+    expect is_conflict(
+      organizer().put("/rules{in_season(first_season)}", numbers),
+      "league_started",
+    )
+    expect aces.captain.get("/rules").body == numbers
+    expect aces.captain.get("/rules{in_season(first_season)}").body == rules_body(7, 2, 3)
+    expect home_verdicts(forfeited) == ["tied_to_stronger_division"]
+
+    ids = ["2026-12-01", "2026-12-03"].map(day => add_match(day, aces, kings))
+    advice = borrowable(aces, "?week_of=2026-12-01")
+    expect advised_matches(advice) == ids and advice.int_at("max_borrowed") == 1
+    for at, (max_borrowed, play_ups) in [(2, 3), (1, 0)] {
+      expect names_for(advice, at) == ["Dee", "Lou", "Ned"]
+      expect advice.int_at("matches.{at}.max_borrowed") == max_borrowed
+      expect advice.int_at("matches.{at}.people.0.play_ups") == play_ups
+    }
+  })
+}
+
+test "a week's borrowing limit is the lowest on any of its days, even one with no match" {
+  with_server(() => {
+    League { aces, .. } = new_league()
+    for (day, limit) in [("03-08", 5), ("03-14", 4), ("03-15", 9), ("03-24", 3), ("03-25", 8)] {
+      season = start_season("2027-{day}").int_at("id")
+      expect organizer().put("/rules{in_season(season)}", rules_body(7, limit, 3)).status() == 200
+    }
+
+    weeks = ["01", "08", "15", "22", "29"].map(day => borrowable(aces, "?week_of=2027-03-{day}"))
+    expect weeks.map(advice => advice.int_at("max_borrowed")) == [2, 4, 9, 3, 8]
+  })
+}
+
+test "a new season copies the latest one's numbers, and not today's" {
+  with_server(() => {
+    spring = in_season(start_season("2027-04-01").int_at("id"))
+    expect organizer().put("/rules{spring}", rules_body(1, 4, 5)).status() == 200
+    summer = in_season(start_season("2027-07-01").int_at("id"))
+    expect organizer().put("/rules{spring}", rules_body(9, 9, 9)).status() == 200
+    expect organizer().get("/rules{summer}").body == rules_body(1, 4, 5)
+    expect organizer().get("/rules").body == rules_body(7, 2, 3)
+    expect organizer().get("/rules{in_season(99)}").status() == 404
+    expect organizer().put("/rules{in_season(99)}", rules_body(7, 2, 3)).status() == 404
+  })
+}
+
+test "a transfer wait carries over, by the number in force on match day" {
+  with_server(() => {
+    December { league, lou, .. } = new_autumn().december
+    _ = start_winter()
+    expect organizer().put("/rules", rules_body(14, 2, 3)).status() == 200
+    expect transfer_to(league.nets, lou, "2026-11-24").status() == 204
+    ids = ["01", "02", "07", "08"].map(
+      day => line_up("2026-12-{day}", league.nets, [lou], league.digs, [])
+    )
+
+    expect ids.flat_map(id => home_verdicts(id)) == ["own", "transfer_wait", "transfer_wait", "own"]
+  })
+}
+
+test "a backdated transfer is checked against each match by its own season's wait" {
+  with_server(() => {
+    December { league, lobs, lou, .. } = new_december()
+    _ = start_winter()
+    expect organizer().put("/rules", rules_body(14, 2, 3)).status() == 200
+    ids = ["01", "07"].map(day => play("2026-12-{day}", league.aces, [lou], league.kings, []))
+    expect transfer_to(league.nets, lou, "2026-11-24").contains("match {ids[1]} illegal")
+    expect roster_size(lobs, "") == 1
+    expect transfer_to(league.nets, lou, "2026-11-23").status() == 204
+  })
+}
+
 // ## Races
 
 // Sends both requests at once. The test is run again for each order of the server's work.

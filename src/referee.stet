@@ -27,9 +27,10 @@ pub fn reports(edit tx: Tx, season_id: Int, sheets: [Sheet]) -> List<Report> {
   require sheets.all(sheet => sheet.season_id == season_id)
 
   claim if succeeds {
-    any league_rules.load returned numbers {
+    any league_rules.load(_, in_force) returned numbers {
       any records.careers(_, played_in, _, counting) returned found {
-        played_in == season_id
+        in_force == season_id
+          and played_in == season_id
           and counting is :completed_matches
           and result.size == sheets.size
           and every i in 0..sheets.size { is_report_on(result[i], sheets[i], found, numbers) }
@@ -37,7 +38,7 @@ pub fn reports(edit tx: Tx, season_id: Int, sheets: [Sheet]) -> List<Report> {
     }
   }
 
-  rules = league_rules.load(edit tx)
+  rules = league_rules.load(edit tx, season_id)
   careers = records.careers(edit tx, season_id, sheets.flat_map(sheet => sheet.players()))
   sheets.map(sheet => report(sheet, careers, rules))
 }

@@ -107,7 +107,7 @@ fn judge(edit tx: Tx, person_id: Int, sheets: [Sheet]) -> Judged {
 
 // Judges one season's matches again, now that the person's transfer has been saved.
 fn check_spoils_none(edit tx: Tx, person_id: Int, sheets: [Sheet], before: Judged) {
-  rules = league_rules.load(edit tx)
+  rules = league_rules.load(edit tx, sheets[0].season_id)
   after = judge(edit tx, person_id, sheets)
   for i, report in after.reports {
     (tier, day) = (sheets[i].tier, report.day.day_number())

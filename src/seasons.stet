@@ -9,8 +9,9 @@ import server/http { Created, SignedIn }
 import server/owned
 import server/row
 import server/verbs { Verbs }
-import ./access { Organizer, SeasonRow }
+import ./access { Organizer, RulesRow, SeasonRow }
 import ./dates { CalendarDay }
+import ./league_rules
 import ./records
 
 pub fn add_routes(edit router: http.Router<Text>) {
@@ -89,6 +90,8 @@ fn start_season(organizer: Organizer, edit tx: Tx, new: NewSeason) -> Created<Se
     )
   )
 
+  numbers = league_rules.load(edit tx, previous.id)
+  tx.insert(access.rules_for(organizer), RulesRow { season_id: id, numbers })
   Created(Season { id, first_day: new.first_day, last_day: none })
 }
 
