@@ -114,7 +114,7 @@ pub fn seasons_for(organizer: Organizer) -> sql.Writable<Seasons, sql.Everyone> 
 }
 
 pub type Teams {}
-pub data Team is Json, Row { id: Id<Teams>, name: Text, division_id: Int }
+pub data Team is Row { id: Id<Teams>, name: Text }
 
 Teams is tables.Unowned {
   name = "team"
@@ -130,6 +130,23 @@ pub fn teams() -> sql.Rows<Team> { Teams.readable() }
 
 pub fn teams_for(organizer: Organizer) -> sql.Writable<Teams, sql.Everyone> {
   Teams.whole().for_staff(organizer)
+}
+
+// Each team's division in each season. A team has no entry for a season that it sits out.
+pub type Entries {}
+pub data EntryRow is Row { season_id: Int, team_id: Int, division_id: Int }
+
+Entries is tables.Unowned {
+  name = "entry"
+  Public = EntryRow
+}
+
+pub fn entries_in(season_id: Int) -> sql.Rows<EntryRow> {
+  Entries.readable().where("season_id = {season_id}")
+}
+
+pub fn entries_for(organizer: Organizer) -> sql.Writable<Entries, sql.Everyone> {
+  Entries.whole().for_staff(organizer)
 }
 
 pub type People {}

@@ -17,8 +17,11 @@ fn Period.ends_before(self, day: Int) -> Bool { @last is some(last) and last < d
 
 pub data Team { id: Int, tier: Int }
 
+// The team of a roster. It has no tier if it sits the season out.
+pub data RosterTeam { id: Int, tier: Int? }
+
 // A time on one team's roster.
-pub data Spell { team: Team, period: Period }
+pub data Spell { team: RosterTeam, period: Period }
 
 // A match that the person played in.
 pub data Appearance { day: Day, tier: Int }
@@ -37,14 +40,18 @@ pub fn Career.is_employed(self, day: Day) -> Bool {
   @employment.any(period => period.covers(day))
 }
 
+// Being with a team that sits the season out is like being on no roster, except for the wait.
 pub fn Career.team_on(self, day: Day) -> Team? {
-  claim (result is none) == every spell in @spells { not spell.period.covers(day) }
+  claim (result is none)
+    == every spell in @spells { not spell.period.covers(day) or spell.team.tier is none }
   claim if result is some(team) {
-    any spell in @spells { spell.team == team and spell.period.covers(day) }
+    any spell in @spells {
+      spell.team.id == team.id and spell.team.tier == team.tier and spell.period.covers(day)
+    }
   }
 
-  found = try @spells.first_where(spell => spell.period.covers(day))
-  found.team
+  found = try @spells.first_where(spell => spell.period.covers(day) and spell.team.tier is not none)
+  Team { id: found.team.id, tier: try found.team.tier }
 }
 
 pub type WaitDays = Int where 0 <= it <= 366

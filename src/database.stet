@@ -145,5 +145,25 @@ pub Migrations is db.Schema {
         alter table league_rules alter season_id drop default, add primary key (season_id)
         """,
     ),
+    // A team sits out a season in which it has no entry. The matches' keys to the team's old column
+    // go with it, and the new ones take their place.
+    db.step(
+      "create_entry",
+      """
+        create table entry (
+          season_id bigint not null references season on delete cascade,
+          team_id bigint not null references team,
+          division_id bigint not null references division,
+          primary key (season_id, team_id),
+          unique (season_id, division_id, team_id));
+        insert into entry select season.id, team.id, team.division_id from season, team;
+        alter table team drop division_id cascade;
+        alter table league_match
+          add foreign key (season_id, division_id, home_id)
+            references entry (season_id, division_id, team_id),
+          add foreign key (season_id, division_id, away_id)
+            references entry (season_id, division_id, team_id)
+        """,
+    ),
   ]
 }

@@ -45,7 +45,8 @@ pub fn judge_player(person: Career, fixture: Fixture, rules: Rules) -> Verdict {
 
   claim if result is :borrowed {
     any spell in person.spells {
-      spell.period.covers(fixture.day) and spell.team.tier >= fixture.team.tier
+      spell.period.covers(fixture.day)
+        and (spell.team.tier is some(tier) and tier >= fixture.team.tier)
     }
   }
 

@@ -1,4 +1,4 @@
-import ./career { Appearance, Period, Spell }
+import ./career { Appearance, Period, RosterTeam, Spell }
 
 const rules = Rules { transfer_wait_days: 7, max_borrowed: 2, play_ups_to_tie: 3 }
 
@@ -9,7 +9,7 @@ const digs = Team { id: 4, tier: 3 }
 const opponent = Team { id: 5, tier: 2 }
 
 fn spell(team: Team, first: Day, last: Day? = none) -> Spell {
-  Spell { team, period: Period { first, last } }
+  Spell { team: RosterTeam { id: team.id, tier: team.tier }, period: Period { first, last } }
 }
 
 fn employee(spells: [Spell]) -> Career {
@@ -79,6 +79,13 @@ test "each division's matches are counted separately" {
   var person = played(employee([spell(digs, 0)]), blocks, [10, 20])
   person.appearances.push(Appearance { day: 30, tier: aces.tier })
   expect verdict(person, digs, 40) == :own
+}
+
+test "while their team sits out, a person has no roster and doesn't play up, but they wait on leaving" {
+  resting = Spell { team: RosterTeam { id: 9, tier: none }, period: Period { first: 0, last: 39 } }
+  person = played(employee([resting, spell(digs, 40)]), blocks, [10, 20, 30])
+  expect verdict(person, each(aces, digs), 39) == :not_rostered
+  expect verdict(person, digs, 46) == :transfer_wait and verdict(person, digs, 47) == :own
 }
 
 test "a third borrowed player makes all three ineligible" {

@@ -1358,6 +1358,130 @@ test "a backdated transfer is checked against each match by its own season's wai
   })
 }
 
+fn place_team(team: Club, name: Str, division: Int, season: Int? = none) -> Reply {
+  organizer().put("/teams/{team.id}{in_season(season)}", team_body(name, division))
+}
+
+fn sit_out(team: Club, season: Int) -> Reply {
+  organizer().delete("/seasons/{season}/teams/{team.id}")
+}
+
+fn try_match(day: Str, home: Club, away: Club) -> Reply {
+  organizer().post("/matches", match_body(day, home, away))
+}
+
+test "a team is promoted for one season alone" {
+  with_server(() => {
+    Autumn { december, played_up, .. } = new_autumn()
+    December { league, lobs, kim, dee, .. } = december
+    League { premier, social, aces, kings, digs, nets } = copy league
+    _ = start_winter()
+    expect place_team(digs, "Digs", premier).status() == 200
+    expect place_team(kings, "Kings", social).body == `{"id":2,"name":"Kings","division_id":2}`
+    expect home_verdicts(played_up[0]) == ["own", "borrowed"]
+    expect_autumn_standings(league, first_season)
+
+    expect is_conflict(try_match("2026-11-24", digs, aces), "different_divisions")
+    expect try_match("2026-12-08", digs, aces).status() == 201
+    expect is_conflict(place_team(digs, "Digs", social), "has_matches")
+    expect home_verdicts(line_up("2026-12-09", nets, [kim, dee], lobs, []))
+      == ["borrowed", "from_stronger_division"]
+  })
+}
+
+test "a team may sit a season out, and a new one sits out the others" {
+  with_server(() => {
+    December { league, lobs, lou, .. } = new_autumn().december
+    League { social, aces, kings, digs, nets, .. } = copy league
+    winter = start_winter()
+    for _ in 0..2 { expect sit_out(lobs, winter).status() == 204 }
+    expect standings_of(social) == ["1 Digs 0 0 0 0 0", "1 Nets 0 0 0 0 0"]
+    expect lobs.captain.get("/teams").json_at("items.4") == `{"id":5,"name":"Lobs"}`
+    expect lobs.captain.get("/teams{in_season(first_season)}").int_at("items.4.division_id")
+      == social
+    expect is_conflict(try_match("2026-12-08", lobs, nets), "different_divisions")
+
+    ids = ["2026-12-01", "2026-12-08"].map(day => line_up(day, aces, [lou], kings, []))
+    expect ids.flat_map(id => home_verdicts(id)) == ["borrowed", "not_rostered"]
+    expect names_for(borrowable(aces, "?week_of=2026-12-08"), 0) == ["Dee", "Ned"]
+
+    _ = add_team("Spikes", social)
+    expect standings_of(social)[2] == "1 Spikes 0 0 0 0 0"
+    expect_autumn_standings(league, first_season)
+    for team in [digs, nets] {
+      expect is_conflict(sit_out(team, first_season), "has_matches")
+    }
+
+    expect place_team(lobs, "Lobs", social).status() == 200
+      and home_verdicts(ids[1]) == ["borrowed"]
+  })
+}
+
+test "two teams that sit out can't meet, and a new season keeps them out" {
+  with_server(() => {
+    League { social, digs, nets, .. } = new_league()
+    spring = start_season("2027-04-01").int_at("id")
+    for team in [digs, nets] { expect sit_out(team, spring).status() == 204 }
+    expect organizer().post("/teams{in_season(spring)}", team_body("Lobs", social)).status() == 201
+    expect is_conflict(try_match("2027-04-01", digs, nets), "different_divisions")
+    expect standings_of(social, start_season("2027-07-01").int_at("id")) == ["1 Lobs 0 0 0 0 0"]
+    expect standings_of(social) == ["1 Digs 0 0 0 0 0", "1 Nets 0 0 0 0 0"]
+  })
+}
+
+test "a team keeps one name in every season, and a refused change leaves it" {
+  with_server(() => {
+    League { premier, social, aces, kings, .. } = new_league()
+    spring = start_season("2027-04-01").int_at("id")
+    _ = add_match("2027-04-01", aces, kings)
+    expect place_team(aces, "Jacks", premier, spring).status() == 200
+    expect is_conflict(place_team(aces, "Queens", social, spring), "has_matches")
+    expect organizer().get("/teams").text_at("items.0.name") == "Jacks"
+
+    stranger = Club { ..copy aces, id: 99 }
+    for reply in [
+      organizer().get("/teams{in_season(99)}"),
+      organizer().post("/teams{in_season(99)}", team_body("Lobs", social)),
+      place_team(aces, "Aces", premier, 99),
+      place_team(stranger, "Lobs", premier),
+      sit_out(aces, 99),
+      sit_out(stranger, spring),
+    ] {
+      expect reply.status() == 404
+    }
+  })
+}
+
+test "people transfer to and from a team that sits out, and wait" {
+  with_server(() => {
+    December { league, lobs, dee, lou, .. } = new_december()
+    expect sit_out(lobs, start_winter()).status() == 204
+    expect is_conflict(transfer_to(lobs, lou, "2026-12-03"), "already_on_team")
+    expect transfer_to(league.nets, lou, "2026-12-03").status() == 204
+    expect organizer().get("/people/{lou}/rosters").body
+      == history([spell(lobs, "2026-01-01", "2026-12-02"), spell(league.nets, "2026-12-03")])
+
+    ids = ["09", "10"].map(day => play("2026-12-{day}", league.nets, [lou], league.digs, [dee]))
+    expect ids.flat_map(id => home_verdicts(id)) == ["transfer_wait", "own"]
+    expect is_conflict(transfer_to(lobs, dee, "2026-11-01"), "earlier_appearance")
+    expect transfer_to(lobs, dee, "2026-12-11").status() == 204
+  })
+}
+
+test "the database itself keeps a match's teams in its division that season" {
+  with_server(() => {
+    League { aces, kings, .. } = new_league()
+    _ = (start_season("2027-04-01"), add_match("2027-04-01", aces, kings))
+    with db.Pool = db.new_pool(), db.Db = test_db.of_scene() {
+      for team in [aces, kings] {
+        expect db.transaction(tx => {
+          tx.execute("update entry set division_id = 2 where season_id = 2 and team_id = {team.id}")
+        }) fails error.Error { status: 409, .. }
+      }
+    }
+  })
+}
+
 // ## Races
 
 // Sends both requests at once. The test is run again for each order of the server's work.
@@ -1534,6 +1658,7 @@ test "a captain can use none of the organizer's routes, and a stranger none at a
       "PUT /divisions/1",
       "POST /seasons",
       "DELETE /seasons/1",
+      "DELETE /seasons/1/teams/3",
       "POST /teams",
       "PUT /teams/1",
       "POST /teams/1/token",
@@ -1618,7 +1743,7 @@ fn set_up_captain(name: Str) -> Customer {
   // The test copies these, to ask for a later page.
   captain = own.captain
   expect add_division("{name} reserves", 100 + tier).status() == 201
-  expect start_season("{2030 + tier}-01-01").status() == 201
+  expect sit_out(third, start_season("{2030 + tier}-01-01").int_at("id")).status() == 204
   expect remove_season(start_season("2040-01-01").int_at("id")).status() == 204
   for path in ["/divisions", "/matches", "/people", "/seasons", "/teams"] {
     next = captain.get("{path}?limit=1").text_at("next")
@@ -1649,7 +1774,8 @@ fn set_up_captain(name: Str) -> Customer {
       ([captain], "select * from roster"),
       ([captain], "select * from employment"),
       ([captain], "select * from league_rules"),
-      ([captain], "select id, name, division_id, token_hash::text from team"),
+      ([captain], "select id, name, token_hash::text from team"),
+      ([captain], "select * from entry"),
       ([captain], "select * from division"),
       ([captain], "select * from season"),
       ([captain], "select * from person"),

@@ -57,7 +57,7 @@ fn set_lineup(member: Member, edit tx: Tx, id: Int, team_id: Int, new: NewLineup
   // A captain saves nobody who, by the records that were read, is the opponent's on match day.
   claim before db.Db.write {
     member.staff is not none or any records.sheet(_, wanted) returned found {
-      any records.spells(_, people) returned all_held {
+      any records.spells(_, _, people) returned all_held {
         wanted == id
           and people == new.players
           and found is some(read_sheet)
@@ -84,7 +84,7 @@ fn set_lineup(member: Member, edit tx: Tx, id: Int, team_id: Int, new: NewLineup
   )
 
   if member.staff is none {
-    check_none_is_opponents(edit tx, new.players, referee.fixture(sheet, team_id))
+    check_none_is_opponents(edit tx, sheet.season_id, new.players, referee.fixture(sheet, team_id))
   }
 
   tx.execute("delete from {team.lineups()} where match_id = {id}")
@@ -99,8 +99,8 @@ fn set_lineup(member: Member, edit tx: Tx, id: Int, team_id: Int, new: NewLineup
 
 // Otherwise a captain could keep the opponent from naming its own player. This goes by the roster,
 // since a verdict shows only a player's first fault.
-fn check_none_is_opponents(edit tx: Tx, players: [Int], fixture: Fixture) {
-  for held in records.spells(edit tx, players) {
+fn check_none_is_opponents(edit tx: Tx, season_id: Int, players: [Int], fixture: Fixture) {
+  for held in records.spells(edit tx, season_id, players) {
     if held.spell.team.id == fixture.opponent_id and held.spell.period.covers(fixture.day) {
       fail error.conflict(
         "person {held.person_id} is on the opponent's roster on match day",

@@ -3,7 +3,7 @@ import sql { Row }
 import time { Date }
 import server/db { Tx }
 import ./access { Match, MatchRow }
-import ./career { Appearance, Career, Spell, Team }
+import ./career { Appearance, Career, RosterTeam, Spell }
 import ./dates
 
 // A match, and the ids of who plays for each side. A lineup is none until it's been submitted.
@@ -52,22 +52,23 @@ pub fn past_sheets(edit tx: Tx, matches: sql.Rows<MatchRow>, person_ids: [Int]) 
 }
 
 data Employed is Row { person_id: Int, first_day: Date, last_day: Date? }
-data Listed is Row { person_id: Int, team_id: Int, tier: Int, first_day: Date, last_day: Date? }
+data Listed is Row { person_id: Int, team_id: Int, tier: Int?, first_day: Date, last_day: Date? }
 data Played is Row { person_id: Int, day: Date, tier: Int }
 
 pub data HeldSpell { person_id: Int, spell: Spell }
 
-// Every roster spell that any of the people has had, in any order.
-pub fn spells(edit tx: Tx, person_ids: [Int]) -> List<HeldSpell> {
+// Every roster spell that any of the people has had, in any order, with its team's tier in the
+// season.
+pub fn spells(edit tx: Tx, season_id: Int, person_ids: [Int]) -> List<HeldSpell> {
   rows = tx.all<Listed>("""
     select roster.*, division.tier from {access.rosters()}
-    join {access.teams()} on team.id = roster.team_id
-    join {access.divisions()} on division.id = team.division_id
+    left join {access.entries_in(season_id)} on entry.team_id = roster.team_id
+    left join {access.divisions()} on division.id = entry.division_id
     where roster.person_id = any({person_ids})
     """)
 
   rows.map(row => {
-    team = Team { id: row.team_id, tier: row.tier }
+    team = RosterTeam { id: row.team_id, tier: row.tier }
     spell = Spell { team, period: dates.period(row.first_day, row.last_day) }
     HeldSpell { person_id: row.person_id, spell }
   })
@@ -96,7 +97,7 @@ pub fn careers(
     person.employment.push(dates.period(row.first_day, row.last_day))
   }
 
-  for held in spells(edit tx, ids) {
+  for held in spells(edit tx, season_id, ids) {
     edit person = found.get(held.person_id) else panic("only these people were asked for")
     person.spells.push(held.spell)
   }

@@ -5,15 +5,16 @@ import sql { Row }
 import time { Date }
 import server/db { Tx }
 import server/http { SignedIn }
-import server/row
 import server/verbs { Verbs }
-import ./access { Division, Organizer, Person, RosterRow, Team }
+import ./access { Organizer, Person, RosterRow, Team }
 import ./dates { CalendarDay }
 import ./people
-import ./career { Career, Spell }
+import ./career { Career, RosterTeam, Spell }
 import ./league_rules
 import ./records { Sheet }
 import ./referee { Report }
+import ./seasons
+import ./teams { Placed }
 import ./transfer
 
 pub fn add_routes(edit router: http.Router<Text>) {
@@ -68,10 +69,15 @@ data NewTransfer is Json { team_id: Int, day: CalendarDay }
 // `day` is the person's first on the new team's roster.
 fn add_transfer(organizer: Organizer, edit tx: Tx, id: Int, new: NewTransfer) {
   people.check_exists(edit tx, id)
-  team = error.check_field("team_id", tx.find<Team>(access.teams(), new.team_id), "isn't a team")
-  division = row.required(tx.find<Division>(access.divisions(), team.division_id))
-  held = records.spells(edit tx, [id]).map(each => each.spell)
-  joining = career.Team { id: new.team_id, tier: division.tier }
+  season_id = seasons.id_on(edit tx, new.day)
+  team = error.check_field(
+    "team_id",
+    tx.find<Placed>(teams.placed_in(season_id), new.team_id),
+    "isn't a team",
+  )
+  tier = tx.one<Int>("select tier from {access.divisions()} where id = {team.division_id}")
+  held = records.spells(edit tx, season_id, [id]).map(each => each.spell)
+  joining = RosterTeam { id: new.team_id, tier }
   spells = transfer.moved(held, joining, new.day.day_number()) catch e {
     fail match e {
       :not_rostered =>

@@ -1,4 +1,4 @@
-// The organizer schedules matches between teams of one division.
+// The organizer schedules matches between teams that share a division that season.
 import error
 import json { Json }
 import server/db { Page, Tx }
@@ -6,9 +6,10 @@ import server/http { Created, SignedIn }
 import server/owned
 import server/row
 import server/verbs { Verbs }
-import ./access { Match, MatchRow, Organizer, Team }
+import ./access { Match, MatchRow, Organizer }
 import ./dates { CalendarDay }
 import ./seasons
+import ./teams { Placed }
 
 pub fn add_routes(edit router: http.Router<Text>) {
   router.query("GET /matches", list_matches)
@@ -45,9 +46,10 @@ data NewMatch is Json { day: CalendarDay, home_id: Int, away_id: Int }
 
 fn add_match(organizer: Organizer, edit tx: Tx, new: NewMatch) -> Created<Match> {
   season_id = seasons.id_on(edit tx, new.day)
-  home = error.check_field("home_id", tx.find<Team>(access.teams(), new.home_id), "isn't a team")
-  away = error.check_field("away_id", tx.find<Team>(access.teams(), new.away_id), "isn't a team")
-  if home.division_id != away.division_id {
+  placed = teams.placed_in(season_id)
+  home = error.check_field("home_id", tx.find<Placed>(placed, new.home_id), "isn't a team")
+  away = error.check_field("away_id", tx.find<Placed>(placed, new.away_id), "isn't a team")
+  if home.division_id is none or home.division_id != away.division_id {
     fail error.conflict("the teams are in different divisions", code: "different_divisions")
   }
 

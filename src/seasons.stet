@@ -9,7 +9,7 @@ import server/http { Created, SignedIn }
 import server/owned
 import server/row
 import server/verbs { Verbs }
-import ./access { Organizer, RulesRow, SeasonRow }
+import ./access { EntryRow, Organizer, RulesRow, SeasonRow }
 import ./dates { CalendarDay }
 import ./league_rules
 import ./records
@@ -73,6 +73,7 @@ fn latest(edit tx: Tx) -> SeasonRow {
 
 data NewSeason is Json { first_day: CalendarDay }
 
+// It starts with a copy of the latest season's numbers and teams' divisions.
 fn start_season(organizer: Organizer, edit tx: Tx, new: NewSeason) -> Created<Season> {
   previous = latest(edit tx)
   if previous.first_day is some(began) and new.first_day <= began {
@@ -92,6 +93,12 @@ fn start_season(organizer: Organizer, edit tx: Tx, new: NewSeason) -> Created<Se
 
   numbers = league_rules.load(edit tx, previous.id)
   tx.insert(access.rules_for(organizer), RulesRow { season_id: id, numbers })
+  entries = tx.all<EntryRow>("select * from {access.entries_in(previous.id)}")
+  _ = tx.insert_all(
+    access.entries_for(organizer),
+    entries.map(entry => EntryRow { ..entry, season_id: id }),
+  )
+
   Created(Season { id, first_day: new.first_day, last_day: none })
 }
 

@@ -41,8 +41,12 @@ fn show_standings(_: SignedIn<Text>, edit tx: Tx, id: Int, season: seasons.Chose
 
   season_id = season.id(edit tx)
   _ = error.found(tx.find<Division>(access.divisions(), id))
-  teams =
-    tx.all<Entrant>("select id, name from {access.teams()} where division_id = {id} order by name")
+  teams = tx.all<Entrant>("""
+    select id, name from {access.teams()} where id in (
+      select entry.team_id from {access.entries_in(season_id)} where entry.division_id = {id})
+    order by name
+    """)
+
   sheets = records.sheets(
     edit tx,
     access.matches_in(season_id).where("division_id = {id} and home_sets is not null"),

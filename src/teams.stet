@@ -1,25 +1,46 @@
-// The organizer enters teams, and gives each one's captain a token.
+// The organizer enters teams, places them in each season, and gives each one's captain a token.
 import error
 import json { Json }
+import sql { Row }
 import server/auth
 import server/db { Page, Tx }
 import server/http { Created, SignedIn }
 import server/owned
 import server/row
+import server/row_ids { Id }
 import server/verbs { Verbs }
-import ./access { Division, Name, Organizer, Team }
+import ./access { Division, EntryRow, Name, Organizer, Team, Teams }
+import ./records
+import ./seasons
 
 pub fn add_routes(edit router: http.Router<Text>) {
-  router.read("GET /teams", list_teams)
+  router.query("GET /teams", list_teams)
   router.change("POST /teams", add_team)
   router.change("PUT /teams/:id", correct_team)
+  router.change("DELETE /seasons/:id/teams/:team_id", sit_out)
 
   // A token is never stored, so a retry can't be sent the same one. It gets a new one.
   router.change("POST /teams/:id/token", replace_token, key: :ignored)
 }
 
-fn list_teams(_: SignedIn<Text>, paging: owned.Wanted<100>) -> Page<Team> {
-  db.page<Team>(access.teams(), "id", paging.page())
+// A team as it is in one season. It has no division in a season that it sits out.
+pub data Placed is Json, Row { id: Id<Teams>, name: Text, division_id: Int? }
+
+pub fn placed_in(season_id: Int) -> sql.Rows<Placed> {
+  """
+    select team.id, team.name, entry.division_id from {access.teams()}
+    left join {access.entries_in(season_id)} on entry.team_id = team.id
+    """
+}
+
+fn list_teams(
+  _: SignedIn<Text>,
+  edit tx: Tx,
+  season: seasons.Chosen,
+  paging: owned.Wanted<100>,
+) -> Page<Placed> {
+  season_id = season.id(edit tx)
+  tx.page<Placed>(placed_in(season_id), "id", paging.page())
 }
 
 data TeamFields is Json { name: Name, division_id: Int }
@@ -32,20 +53,70 @@ fn check_division(edit tx: Tx, id: Int) {
   )
 }
 
-fn add_team(organizer: Organizer, edit tx: Tx, new: TeamFields) -> Created<Team> {
+// The team sits out the other seasons that exist.
+fn add_team(
+  organizer: Organizer,
+  edit tx: Tx,
+  season: seasons.Chosen,
+  new: TeamFields,
+) -> Created<Placed> {
+  season_id = season.id(edit tx)
   check_division(edit tx, new.division_id)
-  Created(row.required(tx.execute_one<Team>("""
-    insert into {access.teams_for(organizer)} (name, division_id)
-    values ({new.name}, {new.division_id}) returning id, name, division_id
-    """)))
+  team = row.required(
+    tx.execute_one<Team>(
+      "insert into {access.teams_for(organizer)} (name) values ({new.name}) returning id, name"
+    )
+  )
+
+  tx.execute("""
+    insert into {access.entries_for(organizer)} (season_id, team_id, division_id)
+    values ({season_id}, {team.id}, {new.division_id})
+    """)
+  Created(Placed { id: team.id, name: team.name, division_id: new.division_id })
 }
 
-fn correct_team(organizer: Organizer, edit tx: Tx, id: Int, new: TeamFields) -> Team {
+// The name is for every season, and the division for this one alone.
+fn correct_team(
+  organizer: Organizer,
+  edit tx: Tx,
+  id: Int,
+  season: seasons.Chosen,
+  new: TeamFields,
+) -> Placed {
+  season_id = season.id(edit tx)
   check_division(edit tx, new.division_id)
-  error.found(tx.execute_one<Team>("""
-    update {access.teams_for(organizer)} set name = {new.name}, division_id = {new.division_id}
-    where id = {id} returning id, name, division_id
-    """))
+  tx.must_change("update {access.teams_for(organizer)} set name = {new.name} where id = {id}")
+  place(organizer, edit tx, season_id, id, new.division_id)
+}
+
+fn sit_out(organizer: Organizer, edit tx: Tx, id: Int, team_id: Int) {
+  seasons.check_exists(edit tx, id)
+  _ = place(organizer, edit tx, id, team_id, none)
+}
+
+// Gives the team a division for the season, or with none, has it sit out.
+fn place(
+  organizer: Organizer,
+  edit tx: Tx,
+  season_id: Int,
+  team_id: Int,
+  division_id: Int?,
+) -> Placed {
+  team = error.found(tx.find<Placed>(placed_in(season_id), team_id))
+  if team.division_id == division_id { return team }
+
+  its_matches = access.matches_in(season_id).where("{team_id} in (home_id, away_id)")
+  if records.has_any(edit tx, its_matches) {
+    fail error.conflict("the team has a match in that season", code: "has_matches")
+  }
+
+  entries = access.entries_for(organizer)
+  tx.execute("delete from {entries} where season_id = {season_id} and team_id = {team_id}")
+  if division_id is some(joining) {
+    tx.insert(entries, EntryRow { season_id, team_id, division_id: joining })
+  }
+
+  Placed { ..team, division_id }
 }
 
 // The team's last token stops working, which is how a captain is replaced.

@@ -1,5 +1,5 @@
 // Moving a person from one roster to another.
-import ./career { Appearance, Career, Day, Period, Spell, Team }
+import ./career { Appearance, Career, Day, Period, RosterTeam, Spell }
 import ./eligibility { Fixture, Rules }
 import ./records { Careers, Sheet }
 import ./referee
@@ -8,7 +8,7 @@ pub type Refusal = not_rostered | already_on_team | spell_begins_that_day
 
 // Returns the person's spells once they've moved to `team` on `day`. The spell that covered that
 // day is split there, so the new team's part ends when the old one would have.
-pub fn moved(spells: [Spell], team: Team, day: Day) -> List<Spell> {
+pub fn moved(spells: [Spell], team: RosterTeam, day: Day) -> List<Spell> {
   claim succeeds
     == (spells.first_where(spell => spell.period.covers(day)) is some(current)
       and current.team.id != team.id
@@ -112,7 +112,7 @@ pub proof fn other_reports_are_untouched(
   before: Careers,
   after: Careers,
   person_id: Int,
-  team: Team,
+  team: RosterTeam,
   day: Day,
   sheet: Sheet,
   rules: Rules,
@@ -147,7 +147,7 @@ pub proof fn other_reports_are_untouched(
 pub proof fn earlier_matches_are_untouched(
   before: Career,
   after: Career,
-  team: Team,
+  team: RosterTeam,
   day: Day,
   fixture: Fixture,
   rules: Rules,
@@ -171,7 +171,7 @@ pub proof fn earlier_matches_are_untouched(
   }
 }
 
-proof fn same_roster(before: Career, after: Career, team: Team, day: Day, past: Day) {
+proof fn same_roster(before: Career, after: Career, team: RosterTeam, day: Day, past: Day) {
   require after.spells == moved(before.spells, team, day) and past < day
 
   claim after.team_on(past) == before.team_on(past)

@@ -1,10 +1,11 @@
 import random
 import tasks
+import ./career { Team }
 
-const blocks = Team { id: 2, tier: 2 }
-const cuts = Team { id: 3, tier: 2 }
+const blocks = RosterTeam { id: 2, tier: 2 }
+const cuts = RosterTeam { id: 3, tier: 2 }
 
-fn spell(team: Team, first: Day, last: Day? = none) -> Spell {
+fn spell(team: RosterTeam, first: Day, last: Day? = none) -> Spell {
   Spell { team, period: Period { first, last } }
 }
 
@@ -31,7 +32,8 @@ test "judging a person or their transfer takes a few passes over their matches" 
   var rng = random.new(seed)
   appearances =
     List.filled_by(match_count, _ => Appearance { day: rng.below(3650), tier: 1 + rng.below(5) })
-  (own, joining) = (Team { id: 1, tier: 1 + rng.below(5) }, Team { id: 2, tier: 1 + rng.below(5) })
+  (own, tier) = (RosterTeam { id: 1, tier: 1 + rng.below(5) }, 1 + rng.below(5))
+  joining = RosterTeam { id: 2, tier }
   before = Career {
     employment: [Period { first: 0, last: none }],
     spells: [spell(own, 0)],
@@ -39,10 +41,10 @@ test "judging a person or their transfer takes a few passes over their matches" 
   }
 
   after = Career { ..copy before, spells: moved(before.spells, joining, 1 + rng.below(3650)) }
-  fixture = Fixture { day: 4100, team: joining, opponent_id: 3 }
+  fixture = Fixture { day: 4100, team: Team { id: joining.id, tier }, opponent_id: 3 }
 
   tasks.isolated(limits: tasks.Limits { cpu: :total(50ms) }, () => {
     _ = eligibility.judge_player(after, fixture, rules)
-    _ = could_bring_tie(before, after, joining.tier, fixture.day, rules)
+    _ = could_bring_tie(before, after, tier, fixture.day, rules)
   })
 }
