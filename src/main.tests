@@ -4,6 +4,7 @@ import error
 import json
 import keys { FakeKeys }
 import random
+import sql
 import tasks
 import server/access_test { Customer }
 import server/db { Schema }
@@ -1482,6 +1483,36 @@ test "the database itself keeps a match's teams in its division that season" {
   })
 }
 
+const before_seasons = 11  // the number of migrations
+
+// Bo, of the Digs, has played up once, which is enough to tie him.
+const old_league: Sql = """
+  insert into division (name, tier) values ('Premier', 1), ('Social', 2);
+  insert into team (name, division_id) values ('Aces', 1), ('Kings', 1), ('Digs', 2), ('Nets', 2);
+  insert into person (name) values ('Bo');
+  insert into employment values (1, '2020-01-01', null);
+  insert into roster values (1, 3, '2020-01-01', null);
+  update league_rules set transfer_wait_days = 9, max_borrowed = 4, play_ups_to_tie = 1;
+  insert into league_match (day, division_id, home_id, away_id)
+    values ('2027-02-01', 1, 1, 2), ('2027-02-02', 2, 3, 4);
+  insert into lineup values (1, 1), (1, 2), (2, 3), (2, 4);
+  insert into appearance values (1, 1, 1), (2, 3, 1);
+  update league_match set home_sets = 2, away_sets = 0
+  """
+
+test "a database from before seasons opens with everything in the first" {
+  test_db.run(main, database.Migrations.steps[..before_seasons], inserts: [old_league], () => {
+    expect listed_seasons() == `[{"id":1}]`
+    expect organizer().get("/rules").body == rules_body(9, 4, 1)
+    expect organizer().get("/matches{in_season(first_season)}").int_at("items.size") == 2
+    expect standings_of(1) == ["1 Aces 1 1 0 0 2", "2 Kings 1 0 0 1 0"]
+    expect home_verdicts(2) == ["tied_to_stronger_division"]
+
+    expect start_season("2027-03-01").status() == 201
+    expect standings_of(2) == ["1 Digs 0 0 0 0 0", "1 Nets 0 0 0 0 0"]
+  })
+}
+
 // ## Races
 
 // Sends both requests at once. The test is run again for each order of the server's work.
@@ -1644,6 +1675,95 @@ test "two transfers of one person at once are both kept" {
       spell(aces, "2027-04-01", "2027-04-30"),
       spell(kings, "2027-05-01"),
     ])
+  })
+}
+
+// Of two requests that rule each other out, one is done and the other is refused with its code.
+fn expect_one_wins(replies: (Reply, Reply), codes: (Str, Str)) {
+  expect (replies.0.status() < 300 and is_conflict(replies.1, codes.1))
+    or (replies.1.status() < 300 and is_conflict(replies.0, codes.0))
+}
+
+// The Aces' one match, on 1 March, is scored. It counts for both teams in the last season, which
+// has that day, and in no other.
+fn expect_to_count_once(league: League, id: Int) {
+  for team in [league.aces, league.kings] { _ = set_lineup(organizer(), id, team, []) }
+  expect set_score(organizer(), id, 2, 0).status() == 200
+  listed = organizer().get("/seasons")
+  count = listed.int_at("items.size")
+  for at in 0..count {
+    played = if at == count - 1 { 1 } else { 0 }
+    expect standings_of(league.premier, listed.int_at("items.{at}.id"))
+      == ["1 Aces {played} 0 0 {played} 0", "1 Kings {played} 0 0 {played} 0"]
+  }
+}
+
+test "a match that's added as a season starts is in the season of its day" {
+  set_time_limit(120s)
+  with_server(() => {
+    league = new_league()
+    (added, started) = race(
+      () => try_match("2027-03-01", league.aces, league.kings),
+      () => start_season("2027-03-01"),
+    )
+
+    expect started.status() == 201 or is_conflict(started, "has_matches")
+    expect_to_count_once(league, added.int_at("id"))
+  })
+}
+
+test "a match that's added as its season is removed is in the season of its day" {
+  set_time_limit(120s)
+  with_server(() => {
+    (league, season) = (new_league(), start_season("2027-03-01").int_at("id"))
+    (added, removed) =
+      race(() => try_match("2027-03-01", league.aces, league.kings), () => remove_season(season))
+
+    expect removed.status() == 204 or is_conflict(removed, "has_matches")
+    expect_to_count_once(league, added.int_at("id"))
+  })
+}
+
+test "a match can't be moved into a season as it starts" {
+  set_time_limit(120s)
+  with_server(() => {
+    League { aces, kings, .. } = new_league()
+    id = add_match("2027-02-01", aces, kings)
+    replies = race(() => move_match(id, "2027-03-01"), () => start_season("2027-03-01"))
+    expect_one_wins(replies, ("other_season", "has_matches"))
+  })
+}
+
+test "a team can't leave its division as it's given a match there" {
+  set_time_limit(120s)
+  sits_out = each(false, true)
+  with_server(() => {
+    League { social, aces, kings, .. } = new_league()
+    replies = race(
+      () => try_match("2027-03-01", aces, kings),
+      () => if sits_out {
+        sit_out(kings, first_season)
+      } else {
+        place_team(kings, "Kings", social)
+      },
+    )
+
+    expect_one_wins(replies, ("different_divisions", "has_matches"))
+  })
+}
+
+test "seasons that are started or removed at once stay in order" {
+  set_time_limit(120s)
+  with_server(() => {
+    starts = race(() => start_season("2027-04-01"), () => start_season("2027-04-01"))
+    expect_one_wins(starts, ("out_of_order", "out_of_order"))
+
+    spring = organizer().get("/seasons").int_at("items.1.id")
+    (removed, started) = race(() => remove_season(spring), () => start_season("2027-03-15"))
+    expect removed.status() == 204
+    expect started.status() == 201 or is_conflict(started, "out_of_order")
+    expect organizer().get("/seasons").int_at("items.size")
+      == if started.status() == 201 { 2 } else { 1 }
   })
 }
 
