@@ -1936,11 +1936,11 @@ test "a captain learns nothing of employment dates beyond the verdicts" {
 
 // ## The server against a plain model
 
-const season_people = 8
+const trial_people = 8
 
-// The model's season is in February, so all of it has passed. `people` and `clubs` are in the
+// The model's days are in February, so all of them have passed. `people` and `clubs` are in the
 // model's order.
-data Season { model: Model, clubs: List<Club>, people: List<Int>, rng: random.Rng }
+data Trial { model: Model, clubs: List<Club>, people: List<Int>, rng: random.Rng }
 
 fn date_of(day: Int) -> Text { "2027-02-{(day + 1).zero_pad(2)}" }
 
@@ -1955,21 +1955,21 @@ fn new_clubs() -> List<Club> {
   List.filled_by(model.team_tiers.size, i => add_team("Team {i}", model.team_tiers[i]))
 }
 
-fn new_season(seed: Int) -> Season {
+fn new_trial(seed: Int) -> Trial {
   blank = List.filled(model.days, Entry { is_employed: false, team: none, begins_spell: false })
-  var season = Season {
-    model: Model { diaries: List.filled(season_people, blank), games: [] },
+  var trial = Trial {
+    model: Model { diaries: List.filled(trial_people, blank), games: [] },
     clubs: new_clubs(),
-    people: List.filled_by(season_people, i => add_person("Person {i}")),
+    people: List.filled_by(trial_people, i => add_person("Person {i}")),
     rng: random.new(seed),
   }
 
-  for person in 0..season_people { season.rewrite_history(person) }
-  season
+  for person in 0..trial_people { trial.rewrite_history(person) }
+  trial
 }
 
 // Gives the person new employment and two new spells, with a gap of up to a day between them.
-fn Season.rewrite_history(edit self, person: Int) {
+fn Trial.rewrite_history(edit self, person: Int) {
   (hired, left) = (@rng.below(2), model.days - 1 - @rng.below(2))
   (cut, gap) = (@rng.below(model.days - 2), @rng.below(2))
   (first, second) = (@rng.below(@clubs.size), @rng.below(@clubs.size))
@@ -1988,7 +1988,7 @@ fn Season.rewrite_history(edit self, person: Int) {
 }
 
 // Adds a match with its lineups, unless those teams already meet on the day that's drawn.
-fn Season.add_game(edit self, unscored_in_five: Int = 1) {
+fn Trial.add_game(edit self, unscored_in_five: Int = 1) {
   (home, day) = (@rng.below(@clubs.size), @rng.below(model.days))
   var rivals = List.filled_by(@clubs.size, team => team)
   rivals.retain(team => team != home and model.team_tiers[team] == model.team_tiers[home])
@@ -1999,7 +1999,7 @@ fn Season.add_game(edit self, unscored_in_five: Int = 1) {
     return
   }
 
-  var order = List.filled_by(season_people, person => person)
+  var order = List.filled_by(trial_people, person => person)
   @rng.shuffle(edit order)
   (ours, theirs) = (copy order[..@rng.below(4)], copy order[4..5 + @rng.below(2)])
   id = line_up(
@@ -2019,15 +2019,15 @@ fn Season.add_game(edit self, unscored_in_five: Int = 1) {
   if @rng.below(5) >= unscored_in_five { @score(@model.games.size - 1) }
 }
 
-fn Season.score(edit self, at: Int) {
+fn Trial.score(edit self, at: Int) {
   var sets: List<Int> = [2 + @rng.below(2), @rng.below(2)]
   @rng.shuffle(edit sets)
   expect set_score(organizer(), @model.games[at].id, sets[0], sets[1]).status() == 200
   @model.games[at].sets = sets
 }
 
-fn Season.step(edit self) {
-  (person, at) = (@rng.below(season_people), @rng.below(@model.games.size))
+fn Trial.step(edit self) {
+  (person, at) = (@rng.below(trial_people), @rng.below(@model.games.size))
   match @rng.below(8) {
     0 => @rewrite_history(person)
     1 => @score(at)
@@ -2045,7 +2045,7 @@ fn Season.step(edit self) {
   }
 }
 
-fn Season.compare_standings(self) {
+fn Trial.compare_standings(self) {
   fields = ["played", "won", "lost", "forfeited", "sets_won", "sets_lost", "points"]
   for tier in 1..=3 {
     reply = organizer().get("/divisions/{tier}/standings")
@@ -2059,7 +2059,7 @@ fn Season.compare_standings(self) {
   }
 }
 
-fn Season.compare_advice(self, game: Game, side: Int) {
+fn Trial.compare_advice(self, game: Game, side: Int) {
   team = game.sides[side].team
   advice = borrowable(@clubs[team], "?week_of={date_of(game.day)}")
   ids = advised_matches(advice)
@@ -2070,7 +2070,7 @@ fn Season.compare_advice(self, game: Game, side: Int) {
   expect advice.text_at("matches.{at}.day") == date_of(game.day)
   expect advice.int_at("matches.{at}.opponent_id") == @clubs[game.sides[1 - side].team].id
 
-  allowed = List.filled_by(season_people, person => person).filter(person => {
+  allowed = List.filled_by(trial_people, person => person).filter(person => {
     @model.verdict(person, game, side) == "borrowed"
       and not game.sides[1 - side].players.has(person)
   })
@@ -2093,22 +2093,22 @@ test "verdicts, transfers, advice and standings agree with a plain model" {
   set_time_limit(5m)
   seed = each(1..=4)
   with_server(() => {
-    var season = new_season(seed), seen = Set<Text>()
-    for _ in 0..25 { season.add_game() }
+    var trial = new_trial(seed), seen = Set<Text>()
+    for _ in 0..25 { trial.add_game() }
     for _ in 0..4 {
-      for _ in 0..10 { season.step() }
-      season.compare_standings()
-      for game in season.model.games {
+      for _ in 0..10 { trial.step() }
+      trial.compare_standings()
+      for game in trial.model.games {
         report = organizer().get("/matches/{game.id}")
         for side, name in ["home", "away"] {
-          expect verdicts(report, name) == season.model.verdicts(game, side)
+          expect verdicts(report, name) == trial.model.verdicts(game, side)
           seen.extend(verdicts(report, name))
-          if game.sets is none { season.compare_advice(game, side) }
+          if game.sets is none { trial.compare_advice(game, side) }
         }
       }
     }
 
-    // The season was busy enough to reach every kind of verdict.
+    // The trial was busy enough to reach every kind of verdict.
     expect seen.size == eligibility.Verdict.all.size
   })
 }
@@ -2125,9 +2125,9 @@ fn code_of(reply: Reply) -> Text? {
 }
 
 // One of the game's captains sends a lineup. Returns the code that it's refused with, if it is.
-fn Season.line_up_as_captain(edit self, at: Int) -> Text? {
+fn Trial.line_up_as_captain(edit self, at: Int) -> Text? {
   (game, side) = (@model.games[at], @rng.below(2))
-  var players = List.filled_by(season_people, person => person)
+  var players = List.filled_by(trial_people, person => person)
   @rng.shuffle(edit players)
   players.truncate(@rng.below(4))
 
@@ -2156,7 +2156,7 @@ fn Season.line_up_as_captain(edit self, at: Int) -> Text? {
 }
 
 // One of the game's captains sends a score. Returns the code that it's refused with, if it is.
-fn Season.score_as_captain(edit self, at: Int) -> Text? {
+fn Trial.score_as_captain(edit self, at: Int) -> Text? {
   game = @model.games[at]
   reply = set_score(@clubs[game.sides[@rng.below(2)].team].captain, game.id, 2, 0)
   spoiled = @model.spoiled_by_score(at)
@@ -2180,27 +2180,27 @@ test "captains' lineups and scores are refused as the model says, and change no 
   set_time_limit(5m)
   seed = each(1..=6)
   with_server(() => {
-    var season = new_season(seed), ended = Map<Int, Text>(), refusals = List<Text?>()
-    for _ in 0..45 { season.add_game(unscored_in_five: 4) }
-    season.model.today = model.days - 1 - season.rng.below(4)
-    move_clock(-(24h * (28 - season.model.today)))
+    var trial = new_trial(seed), ended = Map<Int, Text>(), refusals = List<Text?>()
+    for _ in 0..45 { trial.add_game(unscored_in_five: 4) }
+    trial.model.today = model.days - 1 - trial.rng.below(4)
+    move_clock(-(24h * (28 - trial.model.today)))
 
-    var order = List.filled_by(season.model.games.size, at => at)
-    season.rng.shuffle(edit order)
+    var order = List.filled_by(trial.model.games.size, at => at)
+    trial.rng.shuffle(edit order)
     for at in order {
-      for game in season.model.games {
+      for game in trial.model.games {
         if game.sets is none or ended.has(game.id) { continue }
         ended[game.id] = outcomes(organizer().get("/matches/{game.id}"))
       }
 
-      refusals.push(season.line_up_as_captain(at))
-      refusals.push(season.score_as_captain(at))
+      refusals.push(trial.line_up_as_captain(at))
+      refusals.push(trial.score_as_captain(at))
     }
 
     for id, was in ended { expect outcomes(organizer().get("/matches/{id}")) == was }
-    season.compare_standings()
+    trial.compare_standings()
 
-    // The season was busy enough to reach each of these answers.
+    // The trial was busy enough to reach each of these answers.
     expect refusals.has(none) and refusals.has("needs_organizer")
     expect refusals.has("opponents_player") and refusals.has("in_both_lineups")
   })
@@ -2208,7 +2208,7 @@ test "captains' lineups and scores are refused as the model says, and change no 
 
 // ## Backdated transfers against the model
 
-// One person's season, and a transfer to try.
+// One person's games, and a transfer to try.
 data Backdating { model: Model, team: Int, day: Int }
 
 // They have three spells, and play in any division. Half of their games have no score.
@@ -2263,7 +2263,7 @@ fn Backdating.close_call(self) -> CloseCall? {
   if tried.transfer(0, @team, @day) { :tie_would_come_anyway } else { :spoils_if_some_are_scored }
 }
 
-// Records the season, sends the transfer on the model's today, and removes the matches again.
+// Records the games, sends the transfer on the model's today, and removes the matches again.
 fn Backdating.send(self, clubs: [Club]) -> Reply {
   person = add_player("Mover", clubs[0])
   diary = @model.diaries[0]
