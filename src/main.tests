@@ -13,7 +13,7 @@ import server/scenarios {
 }
 import server/test_db
 import server/two_worlds
-import ./eligibility
+import ./eligibility { PositiveCount }
 import ./model { Entry, Game, Lineup, Model }
 
 with scenarios
@@ -1938,21 +1938,31 @@ test "a captain learns nothing of employment dates beyond the verdicts" {
 
 const trial_people = 8
 
-// The model's days are in February, so all of them have passed. `people` and `clubs` are in the
-// model's order.
-data Trial { model: Model, clubs: List<Club>, people: List<Int>, rng: random.Rng }
+// The model's days are in February, so all of them have passed. `clubs`, `people` and `season_ids`
+// are in the model's order.
+data Trial {
+  model: Model,
+  clubs: List<Club>,
+  people: List<Int>,
+  season_ids: List<Int> = [first_season],
+  rng: random.Rng,
+}
 
 fn date_of(day: Int) -> Text { "2027-02-{(day + 1).zero_pad(2)}" }
 
-// Sets up the model's numbers, divisions and teams.
+fn numbers_of(season: model.Season) -> Text {
+  rules_body(season.wait_days, season.max_borrowed, season.play_ups_to_tie)
+}
+
+// Sets up the divisions, and the numbers and teams of the model's first season.
 fn new_clubs() -> List<Club> {
-  numbers = rules_body(model.wait_days, model.max_borrowed, model.play_ups_to_tie)
-  expect organizer().put("/rules", numbers).status() == 200
+  first = model.Season {}
+  expect organizer().put("/rules", numbers_of(first)).status() == 200
   for tier in 1..=3 {
     expect add_division("Division {tier}", tier).int_at("id") == tier
   }
 
-  List.filled_by(model.team_tiers.size, i => add_team("Team {i}", model.team_tiers[i]))
+  List.filled_by(model.team_count, i => add_team("Team {i}", first.tiers[i] else panic("all play")))
 }
 
 fn new_trial(seed: Int) -> Trial {
@@ -1987,11 +1997,14 @@ fn Trial.rewrite_history(edit self, person: Int) {
   expect set_rosters(@people[person], spells).status() == 204
 }
 
-// Adds a match with its lineups, unless those teams already meet on the day that's drawn.
+// Adds a match with its lineups, unless the team that's drawn has no rival, or meets it that day
+// already.
 fn Trial.add_game(edit self, unscored_in_five: Int = 1) {
   (home, day) = (@rng.below(@clubs.size), @rng.below(model.days))
   var rivals = List.filled_by(@clubs.size, team => team)
-  rivals.retain(team => team != home and model.team_tiers[team] == model.team_tiers[home])
+  tiers = copy @model.season_on(day).tiers
+  rivals.retain(team => team != home and tiers[team] is not none and tiers[team] == tiers[home])
+  if rivals.is_empty() { return }
   away = rivals[@rng.below(rivals.size)]
   if @model.games.any(
     game => game.day == day and game.sides.all(side => [home, away].has(side.team))
@@ -2046,15 +2059,24 @@ fn Trial.step(edit self) {
 }
 
 fn Trial.compare_standings(self) {
+  for season in 0..@season_ids.size { @compare_standings_in(season) }
+}
+
+fn Trial.standings(self, tier: Int, season: Int) -> Reply {
+  organizer().get("/divisions/{tier}/standings{in_season(@season_ids[season])}")
+}
+
+fn Trial.compare_standings_in(self, season: Int) {
   fields = ["played", "won", "lost", "forfeited", "sets_won", "sets_lost", "points"]
   for tier in 1..=3 {
-    reply = organizer().get("/divisions/{tier}/standings")
-    expect reply.int_at("teams.size") == model.team_tiers.count(each => each == tier)
+    reply = @standings(tier, season)
+    expect reply.int_at("teams.size") == @model.seasons[season].tiers.count(each => each == tier)
     for i in 0..reply.int_at("teams.size") {
       id = reply.int_at("teams.{i}.team_id")
       team =
         @clubs.find_where(club => club.id == id) else panic("the standings have a strange team")
-      expect fields.map(field => reply.int_at("teams.{i}.record.{field}")) == @model.record(team)
+      expect fields.map(field => reply.int_at("teams.{i}.record.{field}"))
+        == @model.record(team, season)
     }
   }
 }
@@ -2064,10 +2086,11 @@ fn Trial.compare_advice(self, game: Game, side: Int) {
   advice = borrowable(@clubs[team], "?week_of={date_of(game.day)}")
   ids = advised_matches(advice)
   expect ids == @model.unscored_in_week(team, game.day)
-  expect advice.int_at("max_borrowed") == model.max_borrowed
+  expect advice.int_at("max_borrowed") == @model.weeks_limit(game.day)
 
   at = ids.find(game.id) else panic("the advice leaves out a match")
   expect advice.text_at("matches.{at}.day") == date_of(game.day)
+  expect advice.int_at("matches.{at}.max_borrowed") == @model.season_on(game.day).max_borrowed
   expect advice.int_at("matches.{at}.opponent_id") == @clubs[game.sides[1 - side].team].id
 
   allowed = List.filled_by(trial_people, person => person).filter(person => {
@@ -2083,10 +2106,26 @@ fn Trial.compare_advice(self, game: Game, side: Int) {
     expect advice.int_at("{path}.person_id") == @people[person]
     expect advice.int_at("{path}.team_id") == @clubs[own].id
     expect advice.int_at("{path}.play_ups")
-      == @model.play_ups(person, model.team_tiers[team], game.day)
+      == @model.play_ups(person, @model.tier_of(game), game.day)
     expect advice.json_at("{path}.may_be_tied_first")
       == "{all_scored.verdict(person, game, side) != "borrowed"}"
   }
+}
+
+// Returns the verdicts that were seen.
+fn Trial.compare_all(self) -> List<Text> {
+  @compare_standings()
+  var seen = List<Text>()
+  for game in @model.games {
+    report = organizer().get("/matches/{game.id}")
+    for side, name in ["home", "away"] {
+      expect verdicts(report, name) == @model.verdicts(game, side)
+      seen.append(verdicts(report, name))
+      if game.sets is none { @compare_advice(game, side) }
+    }
+  }
+
+  seen
 }
 
 test "verdicts, transfers, advice and standings agree with a plain model" {
@@ -2097,15 +2136,7 @@ test "verdicts, transfers, advice and standings agree with a plain model" {
     for _ in 0..25 { trial.add_game() }
     for _ in 0..4 {
       for _ in 0..10 { trial.step() }
-      trial.compare_standings()
-      for game in trial.model.games {
-        report = organizer().get("/matches/{game.id}")
-        for side, name in ["home", "away"] {
-          expect verdicts(report, name) == trial.model.verdicts(game, side)
-          seen.extend(verdicts(report, name))
-          if game.sets is none { trial.compare_advice(game, side) }
-        }
-      }
+      seen.extend(trial.compare_all())
     }
 
     // The trial was busy enough to reach every kind of verdict.
@@ -2178,9 +2209,10 @@ fn Trial.score_as_captain(edit self, at: Int) -> Text? {
 
 test "captains' lineups and scores are refused as the model says, and change no completed match" {
   set_time_limit(5m)
-  seed = each(1..=6)
+  seed = each(1..=9)
   with_server(() => {
     var trial = new_trial(seed), ended = Map<Int, Text>(), refusals = List<Text?>()
+    if seed > 6 { trial.add_seasons([2]) }
     for _ in 0..45 { trial.add_game(unscored_in_five: 4) }
     trial.model.today = model.days - 1 - trial.rng.below(4)
     move_clock(-(24h * (28 - trial.model.today)))
@@ -2206,6 +2238,153 @@ test "captains' lineups and scores are refused as the model says, and change no 
   })
 }
 
+// ## Seasons against the model
+
+// The organizer tries to start a season.
+fn Trial.start_season(edit self, day: Int) {
+  latest = copy @model.seasons[@season_ids.size - 1]
+  refusal: Text? = if day <= latest.first_day {
+    "out_of_order"
+  } else if @model.games.any(game => game.day >= day) {
+    "has_matches"
+  } else {
+    none
+  }
+
+  reply = start_season(date_of(day))
+  expect code_of(reply) == refusal
+  if refusal is not none { return }
+  @season_ids.push(reply.int_at("id"))
+  @model.seasons.push(model.Season { ..latest, first_day: day })
+}
+
+// The organizer deletes the latest season's matches, and then the season.
+fn Trial.remove_latest(edit self) {
+  latest = @season_ids.size - 1
+  for game in @model.games_in(latest) {
+    expect is_conflict(remove_season(@season_ids[latest]), "has_matches")
+    expect organizer().delete("/matches/{game.id}").status() == 204
+    @model.games.retain(other => other.id != game.id)
+  }
+
+  expect remove_season(@season_ids.remove(latest)).status() == 204
+  _ = @model.seasons.pop()
+}
+
+// The organizer tries to change a season's numbers.
+fn Trial.renumber(edit self, season: Int, play_ups_to_tie: Int) {
+  drawn = model.Season {
+    ..@model.seasons[season],
+    wait_days: @rng.below(5),
+    max_borrowed: 1 + @rng.below(2),
+    play_ups_to_tie,
+  }
+
+  is_fixed = @model.games_in(season).any(game => game.sets is not none)
+  reply = organizer().put("/rules{in_season(@season_ids[season])}", numbers_of(drawn))
+  if is_fixed and drawn != @model.seasons[season] {
+    expect is_conflict(reply, "league_started")
+  } else {
+    expect reply.status() == 200
+    @model.seasons[season] = drawn
+  }
+}
+
+// The organizer tries to give a team a division for the season, or to have it sit out.
+fn Trial.place_team(edit self, season: Int) {
+  (team, tier) = (@rng.below(model.team_count), PositiveCount.of(@rng.below(4)))
+  reply = if tier is some(division) {
+    place_team(@clubs[team], "Team {team}", division, @season_ids[season])
+  } else {
+    sit_out(@clubs[team], @season_ids[season])
+  }
+
+  has_game = @model.games_in(season).any(game => game.sides.any(side => side.team == team))
+  if has_game and tier != @model.seasons[season].tiers[team] {
+    expect is_conflict(reply, "has_matches")
+  } else {
+    expect code_of(reply) is none
+    @model.seasons[season].tiers[team] = tier
+  }
+}
+
+// Adds a season within two days after each of these, with numbers and divisions of its own.
+fn Trial.add_seasons(edit self, days: [Int]) {
+  for day in days {
+    @start_season(day + @rng.below(3))
+
+    // Or so short a season would have few ties.
+    @renumber(@season_ids.size - 1, play_ups_to_tie: 1)
+    for _ in 0..4 { @place_team(@season_ids.size - 1) }
+  }
+}
+
+test "over several seasons, verdicts, transfers, advice and standings agree with the model" {
+  set_time_limit(5m)
+  seed = each(1..=4)
+  with_server(() => {
+    var trial = new_trial(seed), seen = Set<Text>()
+    trial.add_seasons([3, 7])
+    for _ in 0..35 { trial.add_game() }
+    for _ in 0..3 {
+      for _ in 0..12 { trial.step() }
+      seen.extend(trial.compare_all())
+    }
+
+    expect seen.has("tied_to_stronger_division") and seen.has("transfer_wait")
+  })
+}
+
+// All that's shown of a season: its standings, and the reports on its matches.
+fn Trial.shown_in(self, season: Int) -> List<Text> {
+  List.filled_by(3, i => @standings(i + 1, season).body)
+    + @model.games_in(season).map(game => organizer().get("/matches/{game.id}").body)
+}
+
+// Changes one season's numbers, divisions or matches, and returns its position.
+fn Trial.change_a_season(edit self) -> Int {
+  (season, at) = (@rng.below(@season_ids.size), @rng.below(@model.games.size))
+  game = copy @model.games[at]
+  match @rng.below(6) {
+    0 => @renumber(season, play_ups_to_tie: 1 + at % 2)
+    1 | 2 => @place_team(season)
+    3 => {
+      expect organizer().delete("/matches/{@model.games.remove(at).id}").status() == 204
+      return @model.season_at(game.day)
+    }
+    else => {
+      @score(at)
+      return @model.season_at(game.day)
+    }
+  }
+
+  season
+}
+
+// This asks the model only which season each match is in.
+test "whatever is done to one season, the others are shown as they were" {
+  set_time_limit(5m)
+  seed = each(1..=3)
+  with_server(() => {
+    var trial = new_trial(seed)
+    trial.add_seasons([3, 7])
+    for _ in 0..24 { trial.add_game(unscored_in_five: 3) }
+    var shown = List.filled_by(3, season => trial.shown_in(season))
+    for _ in 0..16 {
+      changed = trial.change_a_season()
+      now = List.filled_by(3, season => trial.shown_in(season))
+      for season in 0..3 { expect season == changed or now[season] == shown[season] }
+      shown = now
+    }
+
+    trial.remove_latest()
+    expect List.filled_by(2, season => trial.shown_in(season)) == shown[..2]
+    for day in 2..model.days { trial.start_season(day) }
+    expect List.filled_by(2, season => trial.shown_in(season)) == shown[..2]
+    _ = trial.compare_all()
+  })
+}
+
 // ## Backdated transfers against the model
 
 // One person's games, and a transfer to try.
@@ -2213,8 +2392,7 @@ data Backdating { model: Model, team: Int, day: Int }
 
 // They have three spells, and play in any division. Half of their games have no score.
 fn draw_backdating(edit rng: random.Rng) -> Backdating {
-  team_count = model.team_tiers.size
-  teams = List.filled_by(3, _ => rng.below(team_count))
+  teams = List.filled_by(3, _ => rng.below(model.team_count))
   starts = [0, 1 + rng.below(3), 5 + rng.below(4)]
   diary = List.filled_by(model.days, day => Entry {
     is_employed: true,
@@ -2235,7 +2413,7 @@ fn draw_backdating(edit rng: random.Rng) -> Backdating {
 
   Backdating {
     model: Model { diaries: [diary], games },
-    team: rng.below(team_count),
+    team: rng.below(model.team_count),
     day: rng.below(model.days),
   }
 }

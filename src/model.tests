@@ -1,29 +1,62 @@
-// A slow, plain league, written from SPEC.md and NOTES.md. It lives through a short season one day
-// at a time, and calls none of the server's code. People and teams are numbered from 0.
+// A slow, plain league, written from SPEC.md and NOTES.md. It lives through a few days, one at a
+// time, and calls none of the server's code. People and teams are numbered from 0.
 
 pub const days = 12
-pub const wait_days = 2
-pub const max_borrowed = 1
-pub const play_ups_to_tie = 2
-pub const team_tiers: List<Int> = [1, 1, 2, 2, 3, 3, 3]
+pub const team_count = 7
+
+// A team's tier is none if it sits the season out.
+pub data Season {
+  first_day: Int = 0,
+  wait_days: Int = 2,
+  max_borrowed: Int = 1,
+  play_ups_to_tie: Int = 2,
+  tiers: List<Int?> = [1, 1, 2, 2, 3, 3, 3],
+}
 
 // What the organizer has recorded about one person on one day.
 pub data Entry { is_employed: Bool, team: Int?, begins_spell: Bool }
 
 pub data Lineup { team: Int, players: List<Int> }
 pub data Game { id: Int, day: Int, sides: List<Lineup>, sets: List<Int>? }
-pub data Model { diaries: List<List<Entry>>, games: List<Game>, today: Int = days }
+
+pub data Model {
+  diaries: List<List<Entry>>,
+  games: List<Game>,
+  today: Int = days,
+  seasons: List<Season> = [Season {}],
+}
+
+// The position in `seasons` of the one that has `day`.
+pub fn Model.season_at(self, day: Int) -> Int {
+  @seasons.count(season => season.first_day <= day) - 1
+}
+
+pub fn Model.season_on(self, day: Int) -> read Season { @seasons[@season_at(day)] }
+
+pub fn Model.games_in(self, season: Int) -> List<Game> {
+  @games.filter(game => @season_at(game.day) == season)
+}
+
+pub fn Model.tier_of(self, game: Game) -> Int {
+  @season_on(game.day).tiers[game.sides[0].team] else panic("a team that sits out has no games")
+}
+
+// The tier of the person's own team on that day, if they have one that isn't sitting out.
+fn Model.own_tier(self, person: Int, day: Int) -> Int? {
+  @season_on(day).tiers[try @diaries[person][day].team]
+}
 
 // The strongest tier that the person is tied to on the morning of `day`.
 fn Model.tied_to(self, person: Int, day: Int) -> Int? {
   var counts = Map<Int, Int>(), tied = List<Int>()
-  for past in 0..day {
-    own = @diaries[person][past].team else continue
+  season = @season_on(day)
+  for past in season.first_day..day {
+    own_tier = @own_tier(person, past) else continue
     for game in @games.filter(game => game.day == past and game.sets is not none) {
-      tier = team_tiers[game.sides[0].team]
-      if tier < team_tiers[own] and game.sides.any(side => side.players.has(person)) {
+      tier = @tier_of(game)
+      if tier < own_tier and game.sides.any(side => side.players.has(person)) {
         counts.increment(tier)
-        if counts.get(tier) == play_ups_to_tie { tied.push(tier) }
+        if counts.get(tier) == season.play_ups_to_tie { tied.push(tier) }
       }
     }
   }
@@ -35,22 +68,23 @@ pub fn Model.verdict(self, person: Int, game: Game, side: Int) -> Text {
   (diary, team) = (@diaries[person], game.sides[side].team)
   if not diary[game.day].is_employed { return "not_employed" }
   own = diary[game.day].team else return "not_rostered"
-  for past in max(game.day - wait_days, 0)..game.day {
+  own_tier = @own_tier(person, game.day) else return "not_rostered"
+  for past in max(game.day - @season_on(game.day).wait_days, 0)..game.day {
     if diary[past].team is some(other) and other != own { return "transfer_wait" }
   }
 
-  if @tied_to(person, game.day) is some(tier) and tier < team_tiers[team] {
+  if @tied_to(person, game.day) is some(tier) and tier < @tier_of(game) {
     return "tied_to_stronger_division"
   }
 
   if own == team { return "own" }
-  if team_tiers[own] < team_tiers[team] { return "from_stronger_division" }
+  if own_tier < @tier_of(game) { return "from_stronger_division" }
   if own == game.sides[1 - side].team { "from_opponent" } else { "borrowed" }
 }
 
 pub fn Model.verdicts(self, game: Game, side: Int) -> List<Text> {
   var found = game.sides[side].players.sorted().map(person => @verdict(person, game, side))
-  if found.count(verdict => verdict == "borrowed") > max_borrowed {
+  if found.count(verdict => verdict == "borrowed") > @season_on(game.day).max_borrowed {
     for edit verdict in found {
       if verdict == "borrowed" { verdict = "too_many_borrowed" }
     }
@@ -66,9 +100,9 @@ fn Model.forfeits(self, game: Game, side: Int) -> Bool {
 }
 
 // The matches played, won, lost and forfeited, the sets won and lost, and the points.
-pub fn Model.record(self, team: Int) -> List<Int> {
+pub fn Model.record(self, team: Int, season: Int) -> List<Int> {
   var totals = List.filled(7, 0)
-  for game in @games {
+  for game in @games_in(season) {
     sets = game.sets else continue
     side = game.sides.find_where(each => each.team == team) else continue
     (own, other) = (sets[side], sets[1 - side])
@@ -97,14 +131,19 @@ pub fn Model.unscored_in_week(self, team: Int, day: Int) -> List<Int> {
     .map(game => game.id)
 }
 
-// How often the person has played up in this tier, by the morning of `day`.
+// The lowest borrowing limit on any day of the week of `day`.
+pub fn Model.weeks_limit(self, day: Int) -> Int? {
+  List.filled_by(7, i => @season_on(day / 7 * 7 + i).max_borrowed).min()
+}
+
+// How often the person has played up in this tier, in the season of `day` and by that morning.
 pub fn Model.play_ups(self, person: Int, tier: Int, day: Int) -> Int {
-  @games.count(game => {
-    own = @diaries[person][game.day].team else return false
+  @games_in(@season_at(day)).count(game => {
+    own_tier = @own_tier(person, game.day) else return false
     game.sets is not none
       and game.day < day
-      and team_tiers[game.sides[0].team] == tier
-      and team_tiers[own] > tier
+      and @tier_of(game) == tier
+      and own_tier > tier
       and game.sides.any(side => side.players.has(person))
   })
 }
@@ -174,7 +213,7 @@ pub fn Model.transfer(edit self, person: Int, team: Int, day: Int) -> Bool {
   }
 
   for games in futures {
-    (unmoved, moved) = (Model { diaries: @diaries, games }, Model { diaries: after.diaries, games })
+    (unmoved, moved) = (Model { ..self, games }, Model { ..after, games })
     if moved.is_worse_than(self, unmoved) { return false }
   }
 
