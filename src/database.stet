@@ -165,5 +165,11 @@ pub Migrations is db.Schema {
             references entry (season_id, division_id, team_id)
         """,
     ),
+    // Postgres would otherwise guess that few of the old matches are in the first season, and take
+    // four times as long to read a career.
+    db.step(
+      "analyze_seasons",
+      "do $$ begin if exists (select from league_match) then analyze league_match; end if; end $$",
+    ),
   ]
 }

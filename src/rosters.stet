@@ -107,6 +107,7 @@ fn judge(edit tx: Tx, person_id: Int, sheets: [Sheet]) -> Judged {
   careers = records.careers(edit tx, season_id, [person_id], :every_lineup)
   Judged {
     career: careers.get(person_id) else panic("the career was asked for"),
+    // allow(slow-guard): one pass over the sheets is little beside judging them
     reports: referee.reports(edit tx, season_id, sheets),
   }
 }

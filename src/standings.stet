@@ -51,6 +51,8 @@ fn show_standings(_: SignedIn<Text>, edit tx: Tx, id: Int, season: seasons.Chose
     edit tx,
     access.matches_in(season_id).where("division_id = {id} and home_sets is not null"),
   )
+
+  // allow(slow-guard): one pass over the sheets is little beside judging them
   Standings { teams: lines_for(teams, referee.reports(edit tx, season_id, sheets)) }
 }
 
