@@ -1,6 +1,6 @@
 #!/usr/bin/env python3
 """Plays years of a league through the built server, from several clients at once, and then sends
-the largest bodies that it allows. Set WEEKS and DIVISIONS to try a larger league."""
+the largest bodies that it allows. Set WEEKS, DIVISIONS and SEASONS to try a larger league."""
 import datetime
 import http.client
 import json
@@ -13,6 +13,7 @@ from concurrent.futures import ThreadPoolExecutor
 
 WEEKS = int(os.environ.get("WEEKS", 100))
 DIVISIONS = int(os.environ.get("DIVISIONS", 2))
+SEASONS = int(os.environ.get("SEASONS", 100))
 TEAMS, ROSTER, MAX_BODY = 12, 10, 65536
 TOKEN = secrets.token_hex(16)
 NEXT_WEEK = datetime.datetime.now(datetime.timezone.utc).date() + datetime.timedelta(7)
@@ -53,7 +54,7 @@ def add_team(name, division):
     team = call("POST", "/teams", {"name": name, "division_id": division}, 201)["id"]
     players = [call("POST", "/people", {"name": f"{name} {n}"}, 201)["id"] for n in range(ROSTER)]
     for person in players:
-        since = {"first_day": "1990-01-01"}
+        since = {"first_day": "1984-01-01"}
         call("PUT", f"/people/{person}/employment", {"periods": [since]}, 204)
         call("PUT", f"/people/{person}/rosters", {"spells": [{"team_id": team, **since}]}, 204)
     return {"id": team, "players": players}
@@ -93,11 +94,34 @@ def check_late_scores(home, away, weaker):
     assert reply["code"] == "needs_organizer"
 
 
+def check_short_seasons(teams):
+    """Many seasons of one day each come before the long one. A guest plays in all of them, so their
+    transfer is checked against each, and one week's advice spans seven."""
+    home, away, old_team, new_team = teams[:4]
+    guest, monday = old_team["players"][-1], datetime.date(1985, 1, 7)
+    days = [monday + datetime.timedelta(n) for n in range(SEASONS)]
+    for day in days:
+        season = call("POST", "/seasons", {"first_day": str(day)}, 201)["id"]
+        match = add_match(day, home, away)
+        for team, players in (home, home["players"] + [guest]), (away, away["players"]):
+            call("PUT", f"/matches/{match}/lineups/{team['id']}", {"players": players})
+        if day >= monday + datetime.timedelta(7):
+            call("PUT", f"/matches/{match}/score", {"home_sets": 2, "away_sets": 1})
+    timed("POST", "/seasons", {"first_day": "1990-01-01"}, 201)
+
+    transfer = {"team_id": new_team["id"], "day": "1984-06-01"}
+    timed("POST", f"/people/{guest}/transfers", transfer, 204)
+    advice = timed("GET", f"/teams/{home['id']}/borrowable?week_of={monday}")["matches"]
+    assert [match["day"] for match in advice] == [str(day) for day in days[:7]]
+    assert timed("GET", f"/matches?season_id={season}")["items"][0]["id"] == match
+
+
 def check_league():
     league = {}
     for tier in range(1, DIVISIONS + 1):
         division = call("POST", "/divisions", {"name": f"D{tier}", "tier": tier}, 201)["id"]
         league[division] = [add_team(f"T{tier}.{n}", division) for n in range(TEAMS)]
+    check_short_seasons(next(iter(league.values())))
     with ThreadPoolExecutor(4) as pool:
         jobs = [pool.submit(play_week, teams, w) for teams in league.values() for w in range(WEEKS)]
         for job in jobs:
@@ -113,6 +137,11 @@ def check_league():
     match = add_match(NEXT_WEEK, home, away)
     [advice] = timed("GET", f"/teams/{home['id']}/borrowable?week_of={NEXT_WEEK}")["matches"]
     assert len(advice["people"]) == (DIVISIONS * TEAMS - 2) * ROSTER
+
+    later = timed("POST", "/seasons", {"first_day": "9999-12-31"}, 201)["id"]
+    timed("DELETE", f"/seasons/{later}/teams/{home['id']}", None, 204)
+    timed("PUT", f"/teams/{home['id']}?season_id={later}", {"name": "T", "division_id": division})
+    timed("DELETE", f"/seasons/{later}", None, 204)
 
     star = home["players"][0]
     transfer = {"team_id": away["id"], "day": "1991-01-01"}
