@@ -54,17 +54,45 @@ data Prospect { id: Int, name: Text, career: Frozen<Career>, planned: Frozen<Car
 fn show_borrowable(member: Member, edit tx: Tx, id: Int, week: Week) -> Advice {
   claim if succeeds { member.staff is not none or access.is_captain(member, id) }
 
+  // The reply joins this team's advice for each of the seasons that were found in the week.
+  claim if succeeds {
+    any seasons.ids_in_week returned found {
+      any joined(all_parts) returned advice {
+        advice == result and all_parts.size == found.size and every i in 0..found.size {
+          any advice_in(_, played_in, team_id, _) returned part {
+            played_in == found[i] and team_id == id and part == all_parts[i]
+          }
+        }
+      }
+    }
+  }
+
   _ = access.act_for(member, id)
   _ = error.found(tx.find<Team>(access.teams(), id))
   day = week.week_of else dates.today().plus_days(7) else panic("today is before the year 9999")
   monday = day.monday()
 
   season_ids = seasons.ids_in_week(edit tx, monday)
-  joined(season_ids.map(season_id => advice_in(edit tx, season_id, id, monday)))
+  var parts = List<Advice>()
+  for at, season_id in season_ids {
+    invariant parts.size == at and every i in 0..at {
+      any advice_in(_, played_in, team_id, _) returned part {
+        played_in == season_ids[i] and team_id == id and part == parts[i]
+      }
+    }
+
+    parts.push(advice_in(edit tx, season_id, id, monday))
+  }
+
+  joined(parts)
 }
 
 // Joins the advice for each of a week's seasons.
 fn joined(parts: [Advice]) -> Advice {
+  claim result.matches == parts.flat_map(part => part.matches)
+  claim every part in parts { result.max_borrowed <= part.max_borrowed }
+  claim any part in parts { result.max_borrowed == part.max_borrowed }
+
   strictest = parts.min_by(part => part.max_borrowed) else panic("every day is in a season")
   Advice { ..strictest, matches: parts.flat_map(part => part.matches) }
 }

@@ -67,6 +67,13 @@ pub fn Career.is_waiting(self, own_team_id: Int, day: Day, wait_days: WaitDays) 
 
 // This goes by the roster on the day of the appearance, and not by today's.
 pub fn Career.was_playing_up(self, appearance: Appearance) -> Bool {
+  // Nobody plays up from a team that's sitting out.
+  claim if result {
+    any spell in @spells {
+      spell.period.covers(appearance.day) and spell.team.tier is not none
+    }
+  }
+
   @team_on(appearance.day) is some(own) and appearance.tier < own.tier
 }
 

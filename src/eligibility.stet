@@ -43,6 +43,13 @@ pub fn judge_player(person: Career, fixture: Fixture, rules: Rules) -> Verdict {
     }
   }
 
+  // Nor anyone whose team is sitting the season out.
+  claim if result.is_eligible {
+    any spell in person.spells {
+      spell.period.covers(fixture.day) and spell.team.tier is not none
+    }
+  }
+
   claim if result is :borrowed {
     any spell in person.spells {
       spell.period.covers(fixture.day)

@@ -36,6 +36,15 @@ fn show_standings(_: SignedIn<Text>, edit tx: Tx, id: Int, season: seasons.Chose
     }
   }
 
+  // Only the chosen season's matches count.
+  claim if succeeds {
+    any seasons.Chosen.id(wanted, _) returned chosen {
+      any referee.reports(_, _, judged) returned _ {
+        wanted == season and every sheet in judged { sheet.season_id == chosen }
+      }
+    }
+  }
+
   // The places, the order and the sets reach the reply as they were ranked.
   claim if succeeds { ranked returned result.teams }
 

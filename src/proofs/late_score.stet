@@ -63,6 +63,13 @@ pub proof fn outcomes_stand(
     if referee.is_eligible_in(was, id) { eligibility.is_untied(career_of(id, after), home, rules) }
   } by {
     prove if referee.is_eligible_in(was, id) { referee.is_eligible_in(now, id) }
+    prove if referee.is_eligible_for(now.home, id) {
+      eligibility.may_play(career_of(id, after), home, rules)
+    }
+
+    prove if referee.is_eligible_for(now.away, id) {
+      eligibility.may_play(career_of(id, after), away, rules)
+    }
   }
 
   stays_as_legal(was.home, now.home, sheet.home_players, home, before, after, rules)
