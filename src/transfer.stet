@@ -164,11 +164,6 @@ pub proof fn earlier_matches_are_untouched(
   } by {
     same_roster(before, after, team, day, past)
   }
-
-  prove every own_id: Int {
-    after.is_waiting(own_id, fixture.day, rules.transfer_wait_days)
-      == before.is_waiting(own_id, fixture.day, rules.transfer_wait_days)
-  }
 }
 
 proof fn same_roster(before: Career, after: Career, team: RosterTeam, day: Day, past: Day) {

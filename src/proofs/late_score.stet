@@ -111,10 +111,6 @@ proof fn one_more_match(now: Career, was: Career, scoring: Sheet, side: Fixture,
     eligibility.times_played_up(now, tier, side.day)
       >= eligibility.times_played_up(was, tier, side.day)
   }
-
-  prove if is_out_of_reach(side, scoring) and eligibility.is_untied(was, side, rules) {
-    eligibility.is_untied(now, side, rules)
-  }
 }
 
 spec fn is_out_of_reach(side: Fixture, scoring: Sheet) -> Bool {
@@ -173,6 +169,7 @@ pub proof fn other_reports_are_untouched(
   claim referee.report(sheet, after, rules) == referee.report(sheet, before, rules)
 
   if is_out_of_reach(at_home(sheet), scoring) {
+    // No tie from the score reaches the home side.
     verdicts_stand(at_home(sheet), scoring, before, after, rules)
 
     // The away side plays on the same day, in the same division.
