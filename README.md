@@ -4,7 +4,8 @@ An HTTP service for a company volleyball league, which keeps its data in Postgre
 records employment, rosters and transfers, and captains submit lineups and scores. The service judges
 each appearance as of match day, turns ineligible players into forfeits, and tells captains whom they
 may borrow. Verdicts and standings are worked out on each request, so a correction reaches them at
-once. NOTES.md has the league's rules, and the question that's open for the owner.
+once. The league runs season after season, with the same people and rosters. NOTES.md has its rules,
+and the question that's open for the owner.
 
 ## Running it
 `stet build` writes the program to tmp/main. It needs Postgres 14 or later, and creates its own tables.
@@ -14,6 +15,9 @@ once. NOTES.md has the league's rules, and the question that's open for the owne
 
 That serves http://127.0.0.1:8080, on a development database. For a real one, set `DATABASE_URL` and
 run the program by itself. `HOST` and `PORT` say where it listens, and `HOSTS` lists its public names.
+
+A database from before there were seasons opens with everything in the first one. Stop the older build
+before you start this one, since it can't use the database afterward.
 
 Here the Aces win on the court, but their only player had left the company, so the Kings lead:
 
@@ -40,6 +44,10 @@ do whatever a captain may. A list gives `items`, and a `next` to pass as `?after
 | Route | Who | Body or query |
 |-|-|-|
 | `GET /divisions`, `/teams`, `/people`, `/rules` | Any captain | |
+| `GET /seasons` | Any captain | Returns each `id`, `first_day` and `last_day`, oldest first |
+| `POST /seasons` | Organizer | `first_day` |
+| `DELETE /seasons/:id` | Organizer | Removes the latest, if it has no matches |
+| `DELETE /seasons/:id/teams/:team_id` | Organizer | Has the team sit that season out |
 | `POST /divisions`, `PUT /divisions/:id` | Organizer | `name`, `tier` (1 is the strongest) |
 | `POST /teams`, `PUT /teams/:id` | Organizer | `name`, `division_id` |
 | `POST /teams/:id/token` | Organizer | Returns the captain's token, and ends the last one |
@@ -49,16 +57,20 @@ do whatever a captain may. A list gives `items`, and a `next` to pass as `?after
 | `GET /people/:id/rosters`, `/teams/:id/roster` | Any captain | The second takes `?on=DAY` |
 | `POST /people/:id/transfers` | Organizer | `team_id`, and `day`, their first on its roster |
 | `PUT /rules` | Organizer | `transfer_wait_days` (up to 366), `max_borrowed`, `play_ups_to_tie` |
-| `POST /matches` | Organizer | `day`, `home_id`, `away_id`, which share a division |
-| `PUT /matches/:id/day` | Organizer | `day` |
+| `POST /matches` | Organizer | `day`, `home_id`, `away_id`, which share a division that season |
+| `PUT /matches/:id/day` | Organizer | `day`, in the same season |
 | `DELETE /matches/:id`, `/matches/:id/score` | Organizer | |
-| `GET /matches` | Any captain | `?team_id=`, `?from=DAY` |
+| `GET /matches` | Any captain | `?season_id=`, `?team_id=`, `?from=DAY` |
 | `GET /matches/:id` | Any captain | Returns each player's verdict, and each side's outcome |
 | `PUT /matches/:id/lineups/:team_id` | That team's captain | `players`, up to 30 people's ids |
 | `PUT /matches/:id/score` | Either team's captain | `home_sets`, `away_sets`, from 0 to 3 |
 | `GET /divisions/:id/standings` | Any captain | |
 | `GET /teams/:id/borrowable` | That team's captain | Next week, or `?week_of=DAY` |
 
+- **Seasons.** The standings, `GET` and `PUT /rules`, `GET` and `POST /teams`, and `PUT /teams/:id` take
+  `?season_id=`, and otherwise mean today's season. An unknown one is 404. A new season copies the
+  latest's numbers and teams' divisions. `PUT /teams/:id` then promotes a team, or brings back one that
+  sits out, which is listed with no `division_id`.
 - **Verdicts.** `own` and `borrowed` are eligible. The others are `not_employed`, `not_rostered`,
   `transfer_wait`, `tied_to_stronger_division`, `from_stronger_division`, `from_opponent` and
   `too_many_borrowed`.
@@ -66,8 +78,9 @@ do whatever a captain may. A list gives `items`, and a `next` to pass as `?after
   3-0 win for an opponent that didn't forfeit too. Teams are ranked by points and then by set
   difference, and share a place if they're level.
 - **Borrowing.** The reply lists people for each of the team's unscored matches from Monday to Sunday,
-  and a lineup may have up to `max_borrowed` of them. `play_ups` is how often each has played up in
-  this division. `may_be_tied_first` warns that their earlier unscored matches would make them ineligible.
+  and a lineup may have up to that match's `max_borrowed` of them. The week's is the lowest on any of its
+  days. `play_ups` is how often each has played up in this division that season. `may_be_tied_first`
+  warns that their earlier unscored matches would make them ineligible.
 - **What only the organizer may record.** A captain's lineup gets 409 `opponents_player` if it names
   anyone on the opponent's roster on match day. A captain's score gets 409 `needs_organizer` if it would
   tie someone, and so make them ineligible in another match that has a score or whose day has come.
@@ -77,21 +90,22 @@ can still tie someone for matches to come, until the organizer corrects them.
 
 ## What's proved
 The proofs of the league's rules begin with the matches and people's careers that were read from the
-database. They end at a match's report, the standings or the borrowing list, before it's written as
-JSON. They hold for any records, but say nothing of a request that panics, as one would on a draw or on
-a score without lineups. The numbers are those of NOTES.md's rules.
+database for one season. They end at a match's report, the standings or the borrowing list, before it's
+written as JSON. They hold for any records, but say nothing of a request that panics, as one would on a
+draw or on a score without lineups. The numbers are those of NOTES.md's rules.
 
-- **Verdicts (1).** A player is eligible exactly when, on match day, they're employed, on a roster,
-  past any transfer wait, not tied to a stronger division, and either the team's own or lawfully
-  borrowed within the limit. Otherwise they're shown the first fault that applies. A match's report
-  judges each side's own lineup, against the other team, on the match's day.
+- **Verdicts (1).** A player is eligible exactly when, on match day, they're employed, on the roster of
+  a team that isn't sitting out, past any transfer wait, not tied to a stronger division, and either the
+  team's own or lawfully borrowed within the limit. Otherwise they're shown the first fault that applies.
+  A match's report judges each side's own lineup, against the other team, on the match's day.
 - **Transfers (2).** A transfer puts the person on the new team for the rest of the spell that they
   left. It keeps their other spells, changes no other day and makes no overlap, given that there was
   none. It changes nothing in the report on a match that's before its day, or that they aren't in:
   not their verdict, nor a teammate's, nor an outcome. It's refused as `already_on_team` exactly when
   they're on that team's roster that day. The code and message in the reply are only tested.
 - **Ties (3).** Someone who has played up too often is ineligible in every weaker division on every
-  later day.
+  later day of that season. Nobody plays up from a team that's sitting out. That a tie ends with its
+  season is only tested.
 - **Forfeits (4).** A side forfeits exactly when it fields an ineligible player or nobody, whatever its
   opponent did. That counts as 0-3, and as 3-0 for an opponent that didn't forfeit too. Any other
   completed match counts as it was played.
@@ -102,7 +116,8 @@ a score without lineups. The numbers are those of NOTES.md's rules.
 - **Borrowing (6).** Of the people who were read, a match's list has exactly those whom the team may
   borrow, each with the right team, `play_ups` and warning. If a lineup has only the team's own
   eligible players, and people from the list up to the limit, then a report from the same records
-  finds it all eligible.
+  finds it all eligible. Each match's limit is the one that was read for its season, and the week's is the
+  lowest of the seasons that were found in it. Finding those is only tested.
 - **Access (7).** Every route, including any that's added later, is the organizer's alone unless it's
   listed in src/main.stet. Only the health check is public, and only the routes for a lineup and a
   score let a captain save anything. For a captain, those two save nothing unless the match in the path
@@ -127,28 +142,36 @@ a score without lineups. The numbers are those of NOTES.md's rules.
   match into one played up, and scores that are still to come could make that part of a tie. It's
   proved that where this passes, it brings no tie by that match's day, whichever of those scores come.
   Finding the matches, and checking each of them, is only tested.
-- The database refuses overlapping rosters, a person in both lineups, a match across divisions or
-  entered twice, a draw, and a score without both lineups.
+- Each report is checked to be on a match of the season whose numbers and careers were asked for. So no
+  match that's recorded in another season counts in the standings.
+- The database refuses overlapping rosters, a person in both lineups, a match whose teams aren't both in
+  its division that season, a match that's entered twice, a draw, and a score without both lineups.
 
 ## What's only tested
 Everything between the rules and the caller. The tests run the real server on Postgres.
 - **The SQL and the handlers:** that the right people, matches and weeks are read, that their rows
   become the right careers, that a match's routes reply with its own report, that a change saves what
-  was sent, what "today" is, that the league's numbers are fixed by the first score, and that level
+  was sent, what "today" is, that a season's numbers are fixed by its first score, and that level
   teams are listed by name. Besides examples, the server is compared with a plain model over random
-  seasons, over drawn transfers with late scores and with the clock on any day, and over captains'
-  lineups and scores in any order, which must leave every completed match ending as it did.
+  leagues of one season or several, over drawn transfers with late scores and with the clock on any day,
+  and over captains' lineups and scores in any order, which must leave every completed match ending as
+  it did.
+- **Seasons (5, 10):** that a match is recorded in the season of its day, and each refusal that keeps it
+  there. After each drawn change to one season, the others' standings and reports must read exactly as
+  they did. A database from before seasons is opened too.
 - **Races,** each in some of its possible orders: a transfer against a lineup or another transfer, and
   a score against a lineup, a new match day or a change of the numbers. Two captains also race for one
   player, and for the score. A score that would bring a tie races another, and the match that it would
-  spoil. A score outlasts a lost reply and a restart.
+  spoil. A new match races the start of a season, its removal, and a change of its team's division. A
+  season's start also races a move, a removal and another start. A score outlasts a lost reply and a
+  restart.
 - **Access.** A captain tries every route, including new ones, and mustn't change a completed match,
   another team's lineup or the organizer's records. One whose team has no matches may save nothing.
   That search can miss a request that needs several ids to agree, so a new route for captains needs a
   test of its own too. A captain who's replaced early in a ten-second request saves nothing.
 - **Employment dates.** Captains get the same replies from every route in two leagues that differ only
   in one person's dates between match days.
-- **Size.** test/large-league.py drives the built program. With 480 people and 12,000 matches, a
-  division's standings took from 0.2 to 0.7 s. A captain's score for the oldest match, with 60 players
-  from weaker teams, took 0.8 s. Other tests limit the work of judging a long career, whatever the
-  league's numbers are.
+- **Size.** test/large-league.py drives the built program. With 480 people and 12,000 matches in one
+  season, a division's standings took from 0.2 to 0.7 s. A captain's score for the oldest match, with 60
+  players from weaker teams, took 0.9 s. A transfer that was backdated across 100 seasons took 0.8 s.
+  Other tests limit the work of judging a long career, whatever the league's numbers are.
