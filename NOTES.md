@@ -3,9 +3,11 @@
 ## Open questions
 SPEC.md is a brief. This was decided as it says here, and the owner may want otherwise.
 
-- **May a team sit out a season in which its players have already been borrowed?** Yes, if it has no
-  match of its own there. They become `not_rostered` for the whole season, so the teams that borrowed
-  them forfeit. Giving the team its division back undoes that.
+- **When should a captain's walkover need the organizer?** A walkover counts as played up, so it can tie
+  a borrowed player, and turn another team's win into a forfeit. The ticket lists no refusal for that, but
+  rule 8 forbids it. So a captain gets 409 `needs_organizer`, only if a completed match would end
+  differently. A captain's score is refused more often: whenever it would make anyone's past appearance
+  illegal, even in a match with no score yet. Should a walkover be too?
 
 ## Rules that must always hold
 1. I'm judged by how things stood on match day: whether I was employed, whose roster I was on, and
@@ -25,6 +27,9 @@ SPEC.md is a brief. This was decided as it says here, and the owner may want oth
    on match day.
 10. Starting or removing a season, or changing its numbers, teams' divisions or matches, never changes
     a verdict, an outcome or a team's record or place in another season.
+11. A walkover counts exactly once for each of its teams, however often it's claimed.
+12. A walkover is never saved against a team that has named a player, even when both requests come at
+    once.
 
 ## Other rules
 - Days are calendar days, and "today" is the day in UTC. A period includes its first and last day.
@@ -35,6 +40,8 @@ SPEC.md is a brief. This was decided as it says here, and the owner may want oth
 - People, employment, rosters, names, tokens and divisions' tiers are shared by all seasons.
 - In each season a team has a division, or sits out. A new team sits out the other seasons that exist.
   Changing its division or sitting it out gets 409 `has_matches` if it has a match in that season.
+- After that, sitting a team out gets 409 `players_appeared` if anyone made a past appearance in that
+  season, legal or not, on a day when they were on its roster. A team that sits out already gets 204.
 - A team that sits out has no line in the standings. Its players are `not_rostered`, unless they're
   `not_employed`, and their appearances aren't played up. They still transfer, and wait, as usual.
 - Renaming a team takes a division too, so a team that sits out is renamed through a season that it
@@ -54,8 +61,8 @@ SPEC.md is a brief. This was decided as it says here, and the owner may want oth
 - A person waits if they were on another team's roster on any of the last 7 days, so a short gap
   between rosters doesn't avoid it. While they wait, they can't play for anyone. A first roster has
   no wait. A wait carries over into a new season, by the number in force on match day.
-- A match played up counts once it has a score, even if it was forfeited or the person was
-  ineligible. The tie begins on the day after the match that caused it.
+- A match played up counts once it has a score, even if it was forfeited, it was a walkover or the person
+  was ineligible. The tie begins on the day after the match that caused it.
 - If a lineup borrows too many, all of its borrowed players are ineligible.
 - A captain's lineup is refused (409 `opponents_player`, with the person's id) if it names anyone on
   the opponent's roster on match day, whatever their verdict would be. That comes before
@@ -67,6 +74,17 @@ SPEC.md is a brief. This was decided as it says here, and the owner may want oth
 - A match is completed by its score, which needs both lineups and can't come before match day.
   Either captain may give it, at any time on match day or later, and that fixes both lineups. Nobody
   confirms a match. There are no draws.
+- A walkover completes a match too, with a score of 3-0. The team that turned up claims it, through its
+  captain or the organizer. The absent team forfeits, and its lineup stays as it was: missing, or empty.
+  The claiming team's players are judged as usual, so it forfeits too if one is ineligible.
+- Claiming the same walkover again changes nothing. Any other claim gets the first of these 409s:
+  `has_score` if the match is completed, `too_early` until match day is over, `lineup_missing` unless the
+  team has named a player, `opponent_named` if the opponent has, and for a captain, `needs_organizer`,
+  which names a completed match that would end differently.
+- A match that was given an ordinary score isn't a walkover, even if that's 3-0 against an empty lineup.
+- The organizer corrects a walkover like any completed match. Removing its score undoes it. It becomes
+  an ordinary match once the absent team is given a player, which keeps the 3-0, or once it has a
+  different score, which needs both lineups. A claim then gets `has_score`.
 - Two teams meet once a day at most.
 - A transfer gets `already_on_team` whenever the person is on that team's roster on its day. Otherwise
   it needs a roster spell that began before its day, or it gets `not_rostered`. On a spell's first day,
