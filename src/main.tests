@@ -1418,6 +1418,65 @@ test "a team may sit a season out, and a new one sits out the others" {
   })
 }
 
+test "a team can't sit out a season in which its players have appeared" {
+  with_server(() => {
+    December { league, lobs, al, kim, lou, .. } = new_december()
+    id = line_up("2026-12-08", league.aces, [al, lou], league.kings, [kim])
+    expect set_score(league.aces.captain, id, 2, 0).status() == 200
+    expect is_conflict(sit_out(lobs, first_season), "players_appeared")
+    expect is_conflict(sit_out(league.aces, first_season), "has_matches")
+    expect standings_of(league.premier)[0] == "1 Aces 1 1 0 0 2"
+
+    expect organizer().delete("/matches/{id}/score").status() == 204
+    expect is_conflict(sit_out(lobs, first_season), "players_appeared")
+    expect sit_out(lobs, start_season("2026-12-09").int_at("id")).status() == 204
+
+    // Changing its division is still a correction.
+    expect place_team(lobs, "Lobs", league.premier, first_season).status() == 200
+  })
+}
+
+test "a lineup that's still to come doesn't stop a team from sitting out" {
+  with_server(() => {
+    December { league, lobs, al, lou, .. } = new_december()
+    id = add_match("2026-12-22", league.aces, league.kings)
+    expect set_lineup(league.aces.captain, id, league.aces, [al, lou]).status() == 200
+    expect sit_out(lobs, first_season).status() == 204
+    expect home_verdicts(id) == ["own", "not_rostered"]
+    expect move_match(id, "2026-12-08").status() == 200
+    expect sit_out(lobs, first_season).status() == 204
+  })
+}
+
+test "an appearance stops a team from sitting out once its day has come or it has a score" {
+  with_server(() => {
+    December { league, lobs, lou, .. } = new_december()
+    id = line_up("2026-12-15", league.aces, [], league.kings, [lou])
+    expect is_conflict(sit_out(lobs, first_season), "players_appeared")
+    expect set_score(organizer(), id, 0, 2).status() == 200
+    move_clock(-24h)
+    expect is_conflict(sit_out(lobs, first_season), "players_appeared")
+    expect organizer().delete("/matches/{id}/score").status() == 204
+    expect sit_out(lobs, first_season).status() == 204
+  })
+}
+
+test "any appearance while on a team's roster stops it from sitting out, even an illegal one" {
+  (day, status) = each(("04", 204), ("05", 409), ("06", 409), ("07", 204))
+  with_server(() => {
+    December { league, lobs, lou, .. } = new_december()
+    spells = [
+      spell(league.digs, "2026-01-01", "2026-12-04"),
+      spell(lobs, "2026-12-05", "2026-12-06"),
+      spell(league.digs, "2026-12-07"),
+    ]
+
+    expect set_rosters(lou, spells).status() == 204
+    _ = line_up("2026-12-{day}", league.aces, [lou], league.kings, [])
+    expect sit_out(lobs, first_season).status() == status
+  })
+}
+
 test "two teams that sit out can't meet, and a new season keeps them out" {
   with_server(() => {
     League { social, digs, nets, .. } = new_league()
@@ -1749,6 +1808,22 @@ test "a team can't leave its division as it's given a match there" {
     )
 
     expect_one_wins(replies, ("different_divisions", "has_matches"))
+  })
+}
+
+test "a team that sits out as its player is borrowed can't spoil an appearance that was legal" {
+  set_time_limit(120s)
+  with_server(() => {
+    League { aces, kings, digs, .. } = new_league()
+    (bo, id) = (add_player("Bo", digs), add_match("2027-03-01", aces, kings))
+    (left, named) =
+      race(() => sit_out(digs, first_season), () => set_lineup(aces.captain, id, aces, [bo]))
+
+    if left.status() == 204 {
+      expect verdicts(named, "home") == ["not_rostered"]
+    } else {
+      expect is_conflict(left, "players_appeared") and verdicts(named, "home") == ["borrowed"]
+    }
   })
 }
 
@@ -2300,8 +2375,11 @@ fn Trial.place_team(edit self, season: Int) {
   }
 
   has_game = @model.games_in(season).any(game => game.sides.any(side => side.team == team))
-  if has_game and tier != @model.seasons[season].tiers[team] {
+  is_change = tier != @model.seasons[season].tiers[team]
+  if is_change and has_game {
     expect is_conflict(reply, "has_matches")
+  } else if is_change and tier is none and @model.have_players_appeared(team, season) {
+    expect is_conflict(reply, "players_appeared")
   } else {
     expect code_of(reply) is none
     @model.seasons[season].tiers[team] = tier

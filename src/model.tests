@@ -175,6 +175,16 @@ fn Model.past_games(self) -> List<Game> {
   @games.filter(game => game.day <= @today or game.sets is not none)
 }
 
+// Whether anyone has made a past appearance in the season while on the team's roster.
+pub fn Model.have_players_appeared(self, team: Int, season: Int) -> Bool {
+  @past_games().any(game => {
+    @season_at(game.day) == season
+      and game.sides.any(
+        side => side.players.any(person => @diaries[person][game.day].team == team)
+      )
+  })
+}
+
 // Whether a past appearance is illegal here that's legal in the `present` league, and in `unmoved`.
 // They have the same lineups.
 pub fn Model.is_worse_than(self, present: Model, unmoved: Model) -> Bool {

@@ -41,11 +41,16 @@ pub fn sheet(edit tx: Tx, match_id: Int) -> Sheet? {
   sheets(edit tx, access.matches().where("id = {match_id}")).first()
 }
 
-// Those of the matches in which any of the people has a past appearance, scored or not. A match
-// that has a score was played, even if this server's clock hasn't reached its day.
+// Those of the matches whose lineups are past appearances, scored or not. A match that has a score
+// was played, even if this server's clock hasn't reached its day.
+pub fn past(matches: sql.Rows<MatchRow>) -> sql.Rows<MatchRow> {
+  matches.where("day <= {dates.today()} or home_sets is not null")
+}
+
+// Those of the matches in which any of the people has a past appearance.
 pub fn past_sheets(edit tx: Tx, matches: sql.Rows<MatchRow>, person_ids: [Int]) -> List<Sheet> {
-  sheets(edit tx, matches.where("""
-    (day <= {dates.today()} or home_sets is not null) and id in (
+  sheets(edit tx, past(matches).where("""
+    id in (
       select appearance.match_id from {access.appearances()}
       where appearance.person_id = any({person_ids}))
     """))

@@ -110,6 +110,11 @@ fn place(
     fail error.conflict("the team has a match in that season", code: "has_matches")
   }
 
+  // Otherwise the teams that borrowed its players would forfeit.
+  if division_id is none and have_players_appeared(edit tx, season_id, team_id) {
+    fail error.conflict("the team's players have appeared in that season", code: "players_appeared")
+  }
+
   entries = access.entries_for(organizer)
   tx.execute("delete from {entries} where season_id = {season_id} and team_id = {team_id}")
   if division_id is some(joining) {
@@ -117,6 +122,18 @@ fn place(
   }
 
   Placed { ..team, division_id }
+}
+
+// Whether anyone has made a past appearance in the season while on the team's roster.
+fn have_players_appeared(edit tx: Tx, season_id: Int, team_id: Int) -> Bool {
+  records.has_any(edit tx, records.past(access.matches_in(season_id)).where("""
+    exists (
+      select 1 from {access.appearances()}
+      join {access.rosters()} on roster.person_id = appearance.person_id
+      where appearance.match_id = league_match.id and roster.team_id = {team_id}
+        and roster.first_day <= league_match.day
+        and (roster.last_day is null or roster.last_day >= league_match.day))
+    """))
 }
 
 // The team's last token stops working, which is how a captain is replaced.
