@@ -202,7 +202,8 @@ pub data Match is Json, Row {
   away_sets: Sets?,
 }
 
-pub data MatchRow is Row { scheduled: Match, season_id: Int }
+// `walkover_for` is the team that turned up, for as long as the score is a walkover.
+pub data MatchRow is Row { scheduled: Match, season_id: Int, walkover_for: Int? }
 
 Matches is tables.Unowned {
   name = "league_match"

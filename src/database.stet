@@ -171,5 +171,37 @@ pub Migrations is db.Schema {
       "analyze_seasons",
       "do $$ begin if exists (select from league_match) then analyze league_match; end if; end $$",
     ),
+    // An older build can't judge a match that has a score and just one lineup, so it mustn't start.
+    db.step(
+      "add_walkover",
+      """
+        alter table league_match
+          add walkover_for bigint,
+          add constraint walkover_is_three_nil check (
+            walkover_for is null or (home_sets is not null
+              and (walkover_for, home_sets, away_sets) in ((home_id, 3, 0), (away_id, 0, 3))))
+        """,
+    ).block_rollback(),
+    db_rules.drop("score_needs_both_lineups"),
+    db_rules.always(
+      "score_needs_lineups",
+      "league_match",
+      """
+        home_sets is null or 2 = (
+          select count(*) from lineup
+          where match_id = league_match.id and team_id in (league_match.home_id, league_match.away_id))
+        or exists (
+          select 1 from lineup where match_id = league_match.id and team_id = league_match.walkover_for)
+        """,
+    ),
+    db_rules.always(
+      "walkover_has_no_opponent",
+      "league_match",
+      """
+        walkover_for is null or not exists (
+          select 1 from appearance
+          where match_id = league_match.id and team_id <> league_match.walkover_for)
+        """,
+    ),
   ]
 }

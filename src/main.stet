@@ -29,7 +29,8 @@ claim before http.Router.adds(_, route, _) {
       | "GET /people" | "GET /people/:id/rosters" | "GET /rules" | "GET /matches"
       | "GET /matches/:id" | "GET /seasons" => route.entry is :credential and not route.writes
     "GET /teams/:id/borrowable" => route.entry is :maybe_staff and not route.writes
-    "PUT /matches/:id/lineups/:team_id" | "PUT /matches/:id/score" => route.entry is :maybe_staff
+    "PUT /matches/:id/lineups/:team_id" | "PUT /matches/:id/score"
+      | "PUT /matches/:id/walkover/:team_id" => route.entry is :maybe_staff
     else => route.entry is :staff
   }
 }

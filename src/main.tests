@@ -1572,6 +1572,184 @@ test "a database from before seasons opens with everything in the first" {
   })
 }
 
+// ## Walkovers
+
+fn claim_walkover(by: TestClient, id: Int, team: Club) -> Reply {
+  by.put("/matches/{id}/walkover/{team.id}", "")
+}
+
+// The Nets were to host the Digs on 8 December. The Digs named Dee, and the Nets sent no lineup.
+fn December.stand_digs_up(self) -> Int {
+  id = add_match("2026-12-08", @league.nets, @league.digs)
+  expect set_lineup(@league.digs.captain, id, @league.digs, [@dee]).status() == 200
+  id
+}
+
+const after_walkover: List<Text> = ["1 Digs 1 1 0 0 2", "2 Lobs 0 0 0 0 0", "3 Nets 1 0 0 1 0"]
+
+test "a captain claims a walkover, and it counts once however often it's claimed" {
+  with_server(() => {
+    december = new_december()
+    League { social, digs, .. } = december.league
+    id = december.stand_digs_up()
+    claimed = claim_walkover(digs.captain, id, digs)
+    expect claimed.status() == 200 and claimed.int_at("away.sets") == 3
+    expect claimed.json_at("away.outcome") == `{"result":"won","sets_won":3,"sets_lost":0}`
+    expect claimed.json_at("home")
+      == `{"team_id":4,"sets":0,"outcome":{"result":"forfeited","sets_won":0,"sets_lost":3}}`
+    expect digs.captain.get("/matches").json_at("items.0")
+      == `{"id":1,"day":"2026-12-08","division_id":2,"home_id":4,"away_id":3,"home_sets":0,"away_sets":3}`
+    expect standings_of(social) == after_walkover
+
+    for by in [digs.captain, organizer()] {
+      again = claim_walkover(by, id, digs)
+      expect again.status() == 200 and again.body == claimed.body
+    }
+
+    expect standings_of(social) == after_walkover
+  })
+}
+
+test "the organizer claims a walkover against an empty lineup, which stays empty" {
+  with_server(() => {
+    december = new_december()
+    League { social, digs, nets, .. } = december.league
+    id = december.stand_digs_up()
+    expect set_lineup(nets.captain, id, nets, []).status() == 200
+    claimed = claim_walkover(organizer(), id, digs)
+    expect claimed.status() == 200 and claimed.json_at("home.players") == "[]"
+    expect standings_of(social) == after_walkover
+  })
+}
+
+test "a walkover is only for a team that named a player, against one that didn't" {
+  with_server(() => {
+    december = new_december()
+    December { league, lobs, ned, .. } = copy december
+    League { digs, nets, .. } = league
+    id = december.stand_digs_up()
+    for other in [nets, lobs] {
+      expect claim_walkover(other.captain, id, digs).status() == 403
+    }
+
+    expect claim_walkover(lobs.captain, id, lobs).status() == 404
+    expect claim_walkover(anonymous(), id, digs).status() == 401
+    expect claim_walkover(digs.captain, 99, digs).status() == 404
+    expect claim_walkover(nets.captain, 99, digs).status() == 403
+
+    expect is_conflict(claim_walkover(nets.captain, id, nets), "lineup_missing")
+    expect set_lineup(nets.captain, id, nets, []).status() == 200
+    expect is_conflict(claim_walkover(nets.captain, id, nets), "lineup_missing")
+    expect set_lineup(nets.captain, id, nets, [ned]).status() == 200
+    expect is_conflict(claim_walkover(digs.captain, id, digs), "opponent_named")
+
+    expect set_score(digs.captain, id, 0, 3).status() == 200
+    for by in [digs.captain, organizer()] {
+      expect is_conflict(claim_walkover(by, id, digs), "has_score")
+    }
+  })
+}
+
+test "a walkover can't be claimed until match day is over in UTC" {
+  with_server(() => {
+    december = new_december()
+    League { digs, nets, .. } = december.league
+    id = december.stand_digs_up()
+    expect move_match(id, "2026-12-15").status() == 200
+    move_clock(14h + 58m)
+    for team in [digs, nets] {
+      expect is_conflict(claim_walkover(team.captain, id, team), "too_early")
+      expect is_conflict(claim_walkover(organizer(), id, team), "too_early")
+    }
+
+    move_clock(2m)
+    expect claim_walkover(digs.captain, id, digs).status() == 200
+  })
+}
+
+test "the organizer undoes a walkover, or has it count as played" {
+  with_server(() => {
+    december = new_december()
+    League { social, digs, nets, .. } = december.league
+    id = december.stand_digs_up()
+    unplayed = organizer().get("/matches/{id}")
+    expect claim_walkover(digs.captain, id, digs).status() == 200
+    expect is_conflict(claim_walkover(nets.captain, id, nets), "has_score")
+    named = set_lineup(nets.captain, id, nets, [december.ned])
+    expect named.status() == 403 and named.text_at("code") == "completed"
+    expect is_conflict(set_score(organizer(), id, 2, 1), "lineup_missing")
+
+    expect organizer().delete("/matches/{id}/score").status() == 204
+    expect standings_of(social) == ["1 Digs 0 0 0 0 0", "1 Lobs 0 0 0 0 0", "1 Nets 0 0 0 0 0"]
+    expect organizer().get("/matches/{id}").body == unplayed.body
+    expect unplayed.json_at("home") == `{"team_id":4}` and verdicts(unplayed, "away") == ["own"]
+
+    expect claim_walkover(digs.captain, id, digs).status() == 200
+    expect set_lineup(organizer(), id, nets, [december.ned]).json_at("home.outcome")
+      == `{"result":"lost","sets_won":0,"sets_lost":3}`
+    expect standings_of(social) == ["1 Digs 1 1 0 0 2", "2 Nets 1 0 1 0 1", "3 Lobs 0 0 0 0 0"]
+    expect is_conflict(claim_walkover(digs.captain, id, digs), "has_score")
+  })
+}
+
+test "a walkover stays one until it's given a different score" {
+  with_server(() => {
+    december = new_december()
+    League { digs, nets, .. } = december.league
+    id = december.stand_digs_up()
+    expect claim_walkover(digs.captain, id, digs).status() == 200
+    expect set_score(nets.captain, id, 0, 3).status() == 200
+    expect set_score(nets.captain, id, 3, 0).text_at("code") == "completed"
+    expect set_lineup(organizer(), id, digs, [december.lou]).status() == 200
+    expect set_lineup(organizer(), id, nets, []).status() == 200
+    expect move_match(id, "2026-12-15").status() == 200
+    expect claim_walkover(digs.captain, id, digs).status() == 200
+
+    for away_sets in [2, 3] {
+      expect set_score(organizer(), id, 0, away_sets).status() == 200
+      expect is_conflict(claim_walkover(digs.captain, id, digs), "has_score")
+    }
+  })
+}
+
+test "a team that claims a walkover with a ringer forfeits too" {
+  with_server(() => {
+    League { aces, kings, .. } = new_league()
+    id = add_match("2027-02-28", aces, kings)
+    expect set_lineup(aces.captain, id, aces, [add_person("Ringer")]).status() == 200
+    expect claim_walkover(aces.captain, id, aces).int_at("home.sets") == 3
+    expect endings(id) == ("forfeited", "forfeited")
+  })
+}
+
+test "the database itself keeps a walkover 3-0, with one team's lineup and no player of the other" {
+  with_server(() => {
+    december = new_december()
+    League { digs, nets, .. } = december.league
+    id = december.stand_digs_up()
+    claimed = claim_walkover(digs.captain, id, digs)
+    with db.Pool = db.new_pool(), db.Db = test_db.of_scene() {
+      expect db.transaction(
+        tx => tx.execute("update league_match set away_sets = 2")
+      ) fails error.Error { status: 400, .. }
+      expect db.transaction(
+        tx => tx.execute("update league_match set walkover_for = null")
+      ) fails error.Error { status: 500, .. }
+      expect db.transaction(tx => tx.execute("delete from lineup")) fails error.Error {
+        status: 500,
+        ..,
+      }
+
+      expect db.transaction(tx => {
+        tx.execute("insert into lineup values ({id}, {nets.id})")
+        tx.execute("insert into appearance values ({id}, {nets.id}, {december.ned})")
+      }) fails error.Error { status: 500, .. }
+    }
+
+    expect organizer().get("/matches/{id}").body == claimed.body
+  })
+}
+
 // ## Races
 
 // Sends both requests at once. The test is run again for each order of the server's work.
@@ -1930,6 +2108,8 @@ fn set_up_captain(name: Str) -> Customer {
   _ = line_up("2027-02-03", rival, [cy], third, [])
   _ = line_up("2027-02-04", own, [ann, add_player("{name} Bo", own)], rival, [cy])
   _ = add_match("2027-03-09", own, third)
+  expect claim_walkover(own.captain, line_up("2027-02-05", own, [ann], rival, []), own).status()
+    == 200
   expect organizer().put("/rules", rules_body(7, 2, 3)).status() == 200
 
   // The third team's captain is replaced.
@@ -1953,7 +2133,7 @@ fn set_up_captain(name: Str) -> Customer {
     staff: [organizer()],
     staff_only: [
       "POST DELETE /*",
-      "PUT /* except /matches/:id/lineups/:team_id /matches/:id/score",
+      "PUT /* except /matches/:id/lineups/:team_id /matches/:id/score /matches/:id/walkover/:team_id",
       "GET /people/:id/employment",
     ],
     never_changes: [
@@ -1990,7 +2170,7 @@ test "no route lets a captain change what isn't theirs" {
 test "a captain learns nothing of employment dates beyond the verdicts" {
   set_time_limit(5m)
   two_worlds.run(with_server, worlds => {
-    League { aces, kings, digs, .. } = new_league()
+    League { aces, kings, digs, nets, .. } = new_league()
     (bo, cy) = (add_player("Bo", digs), add_player("Cy", kings))
     _ = play("2027-02-01", aces, [bo], kings, [cy])
     _ = line_up("2027-03-09", aces, [bo], kings, [cy])
@@ -2006,6 +2186,10 @@ test "a captain learns nothing of employment dates beyond the verdicts" {
 
     expect verdicts(set_lineup(aces.captain, later, aces, [bo]), "home") == ["not_employed"]
     expect names_for(borrowable(aces), 0) == ["Bo"]
+
+    unopposed = line_up("2027-02-01", digs, [bo], nets, [])
+    expect verdicts(claim_walkover(digs.captain, unopposed, digs), "home") == ["own"]
+    expect organizer().put("/rules", rules_body(7, 2, 3)).status() == 200
   })
 }
 

@@ -1,7 +1,9 @@
-// Captains submit their lineups and scores, and anyone in the league can see how a match is judged.
+// Captains submit their lineups and scores, or claim a walkover. Anyone in the league can see how a
+// match is judged.
 import error
 import json { Json }
 import sql { Row }
+import time { Date }
 import server/db { Tx }
 import server/http { SignedIn }
 import server/verbs { Verbs }
@@ -10,9 +12,9 @@ import ./career { Spell }
 import ./dates
 import ./eligibility { Fixture }
 import ./late_score
-import ./records
+import ./records { Sheet }
 import ./referee { Report }
-import ./results { Sets }
+import ./results { Sets, max_sets }
 
 pub fn add_routes(edit router: http.Router<Text>) {
   router.query("GET /matches/:id", show_match)
@@ -22,6 +24,7 @@ pub fn add_routes(edit router: http.Router<Text>) {
   // A late score can have years of matches to judge, so it gets as much time as the standings.
   router.with(http.Options { cpu: 2s }, group => {
     group.change("PUT /matches/:id/score", set_score)
+    group.change("PUT /matches/:id/walkover/:team_id", claim_walkover)
   })
 }
 
@@ -71,10 +74,7 @@ fn set_lineup(member: Member, edit tx: Tx, id: Int, team_id: Int, new: NewLineup
   team = access.act_for(member, team_id)
   sheet = error.found(records.sheet(edit tx, id))
   scheduled = sheet.scheduled
-  if team_id != scheduled.home_id and team_id != scheduled.away_id {
-    fail error.not_found("that team isn't in this match")
-  }
-
+  check_is_in(scheduled, team_id)
   access.check_may_change(member, scheduled)
   known = tx.all<Int>("select id from {access.people()} where id = any({new.players})")
   error.check(
@@ -94,7 +94,18 @@ fn set_lineup(member: Member, edit tx: Tx, id: Int, team_id: Int, new: NewLineup
     fail error.conflict("a player is already in the opponent's lineup", code: "in_both_lineups")
   }
 
+  // Once the absent team has a player, a walkover counts as played, and keeps its score.
+  if sheet.walkover_for is some(present) and present != team_id and not rows.is_empty() {
+    tx.must_change("update {access.match_to_score(member, scheduled)} set walkover_for = null")
+  }
+
   report(edit tx, id)
+}
+
+fn check_is_in(scheduled: Match, team_id: Int) {
+  if team_id != scheduled.home_id and team_id != scheduled.away_id {
+    fail error.not_found("that team isn't in this match")
+  }
 }
 
 // Otherwise a captain could keep the opponent from naming its own player. This goes by the roster,
@@ -168,13 +179,59 @@ fn set_score(member: Member, edit tx: Tx, id: Int, new: Score) -> Report {
     )
   }
 
-  tx.save(to_score, scheduled, scored)
+  tx.must_change("""
+    update {to_score}
+    set home_sets = {new.home_sets}, away_sets = {new.away_sets}, walkover_for = null
+    """)
   report(edit tx, id)
+}
+
+// Completes the match 3-0 to the team that turned up, and leaves both lineups as they are.
+fn claim_walkover(member: Member, edit tx: Tx, id: Int, team_id: Int) -> Report {
+  _ = access.act_for(member, team_id)
+  sheet = error.found(records.sheet(edit tx, id))
+  scheduled = sheet.scheduled
+  check_is_in(scheduled, team_id)
+  if sheet.walkover_for == team_id { return report(edit tx, id) }
+
+  score = walkover_score(sheet, team_id, dates.today())
+  tx.must_change("""
+    update {access.match_to_score(member, scheduled)}
+    set home_sets = {score.home_sets}, away_sets = {score.away_sets}, walkover_for = {team_id}
+    """)
+  report(edit tx, id)
+}
+
+// `team_id` is one of the match's teams. Fails with 409 if it can't claim a walkover.
+fn walkover_score(sheet: Sheet, team_id: Int, today: Date) -> Score {
+  scheduled = sheet.scheduled
+  if scheduled.is_completed() {
+    fail error.conflict("the match has a score", code: "has_score")
+  }
+
+  if scheduled.day >= today {
+    fail error.conflict("match day isn't over", code: "too_early")
+  }
+
+  (home, away) = (sheet.home_players else [], sheet.away_players else [])
+  is_at_home = team_id == scheduled.home_id
+  (own, opponents) = if is_at_home { (home, away) } else { (away, home) }
+  if own.is_empty() {
+    fail error.conflict("the team hasn't named a player", code: "lineup_missing")
+  }
+
+  if not opponents.is_empty() {
+    fail error.conflict("the opponent has named a player", code: "opponent_named")
+  }
+
+  (home_sets, away_sets) = if is_at_home { (max_sets, 0) } else { (0, max_sets) }
+  Score { home_sets, away_sets }
 }
 
 // The match goes back to being unplayed, and keeps its lineups.
 fn remove_score(organizer: Organizer, edit tx: Tx, id: Int) {
-  tx.must_change(
-    "update {access.matches_for(organizer)} set home_sets = null, away_sets = null where id = {id}"
-  )
+  tx.must_change("""
+    update {access.matches_for(organizer)}
+    set home_sets = null, away_sets = null, walkover_for = null where id = {id}
+    """)
 }

@@ -10,6 +10,7 @@ import ./dates
 pub data Sheet is Row {
   scheduled: Match,
   season_id: Int,
+  walkover_for: Int?,
   tier: Int,
   home_players: List<Int>?,
   away_players: List<Int>?,

@@ -111,7 +111,7 @@ pub fn Report.eligible_ids(self) -> List<Int> {
 
 fn SideReport.side(self) -> Side? {
   sets = try @sets
-  players = @players else panic("the database only takes a score after both lineups")
+  players = @players else []  // After a walkover, the absent team may have no lineup.
   Side { team_id: @team_id, verdicts: players.map(player => player.verdict), sets }
 }
 
@@ -182,7 +182,7 @@ pub spec fn careers_of(ids: [Int], careers: Careers) -> [Frozen<Career>] {
 pub spec fn is_side(side: Side, reported: SideReport) -> Bool {
   side.team_id == reported.team_id
     and reported.sets == some(side.sets)
-    and (reported.players is some(players) and side.verdicts == players.map(each => each.verdict))
+    and side.verdicts == (reported.players else []).map(each => each.verdict)
 }
 
 pub spec fn fields_legally(side: SideReport) -> Bool {

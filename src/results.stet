@@ -2,7 +2,7 @@
 import json { Json }
 import ./eligibility { Verdict }
 
-const max_sets = 3
+pub const max_sets = 3
 
 pub type Sets = Int where 0 <= it <= max_sets
 

@@ -62,7 +62,7 @@ fn add_match(organizer: Organizer, edit tx: Tx, new: NewMatch) -> Created<Match>
 data NewDay is Json { day: CalendarDay }
 
 fn move_match(organizer: Organizer, edit tx: Tx, id: Int, new: NewDay) -> Match {
-  MatchRow { scheduled, season_id } = error.found(tx.find<MatchRow>(access.matches(), id))
+  MatchRow { scheduled, season_id, .. } = error.found(tx.find<MatchRow>(access.matches(), id))
   if scheduled.is_completed() and new.day > dates.today() {
     fail error.conflict("a completed match can't be in the future", code: "too_early")
   }
