@@ -10,8 +10,12 @@ import ./league_rules
 import ./records { Careers, Sheet }
 import ./referee { SideReport, at_home, away_from_home, career_of }
 
-// Finds a past match in which someone who's eligible now wouldn't be, if `scoring` had a score.
-pub fn find_spoiled(edit tx: Tx, scoring: Sheet) -> Sheet? {
+// What counts as spoiling a match: that someone who's eligible in it wouldn't be, or that it's
+// completed and would end differently.
+pub type Harm = player_barred | outcome_changed
+
+// Finds a past match that would come to that harm if `scoring` had a score.
+pub fn find_spoiled(edit tx: Tx, scoring: Sheet, harm: Harm) -> Sheet? {
   // Every match that was read is checked, by the season's numbers and the scores that are in.
   claim if succeeds {
     any records.past_sheets(_, _, people) returned found {
@@ -24,7 +28,7 @@ pub fn find_spoiled(edit tx: Tx, scoring: Sheet) -> Sheet? {
               in_force == scoring.season_id
                 and played_in == scoring.season_id
                 and counting is :completed_matches
-                and first_spoiled(found, scoring, careers, numbers) returned result
+                and first_spoiled(found, scoring, careers, numbers, harm) returned result
             }
           }
         }
@@ -42,19 +46,37 @@ pub fn find_spoiled(edit tx: Tx, scoring: Sheet) -> Sheet? {
 
   rules = league_rules.load(edit tx, scoring.season_id)
   careers = records.careers(edit tx, scoring.season_id, past.flat_map(sheet => sheet.players()))
-  first_spoiled(past, scoring, careers, rules)
+  first_spoiled(past, scoring, careers, rules, harm)
 }
 
-fn first_spoiled(past: [Sheet], scoring: Sheet, before: Careers, rules: Rules) -> Sheet? {
+fn first_spoiled(
+  past: [Sheet],
+  scoring: Sheet,
+  before: Careers,
+  rules: Rules,
+  harm: Harm,
+) -> Sheet? {
   claim any with_score(given, scored) returned after {
     given == before
       and scored == scoring
-      and (result is none) == every sheet in past { not bars_anyone(sheet, before, after, rules) }
-      and if result is some(sheet) { past.has(sheet) and bars_anyone(sheet, before, after, rules) }
+      and (result is none) == every sheet in past { not suffers(sheet, harm, before, after, rules) }
+      and if result is some(sheet) {
+        past.has(sheet) and suffers(sheet, harm, before, after, rules)
+      }
   }
 
   after = with_score(before, scoring)
-  past.first_where(sheet => bars_anyone(sheet, before, after, rules))
+  past.first_where(sheet => suffers(sheet, harm, before, after, rules))
+}
+
+fn suffers(sheet: Sheet, harm: Harm, before: Careers, after: Careers, rules: Rules) -> Bool {
+  match harm {
+    :player_barred => bars_anyone(sheet, before, after, rules)
+    :outcome_changed => {
+      (was, now) = (referee.report(sheet, before, rules), referee.report(sheet, after, rules))
+      now.home.outcome != was.home.outcome or now.away.outcome != was.away.outcome
+    }
+  }
 }
 
 fn bars_anyone(sheet: Sheet, before: Careers, after: Careers, rules: Rules) -> Bool {

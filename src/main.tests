@@ -1722,6 +1722,55 @@ test "a team that claims a walkover with a ringer forfeits too" {
   })
 }
 
+// Dee has played up twice for the Aces, and is named for a third match, which the Kings miss.
+fn December.play_dee_up_unopposed(self) -> Int {
+  third = @play_dee_up()
+  expect set_lineup(@league.kings.captain, third, @league.kings, []).status() == 200
+  third
+}
+
+test "a captain's walkover can't turn another team's win into a forfeit, but the organizer's can" {
+  with_server(() => {
+    december = new_december()
+    League { aces, .. } = december.league
+    (won, third) = (december.win_for_digs("2026-10-27"), december.play_dee_up_unopposed())
+    refused = claim_walkover(aces.captain, third, aces)
+    expect is_conflict(refused, "needs_organizer") and refused.contains("match {won} ")
+    expect endings(won) == ("won", "lost")
+    expect not organizer().get("/matches/{third}").contains("sets")
+
+    expect claim_walkover(organizer(), third, aces).status() == 200
+    expect endings(won) == ("forfeited", "won")
+    expect claim_walkover(aces.captain, third, aces).status() == 200
+  })
+}
+
+test "a walkover is safe from a captain's later score or walkover" {
+  with_server(() => {
+    december = new_december()
+    League { social, aces, digs, .. } = december.league
+    expect claim_walkover(digs.captain, december.stand_digs_up(), digs).status() == 200
+    third = december.play_dee_up()
+    expect is_conflict(claim_walkover(aces.captain, third, aces), "opponent_named")
+    expect set_lineup(organizer(), third, december.league.kings, []).status() == 200
+    expect is_conflict(claim_walkover(aces.captain, third, aces), "needs_organizer")
+    expect is_conflict(set_score(aces.captain, third, 3, 0), "needs_organizer")
+    expect standings_of(social) == after_walkover
+  })
+}
+
+test "a captain's walkover may tie a player, if every completed match still ends as it did" {
+  with_server(() => {
+    december = new_december()
+    League { aces, digs, nets, .. } = december.league
+    unscored = december.line_up_digs("2026-10-27")
+    forfeited = play("2026-11-03", digs, [december.dee, add_person("Ringer")], nets, [december.ned])
+    expect claim_walkover(aces.captain, december.play_dee_up_unopposed(), aces).status() == 200
+    expect home_verdicts(unscored) == ["tied_to_stronger_division"]
+    expect endings(forfeited) == ("forfeited", "won")
+  })
+}
+
 test "the database itself keeps a walkover 3-0, with one team's lineup and no player of the other" {
   with_server(() => {
     december = new_december()

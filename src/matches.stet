@@ -151,7 +151,7 @@ fn set_score(member: Member, edit tx: Tx, id: Int, new: Score) -> Report {
     member.staff is not none or any records.sheet(_, wanted) returned found {
       wanted == id
         and found is some(read_sheet)
-        and late_score.find_spoiled(_, read_sheet) returned none
+        and late_score.find_spoiled(_, read_sheet, :player_barred) returned none
     }
   }
 
@@ -172,7 +172,8 @@ fn set_score(member: Member, edit tx: Tx, id: Int, new: Score) -> Report {
     fail error.conflict("a score needs both teams' lineups", code: "lineup_missing")
   }
 
-  if member.staff is none and late_score.find_spoiled(edit tx, sheet) is some(spoiled) {
+  if member.staff is none
+      and late_score.find_spoiled(edit tx, sheet, :player_barred) is some(spoiled) {
     fail error.conflict(
       "that would make an appearance in match {spoiled.scheduled.id} illegal, so ask the organizer",
       code: "needs_organizer",
@@ -195,6 +196,16 @@ fn claim_walkover(member: Member, edit tx: Tx, id: Int, team_id: Int) -> Report 
   if sheet.walkover_for == team_id { return report(edit tx, id) }
 
   score = walkover_score(sheet, team_id, dates.today())
+
+  // A walkover counts as played up, so it can tie a player just as any score can.
+  if member.staff is none
+      and late_score.find_spoiled(edit tx, sheet, :outcome_changed) is some(spoiled) {
+    fail error.conflict(
+      "that would change how match {spoiled.scheduled.id} ended, so ask the organizer",
+      code: "needs_organizer",
+    )
+  }
+
   tx.must_change("""
     update {access.match_to_score(member, scheduled)}
     set home_sets = {score.home_sets}, away_sets = {score.away_sets}, walkover_for = {team_id}
