@@ -1947,6 +1947,110 @@ test "a match that's played as a tying score comes in still ends as its captain 
   })
 }
 
+test "a walkover that's claimed twice at once counts once" {
+  set_time_limit(120s)
+  with_server(() => {
+    League { premier, aces, kings, .. } = new_league()
+    id = add_match("2027-02-28", aces, kings)
+    _ = set_lineup(aces.captain, id, aces, [add_player("Ann", aces)])
+    (first, second) = race(
+      () => claim_walkover(aces.captain, id, aces),
+      () => claim_walkover(organizer(), id, aces),
+    )
+
+    expect first.status() == 200 and second.status() == 200 and first.body == second.body
+    expect standings_of(premier) == ["1 Aces 1 1 0 0 2", "2 Kings 1 0 0 1 0"]
+  })
+}
+
+test "a walkover that races the opponent's lineup is never saved against a player" {
+  set_time_limit(120s)
+  (by_organizer, was_empty) = (each(false, true), each(false, true))
+  with_server(() => {
+    League { aces, kings, .. } = new_league()
+    (cy, id) = (add_player("Cy", kings), add_match("2027-02-28", aces, kings))
+    _ = set_lineup(aces.captain, id, aces, [add_player("Ann", aces)])
+    if was_empty { _ = set_lineup(kings.captain, id, kings, []) }
+    (claimed, named) = race(
+      () => claim_walkover(aces.captain, id, aces),
+      () => set_lineup(if by_organizer { organizer() } else { kings.captain }, id, kings, [cy]),
+    )
+
+    now = organizer().get("/matches/{id}")
+    if claimed.status() != 200 {
+      expect is_conflict(claimed, "opponent_named")
+      expect now.body == named.body and not now.contains("sets")
+      return
+    }
+
+    expect claimed.text_at("away.outcome.result") == "forfeited"
+    if by_organizer {
+      // The lineup came second, and so corrected the walkover.
+      expect now.body == named.body and endings(id) == ("won", "lost")
+    } else {
+      expect named.text_at("code") == "completed" and now.body == claimed.body
+    }
+  })
+}
+
+test "of a walkover and a score at once, only one is saved" {
+  set_time_limit(120s)
+  with_server(() => {
+    League { aces, kings, .. } = new_league()
+    id = line_up("2027-02-28", aces, [add_player("Ann", aces)], kings, [])
+    (claimed, scored) =
+      race(() => claim_walkover(aces.captain, id, aces), () => set_score(kings.captain, id, 0, 2))
+
+    now = organizer().get("/matches/{id}")
+    if claimed.status() == 200 {
+      expect scored.text_at("code") == "completed" and now.body == claimed.body
+    } else {
+      expect is_conflict(claimed, "has_score") and now.body == scored.body
+    }
+  })
+}
+
+test "of two captains' walkovers that would together spoil a win, only one is saved" {
+  set_time_limit(120s)
+  with_server(() => {
+    League { aces, kings, digs, nets, .. } = new_league()
+    bo = add_player("Bo", digs)
+    won = play("2027-02-04", digs, [bo], nets, [])
+    _ = play("2027-02-01", aces, [bo], kings, [])
+    second = line_up("2027-02-02", aces, [bo], kings, [])
+    third = line_up("2027-02-03", aces, [], kings, [bo])
+    replies = race(
+      () => claim_walkover(aces.captain, second, aces),
+      () => claim_walkover(kings.captain, third, kings),
+    )
+
+    expect_one_wins(replies, ("needs_organizer", "needs_organizer"))
+    expect endings(won) == ("won", "forfeited")
+  })
+}
+
+test "a match that's scored as a tying walkover comes in still ends as its captain was told" {
+  set_time_limit(120s)
+  with_server(() => {
+    League { aces, kings, digs, nets, .. } = new_league()
+    bo = add_player("Bo", digs)
+    for day in ["2027-02-01", "2027-02-02"] { _ = play(day, aces, [bo], kings, []) }
+    third = line_up("2027-02-03", aces, [bo], kings, [])
+    own = line_up("2027-02-04", digs, [bo], nets, [])
+    (claimed, scored) = race(
+      () => claim_walkover(aces.captain, third, aces),
+      () => set_score(digs.captain, own, 2, 0),
+    )
+
+    expect organizer().get("/matches/{own}").body == scored.body
+    if claimed.status() == 200 {
+      expect endings(own) == ("forfeited", "forfeited")
+    } else {
+      expect is_conflict(claimed, "needs_organizer") and endings(own) == ("won", "forfeited")
+    }
+  })
+}
+
 test "two transfers of one person at once are both kept" {
   set_time_limit(120s)
   with_server(() => {
