@@ -2563,6 +2563,14 @@ fn outcomes(report: Reply) -> Text {
   "{report.json_at("home.outcome")} {report.json_at("away.outcome")}"
 }
 
+// Adds the outcomes of each completed game that isn't in `ended` yet, by its id.
+fn Trial.note_endings(self, edit ended: Map<Int, Text>) {
+  for game in @model.games {
+    if game.sets is none or ended.has(game.id) { continue }
+    ended[game.id] = outcomes(organizer().get("/matches/{game.id}"))
+  }
+}
+
 fn code_of(reply: Reply) -> Text? {
   if reply.status() < 300 { none } else { reply.text_at("code") }
 }
@@ -2632,11 +2640,7 @@ test "captains' lineups and scores are refused as the model says, and change no 
     var order = List.filled_by(trial.model.games.size, at => at)
     trial.rng.shuffle(edit order)
     for at in order {
-      for game in trial.model.games {
-        if game.sets is none or ended.has(game.id) { continue }
-        ended[game.id] = outcomes(organizer().get("/matches/{game.id}"))
-      }
-
+      trial.note_endings(edit ended)
       refusals.push(trial.line_up_as_captain(at))
       refusals.push(trial.score_as_captain(at))
     }
@@ -2647,6 +2651,71 @@ test "captains' lineups and scores are refused as the model says, and change no 
     // The trial was busy enough to reach each of these answers.
     expect refusals.has(none) and refusals.has("needs_organizer")
     expect refusals.has("opponents_player") and refusals.has("in_both_lineups")
+  })
+}
+
+// The weakest division's later games are scored, so that a tie has something to spoil. In most of
+// the others, one side's captain says that nobody will come.
+fn Trial.play_or_drop_out(edit self) {
+  for at in 0..@model.games.size {
+    (game, side) = (copy @model.games[at], @rng.below(2))
+    if @model.tier_of(game) == 3 and game.day >= 4 {
+      @score(at)
+    } else if @rng.below(5) > 0 {
+      club = @clubs[game.sides[side].team]
+      expect set_lineup(club.captain, game.id, club, []).status() == 200
+      @model.games[at].sides[side].players = []
+    }
+  }
+}
+
+// Both captains of each game claim it twice, in any order. Returns the code of each refusal.
+fn Trial.claim_walkovers(edit self) -> List<Text> {
+  var claims = List.filled_by(4 * @model.games.size, n => (n / 4, n % 2))
+  @rng.shuffle(edit claims)
+  var ended = Map<Int, Text>(), refusals = List<Text>()
+  for (at, side) in claims {
+    @note_endings(edit ended)
+    game = copy @model.games[at]
+    club = copy @clubs[game.sides[side].team]
+    refusal = @model.claim_walkover(at, side)
+    expect code_of(claim_walkover(club.captain, game.id, club)) == refusal
+    if refusal is some(code) { refusals.push(code) }
+  }
+
+  for id, was in ended { expect outcomes(organizer().get("/matches/{id}")) == was }
+  refusals
+}
+
+test "captains' walkovers are refused as the model says, count once, and change no completed match" {
+  set_time_limit(5m)
+  seed = each(1..=2)
+  with_server(() => {
+    var trial = new_trial(seed), seen = Set<Text>()
+    trial.renumber(0, play_ups_to_tie: 1)
+    if seed == 2 { trial.add_seasons([1]) }
+    trial.model.today = model.days - 2
+    back = 24h * (28 - trial.model.today)
+
+    // Few sets of rosters bring a walkover that would spoil a match, so this tries several.
+    for _ in 0..3 {
+      for _ in 0..70 { trial.add_game(unscored_in_five: 5) }
+      trial.play_or_drop_out()
+      move_clock(-back)
+      seen.extend(trial.claim_walkovers())
+      move_clock(back)
+      trial.compare_standings()
+      expect trial.model.games.any(game => game.walkover_side is not none)
+
+      for game in replace(edit trial.model.games, []) {
+        expect organizer().delete("/matches/{game.id}").status() == 204
+      }
+
+      for person in 0..trial_people { trial.rewrite_history(person) }
+    }
+
+    expect seen.keys().sorted()
+      == ["has_score", "lineup_missing", "needs_organizer", "opponent_named", "too_early"]
   })
 }
 

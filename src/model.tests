@@ -17,7 +17,14 @@ pub data Season {
 pub data Entry { is_employed: Bool, team: Int?, begins_spell: Bool }
 
 pub data Lineup { team: Int, players: List<Int> }
-pub data Game { id: Int, day: Int, sides: List<Lineup>, sets: List<Int>? }
+
+pub data Game {
+  id: Int,
+  day: Int,
+  sides: List<Lineup>,
+  sets: List<Int>?,
+  walkover_side: Int? = none,
+}
 
 pub data Model {
   diaries: List<List<Entry>>,
@@ -246,6 +253,29 @@ pub fn Model.spoiled_by_score(self, at: Int) -> List<Int> {
   }
 
   spoiled
+}
+
+// A captain claims a walkover for one side of the game at `at`. Returns the code that it's refused
+// with, if it is, and then changes nothing.
+pub fn Model.claim_walkover(edit self, at: Int, side: Int) -> Text? {
+  game = copy @games[at]
+  if game.walkover_side == side { return none }
+  if game.sets is not none { return "has_score" }
+  if @today <= game.day { return "too_early" }
+  if game.sides[side].players.is_empty() { return "lineup_missing" }
+  if not game.sides[1 - side].players.is_empty() { return "opponent_named" }
+
+  var after = copy self
+  after.games[at].sets = if side == 0 { [3, 0] } else { [0, 3] }
+  after.games[at].walkover_side = side
+  for other in @games.filter(other => other.sets is not none) {
+    if [0, 1].any(each => after.forfeits(other, each) != @forfeits(other, each)) {
+      return "needs_organizer"
+    }
+  }
+
+  self = after
+  none
 }
 
 // Those of the players who are on the other side's roster on the game's day.
