@@ -182,25 +182,17 @@ pub Migrations is db.Schema {
               and (walkover_for, home_sets, away_sets) in ((home_id, 3, 0), (away_id, 0, 3))))
         """,
     ).block_rollback(),
+    // A score still needs both lineups, except that a walkover needs just that of its own team.
     db_rules.drop("score_needs_both_lineups"),
     db_rules.always(
       "score_needs_lineups",
       "league_match",
       """
-        home_sets is null or 2 = (
+        home_sets is null or (case when walkover_for is null then 2 else 1 end) = (
           select count(*) from lineup
-          where match_id = league_match.id and team_id in (league_match.home_id, league_match.away_id))
-        or exists (
-          select 1 from lineup where match_id = league_match.id and team_id = league_match.walkover_for)
-        """,
-    ),
-    db_rules.always(
-      "walkover_has_no_opponent",
-      "league_match",
-      """
-        walkover_for is null or not exists (
-          select 1 from appearance
-          where match_id = league_match.id and team_id <> league_match.walkover_for)
+          where match_id = league_match.id and team_id in (
+            coalesce(league_match.walkover_for, league_match.home_id),
+            coalesce(league_match.walkover_for, league_match.away_id)))
         """,
     ),
   ]

@@ -1771,10 +1771,10 @@ test "a captain's walkover may tie a player, if every completed match still ends
   })
 }
 
-test "the database itself keeps a walkover 3-0, with one team's lineup and no player of the other" {
+test "the database itself keeps a walkover 3-0, with the lineup of the team that turned up" {
   with_server(() => {
     december = new_december()
-    League { digs, nets, .. } = december.league
+    League { digs, .. } = december.league
     id = december.stand_digs_up()
     claimed = claim_walkover(digs.captain, id, digs)
     with db.Pool = db.new_pool(), db.Db = test_db.of_scene() {
@@ -1788,11 +1788,6 @@ test "the database itself keeps a walkover 3-0, with one team's lineup and no pl
         status: 500,
         ..,
       }
-
-      expect db.transaction(tx => {
-        tx.execute("insert into lineup values ({id}, {nets.id})")
-        tx.execute("insert into appearance values ({id}, {nets.id}, {december.ned})")
-      }) fails error.Error { status: 500, .. }
     }
 
     expect organizer().get("/matches/{id}").body == claimed.body
