@@ -124,15 +124,16 @@ fn place(
   Placed { ..team, division_id }
 }
 
-// Whether anyone has made a past appearance in the season while on the team's roster.
+// Whether anyone has made a past appearance in the season while on the team's roster. With a join
+// in place of the inner query, Postgres may try each of the team's spells against every match.
 fn have_players_appeared(edit tx: Tx, season_id: Int, team_id: Int) -> Bool {
   records.has_any(edit tx, records.past(access.matches_in(season_id)).where("""
     exists (
       select 1 from {access.appearances()}
-      join {access.rosters()} on roster.person_id = appearance.person_id
-      where appearance.match_id = league_match.id and roster.team_id = {team_id}
-        and roster.first_day <= league_match.day
-        and (roster.last_day is null or roster.last_day >= league_match.day))
+      where appearance.match_id = league_match.id and {team_id} = (
+        select roster.team_id from {access.rosters()}
+        where roster.person_id = appearance.person_id and roster.first_day <= league_match.day
+          and (roster.last_day is null or roster.last_day >= league_match.day)))
     """))
 }
 

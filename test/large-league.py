@@ -85,6 +85,13 @@ def check_late_scores(home, away, weaker):
     older than any other. Each score is checked against every match of those teams."""
     regulars = [team["players"][n] for n in range(6) for team in weaker]
     tokens = [call("POST", f"/teams/{team['id']}/token", None, 201)["token"] for team in (home, away)]
+
+    # A walkover that spoils nothing is checked against all of them too.
+    match = add_match(datetime.date(1990, 1, 31), home, away)
+    call("PUT", f"/matches/{match}/lineups/{home['id']}", {"players": regulars[:30]})
+    timed("PUT", f"/matches/{match}/walkover/{home['id']}", None, 200, tokens[0])
+    call("DELETE", f"/matches/{match}/score", None, 204)
+
     for n, status in enumerate([200, 200, 409]):
         match = add_match(datetime.date(1990, 2, 1 + n), home, away)
         for team, token, players in zip((home, away), tokens, (regulars[:30], regulars[30:60])):
@@ -93,10 +100,28 @@ def check_late_scores(home, away, weaker):
         reply = timed("PUT", f"/matches/{match}/score", score, status, tokens[0])
     assert reply["code"] == "needs_organizer"
 
+    call("PUT", f"/matches/{match}/lineups/{away['id']}", {"players": []})
+    reply = timed("PUT", f"/matches/{match}/walkover/{home['id']}", None, 409, tokens[0])
+    assert reply["code"] == "needs_organizer"
+
+
+def check_sitting_out(season, division, regular, periods):
+    """Someone who has played every week has many spells with a team that has no match. They're all too
+    early to stop it from sitting out, until the last is left open."""
+    idle = add_team("Idle", division)["id"]
+    spells = [{"team_id": idle, **period} for period in periods]
+    call("PUT", f"/people/{regular}/rosters", {"spells": spells}, 204)
+    timed("DELETE", f"/seasons/{season}/teams/{idle}", None, 204)
+
+    call("PUT", f"/teams/{idle}", {"name": "Idle", "division_id": division})
+    del spells[-1]["last_day"]
+    call("PUT", f"/people/{regular}/rosters", {"spells": spells}, 204)
+    assert timed("DELETE", f"/seasons/{season}/teams/{idle}", None, 409)["code"] == "players_appeared"
+
 
 def check_short_seasons(teams):
     """Many seasons of one day each come before the long one. A guest plays in all of them, so their
-    transfer is checked against each, and one week's advice spans seven."""
+    transfer is checked against each, and one week's advice spans seven. Returns the long one's id."""
     home, away, old_team, new_team = teams[:4]
     guest, monday = old_team["players"][-1], datetime.date(1985, 1, 7)
     days = [monday + datetime.timedelta(n) for n in range(SEASONS)]
@@ -107,13 +132,14 @@ def check_short_seasons(teams):
             call("PUT", f"/matches/{match}/lineups/{team['id']}", {"players": players})
         if day >= monday + datetime.timedelta(7):
             call("PUT", f"/matches/{match}/score", {"home_sets": 2, "away_sets": 1})
-    timed("POST", "/seasons", {"first_day": "1990-01-01"}, 201)
+    long_season = timed("POST", "/seasons", {"first_day": "1990-01-01"}, 201)["id"]
 
     transfer = {"team_id": new_team["id"], "day": "1984-06-01"}
     timed("POST", f"/people/{guest}/transfers", transfer, 204)
     advice = timed("GET", f"/teams/{home['id']}/borrowable?week_of={monday}")["matches"]
     assert [match["day"] for match in advice] == [str(day) for day in days[:7]]
     assert timed("GET", f"/matches?season_id={season}")["items"][0]["id"] == match
+    return long_season
 
 
 def check_league():
@@ -121,7 +147,7 @@ def check_league():
     for tier in range(1, DIVISIONS + 1):
         division = call("POST", "/divisions", {"name": f"D{tier}", "tier": tier}, 201)["id"]
         league[division] = [add_team(f"T{tier}.{n}", division) for n in range(TEAMS)]
-    check_short_seasons(next(iter(league.values())))
+    season = check_short_seasons(next(iter(league.values())))
     with ThreadPoolExecutor(4) as pool:
         jobs = [pool.submit(play_week, teams, w) for teams in league.values() for w in range(WEEKS)]
         for job in jobs:
@@ -161,6 +187,7 @@ def check_league():
     assert found[home["id"]]["forfeited"] == found[away["id"]]["won"] == WEEKS
 
     check_late_scores(home, away, [team for lower in list(league.values())[1:] for team in lower])
+    check_sitting_out(season, division, star, periods[: MAX_BODY // 66])
 
 
 server = subprocess.Popen(
