@@ -8,7 +8,7 @@ import ./career { Appearance, Career }
 import ./eligibility { Fixture, Rules }
 import ./league_rules
 import ./records { Careers, Sheet }
-import ./referee { SideReport, at_home, away_from_home, career_of }
+import ./referee { Report, SideReport, at_home, away_from_home, career_of }
 
 // What counts as spoiling a match: that someone who's eligible in it wouldn't be, or that it's
 // completed and would end differently.
@@ -70,6 +70,11 @@ fn first_spoiled(
 }
 
 fn suffers(sheet: Sheet, harm: Harm, before: Careers, after: Careers, rules: Rules) -> Bool {
+  claim if harm is :player_barred { result == bars_anyone(sheet, before, after, rules) }
+  claim if harm is :outcome_changed {
+    result != end_alike(referee.report(sheet, before, rules), referee.report(sheet, after, rules))
+  }
+
   match harm {
     :player_barred => bars_anyone(sheet, before, after, rules)
     :outcome_changed => {
@@ -77,6 +82,10 @@ fn suffers(sheet: Sheet, harm: Harm, before: Careers, after: Careers, rules: Rul
       now.home.outcome != was.home.outcome or now.away.outcome != was.away.outcome
     }
   }
+}
+
+spec fn end_alike(a: Report, b: Report) -> Bool {
+  a.home.outcome == b.home.outcome and a.away.outcome == b.away.outcome
 }
 
 fn bars_anyone(sheet: Sheet, before: Careers, after: Careers, rules: Rules) -> Bool {

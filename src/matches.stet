@@ -189,6 +189,33 @@ fn set_score(member: Member, edit tx: Tx, id: Int, new: Score) -> Report {
 
 // Completes the match 3-0 to the team that turned up, and leaves both lineups as they are.
 fn claim_walkover(member: Member, edit tx: Tx, id: Int, team_id: Int) -> Report {
+  claim if succeeds {
+    member.staff is not none or access.is_captain(member, team_id)
+  }
+
+  claim before db.Db.write {
+    member.staff is not none or access.is_captain(member, team_id)
+  }
+
+  // Whoever asks, nothing is saved over a score, or against a team that has named a player.
+  claim before db.Db.write {
+    any records.sheet(_, wanted) returned found {
+      wanted == id
+        and found is some(read_sheet)
+        and read_sheet.scheduled.home_sets is none
+        and is_unopposed(read_sheet, team_id)
+    }
+  }
+
+  // A captain saves only once the walkover has been found to change how no other match ended.
+  claim before db.Db.write {
+    member.staff is not none or any records.sheet(_, wanted) returned found {
+      wanted == id
+        and found is some(read_sheet)
+        and late_score.find_spoiled(_, read_sheet, :outcome_changed) returned none
+    }
+  }
+
   _ = access.act_for(member, team_id)
   sheet = error.found(records.sheet(edit tx, id))
   scheduled = sheet.scheduled
@@ -213,8 +240,19 @@ fn claim_walkover(member: Member, edit tx: Tx, id: Int, team_id: Int) -> Report 
   report(edit tx, id)
 }
 
-// `team_id` is one of the match's teams. Fails with 409 if it can't claim a walkover.
+// Fails with 409 if the team can't claim a walkover.
 fn walkover_score(sheet: Sheet, team_id: Int, today: Date) -> Score {
+  proved require team_id == sheet.scheduled.home_id or team_id == sheet.scheduled.away_id
+
+  claim succeeds
+    == (sheet.scheduled.home_sets is none
+      and sheet.scheduled.day < today
+      and is_unopposed(sheet, team_id))
+  claim if succeeds {
+    (result.home_sets, result.away_sets)
+      == if team_id == sheet.scheduled.home_id { (3, 0) } else { (0, 3) }
+  }
+
   scheduled = sheet.scheduled
   if scheduled.is_completed() {
     fail error.conflict("the match has a score", code: "has_score")
@@ -237,6 +275,13 @@ fn walkover_score(sheet: Sheet, team_id: Int, today: Date) -> Score {
 
   (home_sets, away_sets) = if is_at_home { (max_sets, 0) } else { (0, max_sets) }
   Score { home_sets, away_sets }
+}
+
+// The team is in the match and has named a player, and the other team hasn't.
+spec fn is_unopposed(sheet: Sheet, team_id: Int) -> Bool {
+  (at_home, away) = ((sheet.home_players else []).size, (sheet.away_players else []).size)
+  if team_id == sheet.scheduled.home_id { return at_home > 0 and away == 0 }
+  team_id == sheet.scheduled.away_id and away > 0 and at_home == 0
 }
 
 // The match goes back to being unplayed, and keeps its lineups.
