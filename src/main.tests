@@ -1771,6 +1771,15 @@ test "a captain's walkover may tie a player, if every completed match still ends
   })
 }
 
+test "an old database's made-up score is no walkover, but can be replaced by one" {
+  test_db.run(main, database.Migrations.steps[..before_seasons], inserts: [old_league], () => {
+    expect is_conflict(organizer().put("/matches/1/walkover/1", ""), "has_score")
+    expect organizer().delete("/matches/1/score").status() == 204
+    expect organizer().put("/matches/1/walkover/1", "").int_at("home.sets") == 3
+    expect standings_of(1) == ["1 Aces 1 1 0 0 2", "2 Kings 1 0 0 1 0"]
+  })
+}
+
 test "the database itself keeps a walkover 3-0, with the lineup of the team that turned up" {
   with_server(() => {
     december = new_december()
