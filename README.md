@@ -1,11 +1,11 @@
 # Ringers in the Lunch League
 
 An HTTP service for a company volleyball league, which keeps its data in Postgres. The organizer
-records employment, rosters and transfers, and captains submit lineups and scores. The service judges
-each appearance as of match day, turns ineligible players into forfeits, and tells captains whom they
-may borrow. Verdicts and standings are worked out on each request, so a correction reaches them at
-once. The league runs season after season, with the same people and rosters. NOTES.md has its rules,
-and the question that's open for the owner.
+records employment, rosters and transfers, and captains submit lineups and scores, or claim walkovers.
+The service judges each appearance as of match day, turns ineligible players into forfeits, and tells
+captains whom they may borrow. Verdicts and standings are worked out on each request, so a correction
+reaches them at once. The league runs season after season, with the same people and rosters. NOTES.md
+has its rules, and the question that's open for the owner.
 
 ## Running it
 `stet build` writes the program to tmp/main. It needs Postgres 14 or later, and creates its own tables.
@@ -16,8 +16,8 @@ and the question that's open for the owner.
 That serves http://127.0.0.1:8080, on a development database. For a real one, set `DATABASE_URL` and
 run the program by itself. `HOST` and `PORT` say where it listens, and `HOSTS` lists its public names.
 
-A database from before there were seasons opens with everything in the first one. Stop the older build
-before you start this one, since it can't use the database afterward.
+A database from before there were seasons opens with everything in the first one. Stop a build from
+before walkovers before you start this one, since it can't use the database afterward.
 
 Here the Aces win on the court, but their only player had left the company, so the Kings lead:
 
@@ -47,7 +47,7 @@ do whatever a captain may. A list gives `items`, and a `next` to pass as `?after
 | `GET /seasons` | Any captain | Returns each `id`, `first_day` and `last_day`, oldest first |
 | `POST /seasons` | Organizer | `first_day` |
 | `DELETE /seasons/:id` | Organizer | Removes the latest, if it has no matches |
-| `DELETE /seasons/:id/teams/:team_id` | Organizer | Has the team sit that season out |
+| `DELETE /seasons/:id/teams/:team_id` | Organizer | Has the team sit that season out, unless it has a match there or its players have appeared |
 | `POST /divisions`, `PUT /divisions/:id` | Organizer | `name`, `tier` (1 is the strongest) |
 | `POST /teams`, `PUT /teams/:id` | Organizer | `name`, `division_id` |
 | `POST /teams/:id/token` | Organizer | Returns the captain's token, and ends the last one |
@@ -64,6 +64,7 @@ do whatever a captain may. A list gives `items`, and a `next` to pass as `?after
 | `GET /matches/:id` | Any captain | Returns each player's verdict, and each side's outcome |
 | `PUT /matches/:id/lineups/:team_id` | That team's captain | `players`, up to 30 people's ids |
 | `PUT /matches/:id/score` | Either team's captain | `home_sets`, `away_sets`, from 0 to 3 |
+| `PUT /matches/:id/walkover/:team_id` | That team's captain | No body. Completes the match 3-0 to that team |
 | `GET /divisions/:id/standings` | Any captain | |
 | `GET /teams/:id/borrowable` | That team's captain | Next week, or `?week_of=DAY` |
 
@@ -77,6 +78,10 @@ do whatever a captain may. A list gives `items`, and a `next` to pass as `?after
 - **Standings.** A win is 2 points, a loss 1 and a forfeit 0. A forfeit counts as 0-3 in sets, and as a
   3-0 win for an opponent that didn't forfeit too. Teams are ranked by points and then by set
   difference, and share a place if they're level.
+- **Walkovers.** Once match day is over, a team that named a player may claim the match if its opponent
+  named nobody. The opponent forfeits. The refusals are 409 `has_score`, `too_early`, `lineup_missing` and
+  `opponent_named`, in that order, and claiming the same walkover again changes nothing. The organizer
+  undoes one by removing its score, or has it count as played by naming players for the absent team.
 - **Borrowing.** The reply lists people for each of the team's unscored matches from Monday to Sunday,
   and a lineup may have up to that match's `max_borrowed` of them. The week's is the lowest on any of its
   days. `play_ups` is how often each has played up in this division that season. `may_be_tied_first`
@@ -84,15 +89,17 @@ do whatever a captain may. A list gives `items`, and a `next` to pass as `?after
 - **What only the organizer may record.** A captain's lineup gets 409 `opponents_player` if it names
   anyone on the opponent's roster on match day. A captain's score gets 409 `needs_organizer` if it would
   tie someone, and so make them ineligible in another match that has a score or whose day has come.
+  A captain's walkover can tie someone too, and gets the same if a completed match would end differently.
 
 **Nobody confirms a match,** and a score may come at any time on match day. So a captain's false lineups
-can still tie someone for matches to come, until the organizer corrects them.
+can still tie someone for matches to come, until the organizer corrects them. Through a walkover, they
+can also do that for a match that's been played but has no score yet.
 
 ## What's proved
 The proofs of the league's rules begin with the matches and people's careers that were read from the
 database for one season. They end at a match's report, the standings or the borrowing list, before it's
 written as JSON. They hold for any records, but say nothing of a request that panics, as one would on a
-draw or on a score without lineups. The numbers are those of NOTES.md's rules.
+draw. The numbers are those of NOTES.md's rules.
 
 - **Verdicts (1).** A player is eligible exactly when, on match day, they're employed, on the roster of
   a team that isn't sitting out, past any transfer wait, not tied to a stronger division, and either the
@@ -119,16 +126,20 @@ draw or on a score without lineups. The numbers are those of NOTES.md's rules.
   finds it all eligible. Each match's limit is the one that was read for its season, and the week's is the
   lowest of the seasons that were found in it. Finding those is only tested.
 - **Access (7).** Every route, including any that's added later, is the organizer's alone unless it's
-  listed in src/main.stet. Only the health check is public, and only the routes for a lineup and a
-  score let a captain save anything. For a captain, those two save nothing unless the match in the path
-  was read and had no score, and the lineup or the match is their team's. Only a team's captain or the
-  organizer gets its borrowing list. That what's saved goes to that match, and that a token signs in
-  the right caller, is only tested.
+  listed in src/main.stet. Only the health check is public, and only the routes for a lineup, a
+  score and a walkover let a captain save anything. For a captain, those three save nothing unless the
+  match in the path was read and had no score, and the lineup, the match or the walkover is their team's.
+  Only a team's captain or the organizer gets its borrowing list. That what's saved goes to that match,
+  and that a token signs in the right caller, is only tested.
 - **A captain's score (8).** It's saved only if it would make no eligible player ineligible in any of
   the past matches that were read for its players. Each of those then keeps its outcome: no forfeit comes
   or is lifted. A score changes nothing in the report on a match that's no later than its own, or in no
   weaker a division, or that has none of its players. Finding the other matches is only tested, and so
   is that no more scores are refused than must be.
+- **Walkovers (8, 12).** Whoever claims one, it's saved only if the match that was read had no score, the
+  team had named a player and its opponent had named nobody. A captain's is saved only if each of the past
+  matches that were read for its players keeps its outcome. Finding those matches is only tested. So are
+  what's saved, which refusal is given, and that a repeated claim succeeds.
 - **A captain's lineup (9).** It's saved only if none of the roster spells that were read for its
   players puts one of them with the opponent on match day. Finding those spells is only tested, and so is
   that no more lineups are refused than must be.
@@ -145,7 +156,8 @@ draw or on a score without lineups. The numbers are those of NOTES.md's rules.
 - Each report is checked to be on a match of the season whose numbers and careers were asked for. So no
   match that's recorded in another season counts in the standings.
 - The database refuses overlapping rosters, a person in both lineups, a match whose teams aren't both in
-  its division that season, a match that's entered twice, a draw, and a score without both lineups.
+  its division that season, a match that's entered twice, a draw, and a score without both lineups. A
+  walkover needs just the lineup of the team that turned up, and has to be 3-0 to that team.
 
 ## What's only tested
 Everything between the rules and the caller. The tests run the real server on Postgres.
@@ -154,17 +166,19 @@ Everything between the rules and the caller. The tests run the real server on Po
   was sent, what "today" is, that a season's numbers are fixed by its first score, and that level
   teams are listed by name. Besides examples, the server is compared with a plain model over random
   leagues of one season or several, over drawn transfers with late scores and with the clock on any day,
-  and over captains' lineups and scores in any order, which must leave every completed match ending as
-  it did.
+  and over captains' lineups, scores and repeated walkovers in any order, which must leave every completed
+  match ending as it did.
 - **Seasons (5, 10):** that a match is recorded in the season of its day, and each refusal that keeps it
   there. After each drawn change to one season, the others' standings and reports must read exactly as
-  they did. A database from before seasons is opened too.
+  they did. A database from before seasons is opened too. The refusal to sit a team out once its
+  players have appeared is only tested as well.
 - **Races,** each in some of its possible orders: a transfer against a lineup or another transfer, and
   a score against a lineup, a new match day or a change of the numbers. Two captains also race for one
   player, and for the score. A score that would bring a tie races another, and the match that it would
   spoil. A new match races the start of a season, its removal, and a change of its team's division. A
-  season's start also races a move, a removal and another start. A score outlasts a lost reply and a
-  restart.
+  season's start also races a move, a removal and another start. A walkover (11, 12) races the same
+  claim, the opponent's lineup and a score, and one that would bring a tie races another, and the match
+  that it would spoil. Sitting out races a lineup. A score outlasts a lost reply and a restart.
 - **Access.** A captain tries every route, including new ones, and mustn't change a completed match,
   another team's lineup or the organizer's records. One whose team has no matches may save nothing.
   That search can miss a request that needs several ids to agree, so a new route for captains needs a
@@ -173,5 +187,6 @@ Everything between the rules and the caller. The tests run the real server on Po
   in one person's dates between match days.
 - **Size.** test/large-league.py drives the built program. With 480 people and 12,000 matches in one
   season, a division's standings took from 0.2 to 0.7 s. A captain's score for the oldest match, with 60
-  players from weaker teams, took 0.9 s. A transfer that was backdated across 100 seasons took 0.8 s.
+  players from weaker teams, took 0.9 s, and a walkover with 30 took 0.5 s. Sitting a team out took
+  0.8 s, and so did a transfer that was backdated across 100 seasons.
   Other tests limit the work of judging a long career, whatever the league's numbers are.
