@@ -84,8 +84,8 @@ do whatever a captain may. A list gives `items`, and a `next` to pass as `?after
   undoes one by removing its score, or has it count as played by naming players for the absent team.
 - **Borrowing.** The reply lists people for each of the team's unscored matches from Monday to Sunday,
   and a lineup may have up to that match's `max_borrowed` of them. The week's is the lowest on any of its
-  days. `play_ups` is how often each has played up in this division that season. `may_be_tied_first`
-  warns that their earlier unscored matches would make them ineligible.
+  days. `play_ups` is how often each played up in this division that season, before that match's day.
+  `may_be_tied_first` warns that their earlier unscored matches would make them ineligible.
 - **What only the organizer may record.** A captain's lineup gets 409 `opponents_player` if it names
   anyone on the opponent's roster on match day. A captain's score gets 409 `needs_organizer` if it would
   tie someone, and so make them ineligible in another match that has a score or whose day has come.
@@ -96,53 +96,50 @@ can still tie someone for matches to come, until the organizer corrects them. Th
 can also do that for a match that's been played but has no score yet.
 
 ## What's proved
-The proofs of the league's rules begin with the matches and people's careers that were read from the
-database for one season. They end at a match's report, the standings or the borrowing list, before it's
-written as JSON. They hold for any records, but say nothing of a request that panics, as one would on a
-draw. The numbers are those of NOTES.md's rules.
+Each heading gives the numbers of its rules in NOTES.md, and the text says how much of them is proved.
 
+The proofs are about one request at a time. They start from the records that it read, whatever those are,
+and end at its answer or its decision to save. They say nothing of a request that crashes. So for every
+rule below, these are only tested:
+- that the right records are read, including that only this season's scored matches count toward a tie
+- that the right thing is saved, and that the reply has the right JSON or error code
+- that the rule still holds when several requests come at once
+- that a lineup, score or walkover is accepted when it should be.
+
+Within those limits, this is proved:
 - **Verdicts (1).** A player is eligible exactly when, on match day, they're employed, on the roster of
   a team that isn't sitting out, past any transfer wait, not tied to a stronger division, and either the
   team's own or lawfully borrowed within the limit. Otherwise they're shown the first fault that applies.
   A match's report judges each side's own lineup, against the other team, on the match's day.
-- **Transfers (2).** A transfer puts the person on the new team for the rest of the spell that they
-  left. It keeps their other spells, changes no other day and makes no overlap, given that there was
-  none. It changes nothing in the report on a match that's before its day, or that they aren't in:
-  not their verdict, nor a teammate's, nor an outcome. It's refused as `already_on_team` exactly when
-  they're on that team's roster that day. The code and message in the reply are only tested.
+- **Transfers (2).** A transfer changes no verdict or outcome in a match before its day, or in one that
+  the person isn't in. Their past matches from its day on are checked at run time instead, as below. It
+  puts them on the new team for the rest of the spell that they left, changes no other day, and makes no
+  overlap. It's refused as already made exactly when they're on the new team's roster that day.
 - **Ties (3).** Someone who has played up too often is ineligible in every weaker division on every
-  later day of that season. Nobody plays up from a team that's sitting out. That a tie ends with its
-  season is only tested.
-- **Forfeits (4).** A side forfeits exactly when it fields an ineligible player or nobody, whatever its
-  opponent did. That counts as 0-3, and as 3-0 for an opponent that didn't forfeit too. Any other
-  completed match counts as it was played.
-- **Standings (5).** A team's record counts each of the completed matches that were read for it once,
-  as the win, loss or forfeit that the match's report shows, and its sets and points follow from those.
-  Each team that was read has one line. Its place is one more than the number of teams ahead of it, and
-  it's listed below them.
-- **Borrowing (6).** Of the people who were read, a match's list has exactly those whom the team may
-  borrow, each with the right team, `play_ups` and warning. If a lineup has only the team's own
-  eligible players, and people from the list up to the limit, then a report from the same records
-  finds it all eligible. Each match's limit is the one that was read for its season, and the week's is the
-  lowest of the seasons that were found in it. Finding those is only tested.
+  later day of that season. Nobody plays up from a team that's sitting out.
+- **Forfeits (4).** In a completed match, a side forfeits exactly when it fields an ineligible player or
+  nobody, whatever its opponent did. That counts as 0-3, and as 3-0 for an opponent that didn't forfeit
+  too. Any other completed match counts as it was played.
+- **Standings (5).** A team's record counts each of its completed matches once, as the win, loss or
+  forfeit that the match's report shows, and its sets and points follow from those. Each team has one
+  line. Its place is one more than the number of teams ahead of it, and it's listed below them.
+- **Borrowing (6).** A match's list has exactly the people whom the team may borrow, each with the right
+  team, `play_ups` and warning. A lineup of the team's own eligible players, and people from the list up
+  to the limit, is all eligible as long as the records don't change. Each match's limit is its season's,
+  and the week's is the lowest of its seasons'.
 - **Access (7).** Every route, including any that's added later, is the organizer's alone unless it's
-  listed in src/main.stet. Only the health check is public, and only the routes for a lineup, a
-  score and a walkover let a captain save anything. For a captain, those three save nothing unless the
-  match in the path was read and had no score, and the lineup, the match or the walkover is their team's.
-  Only a team's captain or the organizer gets its borrowing list. That what's saved goes to that match,
-  and that a token signs in the right caller, is only tested.
-- **A captain's score (8).** It's saved only if it would make no eligible player ineligible in any of
-  the past matches that were read for its players. Each of those then keeps its outcome: no forfeit comes
-  or is lifted. A score changes nothing in the report on a match that's no later than its own, or in no
-  weaker a division, or that has none of its players. Finding the other matches is only tested, and so
-  is that no more scores are refused than must be.
-- **Walkovers (8, 12).** Whoever claims one, it's saved only if the match that was read had no score, the
-  team had named a player and its opponent had named nobody. A captain's is saved only if each of the past
-  matches that were read for its players keeps its outcome. Finding those matches is only tested. So are
-  what's saved, which refusal is given, and that a repeated claim succeeds.
-- **A captain's lineup (9).** It's saved only if none of the roster spells that were read for its
-  players puts one of them with the opponent on match day. Finding those spells is only tested, and so is
-  that no more lineups are refused than must be.
+  listed in src/main.stet. Only the health check is public. A captain can save only their own team's
+  lineup, its match's score or its walkover, and only while the match has no score. Only a team's captain
+  or the organizer gets its borrowing list. That a token signs in the right caller, as a captain or as the
+  organizer, is only tested.
+- **A captain's score (8).** It's saved only if everyone who's eligible in its players' other past matches
+  stays eligible, and then each of those matches ends as it did. Only their later matches in weaker
+  divisions need that check, since a score changes no other match's report.
+- **Walkovers (8, 12).** Whoever claims one, it's saved only if the match had no score, the team had named
+  a player and its opponent had named nobody. A captain's is saved only if its players' completed matches
+  all end as they did. That doesn't protect a match that's been played but has no score yet.
+- **A captain's lineup (9).** It's saved only if none of its players is on the opponent's roster on match
+  day.
 - **Employment dates.** A match's report and its borrowing list show nothing of anyone's employment but
   whether it covers that match's day. For other replies, and for refusals, that's only tested.
 
