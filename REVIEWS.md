@@ -44,3 +44,50 @@ Lobs (Lou) in tier 2, with the usual numbers.
 
 Changing the division of a team with no matches also turned a win into a forfeit, for a team that had borrowed
 its player. The ticket has already decided that this is a correction.
+
+## 2027-01-07, at 1fb2573, a second review: no bug found
+
+### What was tried
+This looked where the first review didn't. All but midnight ran against the built server on Postgres.
+- **Older databases.** Leagues from three older builds (6b56a45, f52ab96 and 994e0de) read the same after the
+  upgrade, and took a walkover and a new season. That held when three copies started at once, and when the server
+  was killed between migrations. An older build then refuses to start. One that's left running gives 500s for
+  standings that have a walkover, so stop it first, as README.md says.
+- **Outages.** With the database's connections cut at random, 1,300 writes were retried under idempotency keys,
+  and each counted once. With the database down or silent, requests got 503, and the server recovered by itself.
+- **Midnight,** on the simulated clock, on a Sunday that ends a season: walkovers, "next week", today's standings
+  and sitting out. The walkover stood when the clock was set back.
+- **Other races,** 100 each across two copies: a walkover against the match's removal, its move, a change of the
+  numbers, and its own lineup being emptied. Of two walkovers and a score that would together spoil a completed
+  match, exactly one was refused each time.
+- **Five years of a league,** with 6,240 matches and frequent borrowing, in ten seasons and in one with ties
+  turned off. Each timed request took under half a second. After a dump and restore the standings were the same,
+  and the slowest request took 1.6 s.
+- **Callers and input.** A replaced token on a second copy and partway through a body, a page's cursor on a second
+  copy after its row was deleted, odd queries and organizer's tokens, and a server in another time zone.
+
+### For the owner to decide
+These follow the written rules too, but could hurt someone. The teams and numbers are as above.
+
+5. **A backdated transfer can forfeit a match whose lineup isn't in yet.** Dee plays for the Digs on 6 January.
+   On the 7th, the organizer transfers Dee to the Lobs as of the 4th, and gets 204. The Digs' captain then sends
+   the lineup and the 2-0 win, which is a forfeit for `transfer_wait`. Had the lineup come first, the transfer
+   would have got 409 `earlier_appearance`. Should a transfer wait for the old team's missing lineups?
+6. **A captain can take a ringer off the record after the match.** The Digs name Dee and Al, who is shown as
+   `from_stronger_division`. Three days after the match, with no score yet, their captain removes Al and scores it
+   2-0. It counts as a win, and the report shows no trace of Al. Should a lineup be fixed once match day is over?
+7. **A captain can learn that a colleague is about to leave.** Lou's employment is to end on 27 January. On the
+   7th, the Digs' captain names Lou for 26 January and 2 February, and sees `borrowed` and `not_employed`. Should
+   a captain be shown that reason for a match that's still to come?
+8. **One team's late lineup can forfeit another that followed the borrowing list.** Lou plays up for the Aces a
+   third time on 4 January, but they send no lineup. The Digs' list for the 6th has Lou, with no warning, and
+   they win with Lou. The Aces then send their lineup, and their score gets `needs_organizer`. The organizer gives
+   it and gets 200, and the Digs' win becomes a forfeit. Should it, when the Digs couldn't have known?
+9. **A captain can keep the opponent from borrowing.** The Digs name Lou for today's match. Lou drops off the Nets'
+   list, and their lineup with Lou gets 409 `in_both_lineups`. The Digs then remove Lou, at no cost. A lineup can
+   hold 30 people in this way. Should a captain be able to name more guests than the limit ahead of a match?
+10. **A mistyped season changes today's.** `PUT /rules?season=2`, or `?season_id=` with no value, gets 200 and
+    changes the numbers of today's season, if it has no score yet. The reply doesn't name the season. Should
+    those get 400?
+
+`GET /healthz` also says `ok` throughout a database outage, so a monitor that watches only that won't see one.
