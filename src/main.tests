@@ -1006,6 +1006,88 @@ test "a transfer that's sent twice says that the person is on that team already"
   })
 }
 
+// ## Transfers and missing lineups
+
+// The Digs host the Nets, who name Ned. The Digs send no lineup.
+fn December.await_digs(self, day: Str) -> Int {
+  id = add_match(day, @league.digs, @league.nets)
+  expect set_lineup(@league.nets.captain, id, @league.nets, [@ned]).status() == 200
+  id
+}
+
+test "a transfer waits for the lineup of the team that the person leaves" {
+  with_server(() => {
+    december = new_december()
+    December { league, lobs, dee, .. } = copy december
+    (digs, id) = (league.digs, december.await_digs("2026-12-08"))
+    for day in ["2026-12-06", "2026-12-08"] {
+      refused = transfer_to(lobs, dee, day)
+      expect is_conflict(refused, "lineup_missing") and refused.contains("match {id} ")
+    }
+
+    expect organizer().get("/people/{dee}/rosters").body == history([spell(digs, "2026-01-01")])
+    expect is_conflict(transfer_to(digs, dee, "2026-12-06"), "already_on_team")
+
+    expect verdicts(set_lineup(digs.captain, id, digs, [dee]), "home") == ["own"]
+    expect is_conflict(transfer_to(lobs, dee, "2026-12-06"), "earlier_appearance")
+    expect transfer_to(lobs, dee, "2026-12-09").status() == 204
+  })
+}
+
+test "a missing lineup for today holds up a transfer, and one for tomorrow doesn't" {
+  with_server(() => {
+    december = new_december()
+    December { lobs, dee, .. } = copy december
+    id = december.await_digs("2026-12-15")
+    expect is_conflict(transfer_to(lobs, dee, "2026-12-06"), "lineup_missing")
+    expect move_match(id, "2026-12-16").status() == 200
+    expect transfer_to(lobs, dee, "2026-12-06").status() == 204
+  })
+}
+
+type Excuse = empty_lineup | walkover | spell_ended
+
+test "an empty lineup, a walkover or a match after the spell's end doesn't hold up a transfer" {
+  excuse = each(Excuse.all)
+  with_server(() => {
+    december = new_december()
+    December { league, lobs, dee, .. } = copy december
+    League { digs, nets, .. } = league
+    id = december.await_digs("2026-12-08")
+    excused = match excuse {
+      :empty_lineup => set_lineup(digs.captain, id, digs, [])
+      :walkover => claim_walkover(nets.captain, id, nets)
+      :spell_ended => set_rosters(dee, [spell(digs, "2026-01-01", "2026-12-07")])
+    }
+
+    expect code_of(excused) is none
+    expect transfer_to(lobs, dee, "2026-12-06").status() == 204
+  })
+}
+
+test "a missing lineup doesn't hold up a later transfer, or one from another team" {
+  with_server(() => {
+    december = new_december()
+    December { league, lobs, dee, ned, lou, .. } = copy december
+    _ = december.await_digs("2026-12-08")
+    for person in [dee, ned] {
+      expect transfer_to(lobs, person, "2026-12-09").status() == 204
+    }
+
+    expect transfer_to(league.digs, lou, "2026-12-06").status() == 204
+  })
+}
+
+test "a missing lineup is the last reason to refuse a transfer" {
+  with_server(() => {
+    december = new_december()
+    December { lobs, dee, .. } = copy december
+    _ = (december.await_digs("2026-12-08"), december.line_up_digs("2026-12-09"))
+    expect is_conflict(transfer_to(lobs, dee, "2026-01-01"), "not_rostered")
+    expect is_conflict(transfer_to(lobs, dee, "2026-12-06"), "earlier_appearance")
+  })
+}
+
 // ## Borrowing
 
 fn borrowable(team: Club, query: Str = "") -> Reply {
