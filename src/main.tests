@@ -2496,8 +2496,8 @@ fn Trial.rewrite_history(edit self, person: Int) {
 }
 
 // Adds a match with its lineups, unless the team that's drawn has no rival, or meets it that day
-// already.
-fn Trial.add_game(edit self, unscored_in_five: Int = 1) {
+// already. If `may_be_late`, half of the lineups aren't sent.
+fn Trial.add_game(edit self, unscored_in_five: Int = 1, may_be_late: Bool = false) {
   (home, day) = (@rng.below(@clubs.size), @rng.below(model.days))
   var rivals = List.filled_by(@clubs.size, team => team)
   tiers = copy @model.season_on(day).tiers
@@ -2513,21 +2513,24 @@ fn Trial.add_game(edit self, unscored_in_five: Int = 1) {
   var order = List.filled_by(trial_people, person => person)
   @rng.shuffle(edit order)
   (ours, theirs) = (copy order[..@rng.below(4)], copy order[4..5 + @rng.below(2)])
-  id = line_up(
-    date_of(day),
-    @clubs[home],
-    ours.map(person => @people[person]),
-    @clubs[away],
-    theirs.map(person => @people[person]),
-    by: organizer(),
-  )
-
-  sides: List<Lineup> = [
+  var sides: List<Lineup> = [
     Lineup { team: home, players: ours },
     Lineup { team: away, players: theirs },
   ]
+
+  id = add_match(date_of(day), @clubs[home], @clubs[away])
+  for edit side in sides {
+    if may_be_late and @rng.below(2) == 0 {
+      side = Lineup { team: side.team, players: [], is_sent: false }
+    } else {
+      players = side.players.map(person => @people[person])
+      expect set_lineup(organizer(), id, @clubs[side.team], players).status() == 200
+    }
+  }
+
+  has_both = sides.all(side => side.is_sent)
   @model.games.push(Game { id, day, sides, sets: none })
-  if @rng.below(5) >= unscored_in_five { @score(@model.games.size - 1) }
+  if has_both and @rng.below(5) >= unscored_in_five { @score(@model.games.size - 1) }
 }
 
 fn Trial.score(edit self, at: Int) {
@@ -3079,5 +3082,74 @@ test "a transfer spares the matches that have come or have a score, whatever day
     }
 
     expect 0 < accepted < sent
+  })
+}
+
+// ## Missing lineups against the model
+
+// Who is on the roster, on match day, of each team that owes a lineup: one for an unscored match
+// whose day has come. It's by the match's id and the team's.
+fn Trial.rosters_owing_lineups(self) -> Map<(Int, Int), Set<Int>> {
+  var rosters = Map<(Int, Int), Set<Int>>()
+  for game in @model.games.filter(game => game.sets is none and game.day <= @model.today) {
+    for side in game.sides.filter(side => not side.is_sent) {
+      team_id = @clubs[side.team].id
+      shown = organizer().get("/teams/{team_id}/roster?on={date_of(game.day)}")
+      ids = List.filled_by(shown.int_at("players.size"), i => shown.int_at("players.{i}.id"))
+      rosters[(game.id, team_id)] = Set.of(ids)
+    }
+  }
+
+  rosters
+}
+
+// Some of the teams whose opponent sent no lineup have a walkover.
+fn Trial.award_walkovers(edit self) {
+  for edit game in @model.games {
+    side = @rng.below(2)
+    if game.sides[side].players.is_empty() or game.sides[1 - side].is_sent { continue }
+    expect claim_walkover(organizer(), game.id, @clubs[game.sides[side].team]).status() == 200
+    game.sets = if side == 0 { [3, 0] } else { [0, 3] }
+    game.walkover_side = side
+  }
+}
+
+// The organizer tries a transfer. Returns the code that it's refused with, if it is.
+fn Trial.try_transfer(edit self) -> Text? {
+  person = @rng.below(trial_people)
+  (team, day) = (@rng.below(@clubs.size), @rng.below(model.days))
+  owing = @rosters_owing_lineups()
+  reply = transfer_to(@clubs[team], @people[person], date_of(day))
+
+  // Whatever the model says, a team that owes a lineup still has everyone who could have played.
+  for key, roster in @rosters_owing_lineups() { expect roster.has_all(owing[key]) }
+
+  refusal = @model.transfer_refusal(person, team, day)
+  expect code_of(reply) == refusal
+  if refusal == "lineup_missing" {
+    after = @model.with_move(person, team, day) else panic("that has another refusal")
+    expect @model.awaited_games(person, after).any(id => reply.contains("match {id} "))
+  }
+
+  _ = @model.transfer(person, team, day)
+  refusal
+}
+
+test "no transfer takes anyone off a roster for a match whose lineup is owed" {
+  set_time_limit(5m)
+  seed = each(1..=4)
+  with_server(() => {
+    var trial = new_trial(seed)
+    if seed > 2 { trial.add_seasons([3, 7]) }
+    for _ in 0..20 { trial.add_game(unscored_in_five: 3, may_be_late: true) }
+    trial.award_walkovers()
+    trial.model.today = model.days - 1 - trial.rng.below(4)
+    move_clock(-(24h * (28 - trial.model.today)))
+
+    var answers = List<Text?>()
+    for _ in 0..40 { answers.push(trial.try_transfer()) }
+
+    // The trial was busy enough to reach each of these answers.
+    expect answers.has(none) and answers.has("lineup_missing")
   })
 }

@@ -16,7 +16,8 @@ pub data Season {
 // What the organizer has recorded about one person on one day.
 pub data Entry { is_employed: Bool, team: Int?, begins_spell: Bool }
 
-pub data Lineup { team: Int, players: List<Int> }
+// One that hasn't been sent has no players.
+pub data Lineup { team: Int, players: List<Int>, is_sent: Bool = true }
 
 pub data Game {
   id: Int,
@@ -210,17 +211,9 @@ pub fn Model.is_worse_than(self, present: Model, unmoved: Model) -> Bool {
   false
 }
 
-// The code that a transfer gets, given that it's refused.
-pub fn Model.transfer_refusal(self, person: Int, team: Int, day: Int) -> Text {
-  entry = @diaries[person][day]
-  if entry.team == team { return "already_on_team" }
-  if entry.team is none or entry.begins_spell { "not_rostered" } else { "earlier_appearance" }
-}
-
-// Returns false, and changes nothing, if the transfer is refused. It mustn't spoil an appearance,
-// whichever of the person's unscored games go on to get a score, so this tries every choice.
-pub fn Model.transfer(edit self, person: Int, team: Int, day: Int) -> Bool {
-  after = @with_move(person, team, day) else return false
+// Whether a move that gives the league `after` would spoil an appearance. It mustn't, whichever of
+// the person's unscored games go on to get a score, so this tries every choice.
+fn Model.could_be_spoiled(self, person: Int, after: Model) -> Bool {
   var futures: List<List<Game>> = [copy @games]
   for at, game in @games {
     if game.sets is not none or not game.sides.any(side => side.players.has(person)) { continue }
@@ -229,12 +222,35 @@ pub fn Model.transfer(edit self, person: Int, team: Int, day: Int) -> Bool {
     futures.append(scored)
   }
 
-  for games in futures {
-    (unmoved, moved) = (Model { ..self, games }, Model { ..after, games })
-    if moved.is_worse_than(self, unmoved) { return false }
-  }
+  futures.any(games => Model { ..after, games }.is_worse_than(self, Model { ..self, games }))
+}
 
-  self = after
+// The ids of the unscored games, today or earlier, for which the person's team has sent no lineup,
+// and on whose day they'd be off its roster in the league `after`.
+pub fn Model.awaited_games(self, person: Int, after: Model) -> List<Int> {
+  @games
+    .filter(game => {
+      own = @diaries[person][game.day].team
+      game.sets is none
+        and game.day <= @today
+        and game.sides.any(side => side.team == own and not side.is_sent)
+        and after.diaries[person][game.day].team != own
+    })
+    .map(game => game.id)
+}
+
+// The code that a transfer is refused with, if it is.
+pub fn Model.transfer_refusal(self, person: Int, team: Int, day: Int) -> Text? {
+  if @diaries[person][day].team == team { return "already_on_team" }
+  after = @with_move(person, team, day) else return "not_rostered"
+  if @could_be_spoiled(person, after) { return "earlier_appearance" }
+  if @awaited_games(person, after).is_empty() { none } else { "lineup_missing" }
+}
+
+// Returns false, and changes nothing, if the transfer is refused.
+pub fn Model.transfer(edit self, person: Int, team: Int, day: Int) -> Bool {
+  if @transfer_refusal(person, team, day) is not none { return false }
+  self = @with_move(person, team, day) else panic("it wasn't refused")
   true
 }
 
