@@ -30,6 +30,8 @@ SPEC.md is a brief. This was decided as it says here, and the owner may want oth
 11. A walkover counts exactly once for each of its teams, however often it's claimed.
 12. A walkover is never saved against a team that has named a player, even when both requests come at
     once.
+13. A transfer never takes me off my team's roster for an unscored match whose day has come, while my
+    team's lineup is missing.
 
 ## Other rules
 - Days are calendar days, and "today" is the day in UTC. A period includes its first and last day.
@@ -92,6 +94,9 @@ SPEC.md is a brief. This was decided as it says here, and the owner may want oth
 - A "later" transfer is one that's dated later, or recorded later. It has no effect before its date, and
   a backdated one is refused if it would make a past appearance illegal. To say that a roster really
   was wrong, the organizer corrects the roster, which can cause forfeits.
+- After its other refusals, a transfer gets 409 `lineup_missing` if the team that the person leaves has
+  sent no lineup for an unscored match, today or earlier, on a day that the transfer takes them off its
+  roster. An empty lineup counts as sent. The message names the earliest such match, in any season.
 - A backdated transfer may lift a forfeit or undo a tie.
 - A "past appearance" is any lineup for today or earlier, scored or not, and any that has a score,
   whatever the clock says.

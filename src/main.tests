@@ -1896,7 +1896,7 @@ test "a transfer that races a lineup can't spoil an appearance that was reported
   set_time_limit(120s)
   with_server(() => {
     League { aces, digs, nets, .. } = new_league()
-    (bo, id) = (add_player("Bo", digs), add_match("2027-03-01", digs, nets))
+    (bo, id) = (add_player("Bo", digs), line_up("2027-03-01", digs, [], nets, []))
     (moved, named) = race(
       () => transfer_to(aces, bo, "2027-03-01"),
       () => set_lineup(digs.captain, id, digs, [bo]),
@@ -1909,6 +1909,21 @@ test "a transfer that races a lineup can't spoil an appearance that was reported
     }
 
     expect organizer().get("/matches/{id}").body == named.body
+  })
+}
+
+test "a transfer that races the team's first lineup is refused in either order" {
+  set_time_limit(120s)
+  with_server(() => {
+    League { aces, digs, nets, .. } = new_league()
+    (bo, id) = (add_player("Bo", digs), add_match("2027-03-01", digs, nets))
+    (moved, named) = race(
+      () => transfer_to(aces, bo, "2027-03-01"),
+      () => set_lineup(digs.captain, id, digs, [bo]),
+    )
+
+    expect is_conflict(moved, "lineup_missing") or is_conflict(moved, "earlier_appearance")
+    expect verdicts(named, "home") == ["own"] and home_verdicts(id) == ["own"]
   })
 }
 

@@ -97,6 +97,31 @@ fn add_transfer(organizer: Organizer, edit tx: Tx, id: Int, new: NewTransfer) {
   before = by_season.map(sheets => judge(edit tx, id, sheets))
   save(organizer, edit tx, id, spells.map(spell => listing(spell)))
   for i, sheets in by_season { check_spoils_none(edit tx, id, sheets, before[i]) }
+
+  left = held.first_where(spell => spell.period.covers(new.day.day_number()))
+    else panic("a transfer leaves a spell")
+  check_lineups_are_in(edit tx, listing(left), new.day)
+}
+
+// Until the old team's lineup is in, nothing shows whether the person played in a match that's in
+// the rest of the spell that they left.
+fn check_lineups_are_in(edit tx: Tx, left: Listing, since: Date) {
+  awaited = tx.one<Int>("""
+    select id from {access.matches()}
+    where {left.team_id} in (home_id, away_id) and home_sets is null
+      and day between {since} and least({left.last_day}::date, {dates.today()})
+      and not exists (
+        select 1 from {access.lineups()}
+        where lineup.match_id = league_match.id and lineup.team_id = {left.team_id})
+    order by day, id limit 1
+    """)
+
+  if awaited is some(id) {
+    fail error.conflict(
+      "their team's lineup for match {id} is missing, so record that first",
+      code: "lineup_missing",
+    )
+  }
 }
 
 // A person's career in one season, counting every lineup, and the reports on some of its matches.
