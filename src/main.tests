@@ -1853,6 +1853,65 @@ test "a captain's walkover may tie a player, if every completed match still ends
   })
 }
 
+// Lou has played up twice for the Aces, and is named again for 1 December, when the Kings send no
+// lineup. Returns that match.
+fn December.play_lou_up_unopposed(self) -> Int {
+  League { aces, kings, .. } = @league
+  for day in ["2026-11-17", "2026-11-24"] {
+    id = line_up(day, aces, [@al, @lou], kings, [@kim])
+    expect set_score(aces.captain, id, 2, 0).status() == 200
+  }
+
+  third = add_match("2026-12-01", aces, kings)
+  expect set_lineup(aces.captain, third, aces, [@al, @lou]).status() == 200
+  third
+}
+
+test "a captain's walkover can't spoil a match that's been played but has no score" {
+  with_server(() => {
+    december = new_december()
+    December { league, lobs, ned, lou, .. } = copy december
+    League { social, aces, nets, .. } = league
+    third = december.play_lou_up_unopposed()
+    own = line_up("2026-12-08", lobs, [lou], nets, [ned])
+    refused = claim_walkover(aces.captain, third, aces)
+    expect is_conflict(refused, "needs_organizer") and refused.contains("match {own} ")
+    expect not organizer().get("/matches/{third}").contains("sets")
+
+    expect set_score(lobs.captain, own, 2, 0).status() == 200
+    expect standings_of(social)[0] == "1 Lobs 1 1 0 0 2"
+    expect claim_walkover(organizer(), third, aces).status() == 200
+    expect endings(own) == ("forfeited", "won")
+    expect claim_walkover(aces.captain, third, aces).status() == 200
+  })
+}
+
+test "a lineup for today holds up a captain's walkover, and one for tomorrow doesn't" {
+  with_server(() => {
+    december = new_december()
+    December { league, lobs, ned, lou, .. } = copy december
+    (aces, third) = (league.aces, december.play_lou_up_unopposed())
+    own = line_up("2026-12-15", lobs, [lou], league.nets, [ned])
+    expect is_conflict(claim_walkover(aces.captain, third, aces), "needs_organizer")
+
+    expect move_match(own, "2026-12-16").status() == 200
+    expect claim_walkover(aces.captain, third, aces).status() == 200
+    expect home_verdicts(own) == ["tied_to_stronger_division"]
+  })
+}
+
+test "a captain's walkover can't bar an eligible player of a team that has forfeited already" {
+  with_server(() => {
+    december = new_december()
+    December { league, lobs, kim, ned, lou, .. } = copy december
+    (aces, third) = (league.aces, december.play_lou_up_unopposed())
+    own = play("2026-12-08", lobs, [lou, kim], league.nets, [ned])
+    expect endings(own) == ("forfeited", "won")
+    expect is_conflict(claim_walkover(aces.captain, third, aces), "needs_organizer")
+    expect home_verdicts(own) == ["from_stronger_division", "own"]
+  })
+}
+
 test "an old database's made-up score is no walkover, but can be replaced by one" {
   test_db.run(main, database.Migrations.steps[..before_seasons], inserts: [old_league], () => {
     expect is_conflict(organizer().put("/matches/1/walkover/1", ""), "has_score")
