@@ -2882,6 +2882,54 @@ test "captains' walkovers are refused as the model says, count once, and change 
   })
 }
 
+// Each eligible appearance in a match whose day has come, as the match's id and the person's.
+fn Trial.eligible_appearances(self) -> Set<(Int, Int)> {
+  var found = Set<(Int, Int)>()
+  for game in @model.games.filter(game => game.day <= @model.today) {
+    report = organizer().get("/matches/{game.id}")
+    for side in ["home", "away"] {
+      for i, verdict in verdicts(report, side) {
+        if model.is_legal(verdict) {
+          found.add((game.id, report.int_at("{side}.players.{i}.person_id")))
+        }
+      }
+    }
+  }
+
+  found
+}
+
+// One side's captain completes the game: by a walkover if only their team named anyone.
+fn Trial.complete_as_captain(self, game: Game) -> Reply {
+  side = if game.sides[0].players.is_empty() { 1 } else { 0 }
+  club = @clubs[game.sides[side].team]
+  if game.sides[side].players.is_empty() or not game.sides[1 - side].players.is_empty() {
+    return set_score(club.captain, game.id, 2, 0)
+  }
+
+  claim_walkover(club.captain, game.id, club)
+}
+
+// This doesn't ask the model what should be refused.
+test "captains' scores and walkovers, three at a time, make no eligible past appearance illegal" {
+  set_time_limit(5m)
+  seed = each(1..=4)
+  with_server(() => {
+    var trial = new_trial(seed), answers = List<Text?>()
+    trial.renumber(0, play_ups_to_tie: 1 + seed % 2)
+    for _ in 0..70 { trial.add_game(unscored_in_five: 5) }
+    trial.play_or_drop_out()
+
+    eligible = trial.eligible_appearances()
+    for games in trial.model.games.filter(game => game.sets is none).chunks(3) {
+      answers.append(tasks.map_index(games.size, i => code_of(trial.complete_as_captain(games[i]))))
+    }
+
+    expect trial.eligible_appearances().has_all(eligible)
+    expect Set.of(answers) == Set.of<Text?>([none, "needs_organizer"])
+  })
+}
+
 // ## Seasons against the model
 
 // The organizer tries to start a season.

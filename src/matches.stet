@@ -207,12 +207,12 @@ fn claim_walkover(member: Member, edit tx: Tx, id: Int, team_id: Int) -> Report 
     }
   }
 
-  // A captain saves only once the walkover has been found to change how no other match ended.
+  // A captain saves only once the walkover has been found to spoil no other match.
   claim before db.Db.write {
     member.staff is not none or any records.sheet(_, wanted) returned found {
       wanted == id
         and found is some(read_sheet)
-        and late_score.find_spoiled(_, read_sheet, :outcome_changed) returned none
+        and late_score.find_spoiled(_, read_sheet, :player_barred) returned none
     }
   }
 

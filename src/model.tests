@@ -101,7 +101,7 @@ pub fn Model.verdicts(self, game: Game, side: Int) -> List<Text> {
   found
 }
 
-fn is_legal(verdict: Str) -> Bool { verdict == "own" or verdict == "borrowed" }
+pub fn is_legal(verdict: Str) -> Bool { verdict == "own" or verdict == "borrowed" }
 
 fn Model.forfeits(self, game: Game, side: Int) -> Bool {
   game.sides[side].players.is_empty() or not @verdicts(game, side).all(each => is_legal(each))
@@ -280,17 +280,10 @@ pub fn Model.claim_walkover(edit self, at: Int, side: Int) -> Text? {
   if @today <= game.day { return "too_early" }
   if game.sides[side].players.is_empty() { return "lineup_missing" }
   if not game.sides[1 - side].players.is_empty() { return "opponent_named" }
+  if not @spoiled_by_score(at).is_empty() { return "needs_organizer" }
 
-  var after = copy self
-  after.games[at].sets = if side == 0 { [3, 0] } else { [0, 3] }
-  after.games[at].walkover_side = side
-  for other in @games.filter(other => other.sets is not none) {
-    if [0, 1].any(each => after.forfeits(other, each) != @forfeits(other, each)) {
-      return "needs_organizer"
-    }
-  }
-
-  self = after
+  @games[at].sets = if side == 0 { [3, 0] } else { [0, 3] }
+  @games[at].walkover_side = side
   none
 }
 
