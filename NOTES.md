@@ -1,13 +1,7 @@
 # Notes
 
 ## Open questions
-SPEC.md is a brief. This was decided as it says here, and the owner may want otherwise.
-
-- **When should a captain's walkover need the organizer?** A walkover counts as played up, so it can tie
-  a borrowed player, and turn another team's win into a forfeit. The ticket lists no refusal for that, but
-  rule 8 forbids it. So a captain gets 409 `needs_organizer`, only if a completed match would end
-  differently. A captain's score is refused more often: whenever it would make anyone's past appearance
-  illegal, even in a match with no score yet. Should a walkover be too?
+None.
 
 ## Rules that must always hold
 1. I'm judged by how things stood on match day: whether I was employed, whose roster I was on, and
@@ -32,6 +26,8 @@ SPEC.md is a brief. This was decided as it says here, and the owner may want oth
     once.
 13. A transfer never takes me off my team's roster for an unscored match whose day has come, while my
     team's lineup is missing.
+14. No captain's score or walkover makes an eligible past appearance illegal, even when several requests
+    come at once.
 
 ## Other rules
 - Days are calendar days, and "today" is the day in UTC. A period includes its first and last day.
@@ -52,7 +48,7 @@ SPEC.md is a brief. This was decided as it says here, and the owner may want oth
   moved into another season (409 `other_season`, after a move's other refusals). An old season's
   matches can still be added, scored and corrected.
 - A match is judged by its own season's numbers and divisions, including the division of a player's own
-  team. So are the checks on backdated transfers and captains' scores.
+  team. So are the checks on backdated transfers and on captains' scores and walkovers.
 - At first a transfer waits 7 days, a lineup may borrow 2 players, and the 3rd match played up ties a
   person. The organizer may change a season's numbers, except while one of its own matches has a score.
 - A person is on one roster at most on any day.
@@ -81,8 +77,8 @@ SPEC.md is a brief. This was decided as it says here, and the owner may want oth
   The claiming team's players are judged as usual, so it forfeits too if one is ineligible.
 - Claiming the same walkover again changes nothing. Any other claim gets the first of these 409s:
   `has_score` if the match is completed, `too_early` until match day is over, `lineup_missing` unless the
-  team has named a player, `opponent_named` if the opponent has, and for a captain, `needs_organizer`,
-  which names a completed match that would end differently.
+  team has named a player, `opponent_named` if the opponent has, and for a captain, `needs_organizer`
+  wherever their score would get it.
 - A match that was given an ordinary score isn't a walkover, even if that's 3-0 against an empty lineup.
 - The organizer corrects a walkover like any completed match. Removing its score undoes it. It becomes
   an ordinary match once the absent team is given a player, which keeps the 3-0, or once it has a
@@ -103,8 +99,8 @@ SPEC.md is a brief. This was decided as it says here, and the owner may want oth
 - A captain's score is refused (409 `needs_organizer`) if it would make a player who's eligible now
   ineligible in a past appearance in another match, whoever they played for. That comes after a score's
   other refusals, and names such a match. The organizer may give the score.
-- A tie that reaches only matches still to come doesn't stop a score. So a false lineup can tie someone
-  for those, until the organizer corrects it.
+- A tie that reaches only matches still to come doesn't stop a score or a walkover. So a false lineup can
+  tie someone for those, until the organizer corrects it.
 - A backdated transfer is also refused if scores that are still to come could, because of it, tie the
   person in time to spoil a past appearance.
 - Changing a division's tier is a correction: it applies to past matches too, in every season. Changing

@@ -8,14 +8,10 @@ import ./career { Appearance, Career }
 import ./eligibility { Fixture, Rules }
 import ./league_rules
 import ./records { Careers, Sheet }
-import ./referee { Report, SideReport, at_home, away_from_home, career_of }
+import ./referee { SideReport, at_home, away_from_home, career_of }
 
-// What counts as spoiling a match: that someone who's eligible in it wouldn't be, or that it's
-// completed and would end differently.
-pub type Harm = player_barred | outcome_changed
-
-// Finds a past match that would come to that harm if `scoring` had a score.
-pub fn find_spoiled(edit tx: Tx, scoring: Sheet, harm: Harm) -> Sheet? {
+// Finds a past match in which someone who's eligible wouldn't be, if `scoring` had a score.
+pub fn find_spoiled(edit tx: Tx, scoring: Sheet) -> Sheet? {
   // Every match that was read is checked, by the season's numbers and the scores that are in.
   claim if succeeds {
     any records.past_sheets(_, _, people) returned found {
@@ -28,7 +24,7 @@ pub fn find_spoiled(edit tx: Tx, scoring: Sheet, harm: Harm) -> Sheet? {
               in_force == scoring.season_id
                 and played_in == scoring.season_id
                 and counting is :completed_matches
-                and first_spoiled(found, scoring, careers, numbers, harm) returned result
+                and first_spoiled(found, scoring, careers, numbers) returned result
             }
           }
         }
@@ -46,46 +42,19 @@ pub fn find_spoiled(edit tx: Tx, scoring: Sheet, harm: Harm) -> Sheet? {
 
   rules = league_rules.load(edit tx, scoring.season_id)
   careers = records.careers(edit tx, scoring.season_id, past.flat_map(sheet => sheet.players()))
-  first_spoiled(past, scoring, careers, rules, harm)
+  first_spoiled(past, scoring, careers, rules)
 }
 
-fn first_spoiled(
-  past: [Sheet],
-  scoring: Sheet,
-  before: Careers,
-  rules: Rules,
-  harm: Harm,
-) -> Sheet? {
+fn first_spoiled(past: [Sheet], scoring: Sheet, before: Careers, rules: Rules) -> Sheet? {
   claim any with_score(given, scored) returned after {
     given == before
       and scored == scoring
-      and (result is none) == every sheet in past { not suffers(sheet, harm, before, after, rules) }
-      and if result is some(sheet) {
-        past.has(sheet) and suffers(sheet, harm, before, after, rules)
-      }
+      and (result is none) == every sheet in past { not bars_anyone(sheet, before, after, rules) }
+      and if result is some(sheet) { past.has(sheet) and bars_anyone(sheet, before, after, rules) }
   }
 
   after = with_score(before, scoring)
-  past.first_where(sheet => suffers(sheet, harm, before, after, rules))
-}
-
-fn suffers(sheet: Sheet, harm: Harm, before: Careers, after: Careers, rules: Rules) -> Bool {
-  claim if harm is :player_barred { result == bars_anyone(sheet, before, after, rules) }
-  claim if harm is :outcome_changed {
-    result != end_alike(referee.report(sheet, before, rules), referee.report(sheet, after, rules))
-  }
-
-  match harm {
-    :player_barred => bars_anyone(sheet, before, after, rules)
-    :outcome_changed => {
-      (was, now) = (referee.report(sheet, before, rules), referee.report(sheet, after, rules))
-      now.home.outcome != was.home.outcome or now.away.outcome != was.away.outcome
-    }
-  }
-}
-
-spec fn end_alike(a: Report, b: Report) -> Bool {
-  a.home.outcome == b.home.outcome and a.away.outcome == b.away.outcome
+  past.first_where(sheet => bars_anyone(sheet, before, after, rules))
 }
 
 fn bars_anyone(sheet: Sheet, before: Careers, after: Careers, rules: Rules) -> Bool {

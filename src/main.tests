@@ -1841,18 +1841,6 @@ test "a walkover is safe from a captain's later score or walkover" {
   })
 }
 
-test "a captain's walkover may tie a player, if every completed match still ends as it did" {
-  with_server(() => {
-    december = new_december()
-    League { aces, digs, nets, .. } = december.league
-    unscored = december.line_up_digs("2026-10-27")
-    forfeited = play("2026-11-03", digs, [december.dee, add_person("Ringer")], nets, [december.ned])
-    expect claim_walkover(aces.captain, december.play_dee_up_unopposed(), aces).status() == 200
-    expect home_verdicts(unscored) == ["tied_to_stronger_division"]
-    expect endings(forfeited) == ("forfeited", "won")
-  })
-}
-
 // Lou has played up twice for the Aces, and is named again for 1 December, when the Kings send no
 // lineup. Returns that match.
 fn December.play_lou_up_unopposed(self) -> Int {
@@ -2191,20 +2179,26 @@ test "of two captains' walkovers that would together spoil a win, only one is sa
 
 test "a match that's scored as a tying walkover comes in still ends as its captain was told" {
   set_time_limit(120s)
+  was_named = each(false, true)
   with_server(() => {
     League { aces, kings, digs, nets, .. } = new_league()
     bo = add_player("Bo", digs)
     for day in ["2027-02-01", "2027-02-02"] { _ = play(day, aces, [bo], kings, []) }
     third = line_up("2027-02-03", aces, [bo], kings, [])
-    own = line_up("2027-02-04", digs, [bo], nets, [])
+    own = line_up("2027-02-04", digs, if was_named { [bo] } else { [] }, nets, [])
     (claimed, scored) = race(
       () => claim_walkover(aces.captain, third, aces),
-      () => set_score(digs.captain, own, 2, 0),
+      () => {
+        named = set_lineup(digs.captain, own, digs, [bo])
+        ended = set_score(digs.captain, own, 2, 0)
+        expect verdicts(ended, "home") == verdicts(named, "home")
+        ended
+      },
     )
 
     expect organizer().get("/matches/{own}").body == scored.body
     if claimed.status() == 200 {
-      expect endings(own) == ("forfeited", "forfeited")
+      expect not was_named and endings(own) == ("forfeited", "forfeited")
     } else {
       expect is_conflict(claimed, "needs_organizer") and endings(own) == ("won", "forfeited")
     }

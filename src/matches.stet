@@ -151,7 +151,7 @@ fn set_score(member: Member, edit tx: Tx, id: Int, new: Score) -> Report {
     member.staff is not none or any records.sheet(_, wanted) returned found {
       wanted == id
         and found is some(read_sheet)
-        and late_score.find_spoiled(_, read_sheet, :player_barred) returned none
+        and late_score.find_spoiled(_, read_sheet) returned none
     }
   }
 
@@ -172,19 +172,23 @@ fn set_score(member: Member, edit tx: Tx, id: Int, new: Score) -> Report {
     fail error.conflict("a score needs both teams' lineups", code: "lineup_missing")
   }
 
-  if member.staff is none
-      and late_score.find_spoiled(edit tx, sheet, :player_barred) is some(spoiled) {
-    fail error.conflict(
-      "that would make an appearance in match {spoiled.scheduled.id} illegal, so ask the organizer",
-      code: "needs_organizer",
-    )
-  }
+  if member.staff is none { check_spoils_none(edit tx, sheet) }
 
   tx.must_change("""
     update {to_score}
     set home_sets = {new.home_sets}, away_sets = {new.away_sets}, walkover_for = null
     """)
   report(edit tx, id)
+}
+
+// Fails with 409 if completing the match would make an eligible past appearance illegal.
+fn check_spoils_none(edit tx: Tx, scoring: Sheet) {
+  if late_score.find_spoiled(edit tx, scoring) is some(spoiled) {
+    fail error.conflict(
+      "that would make an appearance in match {spoiled.scheduled.id} illegal, so ask the organizer",
+      code: "needs_organizer",
+    )
+  }
 }
 
 // Completes the match 3-0 to the team that turned up, and leaves both lineups as they are.
@@ -212,7 +216,7 @@ fn claim_walkover(member: Member, edit tx: Tx, id: Int, team_id: Int) -> Report 
     member.staff is not none or any records.sheet(_, wanted) returned found {
       wanted == id
         and found is some(read_sheet)
-        and late_score.find_spoiled(_, read_sheet, :player_barred) returned none
+        and late_score.find_spoiled(_, read_sheet) returned none
     }
   }
 
@@ -225,13 +229,7 @@ fn claim_walkover(member: Member, edit tx: Tx, id: Int, team_id: Int) -> Report 
   score = walkover_score(sheet, team_id, dates.today())
 
   // A walkover counts as played up, so it can tie a player just as any score can.
-  if member.staff is none
-      and late_score.find_spoiled(edit tx, sheet, :outcome_changed) is some(spoiled) {
-    fail error.conflict(
-      "that would change how match {spoiled.scheduled.id} ended, so ask the organizer",
-      code: "needs_organizer",
-    )
-  }
+  if member.staff is none { check_spoils_none(edit tx, sheet) }
 
   tx.must_change("""
     update {access.match_to_score(member, scheduled)}
