@@ -1624,6 +1624,50 @@ test "the database itself keeps a match's teams in its division that season" {
   })
 }
 
+// Whether the reply is a 400 whose message is about this name.
+fn refuses_name(reply: Reply, name: Str) -> Bool {
+  reply.status() == 400 and reply.text_at("error").starts_with("{name}: ")
+}
+
+test "a mistyped season doesn't change today's numbers" {
+  with_server(() => {
+    captain = new_december().league.aces.captain
+    expect start_season("2027-02-01").int_at("id") == 2
+    for (query, name) in [
+      ("season=2", "season"),
+      ("season_id=", "season_id"),
+      ("season_id=2&x=1", "x"),
+    ] {
+      expect refuses_name(organizer().put("/rules?{query}", rules_body(14, 2, 3)), name)
+      expect captain.put("/rules?{query}", rules_body(14, 2, 3)).status() == 403
+    }
+
+    for season in 1..=2 {
+      expect captain.get("/rules{in_season(season)}").body == rules_body(7, 2, 3)
+    }
+  })
+}
+
+test "a mistyped season doesn't promote a team today, or add one" {
+  with_server(() => {
+    December { league, lobs, dee, ned, lou, .. } = new_december()
+    League { premier, social, digs, nets, .. } = league
+    expect start_season("2027-02-01").int_at("id") == 2
+    won = line_up("2026-12-08", digs, [dee, lou], nets, [ned])
+    expect set_score(digs.captain, won, 2, 0).status() == 200
+    for (query, status) in [("season=2", 400), ("season_id=2", 200)] {
+      promoted = organizer().put("/teams/{lobs.id}?{query}", team_body("Lobs", premier))
+      expect promoted.status() == status and standings_of(social)[0] == "1 Digs 1 1 0 0 2"
+    }
+
+    expect refuses_name(organizer().get("/divisions/{social}/standings?season=2"), "season")
+    expect refuses_name(organizer().post("/teams?season=2", team_body("Spikes", social)), "season")
+    expect organizer().get("/teams").int_at("items.size") == 5
+    expect organizer().get("/matches?season_id=1&from=2026-12-01&limit=1").int_at("items.0.id")
+      == won
+  })
+}
+
 const before_seasons = 11  // the number of migrations
 
 // Bo, of the Digs, has played up once, which is enough to tie him.
