@@ -1668,6 +1668,92 @@ test "a mistyped season doesn't promote a team today, or add one" {
   })
 }
 
+// The routes that take `?season_id=`, each with a body that it accepts and its query's other names.
+fn seasonal_routes() -> Map<Text, (Text, List<Text>)> {
+  Map.of_pairs<Text, (Text, List<Text>)>([
+    ("GET /divisions/:id/standings", ("", [])),
+    ("GET /matches", ("", ["team_id", "from", "after", "limit"])),
+    ("GET /rules", ("", [])),
+    ("PUT /rules", (rules_body(14, 2, 3), [])),
+    ("GET /teams", ("", ["after", "limit"])),
+    ("POST /teams", (team_body("Spikes", 2), [])),
+    ("PUT /teams/:id", (team_body("Jacks", 2), [])),
+  ])
+}
+
+// Pairs that a query might have, with the name that each stands for.
+const query_pairs: List<(Text, Text)> = [
+  ("season=2", "season"),
+  ("Season_id=2", "Season_id"),
+  ("season_id[]=2", "season_id[]"),
+  ("season+id=2", "season id"),
+  ("x", "x"),
+  ("on=2027-03-01", "on"),
+  ("team_id=1", "team_id"),
+  ("from=", "from"),
+  ("after=", "after"),
+  ("l%69mit=1", "limit"),
+]
+
+// All that the routes which take a season can change.
+fn seasonal_rows() -> List<List<Text?>> {
+  test_db.rows("select * from league_rules order by season_id")
+    + test_db.rows("select * from entry order by season_id, team_id")
+    + test_db.rows("select id, name from team order by id")
+}
+
+fn expect_strict_query(method: Str, path: Str, body: Str, names: [Text], captain: TestClient) {
+  var refused: List<(Text, Text)> = [("season_id=", "season_id"), ("season_id", "season_id")]
+  for (pair, name) in query_pairs {
+    for query in [pair, "season_id=2&{pair}", "{pair}&season_id=2"] {
+      if names.has(name) {
+        expect organizer().call(method, "{path}?{query}", body).status() == 200
+      } else {
+        refused.push((query, name))
+      }
+    }
+  }
+
+  saved = seasonal_rows()
+  for (query, name) in refused {
+    target = "{path}?{query}"
+    expect refuses_name(organizer().call(method, target, body), name)
+    expect anonymous().call(method, target, body).status() == 401
+    expect captain.call(method, target, body).status() == if method == "GET" { 400 } else { 403 }
+  }
+
+  expect seasonal_rows() == saved
+  expect organizer().call(method, "{path}?season%5Fid=2&", body).status()
+    == if method == "POST" { 201 } else { 200 }
+}
+
+// This finds the routes by itself, so one that comes to take a season has to be listed above.
+test "each route that takes a season refuses a query that it doesn't understand, and no other does" {
+  set_time_limit(120s)
+  with_server(() => {
+    captain = new_league().aces.captain
+    expect start_season("2027-04-01").int_at("id") == 2
+    var unseen = seasonal_routes()
+    for (method, pattern) in scenarios.served_routes() {
+      if unseen.swap_remove("{method} {pattern}") is some((body, names)) {
+        expect_strict_query(method, pattern.replace(":id", "1"), body, names, captain)
+        continue
+      }
+
+      // With an unknown id and no body, a route that writes saves nothing.
+      for path in scenarios.fill_in_path(pattern, [if method == "GET" { "1" } else { "99" }]) {
+        plain = organizer().call(method, path, "")
+        for query in ["season=2", "season_id=", "season_id=x"] {
+          asked = organizer().call(method, "{path}?{query}", "")
+          expect asked.status() == plain.status() and asked.body == plain.body
+        }
+      }
+    }
+
+    expect unseen.is_empty()
+  })
+}
+
 const before_seasons = 11  // the number of migrations
 
 // Bo, of the Digs, has played up once, which is enough to tie him.
