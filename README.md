@@ -69,9 +69,11 @@ do whatever a captain may. A list gives `items`, and a `next` to pass as `?after
 | `GET /teams/:id/borrowable` | That team's captain | Next week, or `?week_of=DAY` |
 
 - **Seasons.** The standings, `GET` and `PUT /rules`, `GET` and `POST /teams`, and `PUT /teams/:id` take
-  `?season_id=`, and otherwise mean today's season. An unknown one is 404. A new season copies the
-  latest's numbers and teams' divisions. `PUT /teams/:id` then promotes a team, or brings back one that
-  sits out, which is listed with no `division_id`.
+  `?season_id=`, and otherwise mean today's season. An unknown one is 404. Those routes, and `GET /matches`,
+  give 400 if it has no value, or if the query has a name that they don't take. The message gives the name,
+  and a 401 or 403 comes first. A new season copies the latest's numbers and teams' divisions.
+  `PUT /teams/:id` then promotes a team, or brings back one that sits out, which is listed with no
+  `division_id`.
 - **Verdicts.** `own` and `borrowed` are eligible. The others are `not_employed`, `not_rostered`,
   `transfer_wait`, `tied_to_stronger_division`, `from_stronger_division`, `from_opponent` and
   `too_many_borrowed`.

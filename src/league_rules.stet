@@ -18,15 +18,26 @@ pub fn load(edit tx: Tx, season_id: Int) -> Rules {
   row.required(tx.one<Rules>("select * from {access.rules()} where season_id = {season_id}"))
 }
 
-fn show_rules(_: SignedIn<Text>, edit tx: Tx, season: seasons.Chosen) -> Rules {
-  season_id = season.id(edit tx)
+fn show_rules(
+  _: SignedIn<Text>,
+  edit tx: Tx,
+  request: http.Request,
+  season: seasons.Chosen,
+) -> Rules {
+  season_id = season.id(edit tx, request)
   load(edit tx, season_id)
 }
 
 // A match is always judged by its season's current numbers, so they mustn't change once one of its
 // matches is completed.
-fn set_rules(organizer: Organizer, edit tx: Tx, season: seasons.Chosen, new: Rules) -> Rules {
-  season_id = season.id(edit tx)
+fn set_rules(
+  organizer: Organizer,
+  edit tx: Tx,
+  request: http.Request,
+  season: seasons.Chosen,
+  new: Rules,
+) -> Rules {
+  season_id = season.id(edit tx, request)
   completed = access.matches_in(season_id).where("home_sets is not null")
   if records.has_any(edit tx, completed) and new != load(edit tx, season_id) {
     fail error.conflict("the rules are fixed once a match has a score", code: "league_started")

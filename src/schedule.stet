@@ -18,24 +18,18 @@ pub fn add_routes(edit router: http.Router<Text>) {
   router.change("DELETE /matches/:id", remove_match)
 }
 
-data Filter is http.Query {
-  season_id: Int? = none,
-  team_id: Int? = none,
-  from: CalendarDay? = none,
-}
+data Filter is http.Query { team_id: Int? = none, from: CalendarDay? = none }
 
 fn list_matches(
   _: SignedIn<Text>,
   edit tx: Tx,
+  request: http.Request,
+  season: seasons.Chosen,
   filter: Filter,
   paging: owned.Wanted<100>,
 ) -> Page<Match> {
-  var rows = access.matches()
-  if filter.season_id is some(id) {
-    seasons.check_exists(edit tx, id)
-    rows = access.matches_in(id)
-  }
-
+  season_id = season.given(edit tx, request, other_names: ["team_id", "from", "after", "limit"])
+  var rows = if season_id is some(id) { access.matches_in(id) } else { access.matches() }
   if filter.team_id is some(id) { rows = rows.where("{id} in (home_id, away_id)") }
   if filter.from is some(day) { rows = rows.where("day >= {day}") }
   tx.page<Match>(rows, "day, id", paging.page())

@@ -26,7 +26,13 @@ data Entrant is Row { id: Int, name: Text }
 data Line is Json { place: Int, team_id: Int, name: Text, record: Record }
 data Standings is Json { teams: List<Line> }
 
-fn show_standings(_: SignedIn<Text>, edit tx: Tx, id: Int, season: seasons.Chosen) -> Standings {
+fn show_standings(
+  _: SignedIn<Text>,
+  edit tx: Tx,
+  id: Int,
+  request: http.Request,
+  season: seasons.Chosen,
+) -> Standings {
   // Each match that was read counts once for both of its teams, as its own report says it ended.
   claim if succeeds {
     any referee.reports(_, _, judged) returned found {
@@ -38,7 +44,7 @@ fn show_standings(_: SignedIn<Text>, edit tx: Tx, id: Int, season: seasons.Chose
 
   // Only the chosen season's matches count.
   claim if succeeds {
-    any seasons.Chosen.id(wanted, _) returned chosen {
+    any seasons.Chosen.id(wanted, _, _, _) returned chosen {
       any referee.reports(_, _, judged) returned _ {
         wanted == season and every sheet in judged { sheet.season_id == chosen }
       }
@@ -48,7 +54,7 @@ fn show_standings(_: SignedIn<Text>, edit tx: Tx, id: Int, season: seasons.Chose
   // The places, the order and the sets reach the reply as they were ranked.
   claim if succeeds { ranked returned result.teams }
 
-  season_id = season.id(edit tx)
+  season_id = season.id(edit tx, request)
   _ = error.found(tx.find<Division>(access.divisions(), id))
   teams = tx.all<Entrant>("""
     select id, name from {access.teams()} where id in (

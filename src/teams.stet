@@ -36,10 +36,11 @@ pub fn placed_in(season_id: Int) -> sql.Rows<Placed> {
 fn list_teams(
   _: SignedIn<Text>,
   edit tx: Tx,
+  request: http.Request,
   season: seasons.Chosen,
   paging: owned.Wanted<100>,
 ) -> Page<Placed> {
-  season_id = season.id(edit tx)
+  season_id = season.id(edit tx, request, other_names: ["after", "limit"])
   tx.page<Placed>(placed_in(season_id), "id", paging.page())
 }
 
@@ -57,10 +58,11 @@ fn check_division(edit tx: Tx, id: Int) {
 fn add_team(
   organizer: Organizer,
   edit tx: Tx,
+  request: http.Request,
   season: seasons.Chosen,
   new: TeamFields,
 ) -> Created<Placed> {
-  season_id = season.id(edit tx)
+  season_id = season.id(edit tx, request)
   check_division(edit tx, new.division_id)
   team = row.required(
     tx.execute_one<Team>(
@@ -80,10 +82,11 @@ fn correct_team(
   organizer: Organizer,
   edit tx: Tx,
   id: Int,
+  request: http.Request,
   season: seasons.Chosen,
   new: TeamFields,
 ) -> Placed {
-  season_id = season.id(edit tx)
+  season_id = season.id(edit tx, request)
   check_division(edit tx, new.division_id)
   tx.must_change("update {access.teams_for(organizer)} set name = {new.name} where id = {id}")
   place(organizer, edit tx, season_id, id, new.division_id)
