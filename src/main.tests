@@ -1088,6 +1088,63 @@ test "a missing lineup is the last reason to refuse a transfer" {
   })
 }
 
+// ## Ringers on the record
+
+fn keeps_on_record(reply: Reply, person: Int) -> Bool {
+  is_conflict(reply, "needs_organizer") and reply.contains("person {person} ")
+}
+
+test "once match day is over, only the organizer takes a ringer out of a lineup" {
+  with_server(() => {
+    December { league, al, dee, ned, lou, .. } = new_december()
+    League { digs, nets, .. } = league
+    id = line_up("2026-12-08", digs, [dee, al], nets, [ned])
+    saved = digs.captain.get("/matches/{id}").body
+    expect keeps_on_record(set_lineup(digs.captain, id, digs, [dee]), al)
+    expect keeps_on_record(set_lineup(digs.captain, id, digs, []), al)
+    expect is_conflict(set_lineup(digs.captain, id, digs, [dee, ned]), "opponents_player")
+    expect digs.captain.get("/matches/{id}").body == saved
+
+    expect set_lineup(digs.captain, id, digs, [al, lou]).status() == 200
+    expect set_score(digs.captain, id, 2, 0).status() == 200 and endings(id) == ("forfeited", "won")
+    expect set_lineup(organizer(), id, digs, [lou]).status() == 200
+    expect endings(id) == ("won", "lost")
+  })
+}
+
+test "a captain may drop a ringer until midnight in UTC" {
+  is_late = each(false, true)
+  with_server(() => {
+    December { league, al, dee, ned, .. } = new_december()
+    id = line_up("2026-12-15", league.digs, [dee, al], league.nets, [ned])
+    move_clock(if is_late { 15h } else { 14h + 58m })
+    named = set_lineup(league.digs.captain, id, league.digs, [dee])
+    expect if is_late { keeps_on_record(named, al) } else { verdicts(named, "home") == ["own"] }
+  })
+}
+
+test "after match day, a captain can't trim a lineup that borrowed too many" {
+  with_server(() => {
+    December { league, al, kim, dee, ned, lou, .. } = new_december()
+    id = line_up("2026-12-08", league.aces, [al, dee, lou, ned], league.kings, [kim])
+    expect home_verdicts(id).count(verdict => verdict == "too_many_borrowed") == 3
+    expect keeps_on_record(set_lineup(league.aces.captain, id, league.aces, [al, dee, lou]), ned)
+  })
+}
+
+test "a ringer who's left out is the last reason to refuse a lineup, and binds just their own team" {
+  with_server(() => {
+    December { league, al, ned, lou, .. } = new_december()
+    League { digs, nets, .. } = league
+    id = line_up("2026-12-08", nets, [lou], digs, [al])
+    expect set_lineup(digs.captain, id, digs, [99]).text_at("code") == "unknown_person"
+    expect is_conflict(set_lineup(digs.captain, id, digs, [lou]), "in_both_lineups")
+    expect set_lineup(nets.captain, id, nets, [ned]).status() == 200
+    expect keeps_on_record(set_lineup(digs.captain, id, digs, [lou]), al)
+    expect set_lineup(organizer(), id, digs, [lou]).status() == 200
+  })
+}
+
 // ## Borrowing
 
 fn borrowable(team: Club, query: Str = "") -> Reply {
