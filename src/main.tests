@@ -2929,12 +2929,15 @@ fn Trial.line_up_as_captain(edit self, at: Int) -> Text? {
   club = @clubs[game.sides[side].team]
   reply = set_lineup(club.captain, game.id, club, players.map(person => @people[person]))
   opponents = @model.opponents_among(players, game, side)
+  dropped = @model.ringers_dropped(players, game, side)
   refusal: Text? = if game.sets is not none {
     "completed"
   } else if not opponents.is_empty() {
     "opponents_player"
   } else if players.any(person => game.sides[1 - side].players.has(person)) {
     "in_both_lineups"
+  } else if not dropped.is_empty() {
+    "needs_organizer"
   } else {
     none
   }
@@ -2942,6 +2945,10 @@ fn Trial.line_up_as_captain(edit self, at: Int) -> Text? {
   expect code_of(reply) == refusal
   if refusal == "opponents_player" {
     expect opponents.any(person => reply.contains("person {@people[person]} "))
+  }
+
+  if refusal == "needs_organizer" {
+    expect dropped.any(person => keeps_on_record(reply, @people[person]))
   }
 
   if refusal is none { @model.games[at].sides[side].players = players }
@@ -2975,7 +2982,8 @@ test "captains' lineups and scores are refused as the model says, and change no 
   set_time_limit(5m)
   seed = each(1..=9)
   with_server(() => {
-    var trial = new_trial(seed), ended = Map<Int, Text>(), refusals = List<Text?>()
+    var trial = new_trial(seed), ended = Map<Int, Text>()
+    var lineups = List<Text?>(), scores = List<Text?>()
     if seed > 6 { trial.add_seasons([2]) }
     for _ in 0..45 { trial.add_game(unscored_in_five: 4) }
     trial.model.today = model.days - 1 - trial.rng.below(4)
@@ -2985,29 +2993,28 @@ test "captains' lineups and scores are refused as the model says, and change no 
     trial.rng.shuffle(edit order)
     for at in order {
       trial.note_endings(edit ended)
-      refusals.push(trial.line_up_as_captain(at))
-      refusals.push(trial.score_as_captain(at))
+      lineups.push(trial.line_up_as_captain(at))
+      scores.push(trial.score_as_captain(at))
     }
 
     for id, was in ended { expect outcomes(organizer().get("/matches/{id}")) == was }
     trial.compare_standings()
 
     // The trial was busy enough to reach each of these answers.
-    expect refusals.has(none) and refusals.has("needs_organizer")
-    expect refusals.has("opponents_player") and refusals.has("in_both_lineups")
+    for answers in [lineups, scores] { expect answers.has(none) and answers.has("needs_organizer") }
+    expect lineups.has("opponents_player") and lineups.has("in_both_lineups")
   })
 }
 
 // The weakest division's later games are scored, so that a tie has something to spoil. In most of
-// the others, one side's captain says that nobody will come.
+// the others, the organizer records that one side didn't come.
 fn Trial.play_or_drop_out(edit self) {
   for at in 0..@model.games.size {
     (game, side) = (copy @model.games[at], @rng.below(2))
     if @model.tier_of(game) == 3 and game.day >= 4 {
       @score(at)
     } else if @rng.below(5) > 0 {
-      club = @clubs[game.sides[side].team]
-      expect set_lineup(club.captain, game.id, club, []).status() == 200
+      expect set_lineup(organizer(), game.id, @clubs[game.sides[side].team], []).status() == 200
       @model.games[at].sides[side].players = []
     }
   }

@@ -71,6 +71,19 @@ fn set_lineup(member: Member, edit tx: Tx, id: Int, team_id: Int, new: NewLineup
     }
   }
 
+  // Once match day is over, a captain leaves out only those who are eligible in the lineup that was
+  // read first.
+  claim if succeeds and member.staff is none {
+    records.sheet.calls[0].result is some(some(read_sheet))
+      and every named in read_sheet.named_by(team_id) {
+        new.players.has(named)
+          or (any dates.today() returned today { today <= read_sheet.scheduled.day })
+          or any referee.reports(_, _, judged) returned reports {
+            judged == [read_sheet] and referee.is_eligible_in(reports[0], named)
+          }
+      }
+  }
+
   team = access.act_for(member, team_id)
   sheet = error.found(records.sheet(edit tx, id))
   scheduled = sheet.scheduled

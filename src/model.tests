@@ -291,3 +291,17 @@ pub fn Model.claim_walkover(edit self, at: Int, side: Int) -> Text? {
 pub fn Model.opponents_among(self, players: [Int], game: Game, side: Int) -> List<Int> {
   players.filter(person => @diaries[person][game.day].team == game.sides[1 - side].team)
 }
+
+// Those who are ineligible in the side's lineup and aren't among `players`, once the game's day is
+// over.
+pub fn Model.ringers_dropped(self, players: [Int], game: Game, side: Int) -> List<Int> {
+  var dropped = List<Int>()
+  verdicts = @verdicts(game, side)
+  for i, person in game.sides[side].players.sorted() {
+    if game.day < @today and not is_legal(verdicts[i]) and not players.has(person) {
+      dropped.push(person)
+    }
+  }
+
+  dropped
+}

@@ -18,6 +18,11 @@ pub data Sheet is Row {
 
 pub fn Sheet.players(self) -> List<Int> { (@home_players else []) + (@away_players else []) }
 
+// The players of `team_id`, which is one of the match's two teams.
+pub fn Sheet.named_by(self, team_id: Int) -> List<Int> {
+  if team_id == @scheduled.home_id { @home_players else [] } else { @away_players else [] }
+}
+
 pub fn sheets(edit tx: Tx, matches: sql.Rows<MatchRow>) -> List<Sheet> {
   tx.all<Sheet>("""
     select m.*, division.tier,
