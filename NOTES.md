@@ -28,6 +28,7 @@ None.
     team's lineup is missing.
 14. No captain's score or walkover makes an eligible past appearance illegal, even when several requests
     come at once.
+15. Once match day is over, only the organizer takes an ineligible player out of a lineup.
 
 ## Other rules
 - Days are calendar days, and "today" is the day in UTC. A period includes its first and last day.
@@ -67,6 +68,9 @@ None.
   `in_both_lineups`. The organizer may record such a lineup, and one that's already saved stays, even
   if a transfer or a new match day is what made it so.
 - A lineup with any other ineligible player is accepted, since it records who played. Its reply says so.
+- Once match day is over, a captain's lineup gets 409 `needs_organizer`, with the person's id, if it leaves
+  out anyone who's ineligible in the team's saved lineup, by the records so far. That comes after a
+  lineup's other refusals. The organizer may make the change.
 - Nobody can be in both lineups of a match. The second lineup to name them is refused.
 - An empty lineup means that the team didn't turn up, and it forfeits.
 - A match is completed by its score, which needs both lineups and can't come before match day.

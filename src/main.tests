@@ -2201,6 +2201,22 @@ test "a captain who races the score can't drop a ringer from a completed match" 
   })
 }
 
+test "of two late lineups at once, the one that names a ringer stands" {
+  set_time_limit(120s)
+  with_server(() => {
+    League { aces, kings, .. } = new_league()
+    (ann, ringer) = (add_player("Ann", aces), add_person("Ringer"))
+    id = line_up("2027-02-28", aces, [ann], kings, [])
+    (added, dropped) = race(
+      () => set_lineup(aces.captain, id, aces, [ann, ringer]),
+      () => set_lineup(aces.captain, id, aces, [ann]),
+    )
+
+    expect dropped.status() == 200 or keeps_on_record(dropped, ringer)
+    expect added.status() == 200 and home_verdicts(id) == ["own", "not_employed"]
+  })
+}
+
 test "a change of the numbers that races the first score can't rejudge that match" {
   set_time_limit(120s)
   with_server(() => {

@@ -107,6 +107,12 @@ fn set_lineup(member: Member, edit tx: Tx, id: Int, team_id: Int, new: NewLineup
     fail error.conflict("a player is already in the opponent's lineup", code: "in_both_lineups")
   }
 
+  // This follows the save, so that `in_both_lineups` comes first. `sheet` still has the old lineup.
+  if member.staff is none and scheduled.day < dates.today() {
+    left_out = sheet.named_by(team_id).filter(person_id => not new.players.has(person_id))
+    check_none_is_ringer(edit tx, sheet, left_out)
+  }
+
   // Once the absent team has a player, a walkover counts as played, and keeps its score.
   if sheet.walkover_for is some(present) and present != team_id and not rows.is_empty() {
     tx.must_change("update {access.match_to_score(member, scheduled)} set walkover_for = null")
@@ -131,6 +137,19 @@ fn check_none_is_opponents(edit tx: Tx, season_id: Int, players: [Int], fixture:
         code: "opponents_player",
       )
     }
+  }
+}
+
+// Otherwise a captain could take a ringer off the record after the match, and keep the win.
+fn check_none_is_ringer(edit tx: Tx, sheet: Sheet, left_out: [Int]) {
+  if left_out.is_empty() { return }
+
+  eligible = referee.reports(edit tx, sheet.season_id, [sheet])[0].eligible_ids()
+  if left_out.first_where(person_id => not eligible.has(person_id)) is some(ringer) {
+    fail error.conflict(
+      "person {ringer} is ineligible and match day is over, so ask the organizer to leave them out",
+      code: "needs_organizer",
+    )
   }
 }
 
