@@ -2603,6 +2603,18 @@ test "while the database is down a captain is told to try again, and not that th
   })
 }
 
+test "the health check says when the database is cut off, and when it's back" {
+  with_server(() => {
+    expect anonymous().get("/healthz").status() == 200
+    set_peer("sql", :down)
+    wait(5s)
+    expect anonymous().get("/healthz").status() == 503
+    set_peer("sql", :ok)
+    wait(1s)
+    expect anonymous().get("/healthz").status() == 200
+  })
+}
+
 // One team's captain, in a division that has matches of every kind: their own and other teams',
 // completed and not.
 fn set_up_captain(name: Str) -> Customer {
