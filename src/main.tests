@@ -2615,6 +2615,36 @@ test "the health check says when the database is cut off, and when it's back" {
   })
 }
 
+// Several monitors ask at once, and each gives up after five seconds.
+fn expect_health(status: Int, token: Str? = none) {
+  monitor = if token is some(sent) { with_token("monitor", sent) } else { anonymous() }
+  replies = tasks.map_index(3, _ => monitor.with_timeout(5s).get("/healthz"))
+  expect replies.all(reply => reply.end == :status(status))
+}
+
+test "however the database fails, the health check agrees with a request that needs it" {
+  set_time_limit(120s)
+  fault: scenarios.PeerResponse = each(:down, :stall, :drop, :slow(1m))
+  (lasting, token) = (each(1s, 10m), each(none, "a token that was never issued"))
+  with_server(() => {
+    for _ in 0..2 {
+      expect_health(200, token)
+      expect organizer().get("/rules").status() == 200
+
+      set_peer("sql", fault)
+      wait(lasting)
+      expect_health(503, token)
+      expect organizer().with_timeout(5s).get("/rules").end != :status(200)
+      expect_health(503, token)
+
+      set_peer("sql", :ok)
+      wait(1s)
+    }
+
+    expect_health(200, token)
+  })
+}
+
 // One team's captain, in a division that has matches of every kind: their own and other teams',
 // completed and not.
 fn set_up_captain(name: Str) -> Customer {
