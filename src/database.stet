@@ -1,7 +1,14 @@
-// The tables.
+// The tables, and whether the database can be reached.
+import tasks
 import server/db
 import server/db_rules
 import server/idempotency_sql
+
+// A database that's cut off may be silent, and the health check has to say so within five seconds.
+pub fn is_answering() -> Bool {
+  _ = tasks.limit_waits(2s, () => db.one<Int>("select 1")) catch _ { return false }
+  true
+}
 
 pub type Migrations {}
 

@@ -46,7 +46,7 @@ fn add_routes(edit router: http.Router<Text>) {
   matches.add_routes(edit router)
   standings.add_routes(edit router)
   borrowing.add_routes(edit router)
-  router.health("/healthz", () => true)
+  router.health("/healthz", database.is_answering)
 }
 
 // HOSTS lists the names that the server answers to, and DATABASE_URL names the database.
