@@ -35,7 +35,7 @@ def call(method, path, body=None, status=200, token=TOKEN):
 def timed(method, path, body=None, status=200, token=TOKEN):
     start = time.monotonic()
     reply = call(method, path, body, status, token)
-    print(f"{time.monotonic() - start:6.3f} s  {method} {path}", flush=True)
+    print(f"{time.monotonic() - start:6.3f} s  {method} {path[:80]}", flush=True)
     return reply
 
 
@@ -100,7 +100,10 @@ def check_late_scores(home, away, weaker):
         reply = timed("PUT", f"/matches/{match}/score", score, status, tokens[0])
     assert reply["code"] == "needs_organizer"
 
-    call("PUT", f"/matches/{match}/lineups/{away['id']}", {"players": []})
+    # Each of the thirty is judged before their captain is told that they have to stay.
+    path = f"/matches/{match}/lineups/{away['id']}"
+    assert timed("PUT", path, {"players": []}, 409, tokens[1])["code"] == "needs_organizer"
+    call("PUT", path, {"players": []})
     reply = timed("PUT", f"/matches/{match}/walkover/{home['id']}", None, 409, tokens[0])
     assert reply["code"] == "needs_organizer"
 
@@ -172,6 +175,17 @@ def check_league():
     star = home["players"][0]
     transfer = {"team_id": away["id"], "day": "1991-01-01"}
     assert timed("POST", f"/people/{star}/transfers", transfer, 409)["code"] == "earlier_appearance"
+
+    # Every match since the transfer is searched, and only the last lacks a lineup.
+    reserve, awaited = home["players"][6], add_match(NEXT_WEEK - datetime.timedelta(8), home, away)
+    transfer = {"team_id": teams[2]["id"], "day": "1991-01-01"}
+    reply = timed("POST", f"/people/{reserve}/transfers", transfer, 409)
+    assert reply["code"] == "lineup_missing" and f"match {awaited} " in reply["error"]
+    call("DELETE", f"/matches/{awaited}", None, 204)
+    timed("POST", f"/people/{reserve}/transfers", transfer, 204)
+
+    # A query that nearly fills a request's headers.
+    assert timed("GET", "/rules?" + "x&" * 15000, None, 400)["field"] == "x"
 
     crowd = [person for team in teams for person in team["players"]]
     timed("PUT", f"/matches/{match}/lineups/{home['id']}", {"players": crowd[:30]})
