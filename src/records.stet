@@ -20,6 +20,11 @@ pub fn Sheet.players(self) -> List<Int> { (@home_players else []) + (@away_playe
 
 // The players of `team_id`, which is one of the match's two teams.
 pub fn Sheet.named_by(self, team_id: Int) -> List<Int> {
+  claim if team_id == @scheduled.home_id { result == (@home_players else []) }
+  claim if team_id == @scheduled.away_id and team_id != @scheduled.home_id {
+    result == (@away_players else [])
+  }
+
   if team_id == @scheduled.home_id { @home_players else [] } else { @away_players else [] }
 }
 
