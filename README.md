@@ -5,7 +5,7 @@ records employment, rosters and transfers, and captains submit lineups and score
 The service judges each appearance as of match day, turns ineligible players into forfeits, and tells
 captains whom they may borrow. Verdicts and standings are worked out on each request, so a correction
 reaches them at once. The league runs season after season, with the same people and rosters. NOTES.md
-has its rules, and the question that's open for the owner.
+has its rules.
 
 ## Running it
 `stet build` writes the program to tmp/main. It needs Postgres 14 or later, and creates its own tables.
@@ -40,6 +40,8 @@ Here the Aces win on the court, but their only player had left the company, so t
 ## Routes
 Every route but `GET /healthz` needs a bearer token: the organizer's, or a captain's. The organizer may
 do whatever a captain may. A list gives `items`, and a `next` to pass as `?after=` if there are more.
+
+`GET /healthz` gives 200 while the database answers. It gives 503 within five seconds if it doesn't.
 
 | Route | Who | Body or query |
 |-|-|-|
@@ -84,18 +86,27 @@ do whatever a captain may. A list gives `items`, and a `next` to pass as `?after
   named nobody. The opponent forfeits. The refusals are 409 `has_score`, `too_early`, `lineup_missing` and
   `opponent_named`, in that order, and claiming the same walkover again changes nothing. The organizer
   undoes one by removing its score, or has it count as played by naming players for the absent team.
+- **Transfers.** A backdated one gets 409 `earlier_appearance` if it would make a past appearance illegal.
+  Otherwise it gets 409 `lineup_missing` if it takes the person off a roster for an unscored match, today or
+  earlier, for which that team has sent no lineup. An empty one counts as sent.
 - **Borrowing.** The reply lists people for each of the team's unscored matches from Monday to Sunday,
   and a lineup may have up to that match's `max_borrowed` of them. The week's is the lowest on any of its
   days. `play_ups` is how often each played up in this division that season, before that match's day.
   `may_be_tied_first` warns that their earlier unscored matches would make them ineligible.
 - **What only the organizer may record.** A captain's lineup gets 409 `opponents_player` if it names
-  anyone on the opponent's roster on match day. A captain's score gets 409 `needs_organizer` if it would
-  tie someone, and so make them ineligible in another match that has a score or whose day has come.
-  A captain's walkover can tie someone too, and gets the same if a completed match would end differently.
+  anyone on the opponent's roster on match day. Once match day is over, it gets 409 `needs_organizer` if it
+  leaves out anyone who's ineligible in the saved lineup. A captain's score or walkover gets the same if it
+  would tie someone, and so make them ineligible in another match that has a score or whose day has come.
 
-**Nobody confirms a match,** and a score may come at any time on match day. So a captain's false lineups
-can still tie someone for matches to come, until the organizer corrects them. Through a walkover, they
-can also do that for a match that's been played but has no score yet.
+## Limits
+Nobody confirms a match, and a score may come at any time on match day or later.
+- A first lineup may come late, even from a team that never turned up. Until match day is over, a captain
+  may drop anyone.
+- False lineups can tie someone for matches to come, or keep the opponent from borrowing them.
+- A late score from the organizer can forfeit a team that followed the borrowing list.
+- Verdicts and lists for matches to come can show that someone is leaving.
+- A transfer waits only for the lineups of the team that the person leaves. So a backdated one can still
+  forfeit another team that borrowed them, if its lineup isn't in yet.
 
 ## What's proved
 Each heading gives the numbers of its rules in NOTES.md, and the text says how much of them is proved.
@@ -134,14 +145,14 @@ Within those limits, this is proved:
   lineup, its match's score or its walkover, and only while the match has no score. Only a team's captain
   or the organizer gets its borrowing list. That a token signs in the right caller, as a captain or as the
   organizer, is only tested.
-- **A captain's score (8).** It's saved only if everyone who's eligible in its players' other past matches
-  stays eligible, and then each of those matches ends as it did. Only their later matches in weaker
-  divisions need that check, since a score changes no other match's report.
-- **Walkovers (8, 12).** Whoever claims one, it's saved only if the match had no score, the team had named
-  a player and its opponent had named nobody. A captain's is saved only if its players' completed matches
-  all end as they did. That doesn't protect a match that's been played but has no score yet.
-- **A captain's lineup (9).** It's saved only if none of its players is on the opponent's roster on match
-  day.
+- **A captain's score or walkover (8, 14).** It's saved only if everyone who's eligible in its players'
+  other past matches stays eligible, and then each of those matches ends as it did. Only their later
+  matches in weaker divisions need that check, since a score changes no other match's report.
+- **Walkovers (12).** Whoever claims one, it's saved only if the match had no score, the team had named
+  a player and its opponent had named nobody.
+- **A captain's lineup (9, 15).** It's saved only if none of its players is on the opponent's roster on
+  match day. Once match day is over, it's accepted only if everyone whom it leaves out was eligible in that
+  match. That refusal comes after the write, and it's only tested that it undoes it.
 - **Employment dates.** A match's report and its borrowing list show nothing of anyone's employment but
   whether it covers that match's day. For other replies, and for refusals, that's only tested.
 
@@ -166,7 +177,13 @@ Everything between the rules and the caller. The tests run the real server on Po
   teams are listed by name. Besides examples, the server is compared with a plain model over random
   leagues of one season or several, over drawn transfers with late scores and with the clock on any day,
   and over captains' lineups, scores and repeated walkovers in any order, which must leave every completed
-  match ending as it did.
+  match ending as it did. Drawn scores and walkovers, three at a time, must leave every eligible past
+  appearance eligible (14).
+- **Missing lineups (13).** After each drawn transfer, every team that owes a lineup must still have all
+  of that day's roster, and the transfer must have been refused just when the model says.
+- **Mistyped seasons.** Each route that takes a season is sent odd queries, and must refuse them and save
+  nothing. Every other route must ignore them.
+- **The health check,** with the database down, silent, hanging up or slow, and once it's back.
 - **Seasons (5, 10):** that a match is recorded in the season of its day, and each refusal that keeps it
   there. After each drawn change to one season, the others' standings and reports must read exactly as
   they did. A database from before seasons is opened too. The refusal to sit a team out once its
@@ -177,7 +194,8 @@ Everything between the rules and the caller. The tests run the real server on Po
   spoil. A new match races the start of a season, its removal, and a change of its team's division. A
   season's start also races a move, a removal and another start. A walkover (11, 12) races the same
   claim, the opponent's lineup and a score, and one that would bring a tie races another, and the match
-  that it would spoil. Sitting out races a lineup. A score outlasts a lost reply and a restart.
+  that it would spoil. Sitting out races a lineup, and a late lineup that names a ringer races one that
+  doesn't. A score outlasts a lost reply and a restart.
 - **Access.** A captain tries every route, including new ones, and mustn't change a completed match,
   another team's lineup or the organizer's records. One whose team has no matches may save nothing.
   That search can miss a request that needs several ids to agree, so a new route for captains needs a
