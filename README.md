@@ -76,6 +76,8 @@ do whatever a captain may. A list gives `items`, and a `next` to pass as `?after
   and a 401 or 403 comes first. A new season copies the latest's numbers and teams' divisions.
   `PUT /teams/:id` then promotes a team, or brings back one that sits out, which is listed with no
   `division_id`.
+- **Numbers.** At first a transfer waits 7 days, a lineup may borrow 2 players, and the 3rd match played up
+  ties a person.
 - **Verdicts.** `own` and `borrowed` are eligible. The others are `not_employed`, `not_rostered`,
   `transfer_wait`, `tied_to_stronger_division`, `from_stronger_division`, `from_opponent` and
   `too_many_borrowed`.
@@ -107,6 +109,8 @@ Nobody confirms a match, and a score may come at any time on match day or later.
 - Verdicts and lists for matches to come can show that someone is leaving.
 - A transfer waits only for the lineups of the team that the person leaves. So a backdated one can still
   forfeit another team that borrowed them, if its lineup isn't in yet.
+- With 12,000 matches in one season and lineups of ten, some borrowing lists ran out of CPU time and got 500
+  when eight or more captains asked at once.
 
 ## What's proved
 Each heading gives the numbers of its rules in NOTES.md, and the text says how much of them is proved.
@@ -145,12 +149,12 @@ Within those limits, this is proved:
   lineup, its match's score or its walkover, and only while the match has no score. Only a team's captain
   or the organizer gets its borrowing list. That a token signs in the right caller, as a captain or as the
   organizer, is only tested.
-- **A captain's score or walkover (8, 14).** It's saved only if everyone who's eligible in its players'
+- **A captain's score or walkover (8).** It's saved only if everyone who's eligible in its players'
   other past matches stays eligible, and then each of those matches ends as it did. Only their later
   matches in weaker divisions need that check, since a score changes no other match's report.
-- **Walkovers (12).** Whoever claims one, it's saved only if the match had no score, the team had named
+- **Walkovers (11).** Whoever claims one, it's saved only if the match had no score, the team had named
   a player and its opponent had named nobody.
-- **A captain's lineup (9, 15).** It's saved only if none of its players is on the opponent's roster on
+- **A captain's lineup (7, 9).** It's saved only if none of its players is on the opponent's roster on
   match day. Once match day is over, it's accepted only if everyone whom it leaves out was eligible in that
   match. That refusal comes after the write, and it's only tested that it undoes it.
 - **Employment dates.** A match's report and its borrowing list show nothing of anyone's employment but
@@ -178,8 +182,8 @@ Everything between the rules and the caller. The tests run the real server on Po
   leagues of one season or several, over drawn transfers with late scores and with the clock on any day,
   and over captains' lineups, scores and repeated walkovers in any order, which must leave every completed
   match ending as it did. Drawn scores and walkovers, three at a time, must leave every eligible past
-  appearance eligible (14).
-- **Missing lineups (13).** After each drawn transfer, every team that owes a lineup must still have all
+  appearance eligible (8).
+- **Missing lineups (12).** After each drawn transfer, every team that owes a lineup must still have all
   of that day's roster, and the transfer must have been refused just when the model says.
 - **Mistyped seasons.** Each route that takes a season is sent odd queries, and must refuse them and save
   nothing. Every other route must ignore them.
@@ -192,7 +196,7 @@ Everything between the rules and the caller. The tests run the real server on Po
   a score against a lineup, a new match day or a change of the numbers. Two captains also race for one
   player, and for the score. A score that would bring a tie races another, and the match that it would
   spoil. A new match races the start of a season, its removal, and a change of its team's division. A
-  season's start also races a move, a removal and another start. A walkover (11, 12) races the same
+  season's start also races a move, a removal and another start. A walkover (5, 11) races the same
   claim, the opponent's lineup and a score, and one that would bring a tie races another, and the match
   that it would spoil. Sitting out races a lineup, and a late lineup that names a ringer races one that
   doesn't. A score outlasts a lost reply and a restart.
