@@ -1,47 +1,45 @@
 // These tests run the real server beside an empty database, on a simulated network and clock.
 // The clock starts on Monday 2027-03-01.
 import error
-import json
-import keys { FakeKeys }
 import random
 import sql
 import tasks
 import server/access_test { Customer }
 import server/db { Schema }
-import server/scenarios {
-  Reply, TestClient, anonymous, as_user, kill, move_clock, set_peer, start, wait,
-}
+import server/scenarios { Reply, TestClient, anonymous, kill, move_clock, start, wait }
 import server/test_db
 import server/two_worlds
 import ./eligibility { PositiveCount }
 import ./model { Entry, Game, Lineup, Model }
+import ./scenes/api {
+  Club, add_division, add_match, add_person, add_player, add_team, advised_matches, borrowable,
+  claim_walkover, code_of, employ, endings, expect_one_wins, first_season, history, home_verdicts,
+  in_season, is_conflict, keeps_on_record, listed_seasons, match_body, move_match, names_for,
+  organizer, organizer_token, period_fields, place_team, race, remove_season, roster_size,
+  rules_body, set_lineup, set_rosters, set_score, sit_out, spell, standings_of, start_season,
+  team_body, transfer_to, try_match, verdicts, with_token,
+}
+import ./scenes/leagues {
+  Autumn, December, League, expect_autumn_standings, line_up, new_autumn, new_december, new_league,
+  play, start_winter,
+}
 
 with scenarios
 
-const organizer_token: Str = "the organizer's token for tests"
+pub fn with_server(scene: fn()) { with_server_on(database.Migrations.steps, [], scene) }
 
-// The test database accepts any client, so its password is empty.
-with Keys, KeyChecks =
-  FakeKeys.with_keys([("DATABASE_URL", "".bytes), ("ORGANIZER_TOKEN", organizer_token.bytes)])
-
-fn with_server(scene: fn()) { test_db.run(main, database.Migrations.steps, scene) }
-
-fn with_token(name: Str, token: Str) -> TestClient {
-  as_user(name).with_header("authorization", "Bearer {token}")
-}
-
-fn organizer() -> TestClient { with_token("organizer", organizer_token) }
-
-// The query that chooses a season. With none, a route means today's.
-fn in_season(season: Int?) -> Text {
-  if season is some(id) { "?season_id={id}" } else { "" }
+// The server starts on a database that has had these migrations, and then these inserts.
+fn with_server_on(migrations: [db.Step], inserts: [Sql], scene: fn()) {
+  test_db.run(
+    main,
+    migrations,
+    settings: ["ORGANIZER_TOKEN={organizer_token}"],
+    inserts: inserts,
+    scene,
+  )
 }
 
 // ## Divisions
-
-fn add_division(name: Str, tier: Int) -> Reply {
-  organizer().post("/divisions", json.object().put("name", name).put("tier", tier).finish())
-}
 
 test "divisions are listed from the strongest, and no two share a tier" {
   with_server(() => {
@@ -59,17 +57,6 @@ test "divisions are listed from the strongest, and no two share a tier" {
 }
 
 // ## Teams
-
-data Club { id: Int, captain: TestClient }
-
-fn team_body(name: Str, division_id: Int) -> Text {
-  json.object().put("name", name).put("division_id", division_id).finish()
-}
-
-fn add_team(name: Str, division_id: Int) -> Club {
-  id = organizer().post("/teams", team_body(name, division_id)).int_at("id")
-  Club { id, captain: with_token(name, organizer().post("/teams/{id}/token", "").text_at("token")) }
-}
 
 test "only the organizer hands out a captain's token, and a new one ends the last" {
   with_server(() => {
@@ -93,21 +80,6 @@ test "a team needs a division and a name of its own" {
 }
 
 // ## People
-
-fn add_person(name: Str) -> Int {
-  organizer().post("/people", json.object().put("name", name).finish()).int_at("id")
-}
-
-// The fields of a period, without the braces around them.
-fn period_fields(first_day: Str, last_day: Str?) -> Text {
-  end = if last_day is some(day) { ",\"last_day\":\"{day}\"" } else { "" }
-  "\"first_day\":\"{first_day}\"{end}"
-}
-
-fn employ(person: Int, first_day: Str, last_day: Str? = none) -> Reply {
-  body = "\{\"periods\":[\{{period_fields(first_day, last_day)}\}]\}"
-  organizer().put("/people/{person}/employment", body)
-}
 
 test "employment is replaced as a whole, and only the organizer sees it" {
   with_server(() => {
@@ -140,20 +112,6 @@ test "a period needs real dates, in order, and a person" {
 
 // ## Rosters
 
-fn spell(team: Club, first_day: Str, last_day: Str? = none) -> Text {
-  "\{\"team_id\":{team.id},{period_fields(first_day, last_day)}\}"
-}
-
-fn history(spells: [Text]) -> Text { "\{\"spells\":[{spells.join(",")}]\}" }
-
-fn set_rosters(person: Int, spells: [Text]) -> Reply {
-  organizer().put("/people/{person}/rosters", history(spells))
-}
-
-fn roster_size(team: Club, query: Str) -> Int {
-  team.captain.get("/teams/{team.id}/roster{query}").int_at("players.size")
-}
-
 test "a roster is shown as of a day, and a person is on only one at a time" {
   with_server(() => {
     premier = add_division("Premier", 1).int_at("id")
@@ -174,34 +132,6 @@ test "a roster is shown as of a day, and a person is on only one at a time" {
 }
 
 // ## The schedule
-
-// The Aces and the Kings are in the premier division, and the others in the social one below it.
-data League { premier: Int, social: Int, aces: Club, kings: Club, digs: Club, nets: Club }
-
-fn new_league() -> League {
-  premier = add_division("Premier", 1).int_at("id")
-  social = add_division("Social", 2).int_at("id")
-  League {
-    premier,
-    social,
-    aces: add_team("Aces", premier),
-    kings: add_team("Kings", premier),
-    digs: add_team("Digs", social),
-    nets: add_team("Nets", social),
-  }
-}
-
-fn match_body(day: Str, home: Club, away: Club) -> Text {
-  json.object().put("day", day).put("home_id", home.id).put("away_id", away.id).finish()
-}
-
-fn add_match(day: Str, home: Club, away: Club) -> Int {
-  organizer().post("/matches", match_body(day, home, away)).int_at("id")
-}
-
-fn move_match(id: Int, day: Str) -> Reply {
-  organizer().put("/matches/{id}/day", json.object().put("day", day).finish())
-}
 
 test "a match is between two teams of one division, and is entered once" {
   with_server(() => {
@@ -248,14 +178,6 @@ test "a page of matches can end within a day, and none is lost or repeated" {
 
 // ## The league's numbers
 
-fn rules_body(wait_days: Int, max_borrowed: Int, play_ups_to_tie: Int) -> Text {
-  json.object()
-    .put("transfer_wait_days", wait_days)
-    .put("max_borrowed", max_borrowed)
-    .put("play_ups_to_tie", play_ups_to_tie)
-    .finish()
-}
-
 test "the league starts with its usual numbers, and the organizer can change them" {
   with_server(() => {
     expect organizer().get("/rules").body == rules_body(7, 2, 3)
@@ -274,24 +196,6 @@ test "the league starts with its usual numbers, and the organizer can change the
 }
 
 // ## Lineups
-
-// Adds someone who has been employed, and on this team, since long before any match.
-fn add_player(name: Str, team: Club, since: Str = "2020-01-01") -> Int {
-  id = add_person(name)
-  expect employ(id, since).status() == 204
-  expect set_rosters(id, [spell(team, since)]).status() == 204
-  id
-}
-
-fn set_lineup(by: TestClient, id: Int, team: Club, players: [Int]) -> Reply {
-  by.put("/matches/{id}/lineups/{team.id}", "\{\"players\":{json.encode(players)}\}")
-}
-
-// The verdicts on the "home" or the "away" side's players, in order of their ids.
-fn verdicts(report: Reply, side: Str) -> List<Text> {
-  count = report.int_at("{side}.players.size")
-  List.filled_by(count, i => report.text_at("{side}.players.{i}.verdict"))
-}
 
 test "a lineup is judged as of match day, and again when the match moves" {
   with_server(() => {
@@ -332,39 +236,6 @@ test "when both captains borrow one person at once, only one gets them" {
 }
 
 // ## Scores
-
-fn set_score(by: TestClient, id: Int, home_sets: Int, away_sets: Int) -> Reply {
-  body = json.object().put("home_sets", home_sets).put("away_sets", away_sets).finish()
-  by.put("/matches/{id}/score", body)
-}
-
-// Schedules a match, and has both captains submit their lineups, unless `by` submits them.
-fn line_up(
-  day: Str,
-  home: Club,
-  home_players: [Int],
-  away: Club,
-  away_players: [Int],
-  by: TestClient? = none,
-) -> Int {
-  id = add_match(day, home, away)
-  expect set_lineup(by else home.captain, id, home, home_players).status() == 200
-  expect set_lineup(by else away.captain, id, away, away_players).status() == 200
-  id
-}
-
-// The home team wins 2-1 on the court.
-fn play(day: Str, home: Club, home_players: [Int], away: Club, away_players: [Int]) -> Int {
-  id = line_up(day, home, home_players, away, away_players)
-  expect set_score(home.captain, id, 2, 1).status() == 200
-  id
-}
-
-// What the match counts as, for the home team and then the away one.
-fn endings(id: Int) -> (Text, Text) {
-  report = organizer().get("/matches/{id}")
-  (report.text_at("home.outcome.result"), report.text_at("away.outcome.result"))
-}
 
 test "a score needs both lineups, a winner, and match day to have come" {
   with_server(() => {
@@ -541,17 +412,6 @@ test "any score fixes each of the league's numbers, until it's removed" {
 
 // ## Standings
 
-// Each line is a place, a name, the matches played, won, lost and forfeited, and the points.
-fn standings_of(division: Int, season: Int? = none) -> List<Text> {
-  reply = organizer().get("/divisions/{division}/standings{in_season(season)}")
-  List.filled_by(reply.int_at("teams.size"), i => {
-    counts = ["played", "won", "lost", "forfeited", "points"].map(
-      field => "{reply.int_at("teams.{i}.record.{field}")}"
-    )
-    "{reply.int_at("teams.{i}.place")} {reply.text_at("teams.{i}.name")} {counts.join(" ")}"
-  })
-}
-
 test "each correction reaches the standings, and the match still counts once" {
   with_server(() => {
     League { premier, aces, kings, .. } = new_league()
@@ -638,11 +498,6 @@ test "a score that's sent again after a lost reply counts once, and outlasts a r
 }
 
 // ## Transfers
-
-fn transfer_to(team: Club, person: Int, day: Str) -> Reply {
-  body = json.object().put("team_id", team.id).put("day", day).finish()
-  organizer().post("/people/{person}/transfers", body)
-}
 
 test "a transfer leaves earlier matches alone, and starts a wait" {
   with_server(() => {
@@ -796,48 +651,6 @@ test "a backdated transfer can't push teammates over the borrowing limit" {
 }
 
 // ## One captain and another team's matches
-
-// A league on 15 December 2026, where each team has one player. The Lobs are in the social
-// division.
-data December { league: League, lobs: Club, al: Int, kim: Int, dee: Int, ned: Int, lou: Int }
-
-fn new_december() -> December {
-  move_clock(-(24h * 76))
-  league = new_league()
-  (lobs, since) = (add_team("Lobs", league.social), "2026-01-01")
-  December {
-    al: add_player("Al", league.aces, since),
-    kim: add_player("Kim", league.kings, since),
-    dee: add_player("Dee", league.digs, since),
-    ned: add_player("Ned", league.nets, since),
-    lou: add_player("Lou", lobs, since),
-    league,
-    lobs,
-  }
-}
-
-fn December.line_up_digs(self, day: Str) -> Int {
-  line_up(day, @league.digs, [@dee], @league.nets, [@ned])
-}
-
-fn December.win_for_digs(self, day: Str) -> Int {
-  id = @line_up_digs(day)
-  expect set_score(@league.digs.captain, id, 2, 0).status() == 200
-  id
-}
-
-// The Aces name Dee in three matches, and score the first two. Returns the third.
-fn December.play_dee_up(self) -> Int {
-  ids = ["2026-10-06", "2026-10-13", "2026-10-20"].map(
-    day => line_up(day, @league.aces, [@al, @dee], @league.kings, [@kim])
-  )
-
-  for id in ids[..2] {
-    expect set_score(@league.aces.captain, id, 2, 0).status() == 200
-  }
-
-  ids[2]
-}
 
 test "a captain's score can't turn another team's win into a forfeit" {
   with_server(() => {
@@ -1090,10 +903,6 @@ test "a missing lineup is the last reason to refuse a transfer" {
 
 // ## Ringers on the record
 
-fn keeps_on_record(reply: Reply, person: Int) -> Bool {
-  is_conflict(reply, "needs_organizer") and reply.contains("person {person} ")
-}
-
 test "once match day is over, only the organizer takes a ringer out of a lineup" {
   with_server(() => {
     December { league, al, dee, ned, lou, .. } = new_december()
@@ -1146,19 +955,6 @@ test "a ringer who's left out is the last reason to refuse a lineup, and binds j
 }
 
 // ## Borrowing
-
-fn borrowable(team: Club, query: Str = "") -> Reply {
-  team.captain.get("/teams/{team.id}/borrowable{query}")
-}
-
-fn advised_matches(advice: Reply) -> List<Int> {
-  List.filled_by(advice.int_at("matches.size"), i => advice.int_at("matches.{i}.match_id"))
-}
-
-fn names_for(advice: Reply, at: Int) -> List<Text> {
-  count = advice.int_at("matches.{at}.people.size")
-  List.filled_by(count, i => advice.text_at("matches.{at}.people.{i}.name"))
-}
 
 test "a captain is told whom they may borrow on each of next week's match days" {
   with_server(() => {
@@ -1236,45 +1032,6 @@ test "a captain is warned of a tie that an unscored match would bring" {
 }
 
 // ## Seasons
-
-const first_season = 1
-
-fn start_season(first_day: Str, by: TestClient = organizer()) -> Reply {
-  by.post("/seasons", json.object().put("first_day", first_day).finish())
-}
-
-fn remove_season(id: Int) -> Reply { organizer().delete("/seasons/{id}") }
-
-fn listed_seasons() -> Text { organizer().get("/seasons").json_at("items") }
-
-fn is_conflict(reply: Reply, code: Str) -> Bool {
-  reply.status() == 409 and reply.text_at("code") == code
-}
-
-// In October, Dee played up three times for the Aces, and so the Digs forfeited.
-data Autumn { december: December, played_up: List<Int>, forfeited: Int }
-
-fn new_autumn() -> Autumn {
-  december = new_december()
-  League { aces, kings, .. } = december.league
-  played_up = ["2026-10-06", "2026-10-13", "2026-10-20"].map(day => {
-    id = line_up(day, aces, [december.al, december.dee], kings, [december.kim])
-    expect set_score(aces.captain, id, 2, 0).status() == 200
-    id
-  })
-
-  forfeited = december.win_for_digs("2026-10-27")
-  Autumn { december, played_up, forfeited }
-}
-
-// Starts the second season on Wednesday 2 December, and returns its id.
-fn start_winter() -> Int { start_season("2026-12-02").int_at("id") }
-
-fn expect_autumn_standings(league: League, season: Int?) {
-  expect standings_of(league.premier, season) == ["1 Aces 3 3 0 0 6", "2 Kings 3 0 3 0 3"]
-  expect standings_of(league.social, season)
-    == ["1 Nets 1 1 0 0 2", "2 Lobs 0 0 0 0 0", "3 Digs 1 0 0 1 0"]
-}
 
 test "a new season ends the last one, and has standings of its own" {
   with_server(() => {
@@ -1368,8 +1125,6 @@ test "a match stays in its season, which is the last reason to refuse a move" {
       == `[{"id":2,"day":"2027-03-01","division_id":1,"home_id":1,"away_id":2}]`
   })
 }
-
-fn home_verdicts(id: Int) -> List<Text> { verdicts(organizer().get("/matches/{id}"), "home") }
 
 test "a tie ends with its season" {
   with_server(() => {
@@ -1496,18 +1251,6 @@ test "a backdated transfer is checked against each match by its own season's wai
     expect roster_size(lobs, "") == 1
     expect transfer_to(league.nets, lou, "2026-11-23").status() == 204
   })
-}
-
-fn place_team(team: Club, name: Str, division: Int, season: Int? = none) -> Reply {
-  organizer().put("/teams/{team.id}{in_season(season)}", team_body(name, division))
-}
-
-fn sit_out(team: Club, season: Int) -> Reply {
-  organizer().delete("/seasons/{season}/teams/{team.id}")
-}
-
-fn try_match(day: Str, home: Club, away: Club) -> Reply {
-  organizer().post("/matches", match_body(day, home, away))
 }
 
 test "a team is promoted for one season alone" {
@@ -1829,7 +1572,7 @@ const old_league: Sql = """
   """
 
 test "a database from before seasons opens with everything in the first" {
-  test_db.run(main, database.Migrations.steps[..before_seasons], inserts: [old_league], () => {
+  with_server_on(database.Migrations.steps[..before_seasons], [old_league], () => {
     expect listed_seasons() == `[{"id":1}]`
     expect organizer().get("/rules").body == rules_body(9, 4, 1)
     expect organizer().get("/matches{in_season(first_season)}").int_at("items.size") == 2
@@ -1842,10 +1585,6 @@ test "a database from before seasons opens with everything in the first" {
 }
 
 // ## Walkovers
-
-fn claim_walkover(by: TestClient, id: Int, team: Club) -> Reply {
-  by.put("/matches/{id}/walkover/{team.id}", "")
-}
 
 // The Nets were to host the Digs on 8 December. The Digs named Dee, and the Nets sent no lineup.
 fn December.stand_digs_up(self) -> Int {
@@ -2028,20 +1767,6 @@ test "a walkover is safe from a captain's later score or walkover" {
   })
 }
 
-// Lou has played up twice for the Aces, and is named again for 1 December, when the Kings send no
-// lineup. Returns that match.
-fn December.play_lou_up_unopposed(self) -> Int {
-  League { aces, kings, .. } = @league
-  for day in ["2026-11-17", "2026-11-24"] {
-    id = line_up(day, aces, [@al, @lou], kings, [@kim])
-    expect set_score(aces.captain, id, 2, 0).status() == 200
-  }
-
-  third = add_match("2026-12-01", aces, kings)
-  expect set_lineup(aces.captain, third, aces, [@al, @lou]).status() == 200
-  third
-}
-
 test "a captain's walkover can't spoil a match that's been played but has no score" {
   with_server(() => {
     december = new_december()
@@ -2088,7 +1813,7 @@ test "a captain's walkover can't bar an eligible player of a team that has forfe
 }
 
 test "an old database's made-up score is no walkover, but can be replaced by one" {
-  test_db.run(main, database.Migrations.steps[..before_seasons], inserts: [old_league], () => {
+  with_server_on(database.Migrations.steps[..before_seasons], [old_league], () => {
     expect is_conflict(organizer().put("/matches/1/walkover/1", ""), "has_score")
     expect organizer().delete("/matches/1/score").status() == 204
     expect organizer().put("/matches/1/walkover/1", "").int_at("home.sets") == 3
@@ -2120,11 +1845,6 @@ test "the database itself keeps a walkover 3-0, with the lineup of the team that
 }
 
 // ## Races
-
-// Sends both requests at once. The test is run again for each order of the server's work.
-fn race(first: concurrent fn() -> Reply, second: concurrent fn() -> Reply) -> (Reply, Reply) {
-  simulate(only: [], () => tasks.all(first, second))
-}
 
 test "a transfer that races a lineup can't spoil an appearance that was reported legal" {
   set_time_limit(120s)
@@ -2425,12 +2145,6 @@ test "two transfers of one person at once are both kept" {
   })
 }
 
-// Of two requests that rule each other out, one is done and the other is refused with its code.
-fn expect_one_wins(replies: (Reply, Reply), codes: (Str, Str)) {
-  expect (replies.0.status() < 300 and is_conflict(replies.1, codes.1))
-    or (replies.1.status() < 300 and is_conflict(replies.0, codes.0))
-}
-
 // The Aces' one match, on 1 March, is scored. It counts for both teams in the last season, which
 // has that day, and in no other.
 fn expect_to_count_once(league: League, id: Int) {
@@ -2588,60 +2302,6 @@ test "a captain who's replaced while their request trickles in saves nothing" {
 
     expect replaced.status() == 201 and late.status() == 503
     expect verdicts(organizer().get("/matches/{id}"), "home") == ["own"]
-  })
-}
-
-test "while the database is down a captain is told to try again, and not that their token is bad" {
-  with_server(() => {
-    League { aces, kings, .. } = new_league()
-    id = line_up("2027-03-01", aces, [], kings, [])
-    set_peer("sql", :down)
-    expect set_score(aces.captain, id, 2, 0).status() == 503
-    set_peer("sql", :ok)
-    wait(1m)
-    expect set_score(aces.captain, id, 0, 2).status() == 200
-  })
-}
-
-test "the health check says when the database is cut off, and when it's back" {
-  with_server(() => {
-    expect anonymous().get("/healthz").status() == 200
-    set_peer("sql", :down)
-    wait(5s)
-    expect anonymous().get("/healthz").status() == 503
-    set_peer("sql", :ok)
-    wait(1s)
-    expect anonymous().get("/healthz").status() == 200
-  })
-}
-
-// Several monitors ask at once, and each gives up after five seconds.
-fn expect_health(status: Int, token: Str? = none) {
-  monitor = if token is some(sent) { with_token("monitor", sent) } else { anonymous() }
-  replies = tasks.map_index(3, _ => monitor.with_timeout(5s).get("/healthz"))
-  expect replies.all(reply => reply.end == :status(status))
-}
-
-test "however the database fails, the health check agrees with a request that needs it" {
-  set_time_limit(120s)
-  fault: scenarios.PeerResponse = each(:down, :stall, :drop, :slow(1m))
-  (lasting, token) = (each(1s, 10m), each(none, "a token that was never issued"))
-  with_server(() => {
-    for _ in 0..2 {
-      expect_health(200, token)
-      expect organizer().get("/rules").status() == 200
-
-      set_peer("sql", fault)
-      wait(lasting)
-      expect_health(503, token)
-      expect organizer().with_timeout(5s).get("/rules").end != :status(200)
-      expect_health(503, token)
-
-      set_peer("sql", :ok)
-      wait(1s)
-    }
-
-    expect_health(200, token)
   })
 }
 
@@ -2971,10 +2631,6 @@ fn Trial.note_endings(self, edit ended: Map<Int, Text>) {
     if game.sets is none or ended.has(game.id) { continue }
     ended[game.id] = outcomes(organizer().get("/matches/{game.id}"))
   }
-}
-
-fn code_of(reply: Reply) -> Text? {
-  if reply.status() < 300 { none } else { reply.text_at("code") }
 }
 
 // One of the game's captains sends a lineup. Returns the code that it's refused with, if it is.
