@@ -13,9 +13,9 @@ import ./eligibility { PositiveCount }
 import ./model { Entry, Game, Lineup, Model }
 import ./scenes/api {
   Club, add_division, add_match, add_person, add_player, add_team, advised_matches, borrowable,
-  claim_walkover, code_of, employ, endings, expect_one_wins, first_season, history, home_verdicts,
-  in_season, is_conflict, keeps_on_record, listed_seasons, match_body, move_match, names_for,
-  organizer, organizer_token, period_fields, place_team, race, remove_season, roster_size,
+  claim_walkover, code_of, employ, employ_on, endings, expect_one_wins, first_season, history,
+  home_verdicts, in_season, is_conflict, is_conflict_over, keeps_on_record, listed_seasons,
+  move_match, names_for, organizer, organizer_token, place_team, race, remove_season, roster_size,
   rules_body, set_lineup, set_rosters, set_score, sit_out, spell, standings_of, start_season,
   team_body, transfer_to, try_match, verdicts, with_token,
 }
@@ -74,8 +74,7 @@ test "a team needs a division and a name of its own" {
     aces = add_team("Aces", premier)
     expect organizer().post("/teams", team_body("Aces", premier)).status() == 409
     expect organizer().post("/teams", team_body("Digs", 99)).text_at("field") == "division_id"
-    expect organizer().put("/teams/{aces.id}", team_body("Kings", premier)).text_at("name")
-      == "Kings"
+    expect place_team(aces, "Kings", premier).text_at("name") == "Kings"
   })
 }
 
@@ -123,7 +122,7 @@ test "a roster is shown as of a day, and a person is on only one at a time" {
     expect roster_size(aces, "") == 0 and roster_size(kings, "") == 1
 
     overlapping = [spell(aces, "2027-01-01", "2027-02-01"), spell(kings, "2027-02-01")]
-    expect set_rosters(ann, overlapping).text_at("code") == "spells_overlap"
+    expect is_conflict(set_rosters(ann, overlapping), "spells_overlap")
     expect set_rosters(ann, [spell(Club { ..copy aces, id: 99 }, "2027-01-01")]).status() == 400
     expect aces.captain.get("/people/{ann}/rosters").body == history(spells)
 
@@ -137,10 +136,10 @@ test "a match is between two teams of one division, and is entered once" {
   with_server(() => {
     League { aces, kings, digs, social, .. } = new_league()
     _ = add_match("2027-03-02", aces, kings)
-    expect organizer().post("/matches", match_body("2027-03-02", kings, aces)).status() == 409
-    expect organizer().post("/matches", match_body("2027-03-03", aces, digs)).status() == 409
-    expect organizer().post("/matches", match_body("2027-03-03", aces, aces)).status() == 400
-    expect organizer().put("/teams/{aces.id}", team_body("Aces", social)).status() == 409
+    expect try_match("2027-03-02", kings, aces).status() == 409
+    expect try_match("2027-03-03", aces, digs).status() == 409
+    expect try_match("2027-03-03", aces, aces).status() == 400
+    expect place_team(aces, "Aces", social).status() == 409
   })
 }
 
@@ -219,8 +218,8 @@ test "a captain names only their own team's lineup" {
     expect set_lineup(digs.captain, id, digs, [ann]).status() == 404
     expect set_lineup(organizer(), id, aces, [ann]).status() == 200
     expect set_lineup(aces.captain, id, aces, [ann, ann]).status() == 400
-    expect set_lineup(aces.captain, id, aces, [99]).text_at("code") == "unknown_person"
-    expect verdicts(aces.captain.get("/matches/{id}"), "home") == ["own"]
+    expect code_of(set_lineup(aces.captain, id, aces, [99])) == "unknown_person"
+    expect home_verdicts(id, by: aces.captain) == ["own"]
     expect verdicts(set_lineup(aces.captain, id, aces, []), "home") == []
   })
 }
@@ -242,9 +241,9 @@ test "a score needs both lineups, a winner, and match day to have come" {
     League { aces, kings, digs, .. } = new_league()
     id = add_match("2027-03-02", aces, kings)
     _ = set_lineup(aces.captain, id, aces, [add_player("Ann", aces)])
-    expect set_score(aces.captain, id, 2, 0).text_at("code") == "too_early"
+    expect is_conflict(set_score(aces.captain, id, 2, 0), "too_early")
     _ = move_match(id, "2027-03-01")
-    expect set_score(aces.captain, id, 2, 0).text_at("code") == "lineup_missing"
+    expect is_conflict(set_score(aces.captain, id, 2, 0), "lineup_missing")
 
     _ = set_lineup(organizer(), id, kings, [])
     expect set_score(aces.captain, id, 1, 1).status() == 400
@@ -252,8 +251,8 @@ test "a score needs both lineups, a winner, and match day to have come" {
     expect set_score(digs.captain, id, 2, 0).status() == 403
     expect set_score(aces.captain, id, 2, 0).status() == 200
     expect endings(id) == ("won", "forfeited")
-    expect move_match(id, "2027-03-02").text_at("code") == "too_early"
-    expect organizer().put("/rules", rules_body(7, 0, 3)).text_at("code") == "league_started"
+    expect is_conflict(move_match(id, "2027-03-02"), "too_early")
+    expect is_conflict(organizer().put("/rules", rules_body(7, 0, 3)), "league_started")
   })
 }
 
@@ -262,7 +261,7 @@ test "a score needs the home team's lineup too" {
     League { aces, kings, .. } = new_league()
     id = add_match("2027-03-01", aces, kings)
     _ = set_lineup(kings.captain, id, kings, [])
-    expect set_score(kings.captain, id, 0, 2).text_at("code") == "lineup_missing"
+    expect is_conflict(set_score(kings.captain, id, 0, 2), "lineup_missing")
   })
 }
 
@@ -282,7 +281,7 @@ test "a match day begins at midnight in UTC" {
     League { aces, kings, .. } = new_league()
     id = line_up("2027-03-02", aces, [], kings, [])
     move_clock(14h + 58m)
-    expect set_score(aces.captain, id, 2, 0).text_at("code") == "too_early"
+    expect is_conflict(set_score(aces.captain, id, 2, 0), "too_early")
     move_clock(2m)
     expect set_score(aces.captain, id, 2, 0).status() == 200
   })
@@ -309,10 +308,10 @@ test "only the organizer corrects a completed match" {
     (ann, cy, ringer) = (add_player("Ann", aces), add_player("Cy", kings), add_person("Ringer"))
     id = play("2027-02-01", aces, [ann, ringer], kings, [cy])
     expect endings(id) == ("forfeited", "won")
-    expect set_lineup(aces.captain, id, aces, [ann]).text_at("code") == "completed"
-    expect set_score(kings.captain, id, 1, 2).text_at("code") == "completed"
-    expect set_score(kings.captain, id, 2, 0).text_at("code") == "completed"
-    expect set_score(kings.captain, id, 3, 1).text_at("code") == "completed"
+    expect code_of(set_lineup(aces.captain, id, aces, [ann])) == "completed"
+    expect code_of(set_score(kings.captain, id, 1, 2)) == "completed"
+    expect code_of(set_score(kings.captain, id, 2, 0)) == "completed"
+    expect code_of(set_score(kings.captain, id, 3, 1)) == "completed"
     expect set_score(kings.captain, id, 2, 1).status() == 200
     expect kings.captain.delete("/matches/{id}/score").status() == 403
 
@@ -334,7 +333,7 @@ test "the organizer's late score for an earlier match can tie a player, and forf
     expect endings(own) == ("won", "lost")
 
     expect verdicts(set_score(organizer(), late, 2, 0), "home") == ["borrowed"]
-    expect verdicts(digs.captain.get("/matches/{own}"), "home") == ["tied_to_stronger_division"]
+    expect home_verdicts(own, by: digs.captain) == ["tied_to_stronger_division"]
     expect endings(own) == ("forfeited", "won")
   })
 }
@@ -356,12 +355,11 @@ test "a division's strength is its tier, and correcting that reaches past matche
     (ann, bo) = (add_player("Ann", aces), add_player("Bo", digs))
     for day in ["2027-02-01", "2027-02-02", "2027-02-03"] { _ = play(day, digs, [ann], nets, []) }
     own = play("2027-02-04", aces, [ann, bo], kings, [])
-    expect verdicts(organizer().get("/matches/{own}"), "home") == ["own", "borrowed"]
+    expect home_verdicts(own) == ["own", "borrowed"]
 
     expect organizer().put("/divisions/{premier}", `{"name":"Premier","tier":9}`).status() == 200
     expect organizer().put("/divisions/{social}", `{"name":"Social","tier":5}`).status() == 200
-    expect verdicts(organizer().get("/matches/{own}"), "home")
-      == ["tied_to_stronger_division", "from_stronger_division"]
+    expect home_verdicts(own) == ["tied_to_stronger_division", "from_stronger_division"]
     expect endings(play("2027-02-05", digs, [ann, bo], nets, [])) == ("won", "forfeited")
   })
 }
@@ -370,8 +368,7 @@ test "each of a person's employment periods counts" {
   with_server(() => {
     League { aces, kings, .. } = new_league()
     (ann, days) = (add_player("Ann", aces), ["2027-02-05", "2027-02-01", "2027-02-03"])
-    periods = days.map(day => "\{{period_fields(day, day)}\}").join(",")
-    _ = organizer().put("/people/{ann}/employment", "\{\"periods\":[{periods}]\}")
+    _ = employ_on(ann, days)
     for day in days { expect endings(play(day, aces, [ann], kings, [])).0 == "won" }
     expect endings(play("2027-02-02", aces, [ann], kings, [])).0 == "forfeited"
   })
@@ -401,7 +398,7 @@ test "any score fixes each of the league's numbers, until it's removed" {
     id = line_up("2027-02-01", aces, [], kings, [])
     expect set_score(aces.captain, id, home_sets, away_sets).status() == 200
     for changed in [rules_body(8, 2, 3), rules_body(7, 3, 3), rules_body(7, 2, 4)] {
-      expect organizer().put("/rules", changed).text_at("code") == "league_started"
+      expect is_conflict(organizer().put("/rules", changed), "league_started")
     }
 
     expect organizer().put("/rules", rules_body(7, 2, 3)).status() == 200
@@ -511,8 +508,8 @@ test "a transfer leaves earlier matches alone, and starts a wait" {
     expect endings(earlier) == ("won", "lost")
     expect endings(play("2027-02-08", aces, [bo], kings, [cy])) == ("forfeited", "won")
     expect endings(play("2027-02-09", aces, [bo], kings, [cy])) == ("won", "lost")
-    expect transfer_to(aces, bo, "2027-03-01").text_at("code") == "already_on_team"
-    expect transfer_to(aces, bo, "2019-03-01").text_at("code") == "not_rostered"
+    expect is_conflict(transfer_to(aces, bo, "2027-03-01"), "already_on_team")
+    expect is_conflict(transfer_to(aces, bo, "2019-03-01"), "not_rostered")
   })
 }
 
@@ -524,12 +521,12 @@ test "a backdated transfer can't make a past appearance illegal, scored or not" 
     _ = line_up("2027-02-15", digs, [bo], nets, [di])
     upcoming = line_up("2027-03-08", digs, [bo], nets, [di])
     for day in ["2027-01-01", "2027-02-01", "2027-02-15"] {
-      expect transfer_to(aces, bo, day).text_at("code") == "earlier_appearance"
+      expect is_conflict(transfer_to(aces, bo, day), "earlier_appearance")
     }
 
     expect endings(scored) == ("won", "lost") and roster_size(digs, "") == 1
     expect transfer_to(aces, bo, "2027-02-16").status() == 204
-    expect verdicts(digs.captain.get("/matches/{upcoming}"), "home") == ["from_stronger_division"]
+    expect home_verdicts(upcoming, by: digs.captain) == ["from_stronger_division"]
   })
 }
 
@@ -543,7 +540,7 @@ test "a transfer can't spoil today's match, scored or not, at home or away" {
 
     judged = organizer().get("/matches/{id}")
     for day in ["2027-02-28", "2027-03-01"] {
-      expect transfer_to(aces, players[at], day).text_at("code") == "earlier_appearance"
+      expect is_conflict(transfer_to(aces, players[at], day), "earlier_appearance")
     }
 
     expect transfer_to(aces, players[at], "2027-03-02").status() == 204
@@ -562,7 +559,7 @@ test "a transfer can't spoil a completed match once the clock has been set back 
 
     moved = transfer_to(aces, bo, "2027-03-01")
     expect endings(id) == ("won", "lost")
-    expect moved.text_at("code") == "earlier_appearance"
+    expect is_conflict(moved, "earlier_appearance")
   })
 }
 
@@ -572,7 +569,7 @@ test "a lineup for tomorrow doesn't hold up a transfer" {
     bo = add_player("Bo", digs)
     id = line_up("2027-03-02", digs, [bo], nets, [])
     expect transfer_to(aces, bo, "2027-03-01").status() == 204
-    expect verdicts(digs.captain.get("/matches/{id}"), "home") == ["transfer_wait"]
+    expect home_verdicts(id, by: digs.captain) == ["transfer_wait"]
   })
 }
 
@@ -600,7 +597,7 @@ test "a backdated transfer can't lay a tie that a late score would bring about" 
     moved = transfer_to(digs, ann, "2027-01-01")
     expect set_score(aces.captain, late, 2, 0).status() == 200
     expect endings(later) == ("won", "lost")
-    expect moved.text_at("code") == "earlier_appearance" and moved.contains("match {later} illegal")
+    expect is_conflict(moved, "earlier_appearance") and moved.contains("match {later} illegal")
   })
 }
 
@@ -623,7 +620,7 @@ test "a backdated transfer can't lay a tie that only some of the late scores wou
     moved = transfer_to(digs, ann, "2027-01-01")
     for id in late[..2] { expect set_score(aces.captain, id, 2, 0).status() == 200 }
     expect endings(later) == ("won", "lost")
-    expect moved.text_at("code") == "earlier_appearance"
+    expect is_conflict(moved, "earlier_appearance")
   })
 }
 
@@ -644,9 +641,8 @@ test "a backdated transfer can't push teammates over the borrowing limit" {
     players = [cy, add_player("Bo", digs), add_player("Di", digs)]
     id = line_up("2027-02-01", aces, players, kings, [], by: organizer())
     expect set_score(aces.captain, id, 2, 1).status() == 200
-    expect verdicts(aces.captain.get("/matches/{id}"), "home")
-      == ["from_opponent", "borrowed", "borrowed"]
-    expect transfer_to(digs, cy, "2027-01-01").text_at("code") == "earlier_appearance"
+    expect home_verdicts(id, by: aces.captain) == ["from_opponent", "borrowed", "borrowed"]
+    expect is_conflict(transfer_to(digs, cy, "2027-01-01"), "earlier_appearance")
   })
 }
 
@@ -660,8 +656,7 @@ test "a captain's score can't turn another team's win into a forfeit" {
     third = december.play_dee_up()
     for captain in [aces.captain, kings.captain] {
       refused = set_score(captain, third, 2, 0)
-      expect refused.status() == 409 and refused.text_at("code") == "needs_organizer"
-      expect refused.contains("match {won} ")
+      expect is_conflict_over(refused, "needs_organizer", won)
     }
 
     expect not organizer().get("/matches/{third}").contains("sets")
@@ -676,7 +671,7 @@ test "the organizer may give a score that brings a forfeit, and a captain may th
     won = december.win_for_digs("2026-10-27")
     third = december.play_dee_up()
     expect set_score(organizer(), third, 2, 0).status() == 200
-    expect verdicts(organizer().get("/matches/{won}"), "home") == ["tied_to_stronger_division"]
+    expect home_verdicts(won) == ["tied_to_stronger_division"]
     expect standings_of(social) == ["1 Nets 1 1 0 0 2", "2 Lobs 0 0 0 0 0", "3 Digs 1 0 0 1 0"]
     expect set_score(aces.captain, third, 2, 0).status() == 200
   })
@@ -688,11 +683,11 @@ test "a lineup for today holds up a captain's score, and one for tomorrow doesn'
     (own, captain) = (december.line_up_digs("2026-12-15"), december.league.aces.captain)
     third = december.play_dee_up()
     refused = set_score(captain, third, 2, 0)
-    expect refused.status() == 409 and refused.text_at("code") == "needs_organizer"
+    expect is_conflict(refused, "needs_organizer")
 
     expect move_match(own, "2026-12-16").status() == 200
     expect set_score(captain, third, 2, 0).status() == 200
-    expect verdicts(captain.get("/matches/{own}"), "home") == ["tied_to_stronger_division"]
+    expect home_verdicts(own, by: captain) == ["tied_to_stronger_division"]
   })
 }
 
@@ -722,7 +717,7 @@ test "a captain's score spares a team that borrowed the player, even with the cl
     third = december.play_dee_up()
     move_clock(-24h)
     refused = set_score(league.aces.captain, third, 2, 0)
-    expect refused.text_at("code") == "needs_organizer" and refused.contains("match {won} ")
+    expect is_conflict_over(refused, "needs_organizer", won)
   })
 }
 
@@ -736,10 +731,10 @@ test "a score's other refusals come before the one that asks for the organizer" 
 
     half_named = add_match("2026-10-21", aces, kings)
     expect set_lineup(aces.captain, half_named, aces, [december.dee]).status() == 200
-    expect set_score(aces.captain, half_named, 2, 0).text_at("code") == "lineup_missing"
+    expect is_conflict(set_score(aces.captain, half_named, 2, 0), "lineup_missing")
 
     move_clock(-(24h * 60))
-    expect set_score(aces.captain, third, 2, 0).text_at("code") == "too_early"
+    expect is_conflict(set_score(aces.captain, third, 2, 0), "too_early")
   })
 }
 
@@ -751,12 +746,12 @@ test "a captain can't keep the opponent from naming its own player" {
     saved = lobs.captain.get("/matches/{id}").body
 
     refused = set_lineup(lobs.captain, id, lobs, [lou, ned])
-    expect refused.status() == 409 and refused.text_at("code") == "opponents_player"
+    expect is_conflict(refused, "opponents_player")
     expect refused.contains("person {ned} ")
     expect lobs.captain.get("/matches/{id}").body == saved
 
     expect set_lineup(league.nets.captain, id, league.nets, [ned]).status() == 200
-    expect set_lineup(lobs.captain, id, lobs, [lou, ned]).text_at("code") == "opponents_player"
+    expect is_conflict(set_lineup(lobs.captain, id, lobs, [lou, ned]), "opponents_player")
   })
 }
 
@@ -767,7 +762,7 @@ test "the opponent's player is refused even when they'd be shown another fault" 
     expect transfer_to(league.nets, dee, "2026-11-03").status() == 204
     id = add_match("2026-11-03", league.nets, lobs)
     for person in [ned, dee] {
-      expect set_lineup(lobs.captain, id, lobs, [person]).text_at("code") == "opponents_player"
+      expect is_conflict(set_lineup(lobs.captain, id, lobs, [person]), "opponents_player")
     }
 
     expect verdicts(set_lineup(organizer(), id, lobs, [dee, ned]), "away")
@@ -797,10 +792,9 @@ test "a saved lineup stays when one of its players joins the opponent" {
     December { league, lobs, dee, .. } = new_december()
     id = line_up("2026-12-29", lobs, [dee], league.nets, [])
     expect transfer_to(league.nets, dee, "2026-12-15").status() == 204
-    expect verdicts(lobs.captain.get("/matches/{id}"), "home") == ["from_opponent"]
-    expect set_lineup(league.nets.captain, id, league.nets, [dee]).text_at("code")
-      == "in_both_lineups"
-    expect set_lineup(lobs.captain, id, lobs, [dee]).text_at("code") == "opponents_player"
+    expect home_verdicts(id, by: lobs.captain) == ["from_opponent"]
+    expect is_conflict(set_lineup(league.nets.captain, id, league.nets, [dee]), "in_both_lineups")
+    expect is_conflict(set_lineup(lobs.captain, id, lobs, [dee]), "opponents_player")
   })
 }
 
@@ -809,10 +803,10 @@ test "a transfer that's sent twice says that the person is on that team already"
     December { league, lobs, lou, .. } = new_december()
     expect transfer_to(league.nets, lou, "2026-12-01").status() == 204
     again = transfer_to(league.nets, lou, "2026-12-01")
-    expect again.status() == 409 and again.text_at("code") == "already_on_team"
+    expect is_conflict(again, "already_on_team")
 
     elsewhere = transfer_to(league.digs, lou, "2026-12-01")
-    expect elsewhere.status() == 409 and elsewhere.text_at("code") == "not_rostered"
+    expect is_conflict(elsewhere, "not_rostered")
     expect elsewhere.contains("spell begins that day") and elsewhere.contains("correct")
     expect organizer().get("/people/{lou}/rosters").body
       == history([spell(lobs, "2026-01-01", "2026-11-30"), spell(league.nets, "2026-12-01")])
@@ -835,7 +829,7 @@ test "a transfer waits for the lineup of the team that the person leaves" {
     (digs, id) = (league.digs, december.await_digs("2026-12-08"))
     for day in ["2026-12-06", "2026-12-08"] {
       refused = transfer_to(lobs, dee, day)
-      expect is_conflict(refused, "lineup_missing") and refused.contains("match {id} ")
+      expect is_conflict_over(refused, "lineup_missing", id)
     }
 
     expect organizer().get("/people/{dee}/rosters").body == history([spell(digs, "2026-01-01")])
@@ -946,7 +940,7 @@ test "a ringer who's left out is the last reason to refuse a lineup, and binds j
     December { league, al, ned, lou, .. } = new_december()
     League { digs, nets, .. } = league
     id = line_up("2026-12-08", nets, [lou], digs, [al])
-    expect set_lineup(digs.captain, id, digs, [99]).text_at("code") == "unknown_person"
+    expect code_of(set_lineup(digs.captain, id, digs, [99])) == "unknown_person"
     expect is_conflict(set_lineup(digs.captain, id, digs, [lou]), "in_both_lineups")
     expect set_lineup(nets.captain, id, nets, [ned]).status() == 200
     expect keeps_on_record(set_lineup(digs.captain, id, digs, [lou]), al)
@@ -1115,7 +1109,7 @@ test "a match stays in its season, which is the last reason to refuse a move" {
     expect move_match(earlier, "2027-02-28").status() == 200
     expect is_conflict(move_match(earlier, "2027-03-02"), "too_early")
 
-    met = organizer().post("/matches", match_body("2027-03-01", aces, kings))
+    met = try_match("2027-03-01", aces, kings)
     expect met.status() == 409 and move_match(earlier, "2027-03-01").body == met.body
     for day in ["2027-02-27", "2027-04-01"] {
       expect is_conflict(move_match(later, day), "other_season")
@@ -1684,7 +1678,7 @@ test "the organizer undoes a walkover, or has it count as played" {
     expect claim_walkover(digs.captain, id, digs).status() == 200
     expect is_conflict(claim_walkover(nets.captain, id, nets), "has_score")
     named = set_lineup(nets.captain, id, nets, [december.ned])
-    expect named.status() == 403 and named.text_at("code") == "completed"
+    expect named.status() == 403 and code_of(named) == "completed"
     expect is_conflict(set_score(organizer(), id, 2, 1), "lineup_missing")
 
     expect organizer().delete("/matches/{id}/score").status() == 204
@@ -1707,7 +1701,7 @@ test "a walkover stays one until it's given a different score" {
     id = december.stand_digs_up()
     expect claim_walkover(digs.captain, id, digs).status() == 200
     expect set_score(nets.captain, id, 0, 3).status() == 200
-    expect set_score(nets.captain, id, 3, 0).text_at("code") == "completed"
+    expect code_of(set_score(nets.captain, id, 3, 0)) == "completed"
     expect set_lineup(organizer(), id, digs, [december.lou]).status() == 200
     expect set_lineup(organizer(), id, nets, []).status() == 200
     expect move_match(id, "2026-12-15").status() == 200
@@ -1743,7 +1737,7 @@ test "a captain's walkover can't turn another team's win into a forfeit, but the
     League { aces, .. } = december.league
     (won, third) = (december.win_for_digs("2026-10-27"), december.play_dee_up_unopposed())
     refused = claim_walkover(aces.captain, third, aces)
-    expect is_conflict(refused, "needs_organizer") and refused.contains("match {won} ")
+    expect is_conflict_over(refused, "needs_organizer", won)
     expect endings(won) == ("won", "lost")
     expect not organizer().get("/matches/{third}").contains("sets")
 
@@ -1775,7 +1769,7 @@ test "a captain's walkover can't spoil a match that's been played but has no sco
     third = december.play_lou_up_unopposed()
     own = line_up("2026-12-08", lobs, [lou], nets, [ned])
     refused = claim_walkover(aces.captain, third, aces)
-    expect is_conflict(refused, "needs_organizer") and refused.contains("match {own} ")
+    expect is_conflict_over(refused, "needs_organizer", own)
     expect not organizer().get("/matches/{third}").contains("sets")
 
     expect set_score(lobs.captain, own, 2, 0).status() == 200
@@ -1859,7 +1853,7 @@ test "a transfer that races a lineup can't spoil an appearance that was reported
     if moved.status() == 204 {
       expect verdicts(named, "home") == ["transfer_wait"]
     } else {
-      expect moved.text_at("code") == "earlier_appearance" and verdicts(named, "home") == ["own"]
+      expect is_conflict(moved, "earlier_appearance") and verdicts(named, "home") == ["own"]
     }
 
     expect organizer().get("/matches/{id}").body == named.body
@@ -1892,9 +1886,9 @@ test "a captain who races a transfer to the opponent can't name that player" {
     )
 
     if moved.status() == 204 {
-      expect named.status() == 409 and named.text_at("code") == "opponents_player"
+      expect is_conflict(named, "opponents_player")
     } else {
-      expect moved.text_at("code") == "earlier_appearance"
+      expect is_conflict(moved, "earlier_appearance")
       expect verdicts(named, "home") == ["borrowed"]
     }
   })
@@ -1914,7 +1908,7 @@ test "a captain who races the score can't drop a ringer from a completed match" 
     if named.status() == 200 {
       expect not named.contains("outcome") and endings(id) == ("won", "lost")
     } else {
-      expect named.text_at("code") == "completed" and endings(id) == ("forfeited", "won")
+      expect code_of(named) == "completed" and endings(id) == ("forfeited", "won")
     }
 
     expect organizer().get("/matches/{id}").body == scored.body
@@ -1950,7 +1944,7 @@ test "a change of the numbers that races the first score can't rejudge that matc
     if changed.status() == 200 {
       expect endings(id) == ("forfeited", "won")
     } else {
-      expect changed.text_at("code") == "league_started" and endings(id) == ("won", "lost")
+      expect is_conflict(changed, "league_started") and endings(id) == ("won", "lost")
     }
 
     expect organizer().get("/matches/{id}").body == scored.body
@@ -1962,35 +1956,43 @@ test "a match that's put off as it's scored is never completed in the future" {
   with_server(() => {
     League { aces, kings, .. } = new_league()
     id = line_up("2027-03-01", aces, [], kings, [])
-    (moved, scored) =
-      race(() => move_match(id, "2027-03-02"), () => set_score(aces.captain, id, 2, 1))
-
-    (accepted, refused) = if moved.status() == 200 { (moved, scored) } else { (scored, moved) }
-    expect accepted.status() == 200 and refused.text_at("code") == "too_early"
+    replies = race(() => move_match(id, "2027-03-02"), () => set_score(aces.captain, id, 2, 1))
+    expect_one_wins(replies, (200, 200), ("too_early", "too_early"))
   })
+}
+
+type Completion = score | walkover
+
+// Bo has played up once, and later won for the Digs. The Aces and the Kings have each named him for
+// another match in between, which their captains complete at once.
+fn race_to_spoil_a_win(how: Completion) {
+  League { aces, kings, digs, nets, .. } = new_league()
+  bo = add_player("Bo", digs)
+  won = play("2027-02-04", digs, [bo], nets, [])
+  _ = play("2027-02-01", aces, [bo], kings, [])
+  second = line_up("2027-02-02", aces, [bo], kings, [])
+  third = line_up("2027-02-03", aces, [], kings, [bo])
+  replies = match how {
+    :score =>
+      race(() => set_score(aces.captain, second, 2, 0), () => set_score(kings.captain, third, 0, 2))
+    :walkover => race(
+      () => claim_walkover(aces.captain, second, aces),
+      () => claim_walkover(kings.captain, third, kings),
+    )
+  }
+
+  expect_one_wins(replies, (200, 200), ("needs_organizer", "needs_organizer"))
+  expect endings(won) == ("won", "forfeited")
 }
 
 test "of two captains' scores that would together spoil a win, only one is saved" {
   set_time_limit(120s)
-  with_server(() => {
-    League { aces, kings, digs, nets, .. } = new_league()
-    bo = add_player("Bo", digs)
-    won = play("2027-02-04", digs, [bo], nets, [])
-    _ = play("2027-02-01", aces, [bo], kings, [])
-    second = line_up("2027-02-02", aces, [bo], kings, [])
-    third = line_up("2027-02-03", aces, [], kings, [bo])
-    (by_aces, by_kings) =
-      race(() => set_score(aces.captain, second, 2, 0), () => set_score(kings.captain, third, 0, 2))
+  with_server(() => race_to_spoil_a_win(:score))
+}
 
-    expect endings(won) == ("won", "forfeited")
-    (saved, refused) = if by_aces.status() == 200 {
-      (by_aces, by_kings)
-    } else {
-      (by_kings, by_aces)
-    }
-
-    expect saved.status() == 200 and refused.text_at("code") == "needs_organizer"
-  })
+test "of two captains' walkovers that would together spoil a win, only one is saved" {
+  set_time_limit(120s)
+  with_server(() => race_to_spoil_a_win(:walkover))
 }
 
 test "a match that's played as a tying score comes in still ends as its captain was told" {
@@ -2013,7 +2015,7 @@ test "a match that's played as a tying score comes in still ends as its captain 
     if tying.status() == 200 {
       expect endings(own) == ("forfeited", "forfeited")
     } else {
-      expect tying.text_at("code") == "needs_organizer" and endings(own) == ("won", "forfeited")
+      expect is_conflict(tying, "needs_organizer") and endings(own) == ("won", "forfeited")
     }
   })
 }
@@ -2059,7 +2061,7 @@ test "a walkover that races the opponent's lineup is never saved against a playe
       // The lineup came second, and so corrected the walkover.
       expect now.body == named.body and endings(id) == ("won", "lost")
     } else {
-      expect named.text_at("code") == "completed" and now.body == claimed.body
+      expect code_of(named) == "completed" and now.body == claimed.body
     }
   })
 }
@@ -2074,29 +2076,10 @@ test "of a walkover and a score at once, only one is saved" {
 
     now = organizer().get("/matches/{id}")
     if claimed.status() == 200 {
-      expect scored.text_at("code") == "completed" and now.body == claimed.body
+      expect code_of(scored) == "completed" and now.body == claimed.body
     } else {
       expect is_conflict(claimed, "has_score") and now.body == scored.body
     }
-  })
-}
-
-test "of two captains' walkovers that would together spoil a win, only one is saved" {
-  set_time_limit(120s)
-  with_server(() => {
-    League { aces, kings, digs, nets, .. } = new_league()
-    bo = add_player("Bo", digs)
-    won = play("2027-02-04", digs, [bo], nets, [])
-    _ = play("2027-02-01", aces, [bo], kings, [])
-    second = line_up("2027-02-02", aces, [bo], kings, [])
-    third = line_up("2027-02-03", aces, [], kings, [bo])
-    replies = race(
-      () => claim_walkover(aces.captain, second, aces),
-      () => claim_walkover(kings.captain, third, kings),
-    )
-
-    expect_one_wins(replies, ("needs_organizer", "needs_organizer"))
-    expect endings(won) == ("won", "forfeited")
   })
 }
 
@@ -2191,7 +2174,7 @@ test "a match can't be moved into a season as it starts" {
     League { aces, kings, .. } = new_league()
     id = add_match("2027-02-01", aces, kings)
     replies = race(() => move_match(id, "2027-03-01"), () => start_season("2027-03-01"))
-    expect_one_wins(replies, ("other_season", "has_matches"))
+    expect_one_wins(replies, (200, 201), ("other_season", "has_matches"))
   })
 }
 
@@ -2209,7 +2192,8 @@ test "a team can't leave its division as it's given a match there" {
       },
     )
 
-    expect_one_wins(replies, ("different_divisions", "has_matches"))
+    done = (201, if sits_out { 204 } else { 200 })
+    expect_one_wins(replies, done, ("different_divisions", "has_matches"))
   })
 }
 
@@ -2233,7 +2217,7 @@ test "seasons that are started or removed at once stay in order" {
   set_time_limit(120s)
   with_server(() => {
     starts = race(() => start_season("2027-04-01"), () => start_season("2027-04-01"))
-    expect_one_wins(starts, ("out_of_order", "out_of_order"))
+    expect_one_wins(starts, (201, 201), ("out_of_order", "out_of_order"))
 
     spring = organizer().get("/seasons").int_at("items.1.id")
     (removed, started) = race(() => remove_season(spring), () => start_season("2027-03-15"))
@@ -2301,7 +2285,7 @@ test "a captain who's replaced while their request trickles in saves nothing" {
     )
 
     expect replaced.status() == 201 and late.status() == 503
-    expect verdicts(organizer().get("/matches/{id}"), "home") == ["own"]
+    expect home_verdicts(id) == ["own"]
   })
 }
 
@@ -2388,12 +2372,11 @@ test "a captain learns nothing of employment dates beyond the verdicts" {
     _ = line_up("2027-03-09", aces, [bo], kings, [cy])
     later = add_match("2027-03-12", aces, kings)
 
-    rehired = "\{\"periods\":[\{{period_fields("2027-02-01", "2027-02-01")}\},\{{period_fields("2027-03-09", "2027-03-09")}\}]\}"
     _ = worlds.secretly_either(
       owner: organizer(),
       outsiders: [aces.captain, digs.captain, anonymous()],
       () => employ(bo, "2019-05-17", "2027-03-11"),
-      () => organizer().put("/people/{bo}/employment", rehired),
+      () => employ_on(bo, ["2027-02-01", "2027-03-09"]),
     )
 
     expect verdicts(set_lineup(aces.captain, later, aces, [bo]), "home") == ["not_employed"]
@@ -2526,7 +2509,7 @@ fn Trial.step(edit self) {
 
       // Whatever became of it, sending it again changes nothing.
       again = transfer_to(@clubs[team], @people[person], date_of(day))
-      expect again.text_at("code") == @model.transfer_refusal(person, team, day)
+      expect code_of(again) == @model.transfer_refusal(person, team, day)
     }
     else => @add_game()
   }

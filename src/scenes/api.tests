@@ -1,4 +1,4 @@
-// A helper for each request that the tests send, and for reading its reply.
+// The requests that several tests send, and ways to read their replies.
 import json
 import tasks
 import server/scenarios { Reply, TestClient, as_user }
@@ -23,6 +23,10 @@ pub fn code_of(reply: Reply) -> Text? {
 
 pub fn is_conflict(reply: Reply, code: Str) -> Bool {
   reply.status() == 409 and reply.text_at("code") == code
+}
+
+pub fn is_conflict_over(reply: Reply, code: Str, match_id: Int) -> Bool {
+  is_conflict(reply, code) and reply.contains("match {match_id} ")
 }
 
 pub fn keeps_on_record(reply: Reply, person: Int) -> Bool {
@@ -57,7 +61,7 @@ pub fn add_person(name: Str) -> Int {
 }
 
 // The fields of a period, without the braces around them.
-pub fn period_fields(first_day: Str, last_day: Str?) -> Text {
+fn period_fields(first_day: Str, last_day: Str?) -> Text {
   end = if last_day is some(day) { ",\"last_day\":\"{day}\"" } else { "" }
   "\"first_day\":\"{first_day}\"{end}"
 }
@@ -65,6 +69,12 @@ pub fn period_fields(first_day: Str, last_day: Str?) -> Text {
 pub fn employ(person: Int, first_day: Str, last_day: Str? = none) -> Reply {
   body = "\{\"periods\":[\{{period_fields(first_day, last_day)}\}]\}"
   organizer().put("/people/{person}/employment", body)
+}
+
+// Employs the person on just these days, each as a period of its own.
+pub fn employ_on(person: Int, days: [Str]) -> Reply {
+  periods = days.map(day => "\{{period_fields(day, day)}\}").join(",")
+  organizer().put("/people/{person}/employment", "\{\"periods\":[{periods}]\}")
 }
 
 // ## Rosters
@@ -123,16 +133,13 @@ pub fn rules_body(wait_days: Int, max_borrowed: Int, play_ups_to_tie: Int) -> Te
 
 // ## Matches
 
-pub fn match_body(day: Str, home: Club, away: Club) -> Text {
-  json.object().put("day", day).put("home_id", home.id).put("away_id", away.id).finish()
-}
-
 pub fn try_match(day: Str, home: Club, away: Club) -> Reply {
-  organizer().post("/matches", match_body(day, home, away))
+  body = json.object().put("day", day).put("home_id", home.id).put("away_id", away.id).finish()
+  organizer().post("/matches", body)
 }
 
 pub fn add_match(day: Str, home: Club, away: Club) -> Int {
-  organizer().post("/matches", match_body(day, home, away)).int_at("id")
+  try_match(day, home, away).int_at("id")
 }
 
 pub fn move_match(id: Int, day: Str) -> Reply {
@@ -158,7 +165,9 @@ pub fn verdicts(report: Reply, side: Str) -> List<Text> {
   List.filled_by(count, i => report.text_at("{side}.players.{i}.verdict"))
 }
 
-pub fn home_verdicts(id: Int) -> List<Text> { verdicts(organizer().get("/matches/{id}"), "home") }
+pub fn home_verdicts(id: Int, by: TestClient = organizer()) -> List<Text> {
+  verdicts(by.get("/matches/{id}"), "home")
+}
 
 // What the match counts as, for the home team and then the away one.
 pub fn endings(id: Int) -> (Text, Text) {
@@ -199,8 +208,9 @@ pub fn race(first: concurrent fn() -> Reply, second: concurrent fn() -> Reply) -
   simulate(only: [], () => tasks.all(first, second))
 }
 
-// Of two requests that rule each other out, one is done and the other is refused with its code.
-pub fn expect_one_wins(replies: (Reply, Reply), codes: (Str, Str)) {
-  expect (replies.0.status() < 300 and is_conflict(replies.1, codes.1))
-    or (replies.1.status() < 300 and is_conflict(replies.0, codes.0))
+// Of two requests that rule each other out, one is done, with its status, and the other is refused
+// with its code.
+pub fn expect_one_wins(replies: (Reply, Reply), statuses: (Int, Int), codes: (Str, Str)) {
+  expect (replies.0.status() == statuses.0 and is_conflict(replies.1, codes.1))
+    or (replies.1.status() == statuses.1 and is_conflict(replies.0, codes.0))
 }
