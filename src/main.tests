@@ -20,8 +20,8 @@ import ./scenes/api {
   team_body, transfer_to, try_match, verdicts, with_token,
 }
 import ./scenes/leagues {
-  Autumn, December, League, expect_autumn_standings, line_up, new_autumn, new_december, new_league,
-  play, start_winter,
+  Autumn, December, League, expect_autumn_standings, last_minutes, line_up, line_up_alone,
+  new_autumn, new_december, new_league, play, start_winter, to_end_of_day, to_next_day,
 }
 
 with scenarios
@@ -280,9 +280,9 @@ test "a match day begins at midnight in UTC" {
   with_server(() => {
     League { aces, kings, .. } = new_league()
     id = line_up("2027-03-02", aces, [], kings, [])
-    move_clock(14h + 58m)
+    move_clock(to_end_of_day)
     expect is_conflict(set_score(aces.captain, id, 2, 0), "too_early")
-    move_clock(2m)
+    move_clock(last_minutes)
     expect set_score(aces.captain, id, 2, 0).status() == 200
   })
 }
@@ -553,7 +553,7 @@ test "a transfer can't spoil a completed match once the clock has been set back 
   with_server(() => {
     League { aces, digs, nets, .. } = new_league()
     bo = add_player("Bo", digs)
-    move_clock(15h)
+    move_clock(to_next_day)
     id = play("2027-03-02", digs, [bo], nets, [add_player("Di", nets)])
     move_clock(-1m)
 
@@ -729,8 +729,7 @@ test "a score's other refusals come before the one that asks for the organizer" 
     third = december.play_dee_up()
     expect set_score(digs.captain, third, 2, 0).status() == 403
 
-    half_named = add_match("2026-10-21", aces, kings)
-    expect set_lineup(aces.captain, half_named, aces, [december.dee]).status() == 200
+    half_named = line_up_alone("2026-10-21", aces, kings, aces, [december.dee])
     expect is_conflict(set_score(aces.captain, half_named, 2, 0), "lineup_missing")
 
     move_clock(-(24h * 60))
@@ -741,8 +740,7 @@ test "a score's other refusals come before the one that asks for the organizer" 
 test "a captain can't keep the opponent from naming its own player" {
   with_server(() => {
     December { league, lobs, lou, ned, .. } = new_december()
-    id = add_match("2026-11-03", lobs, league.nets)
-    expect set_lineup(lobs.captain, id, lobs, [lou]).status() == 200
+    id = line_up_alone("2026-11-03", lobs, league.nets, lobs, [lou])
     saved = lobs.captain.get("/matches/{id}").body
 
     refused = set_lineup(lobs.captain, id, lobs, [lou, ned])
@@ -817,9 +815,7 @@ test "a transfer that's sent twice says that the person is on that team already"
 
 // The Digs host the Nets, who name Ned. The Digs send no lineup.
 fn December.await_digs(self, day: Str) -> Int {
-  id = add_match(day, @league.digs, @league.nets)
-  expect set_lineup(@league.nets.captain, id, @league.nets, [@ned]).status() == 200
-  id
+  line_up_alone(day, @league.digs, @league.nets, @league.nets, [@ned])
 }
 
 test "a transfer waits for the lineup of the team that the person leaves" {
@@ -920,7 +916,7 @@ test "a captain may drop a ringer until midnight in UTC" {
   with_server(() => {
     December { league, al, dee, ned, .. } = new_december()
     id = line_up("2026-12-15", league.digs, [dee, al], league.nets, [ned])
-    move_clock(if is_late { 15h } else { 14h + 58m })
+    move_clock(if is_late { to_next_day } else { to_end_of_day })
     named = set_lineup(league.digs.captain, id, league.digs, [dee])
     expect if is_late { keeps_on_record(named, al) } else { verdicts(named, "home") == ["own"] }
   })
@@ -1076,9 +1072,9 @@ test "a season that's still to come becomes today's at midnight in UTC" {
     League { premier, aces, kings, .. } = new_league()
     _ = play("2027-03-01", aces, [], kings, [])
     expect start_season("2027-03-02").status() == 201
-    move_clock(14h + 58m)
+    move_clock(to_end_of_day)
     expect standings_of(premier)[0] == "1 Aces 1 0 0 1 0"
-    move_clock(2m)
+    move_clock(last_minutes)
     expect standings_of(premier)[0] == "1 Aces 0 0 0 0 0"
   })
 }
@@ -1134,22 +1130,21 @@ test "a tie ends with its season" {
 
 test "a captain's score is checked against its own season's matches alone" {
   with_server(() => {
-    December { league, lobs, al, kim, ned, lou, .. } = new_autumn().december
-    League { premier, aces, kings, nets, .. } = league
+    december = new_autumn().december
+    December { league, lobs, ned, lou, .. } = copy december
+    League { premier, aces, nets, .. } = league
     winter = start_winter()
     won = line_up("2026-12-08", nets, [ned], lobs, [lou])
     expect set_score(nets.captain, won, 2, 0).status() == 200
 
-    for day in ["2026-11-17", "2026-11-24", "2026-12-01", "2026-12-02", "2026-12-03"] {
-      id = line_up(day, aces, [al, ned], kings, [kim])
-      expect set_score(aces.captain, id, 2, 0).status() == 200
-    }
-
+    _ = december.play_up(ned, [
+      "2026-11-17", "2026-11-24", "2026-12-01", "2026-12-02", "2026-12-03",
+    ])
     expect home_verdicts(won) == ["own"]
     expect standings_of(premier, first_season)[0] == "1 Aces 6 6 0 0 12"
     expect standings_of(premier, winter)[0] == "1 Aces 2 2 0 0 4"
 
-    tying = line_up("2026-12-04", aces, [al, ned], kings, [kim])
+    tying = december.line_up_aces("2026-12-04", ned)
     expect is_conflict(set_score(aces.captain, tying, 2, 0), "needs_organizer")
   })
 }
@@ -1296,9 +1291,9 @@ test "a team may sit a season out, and a new one sits out the others" {
 
 test "a team can't sit out a season in which its players have appeared" {
   with_server(() => {
-    December { league, lobs, al, kim, lou, .. } = new_december()
-    id = line_up("2026-12-08", league.aces, [al, lou], league.kings, [kim])
-    expect set_score(league.aces.captain, id, 2, 0).status() == 200
+    december = new_december()
+    December { league, lobs, lou, .. } = copy december
+    id = december.play_up(lou, ["2026-12-08"])[0]
     expect is_conflict(sit_out(lobs, first_season), "players_appeared")
     expect is_conflict(sit_out(league.aces, first_season), "has_matches")
     expect standings_of(league.premier)[0] == "1 Aces 1 1 0 0 2"
@@ -1315,8 +1310,7 @@ test "a team can't sit out a season in which its players have appeared" {
 test "a lineup that's still to come doesn't stop a team from sitting out" {
   with_server(() => {
     December { league, lobs, al, lou, .. } = new_december()
-    id = add_match("2026-12-22", league.aces, league.kings)
-    expect set_lineup(league.aces.captain, id, league.aces, [al, lou]).status() == 200
+    id = line_up_alone("2026-12-22", league.aces, league.kings, league.aces, [al, lou])
     expect sit_out(lobs, first_season).status() == 204
     expect home_verdicts(id) == ["own", "not_rostered"]
     expect move_match(id, "2026-12-08").status() == 200
@@ -1582,9 +1576,7 @@ test "a database from before seasons opens with everything in the first" {
 
 // The Nets were to host the Digs on 8 December. The Digs named Dee, and the Nets sent no lineup.
 fn December.stand_digs_up(self) -> Int {
-  id = add_match("2026-12-08", @league.nets, @league.digs)
-  expect set_lineup(@league.digs.captain, id, @league.digs, [@dee]).status() == 200
-  id
+  line_up_alone("2026-12-08", @league.nets, @league.digs, @league.digs, [@dee])
 }
 
 const after_walkover: List<Text> = ["1 Digs 1 1 0 0 2", "2 Lobs 0 0 0 0 0", "3 Nets 1 0 0 1 0"]
@@ -1658,13 +1650,13 @@ test "a walkover can't be claimed until match day is over in UTC" {
     League { digs, nets, .. } = december.league
     id = december.stand_digs_up()
     expect move_match(id, "2026-12-15").status() == 200
-    move_clock(14h + 58m)
+    move_clock(to_end_of_day)
     for team in [digs, nets] {
       expect is_conflict(claim_walkover(team.captain, id, team), "too_early")
       expect is_conflict(claim_walkover(organizer(), id, team), "too_early")
     }
 
-    move_clock(2m)
+    move_clock(last_minutes)
     expect claim_walkover(digs.captain, id, digs).status() == 200
   })
 }
@@ -1717,8 +1709,7 @@ test "a walkover stays one until it's given a different score" {
 test "a team that claims a walkover with a ringer forfeits too" {
   with_server(() => {
     League { aces, kings, .. } = new_league()
-    id = add_match("2027-02-28", aces, kings)
-    expect set_lineup(aces.captain, id, aces, [add_person("Ringer")]).status() == 200
+    id = line_up_alone("2027-02-28", aces, kings, aces, [add_person("Ringer")])
     expect claim_walkover(aces.captain, id, aces).int_at("home.sets") == 3
     expect endings(id) == ("forfeited", "forfeited")
   })
@@ -2404,6 +2395,10 @@ data Trial {
 
 fn date_of(day: Int) -> Text { "2027-02-{(day + 1).zero_pad(2)}" }
 
+// How far to set the clock back for it to be the model's today. A test begins on 1 March, which
+// would be the model's day 28.
+fn time_since_today(league: Model) -> Duration { 24h * (28 - league.today) }
+
 fn numbers_of(season: model.Season) -> Text {
   rules_body(season.wait_days, season.max_borrowed, season.play_ups_to_tie)
 }
@@ -2684,7 +2679,7 @@ test "captains' lineups and scores are refused as the model says, and change no 
     if seed > 6 { trial.add_seasons([2]) }
     for _ in 0..45 { trial.add_game(unscored_in_five: 4) }
     trial.model.today = model.days - 1 - trial.rng.below(4)
-    move_clock(-(24h * (28 - trial.model.today)))
+    move_clock(-time_since_today(trial.model))
 
     var order = List.filled_by(trial.model.games.size, at => at)
     trial.rng.shuffle(edit order)
@@ -2743,7 +2738,7 @@ test "captains' walkovers are refused as the model says, count once, and change 
     trial.renumber(0, play_ups_to_tie: 1)
     if seed == 2 { trial.add_seasons([1]) }
     trial.model.today = model.days - 2
-    back = 24h * (28 - trial.model.today)
+    back = time_since_today(trial.model)
 
     // Few sets of rosters bring a walkover that would spoil a match, so this tries several.
     for _ in 0..3 {
@@ -3045,7 +3040,7 @@ fn Backdating.send(self, clubs: [Club]) -> Reply {
     id
   })
 
-  back = 24h * (28 - @model.today)  // The clock is on March 1, which would be day 28.
+  back = time_since_today(@model)
   move_clock(-back)
   reply = transfer_to(clubs[@team], person, date_of(@day))
   move_clock(back)
@@ -3151,7 +3146,7 @@ test "no transfer takes anyone off a roster for a match whose lineup is owed" {
     for _ in 0..20 { trial.add_game(unscored_in_five: 3, may_be_late: true) }
     trial.award_walkovers()
     trial.model.today = model.days - 1 - trial.rng.below(4)
-    move_clock(-(24h * (28 - trial.model.today)))
+    move_clock(-time_since_today(trial.model))
 
     var answers = List<Text?>()
     for _ in 0..40 { answers.push(trial.try_transfer()) }

@@ -5,6 +5,19 @@ import ./api {
   start_season,
 }
 
+// ## The clock
+
+// Each test begins on Monday 1 March 2027, just after 09:00 UTC. Moving the clock by this takes it
+// just past midnight.
+pub const to_next_day = 15h
+
+// Setting a league up takes some seconds, so a test that stops short of midnight leaves this long.
+pub const last_minutes = 2m
+
+pub const to_end_of_day = to_next_day - last_minutes
+
+// ## March
+
 // The Aces and the Kings are in the premier division, and the others in the social one below it.
 pub data League { premier: Int, social: Int, aces: Club, kings: Club, digs: Club, nets: Club }
 
@@ -36,6 +49,13 @@ pub fn line_up(
   id
 }
 
+// Schedules a match for which only `team`, which is one of the two, submits a lineup.
+pub fn line_up_alone(day: Str, home: Club, away: Club, team: Club, players: [Int]) -> Int {
+  id = add_match(day, home, away)
+  expect set_lineup(team.captain, id, team, players).status() == 200
+  id
+}
+
 // The home team wins 2-1 on the court.
 pub fn play(day: Str, home: Club, home_players: [Int], away: Club, away_players: [Int]) -> Int {
   id = line_up(day, home, home_players, away, away_players)
@@ -50,7 +70,7 @@ pub fn play(day: Str, home: Club, home_players: [Int], away: Club, away_players:
 pub data December { league: League, lobs: Club, al: Int, kim: Int, dee: Int, ned: Int, lou: Int }
 
 pub fn new_december() -> December {
-  move_clock(-(24h * 76))
+  move_clock(-(24h * 76))  // from 1 March
   league = new_league()
   (lobs, since) = (add_team("Lobs", league.social), "2026-01-01")
   December {
@@ -74,31 +94,31 @@ pub fn December.win_for_digs(self, day: Str) -> Int {
   id
 }
 
-// The Aces name Dee in three matches, and score the first two. Returns the third.
-pub fn December.play_dee_up(self) -> Int {
-  ids = ["2026-10-06", "2026-10-13", "2026-10-20"].map(
-    day => line_up(day, @league.aces, [@al, @dee], @league.kings, [@kim])
-  )
+// The Aces name Al and the guest, at home to the Kings, who name Kim.
+pub fn December.line_up_aces(self, day: Str, guest: Int) -> Int {
+  line_up(day, @league.aces, [@al, guest], @league.kings, [@kim])
+}
 
-  for id in ids[..2] {
+// The guest plays up in a 2-0 win for the Aces on each of the days.
+pub fn December.play_up(self, guest: Int, days: [Str]) -> List<Int> {
+  days.map(day => {
+    id = @line_up_aces(day, guest)
     expect set_score(@league.aces.captain, id, 2, 0).status() == 200
-  }
+    id
+  })
+}
 
-  ids[2]
+// Dee has played up twice, and is named for a third match, which has no score. Returns that match.
+pub fn December.play_dee_up(self) -> Int {
+  _ = @play_up(@dee, ["2026-10-06", "2026-10-13"])
+  @line_up_aces("2026-10-20", @dee)
 }
 
 // Lou has played up twice for the Aces, and is named again for 1 December, when the Kings send no
 // lineup. Returns that match.
 pub fn December.play_lou_up_unopposed(self) -> Int {
-  League { aces, kings, .. } = @league
-  for day in ["2026-11-17", "2026-11-24"] {
-    id = line_up(day, aces, [@al, @lou], kings, [@kim])
-    expect set_score(aces.captain, id, 2, 0).status() == 200
-  }
-
-  third = add_match("2026-12-01", aces, kings)
-  expect set_lineup(aces.captain, third, aces, [@al, @lou]).status() == 200
-  third
+  _ = @play_up(@lou, ["2026-11-17", "2026-11-24"])
+  line_up_alone("2026-12-01", @league.aces, @league.kings, @league.aces, [@al, @lou])
 }
 
 // ## Two seasons
@@ -108,13 +128,7 @@ pub data Autumn { december: December, played_up: List<Int>, forfeited: Int }
 
 pub fn new_autumn() -> Autumn {
   december = new_december()
-  League { aces, kings, .. } = december.league
-  played_up = ["2026-10-06", "2026-10-13", "2026-10-20"].map(day => {
-    id = line_up(day, aces, [december.al, december.dee], kings, [december.kim])
-    expect set_score(aces.captain, id, 2, 0).status() == 200
-    id
-  })
-
+  played_up = december.play_up(december.dee, ["2026-10-06", "2026-10-13", "2026-10-20"])
   forfeited = december.win_for_digs("2026-10-27")
   Autumn { december, played_up, forfeited }
 }
