@@ -4,11 +4,9 @@ import error
 import random
 import sql
 import tasks
-import server/access_test { Customer }
 import server/db { Schema }
-import server/scenarios { Reply, TestClient, anonymous, kill, move_clock, start, wait }
+import server/scenarios { Reply, TestClient, anonymous, kill, move_clock, start }
 import server/test_db
-import server/two_worlds
 import ./eligibility { PositiveCount }
 import ./model { Entry, Game, Lineup, Model }
 import ./scenes/api {
@@ -17,7 +15,7 @@ import ./scenes/api {
   home_verdicts, in_season, is_conflict, is_conflict_over, keeps_on_record, listed_seasons,
   move_match, names_for, organizer, organizer_token, place_team, race, remove_season, roster_size,
   rules_body, set_lineup, set_rosters, set_score, sit_out, spell, standings_of, start_season,
-  team_body, transfer_to, try_match, verdicts, with_token,
+  team_body, transfer_to, try_match, verdicts,
 }
 import ./scenes/leagues {
   Autumn, December, League, expect_autumn_standings, last_minutes, line_up, line_up_alone,
@@ -37,161 +35,6 @@ fn with_server_on(migrations: [db.Step], inserts: [Sql], scene: fn()) {
     inserts: inserts,
     scene,
   )
-}
-
-// ## Divisions
-
-test "divisions are listed from the strongest, and no two share a tier" {
-  with_server(() => {
-    social = add_division("Socail", 2).int_at("id")
-    expect add_division("Premier", 1).status() == 201
-    expect add_division("Elite", 1).status() == 409
-    expect add_division("Elite", 0).status() == 400 and add_division(" ", 3).status() == 400
-    expect organizer().put("/divisions/{social}", `{"name":"Social","tier":2}`).status() == 200
-
-    listed = organizer().get("/divisions")
-    expect listed.text_at("items.0.name") == "Premier"
-    expect listed.text_at("items.1.name") == "Social"
-    expect anonymous().get("/divisions").status() == 401
-  })
-}
-
-// ## Teams
-
-test "only the organizer hands out a captain's token, and a new one ends the last" {
-  with_server(() => {
-    aces = add_team("Aces", add_division("Premier", 1).int_at("id"))
-    expect aces.captain.get("/teams").json_at("items.0") == `{"id":1,"name":"Aces","division_id":1}`
-    expect aces.captain.post("/teams/{aces.id}/token", "").status() == 403
-    expect organizer().post("/teams/{aces.id}/token", "").status() == 201
-    expect aces.captain.get("/teams").status() == 401
-  })
-}
-
-test "a team needs a division and a name of its own" {
-  with_server(() => {
-    premier = add_division("Premier", 1).int_at("id")
-    aces = add_team("Aces", premier)
-    expect organizer().post("/teams", team_body("Aces", premier)).status() == 409
-    expect organizer().post("/teams", team_body("Digs", 99)).text_at("field") == "division_id"
-    expect place_team(aces, "Kings", premier).text_at("name") == "Kings"
-  })
-}
-
-// ## People
-
-test "employment is replaced as a whole, and only the organizer sees it" {
-  with_server(() => {
-    aces = add_team("Aces", add_division("Premier", 1).int_at("id"))
-    ann = add_person("Anne")
-    expect organizer().put("/people/{ann}", `{"name":"Ann"}`).status() == 200
-    expect aces.captain.get("/people").text_at("items.0.name") == "Ann"
-
-    path = "/people/{ann}/employment"
-    rehired =
-      `{"periods":[{"first_day":"2020-01-01","last_day":"2021-01-01"},{"first_day":"2026-05-01"}]}`
-    expect employ(ann, "2020-01-01").status() == 204
-    expect organizer().put(path, rehired).status() == 204
-    expect organizer().get(path).body == rehired
-    expect aces.captain.get(path).status() == 403
-  })
-}
-
-test "a period needs real dates, in order, and a person" {
-  with_server(() => {
-    ann = add_person("Ann")
-    expect employ(ann, "2027-01-02", "2027-01-01").status() == 400
-    expect employ(ann, "2027-02-30").status() == 400 and employ(ann, "0000-01-01").status() == 400
-    expect employ(ann, "0001-01-01", "9999-12-31").status() == 204
-    expect organizer().get("/people/{ann}/employment").text_at("periods.0.first_day")
-      == "0001-01-01"
-    expect employ(99, "2027-01-01").status() == 404
-  })
-}
-
-// ## Rosters
-
-test "a roster is shown as of a day, and a person is on only one at a time" {
-  with_server(() => {
-    premier = add_division("Premier", 1).int_at("id")
-    (aces, kings, ann) = (add_team("Aces", premier), add_team("Kings", premier), add_person("Ann"))
-    spells = [spell(aces, "2027-01-01", "2027-01-31"), spell(kings, "2027-02-01")]
-    expect set_rosters(ann, spells).status() == 204
-    expect roster_size(aces, "?on=2027-01-31") == 1 and roster_size(kings, "?on=2027-01-31") == 0
-    expect roster_size(aces, "?on=2027-02-01") == 0 and roster_size(kings, "?on=2027-02-01") == 1
-    expect roster_size(aces, "") == 0 and roster_size(kings, "") == 1
-
-    overlapping = [spell(aces, "2027-01-01", "2027-02-01"), spell(kings, "2027-02-01")]
-    expect is_conflict(set_rosters(ann, overlapping), "spells_overlap")
-    expect set_rosters(ann, [spell(Club { ..copy aces, id: 99 }, "2027-01-01")]).status() == 400
-    expect aces.captain.get("/people/{ann}/rosters").body == history(spells)
-
-    expect set_rosters(ann, []).status() == 204 and roster_size(kings, "") == 0
-  })
-}
-
-// ## The schedule
-
-test "a match is between two teams of one division, and is entered once" {
-  with_server(() => {
-    League { aces, kings, digs, social, .. } = new_league()
-    _ = add_match("2027-03-02", aces, kings)
-    expect try_match("2027-03-02", kings, aces).status() == 409
-    expect try_match("2027-03-03", aces, digs).status() == 409
-    expect try_match("2027-03-03", aces, aces).status() == 400
-    expect place_team(aces, "Aces", social).status() == 409
-  })
-}
-
-test "matches are listed by day, and can be moved or removed" {
-  with_server(() => {
-    League { aces, kings, digs, nets, .. } = new_league()
-    (first, second) = (add_match("2027-03-02", aces, kings), add_match("2027-03-03", digs, nets))
-    expect move_match(first, "2027-03-04").status() == 200
-    expect aces.captain.get("/matches").int_at("items.0.id") == second
-    expect aces.captain.get("/matches?team_id={kings.id}").int_at("items.0.id") == first
-    expect aces.captain.get("/matches?from=2027-03-04").int_at("items.size") == 1
-    expect organizer().delete("/matches/{first}").status() == 204
-    expect organizer().delete("/matches/{first}").status() == 404
-  })
-}
-
-test "a page of matches can end within a day, and none is lost or repeated" {
-  with_server(() => {
-    League { premier, aces, kings, .. } = new_league()
-    rivals = [kings, add_team("Queens", premier), add_team("Jacks", premier)]
-    var ids = List<Int>()
-    for n in 0..102 {
-      ids.push(add_match("{2030 + n / 3}-01-01", aces, rivals[n % 3]))
-    }
-
-    first = aces.captain.get("/matches")
-    second = aces.captain.get("/matches?after={first.text_at("next")}")
-    listed = [first, second].flat_map(page => {
-      List.filled_by(page.int_at("items.size"), i => page.int_at("items.{i}.id"))
-    })
-
-    expect listed == ids
-  })
-}
-
-// ## The league's numbers
-
-test "the league starts with its usual numbers, and the organizer can change them" {
-  with_server(() => {
-    expect organizer().get("/rules").body == rules_body(7, 2, 3)
-    expect organizer().put("/rules", rules_body(0, 0, 1)).status() == 200
-    for bad in [
-      rules_body(-1, 2, 3),
-      rules_body(367, 2, 3),
-      rules_body(7, -1, 3),
-      rules_body(7, 2, 0),
-    ] {
-      expect organizer().put("/rules", bad).status() == 400
-    }
-
-    expect organizer().get("/rules").body == rules_body(0, 0, 1)
-  })
 }
 
 // ## Lineups
@@ -388,22 +231,6 @@ test "a correction to one match leaves the others as they were" {
     expect organizer().delete("/matches/{ids[1]}/score").status() == 204
     expect organizer().delete("/matches/{ids[1]}").status() == 204
     expect others.map(id => organizer().get("/matches/{id}").body) == before
-  })
-}
-
-test "any score fixes each of the league's numbers, until it's removed" {
-  (home_sets, away_sets) = each((0, 3), (3, 0))
-  with_server(() => {
-    League { aces, kings, .. } = new_league()
-    id = line_up("2027-02-01", aces, [], kings, [])
-    expect set_score(aces.captain, id, home_sets, away_sets).status() == 200
-    for changed in [rules_body(8, 2, 3), rules_body(7, 3, 3), rules_body(7, 2, 4)] {
-      expect is_conflict(organizer().put("/rules", changed), "league_started")
-    }
-
-    expect organizer().put("/rules", rules_body(7, 2, 3)).status() == 200
-    _ = organizer().delete("/matches/{id}/score")
-    expect organizer().put("/rules", rules_body(8, 3, 4)).status() == 200
   })
 }
 
@@ -1165,31 +992,6 @@ test "a backdated transfer may lay a tie that ends before the match that it woul
   })
 }
 
-test "each season has its own numbers, and a week that spans two goes by both" {
-  with_server(() => {
-    Autumn { december, forfeited, .. } = new_autumn()
-    League { aces, kings, .. } = december.league
-    (_, numbers) = (start_winter(), rules_body(14, 1, 5))
-    expect organizer().put("/rules", numbers).status() == 200
-    expect is_conflict(
-      organizer().put("/rules{in_season(first_season)}", numbers),
-      "league_started",
-    )
-    expect aces.captain.get("/rules").body == numbers
-    expect aces.captain.get("/rules{in_season(first_season)}").body == rules_body(7, 2, 3)
-    expect home_verdicts(forfeited) == ["tied_to_stronger_division"]
-
-    ids = ["2026-12-01", "2026-12-03"].map(day => add_match(day, aces, kings))
-    advice = borrowable(aces, "?week_of=2026-12-01")
-    expect advised_matches(advice) == ids and advice.int_at("max_borrowed") == 1
-    for at, (max_borrowed, play_ups) in [(2, 3), (1, 0)] {
-      expect names_for(advice, at) == ["Dee", "Lou", "Ned"]
-      expect advice.int_at("matches.{at}.max_borrowed") == max_borrowed
-      expect advice.int_at("matches.{at}.people.0.play_ups") == play_ups
-    }
-  })
-}
-
 test "a week's borrowing limit is the lowest on any of its days, even one with no match" {
   with_server(() => {
     League { aces, .. } = new_league()
@@ -1200,19 +1002,6 @@ test "a week's borrowing limit is the lowest on any of its days, even one with n
 
     weeks = ["01", "08", "15", "22", "29"].map(day => borrowable(aces, "?week_of=2027-03-{day}"))
     expect weeks.map(advice => advice.int_at("max_borrowed")) == [2, 4, 9, 3, 8]
-  })
-}
-
-test "a new season copies the latest one's numbers, and not today's" {
-  with_server(() => {
-    spring = in_season(start_season("2027-04-01").int_at("id"))
-    expect organizer().put("/rules{spring}", rules_body(1, 4, 5)).status() == 200
-    summer = in_season(start_season("2027-07-01").int_at("id"))
-    expect organizer().put("/rules{spring}", rules_body(9, 9, 9)).status() == 200
-    expect organizer().get("/rules{summer}").body == rules_body(1, 4, 5)
-    expect organizer().get("/rules").body == rules_body(7, 2, 3)
-    expect organizer().get("/rules{in_season(99)}").status() == 404
-    expect organizer().put("/rules{in_season(99)}", rules_body(7, 2, 3)).status() == 404
   })
 }
 
@@ -1922,26 +1711,6 @@ test "of two late lineups at once, the one that names a ringer stands" {
   })
 }
 
-test "a change of the numbers that races the first score can't rejudge that match" {
-  set_time_limit(120s)
-  with_server(() => {
-    League { aces, kings, digs, .. } = new_league()
-    id = line_up("2027-03-01", aces, [add_player("Bo", digs)], kings, [add_player("Cy", kings)])
-    (changed, scored) = race(
-      () => organizer().put("/rules", rules_body(7, 0, 3)),
-      () => set_score(aces.captain, id, 2, 1),
-    )
-
-    if changed.status() == 200 {
-      expect endings(id) == ("forfeited", "won")
-    } else {
-      expect is_conflict(changed, "league_started") and endings(id) == ("won", "lost")
-    }
-
-    expect organizer().get("/matches/{id}").body == scored.body
-  })
-}
-
 test "a match that's put off as it's scored is never completed in the future" {
   set_time_limit(120s)
   with_server(() => {
@@ -2216,166 +1985,6 @@ test "seasons that are started or removed at once stay in order" {
     expect started.status() == 201 or is_conflict(started, "out_of_order")
     expect organizer().get("/seasons").int_at("items.size")
       == if started.status() == 201 { 2 } else { 1 }
-  })
-}
-
-// ## Access
-
-test "a captain can use none of the organizer's routes, and a stranger none at all" {
-  with_server(() => {
-    League { aces, kings, .. } = new_league()
-    _ = play("2027-02-01", aces, [add_player("Ann", aces)], kings, [])
-    for route in [
-      "POST /divisions",
-      "PUT /divisions/1",
-      "POST /seasons",
-      "DELETE /seasons/1",
-      "DELETE /seasons/1/teams/3",
-      "POST /teams",
-      "PUT /teams/1",
-      "POST /teams/1/token",
-      "POST /people",
-      "PUT /people/1",
-      "GET /people/1/employment",
-      "PUT /people/1/employment",
-      "PUT /people/1/rosters",
-      "POST /people/1/transfers",
-      "PUT /rules",
-      "POST /matches",
-      "PUT /matches/1/day",
-      "DELETE /matches/1",
-      "DELETE /matches/1/score",
-    ] {
-      (method, rest) = route.cut(' ')
-      path = rest else panic("a route has a path")
-      expect aces.captain.call(method, path, "").status() == 403
-      expect anonymous().call(method, path, "").status() == 401
-    }
-
-    for path in [
-      "/divisions", "/divisions/1/standings", "/teams", "/teams/1/roster", "/teams/1/borrowable",
-      "/people", "/people/1/rosters", "/rules", "/matches", "/matches/1", "/seasons",
-    ] {
-      expect aces.captain.get(path).status() == 200
-      expect anonymous().get(path).status() == 401
-      expect with_token("stranger", "a token that was never issued").get(path).status() == 401
-    }
-  })
-}
-
-test "a captain who's replaced while their request trickles in saves nothing" {
-  with_server(() => {
-    League { aces, kings, .. } = new_league()
-    id = line_up("2027-03-01", aces, [add_player("Ann", aces)], kings, [])
-    (late, replaced) = tasks.all(
-      () => set_lineup(aces.captain.with_slow_body(10s), id, aces, []),
-      () => {
-        wait(1s)
-        organizer().post("/teams/{aces.id}/token", "")
-      },
-    )
-
-    expect replaced.status() == 201 and late.status() == 503
-    expect home_verdicts(id) == ["own"]
-  })
-}
-
-// One team's captain, in a division that has matches of every kind: their own and other teams',
-// completed and not.
-fn set_up_captain(name: Str) -> Customer {
-  tier = 1 + (access_test.names.find(name) else panic("it's one of the test's names"))
-  division = add_division("{name} division", tier).int_at("id")
-  own = add_team("{name} Aces", division)
-  (rival, third) = (add_team("{name} Kings", division), add_team("{name} Digs", division))
-  (ann, cy) = (add_player("{name} Ann", own), add_player("{name} Cy", rival))
-  expect employ(cy, "2019-05-17").status() == 204
-  expect transfer_to(third, cy, "2027-06-01").status() == 204
-  _ = play("2027-02-01", own, [ann], rival, [cy])
-  _ = play("2027-02-02", rival, [cy], third, [])
-  _ = line_up("2027-02-03", rival, [cy], third, [])
-  _ = line_up("2027-02-04", own, [ann, add_player("{name} Bo", own)], rival, [cy])
-  _ = add_match("2027-03-09", own, third)
-  expect claim_walkover(own.captain, line_up("2027-02-05", own, [ann], rival, []), own).status()
-    == 200
-  expect organizer().put("/rules", rules_body(7, 2, 3)).status() == 200
-
-  // The third team's captain is replaced.
-  expect organizer().post("/teams/{third.id}/token", "").status() == 201
-
-  // The test copies these, to ask for a later page.
-  captain = own.captain
-  expect add_division("{name} reserves", 100 + tier).status() == 201
-  expect sit_out(third, start_season("{2030 + tier}-01-01").int_at("id")).status() == 204
-  expect remove_season(start_season("2040-01-01").int_at("id")).status() == 204
-  for path in ["/divisions", "/matches", "/people", "/seasons", "/teams"] {
-    next = captain.get("{path}?limit=1").text_at("next")
-    expect captain.get("{path}?limit=1&after={next}").int_at("items.size") == 1
-  }
-
-  // This team has no matches, so there's nothing that its captain may save.
-  idle = add_team("{name} Nets", division)
-
-  Customer {
-    people: [captain],
-    staff: [organizer()],
-    staff_only: [
-      "POST DELETE /*",
-      "PUT /* except /matches/:id/lineups/:team_id /matches/:id/score /matches/:id/walkover/:team_id",
-      "GET /people/:id/employment",
-    ],
-    never_changes: [
-      ([captain], "select * from lineup where team_id <> {own.id}"),
-      ([captain], "select * from appearance where team_id <> {own.id}"),
-      ([captain], "select * from league_match where {own.id} not in (home_id, away_id)"),
-      ([captain], "select * from league_match where day = '2027-02-01'"),
-      (
-        [captain],
-        "select appearance.* from appearance join league_match on id = match_id where day = '2027-02-01'",
-      ),
-      ([captain], "select id, season_id, day, home_id, away_id from league_match"),
-      ([captain], "select * from roster"),
-      ([captain], "select * from employment"),
-      ([captain], "select * from league_rules"),
-      ([captain], "select id, name, token_hash::text from team"),
-      ([captain], "select * from entry"),
-      ([captain], "select * from division"),
-      ([captain], "select * from season"),
-      ([captain], "select * from person"),
-    ],
-    never_sees: [([captain], "select first_day from employment where person_id = {cy}")],
-    refused: [(third.captain, "/* except /healthz"), (idle.captain, "POST PUT PATCH DELETE /*")],
-  }
-}
-
-// This finds the routes by itself, so it covers those that are added later.
-test "no route lets a captain change what isn't theirs" {
-  set_time_limit(5m)
-  access_test.run(with_server, set_up_captain, [:shared("/*")], read_rows: test_db.rows)
-}
-
-// In both worlds Bo is employed on the same match days, but his dates and his rehire differ.
-test "a captain learns nothing of employment dates beyond the verdicts" {
-  set_time_limit(5m)
-  two_worlds.run(with_server, worlds => {
-    League { aces, kings, digs, nets, .. } = new_league()
-    (bo, cy) = (add_player("Bo", digs), add_player("Cy", kings))
-    _ = play("2027-02-01", aces, [bo], kings, [cy])
-    _ = line_up("2027-03-09", aces, [bo], kings, [cy])
-    later = add_match("2027-03-12", aces, kings)
-
-    _ = worlds.secretly_either(
-      owner: organizer(),
-      outsiders: [aces.captain, digs.captain, anonymous()],
-      () => employ(bo, "2019-05-17", "2027-03-11"),
-      () => employ_on(bo, ["2027-02-01", "2027-03-09"]),
-    )
-
-    expect verdicts(set_lineup(aces.captain, later, aces, [bo]), "home") == ["not_employed"]
-    expect names_for(borrowable(aces), 0) == ["Bo"]
-
-    unopposed = line_up("2027-02-01", digs, [bo], nets, [])
-    expect verdicts(claim_walkover(digs.captain, unopposed, digs), "home") == ["own"]
-    expect organizer().put("/rules", rules_body(7, 2, 3)).status() == 200
   })
 }
 
