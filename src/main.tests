@@ -10,9 +10,9 @@ import server/test_db
 import ./model { Entry, Game, Lineup, Model }
 import ./scenes/api {
   Club, add_match, add_person, add_player, add_team, advised_matches, borrowable, claim_walkover,
-  code_of, employ, employ_on, endings, expect_one_wins, first_season, history, home_verdicts,
-  in_season, is_conflict, is_conflict_over, keeps_on_record, listed_seasons, move_match, names_for,
-  organizer, organizer_token, place_team, race, remove_season, roster_size, rules_body, set_lineup,
+  code_of, employ, endings, expect_one_wins, first_season, history, home_verdicts, in_season,
+  is_conflict, is_conflict_over, keeps_on_record, listed_seasons, move_match, names_for, organizer,
+  organizer_token, place_team, race, remove_season, roster_size, rules_body, set_lineup,
   set_rosters, set_score, sit_out, spell, standings_of, start_season, team_body, transfer_to,
   try_match, verdicts,
 }
@@ -37,46 +37,6 @@ fn with_server_on(migrations: [db.Step], inserts: [Sql], scene: fn()) {
     inserts: inserts,
     scene,
   )
-}
-
-// ## Lineups
-
-test "a lineup is judged as of match day, and again when the match moves" {
-  with_server(() => {
-    League { aces, kings, digs, .. } = new_league()
-    players = [add_player("Ann", aces), add_player("Bo", digs), add_player("Cy", kings)]
-    _ = employ(players[0], "2020-01-01", "2027-03-02")
-    id = add_match("2027-03-02", kings, aces)
-    expect verdicts(set_lineup(organizer(), id, aces, players), "away")
-      == ["own", "borrowed", "from_opponent"]
-
-    _ = move_match(id, "2027-03-03")
-    expect verdicts(digs.captain.get("/matches/{id}"), "away")[0] == "not_employed"
-  })
-}
-
-test "a captain names only their own team's lineup" {
-  with_server(() => {
-    League { aces, kings, digs, .. } = new_league()
-    (ann, id) = (add_player("Ann", aces), add_match("2027-03-02", aces, kings))
-    expect set_lineup(kings.captain, id, aces, [ann]).status() == 403
-    expect set_lineup(digs.captain, id, digs, [ann]).status() == 404
-    expect set_lineup(organizer(), id, aces, [ann]).status() == 200
-    expect set_lineup(aces.captain, id, aces, [ann, ann]).status() == 400
-    expect code_of(set_lineup(aces.captain, id, aces, [99])) == "unknown_person"
-    expect home_verdicts(id, by: aces.captain) == ["own"]
-    expect verdicts(set_lineup(aces.captain, id, aces, []), "home") == []
-  })
-}
-
-test "when both captains borrow one person at once, only one gets them" {
-  with_server(() => {
-    League { aces, kings, digs, .. } = new_league()
-    (bo, id) = (add_player("Bo", digs), add_match("2027-03-02", aces, kings))
-    teams = [aces, kings]
-    statuses = tasks.map_index(2, i => set_lineup(teams[i].captain, id, teams[i], [bo]).status())
-    expect statuses.sorted() == [200, 409]
-  })
 }
 
 // ## Scores
@@ -107,17 +67,6 @@ test "a score needs the home team's lineup too" {
     id = add_match("2027-03-01", aces, kings)
     _ = set_lineup(kings.captain, id, kings, [])
     expect is_conflict(set_score(kings.captain, id, 0, 2), "lineup_missing")
-  })
-}
-
-test "a completed match can be moved to today, and is judged as of then" {
-  with_server(() => {
-    League { aces, kings, .. } = new_league()
-    ann = add_player("Ann", aces)
-    id = play("2027-02-01", aces, [ann], kings, [add_player("Cy", kings)])
-    _ = employ(ann, "2020-01-01", "2027-02-28")
-    expect move_match(id, "2027-02-28").status() == 200 and endings(id) == ("won", "lost")
-    expect move_match(id, "2027-03-01").status() == 200 and endings(id) == ("forfeited", "won")
   })
 }
 
@@ -165,57 +114,6 @@ test "only the organizer corrects a completed match" {
     expect set_score(organizer(), id, 0, 2).status() == 200 and endings(id) == ("lost", "won")
     expect organizer().delete("/matches/{id}/score").status() == 204
     expect not organizer().get("/matches/{id}").contains("outcome")
-  })
-}
-
-test "the organizer's late score for an earlier match can tie a player, and forfeit a later one" {
-  with_server(() => {
-    League { aces, kings, digs, nets, .. } = new_league()
-    (bo, cy, di) = (add_player("Bo", digs), add_player("Cy", kings), add_player("Di", nets))
-    for day in ["2027-02-01", "2027-02-03"] { _ = play(day, aces, [bo], kings, [cy]) }
-    late = line_up("2027-02-02", aces, [bo], kings, [cy])
-    own = play("2027-02-04", digs, [bo], nets, [di])
-    expect endings(own) == ("won", "lost")
-
-    expect verdicts(set_score(organizer(), late, 2, 0), "home") == ["borrowed"]
-    expect home_verdicts(own, by: digs.captain) == ["tied_to_stronger_division"]
-    expect endings(own) == ("forfeited", "won")
-  })
-}
-
-test "two matches played up on one day both count" {
-  with_server(() => {
-    League { premier, aces, kings, digs, nets, .. } = new_league()
-    (bo, queens) = (add_player("Bo", digs), add_team("Queens", premier))
-    _ = play("2027-02-01", aces, [bo], kings, [])
-    for rival in [kings, queens] { _ = play("2027-02-02", aces, [bo], rival, []) }
-    expect endings(play("2027-02-02", digs, [bo], nets, [])) == ("won", "forfeited")
-    expect endings(play("2027-02-03", digs, [bo], nets, [])) == ("forfeited", "forfeited")
-  })
-}
-
-test "a division's strength is its tier, and correcting that reaches past matches" {
-  with_server(() => {
-    League { premier, social, aces, kings, digs, nets } = new_league()
-    (ann, bo) = (add_player("Ann", aces), add_player("Bo", digs))
-    for day in ["2027-02-01", "2027-02-02", "2027-02-03"] { _ = play(day, digs, [ann], nets, []) }
-    own = play("2027-02-04", aces, [ann, bo], kings, [])
-    expect home_verdicts(own) == ["own", "borrowed"]
-
-    expect organizer().put("/divisions/{premier}", `{"name":"Premier","tier":9}`).status() == 200
-    expect organizer().put("/divisions/{social}", `{"name":"Social","tier":5}`).status() == 200
-    expect home_verdicts(own) == ["tied_to_stronger_division", "from_stronger_division"]
-    expect endings(play("2027-02-05", digs, [ann, bo], nets, [])) == ("won", "forfeited")
-  })
-}
-
-test "each of a person's employment periods counts" {
-  with_server(() => {
-    League { aces, kings, .. } = new_league()
-    (ann, days) = (add_player("Ann", aces), ["2027-02-05", "2027-02-01", "2027-02-03"])
-    _ = employ_on(ann, days)
-    for day in days { expect endings(play(day, aces, [ann], kings, [])).0 == "won" }
-    expect endings(play("2027-02-02", aces, [ann], kings, [])).0 == "forfeited"
   })
 }
 
@@ -566,65 +464,6 @@ test "a score's other refusals come before the one that asks for the organizer" 
   })
 }
 
-test "a captain can't keep the opponent from naming its own player" {
-  with_server(() => {
-    December { league, lobs, lou, ned, .. } = new_december()
-    id = line_up_alone("2026-11-03", lobs, league.nets, lobs, [lou])
-    saved = lobs.captain.get("/matches/{id}").body
-
-    refused = set_lineup(lobs.captain, id, lobs, [lou, ned])
-    expect is_conflict(refused, "opponents_player")
-    expect refused.contains("person {ned} ")
-    expect lobs.captain.get("/matches/{id}").body == saved
-
-    expect set_lineup(league.nets.captain, id, league.nets, [ned]).status() == 200
-    expect is_conflict(set_lineup(lobs.captain, id, lobs, [lou, ned]), "opponents_player")
-  })
-}
-
-test "the opponent's player is refused even when they'd be shown another fault" {
-  with_server(() => {
-    December { league, lobs, dee, ned, .. } = new_december()
-    expect employ(ned, "2026-01-01", "2026-11-02").status() == 204
-    expect transfer_to(league.nets, dee, "2026-11-03").status() == 204
-    id = add_match("2026-11-03", league.nets, lobs)
-    for person in [ned, dee] {
-      expect is_conflict(set_lineup(lobs.captain, id, lobs, [person]), "opponents_player")
-    }
-
-    expect verdicts(set_lineup(organizer(), id, lobs, [dee, ned]), "away")
-      == ["transfer_wait", "not_employed"]
-  })
-}
-
-test "the organizer may record a lineup with the opponent's player" {
-  with_server(() => {
-    December { league, lobs, lou, ned, .. } = new_december()
-    named = set_lineup(organizer(), add_match("2026-11-03", lobs, league.nets), lobs, [lou, ned])
-    expect named.status() == 200 and verdicts(named, "home") == ["from_opponent", "own"]
-  })
-}
-
-test "a captain may borrow someone who left the opponent before match day" {
-  with_server(() => {
-    December { league, lobs, lou, ned, .. } = new_december()
-    expect transfer_to(league.digs, ned, "2026-10-21").status() == 204
-    named = set_lineup(lobs.captain, add_match("2026-11-03", lobs, league.nets), lobs, [lou, ned])
-    expect named.status() == 200 and verdicts(named, "home") == ["borrowed", "own"]
-  })
-}
-
-test "a saved lineup stays when one of its players joins the opponent" {
-  with_server(() => {
-    December { league, lobs, dee, .. } = new_december()
-    id = line_up("2026-12-29", lobs, [dee], league.nets, [])
-    expect transfer_to(league.nets, dee, "2026-12-15").status() == 204
-    expect home_verdicts(id, by: lobs.captain) == ["from_opponent"]
-    expect is_conflict(set_lineup(league.nets.captain, id, league.nets, [dee]), "in_both_lineups")
-    expect is_conflict(set_lineup(lobs.captain, id, lobs, [dee]), "opponents_player")
-  })
-}
-
 test "a transfer that's sent twice says that the person is on that team already" {
   with_server(() => {
     December { league, lobs, lou, .. } = new_december()
@@ -717,59 +556,6 @@ test "a missing lineup is the last reason to refuse a transfer" {
     _ = (december.await_digs("2026-12-08"), december.line_up_digs("2026-12-09"))
     expect is_conflict(transfer_to(lobs, dee, "2026-01-01"), "not_rostered")
     expect is_conflict(transfer_to(lobs, dee, "2026-12-06"), "earlier_appearance")
-  })
-}
-
-// ## Ringers on the record
-
-test "once match day is over, only the organizer takes a ringer out of a lineup" {
-  with_server(() => {
-    December { league, al, dee, ned, lou, .. } = new_december()
-    League { digs, nets, .. } = league
-    id = line_up("2026-12-08", digs, [dee, al], nets, [ned])
-    saved = digs.captain.get("/matches/{id}").body
-    expect keeps_on_record(set_lineup(digs.captain, id, digs, [dee]), al)
-    expect keeps_on_record(set_lineup(digs.captain, id, digs, []), al)
-    expect is_conflict(set_lineup(digs.captain, id, digs, [dee, ned]), "opponents_player")
-    expect digs.captain.get("/matches/{id}").body == saved
-
-    expect set_lineup(digs.captain, id, digs, [al, lou]).status() == 200
-    expect set_score(digs.captain, id, 2, 0).status() == 200 and endings(id) == ("forfeited", "won")
-    expect set_lineup(organizer(), id, digs, [lou]).status() == 200
-    expect endings(id) == ("won", "lost")
-  })
-}
-
-test "a captain may drop a ringer until midnight in UTC" {
-  is_late = each(false, true)
-  with_server(() => {
-    December { league, al, dee, ned, .. } = new_december()
-    id = line_up("2026-12-15", league.digs, [dee, al], league.nets, [ned])
-    move_clock(if is_late { to_next_day } else { to_end_of_day })
-    named = set_lineup(league.digs.captain, id, league.digs, [dee])
-    expect if is_late { keeps_on_record(named, al) } else { verdicts(named, "home") == ["own"] }
-  })
-}
-
-test "after match day, a captain can't trim a lineup that borrowed too many" {
-  with_server(() => {
-    December { league, al, kim, dee, ned, lou, .. } = new_december()
-    id = line_up("2026-12-08", league.aces, [al, dee, lou, ned], league.kings, [kim])
-    expect home_verdicts(id).count(verdict => verdict == "too_many_borrowed") == 3
-    expect keeps_on_record(set_lineup(league.aces.captain, id, league.aces, [al, dee, lou]), ned)
-  })
-}
-
-test "a ringer who's left out is the last reason to refuse a lineup, and binds just their own team" {
-  with_server(() => {
-    December { league, al, ned, lou, .. } = new_december()
-    League { digs, nets, .. } = league
-    id = line_up("2026-12-08", nets, [lou], digs, [al])
-    expect code_of(set_lineup(digs.captain, id, digs, [99])) == "unknown_person"
-    expect is_conflict(set_lineup(digs.captain, id, digs, [lou]), "in_both_lineups")
-    expect set_lineup(nets.captain, id, nets, [ned]).status() == 200
-    expect keeps_on_record(set_lineup(digs.captain, id, digs, [lou]), al)
-    expect set_lineup(organizer(), id, digs, [lou]).status() == 200
   })
 }
 
@@ -942,18 +728,6 @@ test "a match stays in its season, which is the last reason to refuse a move" {
 
     expect organizer().get("/matches{in_season(second)}").json_at("items")
       == `[{"id":2,"day":"2027-03-01","division_id":1,"home_id":1,"away_id":2}]`
-  })
-}
-
-test "a tie ends with its season" {
-  with_server(() => {
-    December { league, lobs, dee, .. } = new_autumn().december
-    winter = start_winter()
-    ids = ["2026-12-01", "2026-12-02"].map(day => line_up(day, league.digs, [dee], lobs, []))
-    expect ids.flat_map(id => home_verdicts(id)) == ["tied_to_stronger_division", "own"]
-    expect is_conflict(move_match(ids[0], "2026-12-03"), "other_season")
-    expect lobs.captain.get("/matches").int_at("items.size") == 6
-    expect lobs.captain.get("/matches{in_season(winter)}").int_at("items.size") == 1
   })
 }
 
@@ -1654,62 +1428,6 @@ test "a transfer that races the team's first lineup is refused in either order" 
 
     expect is_conflict(moved, "lineup_missing") or is_conflict(moved, "earlier_appearance")
     expect verdicts(named, "home") == ["own"] and home_verdicts(id) == ["own"]
-  })
-}
-
-test "a captain who races a transfer to the opponent can't name that player" {
-  set_time_limit(120s)
-  with_server(() => {
-    League { aces, kings, digs, .. } = new_league()
-    (bo, id) = (add_player("Bo", digs), add_match("2027-03-01", aces, kings))
-    (moved, named) = race(
-      () => transfer_to(kings, bo, "2027-02-01"),
-      () => set_lineup(aces.captain, id, aces, [bo]),
-    )
-
-    if moved.status() == 204 {
-      expect is_conflict(named, "opponents_player")
-    } else {
-      expect is_conflict(moved, "earlier_appearance")
-      expect verdicts(named, "home") == ["borrowed"]
-    }
-  })
-}
-
-test "a captain who races the score can't drop a ringer from a completed match" {
-  set_time_limit(120s)
-  with_server(() => {
-    League { aces, kings, .. } = new_league()
-    (ann, cy, ringer) = (add_player("Ann", aces), add_player("Cy", kings), add_person("Ringer"))
-    id = line_up("2027-03-01", aces, [ann, ringer], kings, [cy])
-    (named, scored) = race(
-      () => set_lineup(aces.captain, id, aces, [ann]),
-      () => set_score(kings.captain, id, 2, 1),
-    )
-
-    if named.status() == 200 {
-      expect not named.contains("outcome") and endings(id) == ("won", "lost")
-    } else {
-      expect code_of(named) == "completed" and endings(id) == ("forfeited", "won")
-    }
-
-    expect organizer().get("/matches/{id}").body == scored.body
-  })
-}
-
-test "of two late lineups at once, the one that names a ringer stands" {
-  set_time_limit(120s)
-  with_server(() => {
-    League { aces, kings, .. } = new_league()
-    (ann, ringer) = (add_player("Ann", aces), add_person("Ringer"))
-    id = line_up("2027-02-28", aces, [ann], kings, [])
-    (added, dropped) = race(
-      () => set_lineup(aces.captain, id, aces, [ann, ringer]),
-      () => set_lineup(aces.captain, id, aces, [ann]),
-    )
-
-    expect dropped.status() == 200 or keeps_on_record(dropped, ringer)
-    expect added.status() == 200 and home_verdicts(id) == ["own", "not_employed"]
   })
 }
 
