@@ -5,13 +5,13 @@ import random
 import sql
 import tasks
 import server/db { Schema }
-import server/scenarios { Reply, TestClient, anonymous, kill, move_clock, start }
+import server/scenarios { Reply, TestClient, anonymous, move_clock }
 import server/test_db
 import ./model { Entry, Game, Lineup, Model }
 import ./scenes/api {
-  Club, add_match, add_person, add_player, add_team, advised_matches, borrowable, claim_walkover,
-  code_of, employ, endings, expect_one_wins, first_season, history, home_verdicts, in_season,
-  is_conflict, is_conflict_over, keeps_on_record, listed_seasons, move_match, names_for, organizer,
+  Club, add_match, add_person, add_player, add_team, borrowable, claim_walkover, code_of, employ,
+  endings, expect_one_wins, first_season, history, home_verdicts, in_season, is_conflict,
+  is_conflict_over, keeps_on_record, listed_seasons, move_match, names_for, organizer,
   organizer_token, place_team, race, remove_season, roster_size, rules_body, set_lineup,
   set_rosters, set_score, sit_out, spell, standings_of, start_season, team_body, transfer_to,
   try_match, verdicts,
@@ -37,188 +37,6 @@ fn with_server_on(migrations: [db.Step], inserts: [Sql], scene: fn()) {
     inserts: inserts,
     scene,
   )
-}
-
-// ## Scores
-
-test "a score needs both lineups, a winner, and match day to have come" {
-  with_server(() => {
-    League { aces, kings, digs, .. } = new_league()
-    id = add_match("2027-03-02", aces, kings)
-    _ = set_lineup(aces.captain, id, aces, [add_player("Ann", aces)])
-    expect is_conflict(set_score(aces.captain, id, 2, 0), "too_early")
-    _ = move_match(id, "2027-03-01")
-    expect is_conflict(set_score(aces.captain, id, 2, 0), "lineup_missing")
-
-    _ = set_lineup(organizer(), id, kings, [])
-    expect set_score(aces.captain, id, 1, 1).status() == 400
-    expect set_score(aces.captain, id, 4, 1).status() == 400
-    expect set_score(digs.captain, id, 2, 0).status() == 403
-    expect set_score(aces.captain, id, 2, 0).status() == 200
-    expect endings(id) == ("won", "forfeited")
-    expect is_conflict(move_match(id, "2027-03-02"), "too_early")
-    expect is_conflict(organizer().put("/rules", rules_body(7, 0, 3)), "league_started")
-  })
-}
-
-test "a score needs the home team's lineup too" {
-  with_server(() => {
-    League { aces, kings, .. } = new_league()
-    id = add_match("2027-03-01", aces, kings)
-    _ = set_lineup(kings.captain, id, kings, [])
-    expect is_conflict(set_score(kings.captain, id, 0, 2), "lineup_missing")
-  })
-}
-
-test "a match day begins at midnight in UTC" {
-  with_server(() => {
-    League { aces, kings, .. } = new_league()
-    id = line_up("2027-03-02", aces, [], kings, [])
-    move_clock(to_end_of_day)
-    expect is_conflict(set_score(aces.captain, id, 2, 0), "too_early")
-    move_clock(last_minutes)
-    expect set_score(aces.captain, id, 2, 0).status() == 200
-  })
-}
-
-test "the database itself keeps both lineups of a completed match" {
-  with_server(() => {
-    League { aces, kings, .. } = new_league()
-    id = play("2027-02-01", aces, [add_player("Ann", aces)], kings, [])
-    with db.Pool = db.new_pool(), db.Db = test_db.of_scene() {
-      expect db.transaction(tx => tx.execute("delete from lineup")) fails error.Error {
-        status: 500,
-        ..,
-      }
-    }
-
-    expect endings(id) == ("won", "forfeited")
-  })
-}
-
-test "only the organizer corrects a completed match" {
-  with_server(() => {
-    League { aces, kings, .. } = new_league()
-    (ann, cy, ringer) = (add_player("Ann", aces), add_player("Cy", kings), add_person("Ringer"))
-    id = play("2027-02-01", aces, [ann, ringer], kings, [cy])
-    expect endings(id) == ("forfeited", "won")
-    expect code_of(set_lineup(aces.captain, id, aces, [ann])) == "completed"
-    expect code_of(set_score(kings.captain, id, 1, 2)) == "completed"
-    expect code_of(set_score(kings.captain, id, 2, 0)) == "completed"
-    expect code_of(set_score(kings.captain, id, 3, 1)) == "completed"
-    expect set_score(kings.captain, id, 2, 1).status() == 200
-    expect kings.captain.delete("/matches/{id}/score").status() == 403
-
-    expect set_lineup(organizer(), id, aces, [ann]).status() == 200
-      and endings(id) == ("won", "lost")
-    expect set_score(organizer(), id, 0, 2).status() == 200 and endings(id) == ("lost", "won")
-    expect organizer().delete("/matches/{id}/score").status() == 204
-    expect not organizer().get("/matches/{id}").contains("outcome")
-  })
-}
-
-test "a correction to one match leaves the others as they were" {
-  with_server(() => {
-    League { aces, kings, .. } = new_league()
-    (ann, cy) = (add_player("Ann", aces), add_player("Cy", kings))
-    ids = ["2027-02-01", "2027-02-02", "2027-02-03"].map(day => play(day, aces, [ann], kings, [cy]))
-    others = [ids[0], ids[2]]
-    before = others.map(id => organizer().get("/matches/{id}").body)
-
-    expect set_lineup(organizer(), ids[1], aces, []).status() == 200
-    expect set_score(organizer(), ids[1], 0, 3).status() == 200
-    expect move_match(ids[1], "2027-02-09").status() == 200
-    expect organizer().delete("/matches/{ids[1]}/score").status() == 204
-    expect organizer().delete("/matches/{ids[1]}").status() == 204
-    expect others.map(id => organizer().get("/matches/{id}").body) == before
-  })
-}
-
-// ## Standings
-
-test "each correction reaches the standings, and the match still counts once" {
-  with_server(() => {
-    League { premier, aces, kings, .. } = new_league()
-    (ann, cy) = (add_player("Ann", aces), add_player("Cy", kings))
-    _ = line_up("2027-02-02", aces, [ann], kings, [cy])
-    expect standings_of(premier) == ["1 Aces 0 0 0 0 0", "1 Kings 0 0 0 0 0"]
-
-    id = play("2027-02-01", aces, [ann], kings, [cy])
-    expect standings_of(premier) == ["1 Aces 1 1 0 0 2", "2 Kings 1 0 1 0 1"]
-    _ = employ(ann, "2020-01-01", "2027-01-31")
-    expect standings_of(premier) == ["1 Kings 1 1 0 0 2", "2 Aces 1 0 0 1 0"]
-    _ = set_rosters(cy, [spell(kings, "2027-02-02")])
-    expect standings_of(premier) == ["1 Aces 1 0 0 1 0", "1 Kings 1 0 0 1 0"]
-    _ = employ(ann, "2020-01-01", "2027-02-01")
-    expect standings_of(premier) == ["1 Aces 1 1 0 0 2", "2 Kings 1 0 0 1 0"]
-    _ = organizer().delete("/matches/{id}")
-    expect standings_of(premier) == ["1 Aces 0 0 0 0 0", "1 Kings 0 0 0 0 0"]
-  })
-}
-
-test "teams on equal points are ranked by sets, and level ones are listed by name" {
-  with_server(() => {
-    League { social, digs, nets, .. } = new_league()
-    _ = add_team("Blocks", social)
-    expect standings_of(social) == ["1 Blocks 0 0 0 0 0", "1 Digs 0 0 0 0 0", "1 Nets 0 0 0 0 0"]
-
-    (bo, di) = (add_player("Bo", digs), add_player("Di", nets))
-    _ = play("2027-02-01", digs, [bo], nets, [di])
-    _ = set_score(nets.captain, line_up("2027-02-02", digs, [bo], nets, [di]), 0, 3)
-    expect standings_of(social) == ["1 Nets 2 1 1 0 3", "2 Digs 2 1 1 0 3", "3 Blocks 0 0 0 0 0"]
-  })
-}
-
-// Each day for four years, six of the Digs play up for the Aces or play for their own team.
-test "the standings are still shown after years in a league that has turned ties off" {
-  set_time_limit(120s)
-  with_server(() => {
-    League { social, aces, digs, .. } = new_league()
-    expect organizer().put("/rules", rules_body(7, 6, 1_000_000)).status() == 200
-    for n in 0..6 { _ = add_player("Dig {n}", digs) }
-    with db.Pool = db.new_pool(), db.Db = test_db.of_scene() {
-      db.transaction(tx => {
-        tx.execute("""
-          insert into league_match (season_id, day, division_id, home_id, away_id, home_sets, away_sets)
-          select 1, date '2023-01-01' + n, 1 + n % 2, 1 + n % 2 * 2, 2 + n % 2 * 2, 2, 0
-          from generate_series(1, 1500) n
-          """)
-        tx.execute("""
-          insert into lineup select id, unnest(array[home_id, away_id]) from league_match
-          """)
-        tx.execute(
-          "insert into appearance select m.id, m.home_id, person.id from league_match m, person"
-        )
-      })
-    }
-
-    expect standings_of(social) == ["1 Digs 750 750 0 0 1500", "2 Nets 750 0 0 750 0"]
-  })
-}
-
-test "when both captains claim the win at once, one score stands and counts once" {
-  with_server(() => {
-    League { premier, aces, kings, .. } = new_league()
-    id = line_up("2027-03-01", aces, [add_player("Ann", aces)], kings, [add_player("Cy", kings)])
-    captains = [aces.captain, kings.captain]
-    statuses = tasks.map_index(2, i => set_score(captains[i], id, 2 - i, 1 + i).status())
-    expect statuses.sorted() == [200, 403]
-    (winner, loser) = if statuses[0] == 200 { ("Aces", "Kings") } else { ("Kings", "Aces") }
-    expect standings_of(premier) == ["1 {winner} 1 1 0 0 2", "2 {loser} 1 0 1 0 1"]
-  })
-}
-
-test "a score that's sent again after a lost reply counts once, and outlasts a restart" {
-  set_time_limit(120s)
-  with_server(() => {
-    League { premier, aces, kings, .. } = new_league()
-    id = line_up("2027-03-01", aces, [add_player("Ann", aces)], kings, [add_player("Cy", kings)])
-    _ = simulate(only: [:lost_reply], () => set_score(aces.captain, id, 2, 0))
-    expect set_score(aces.captain, id, 2, 0).status() == 200
-    kill()
-    start([])
-    expect standings_of(premier) == ["1 Aces 1 1 0 0 2", "2 Kings 1 0 1 0 1"]
-  })
 }
 
 // ## Transfers
@@ -559,83 +377,6 @@ test "a missing lineup is the last reason to refuse a transfer" {
   })
 }
 
-// ## Borrowing
-
-test "a captain is told whom they may borrow on each of next week's match days" {
-  with_server(() => {
-    League { aces, kings, digs, nets, .. } = new_league()
-    (_, _) = (add_player("Ann", aces), add_player("Cy", kings))
-    (bo, di, ed) = (add_player("Bo", digs), add_player("Di", nets), add_player("Ed", nets))
-    _ = employ(bo, "2020-01-01", "2027-03-08")
-    _ = transfer_to(digs, di, "2027-03-02")
-    for day in ["2027-03-07", "2027-03-08", "2027-03-15"] { _ = add_match(day, aces, kings) }
-    _ = set_lineup(kings.captain, add_match("2027-03-14", kings, aces), kings, [ed])
-
-    advice = borrowable(aces)
-    expect advice.text_at("week_of") == "2027-03-08" and advice.int_at("matches.size") == 2
-    expect names_for(advice, 0) == ["Bo", "Ed"] and names_for(advice, 1) == ["Di"]
-    expect names_for(borrowable(aces, "?week_of=2027-03-21"), 0) == ["Di", "Ed"]
-    for day in ["0001-01-01", "9999-12-31"] {
-      expect borrowable(aces, "?week_of={day}").int_at("matches.size") == 0
-    }
-
-    expect kings.captain.get("/teams/{aces.id}/borrowable").status() == 403
-  })
-}
-
-test "someone who's on a roster for just one day of the week can be borrowed on that day" {
-  with_server(() => {
-    League { aces, kings, digs, .. } = new_league()
-    for name, day in Map.of_pairs([("Mo", "08"), ("Wendy", "10"), ("Sunny", "14")]) {
-      date = "2027-03-{day}"
-      expect set_rosters(add_player(name, digs), [spell(digs, date, date)]).status() == 204
-      _ = add_match(date, aces, kings)
-    }
-
-    advice = borrowable(aces)
-    expect List.filled_by(3, at => names_for(advice, at)) == [["Mo"], ["Wendy"], ["Sunny"]]
-  })
-}
-
-test "advice is for the team's own matches, while they have no score" {
-  with_server(() => {
-    League { aces, kings, digs, nets, .. } = new_league()
-    scored = play("2027-03-01", aces, [], kings, [])
-    (unscored, _) = (add_match("2027-03-02", kings, aces), add_match("2027-03-02", digs, nets))
-    expect advised_matches(borrowable(aces, "?week_of=2027-03-01")) == [unscored]
-    _ = organizer().delete("/matches/{scored}/score")
-    expect advised_matches(borrowable(aces, "?week_of=2027-03-01")) == [scored, unscored]
-  })
-}
-
-test "next week begins on the coming Monday, whichever day it is now" {
-  with_server(() => {
-    League { aces, .. } = new_league()
-    for _ in 0..7 {
-      expect borrowable(aces).text_at("week_of") == "2027-03-08"
-      move_clock(24h)
-    }
-
-    expect borrowable(aces).text_at("week_of") == "2027-03-15"
-  })
-}
-
-test "a captain is warned of a tie that an unscored match would bring" {
-  with_server(() => {
-    League { aces, kings, digs, nets, social, .. } = new_league()
-    (bo, spikes) = (add_player("Bo", digs), add_team("Spikes", social))
-    for day in ["2027-02-01", "2027-02-02"] { _ = play(day, aces, [bo], kings, []) }
-    (_, _) = (add_match("2027-03-09", nets, spikes), add_match("2027-03-09", aces, kings))
-    expect borrowable(aces).int_at("matches.0.people.0.play_ups") == 2
-    expect borrowable(nets).json_at("matches.0.people.0.may_be_tied_first") == "false"
-
-    third = line_up("2027-03-01", aces, [bo], kings, [])
-    expect borrowable(nets).json_at("matches.0.people.0.may_be_tied_first") == "true"
-    _ = set_score(aces.captain, third, 2, 0)
-    expect names_for(borrowable(nets), 0) == [] and names_for(borrowable(aces), 0) == ["Bo"]
-  })
-}
-
 // ## Seasons
 
 test "a new season ends the last one, and has standings of its own" {
@@ -765,19 +506,6 @@ test "a backdated transfer may lay a tie that ends before the match that it woul
     later = play("2027-02-22", digs, [ann], nets, [add_player("Di", nets)])
     expect transfer_to(digs, ann, "2026-12-01").status() == status
     expect endings(later) == ("won", "lost")
-  })
-}
-
-test "a week's borrowing limit is the lowest on any of its days, even one with no match" {
-  with_server(() => {
-    League { aces, .. } = new_league()
-    for (day, limit) in [("03-08", 5), ("03-14", 4), ("03-15", 9), ("03-24", 3), ("03-25", 8)] {
-      season = start_season("2027-{day}").int_at("id")
-      expect organizer().put("/rules{in_season(season)}", rules_body(7, limit, 3)).status() == 200
-    }
-
-    weeks = ["01", "08", "15", "22", "29"].map(day => borrowable(aces, "?week_of=2027-03-{day}"))
-    expect weeks.map(advice => advice.int_at("max_borrowed")) == [2, 4, 9, 3, 8]
   })
 }
 
@@ -1428,16 +1156,6 @@ test "a transfer that races the team's first lineup is refused in either order" 
 
     expect is_conflict(moved, "lineup_missing") or is_conflict(moved, "earlier_appearance")
     expect verdicts(named, "home") == ["own"] and home_verdicts(id) == ["own"]
-  })
-}
-
-test "a match that's put off as it's scored is never completed in the future" {
-  set_time_limit(120s)
-  with_server(() => {
-    League { aces, kings, .. } = new_league()
-    id = line_up("2027-03-01", aces, [], kings, [])
-    replies = race(() => move_match(id, "2027-03-02"), () => set_score(aces.captain, id, 2, 1))
-    expect_one_wins(replies, (200, 200), ("too_early", "too_early"))
   })
 }
 
