@@ -114,13 +114,6 @@ pub fn December.play_dee_up(self) -> Int {
   @line_up_aces("2026-10-20", @dee)
 }
 
-// Lou has played up twice for the Aces, and is named again for 1 December, when the Kings send no
-// lineup. Returns that match.
-pub fn December.play_lou_up_unopposed(self) -> Int {
-  _ = @play_up(@lou, ["2026-11-17", "2026-11-24"])
-  line_up_alone("2026-12-01", @league.aces, @league.kings, @league.aces, [@al, @lou])
-}
-
 // ## Two seasons
 
 // In October, Dee played up three times for the Aces, and so the Digs forfeited.
