@@ -2,10 +2,11 @@
 import server/scenarios { move_clock }
 import ../main { with_server }
 import ./api {
-  add_match, add_player, add_team, advised_matches, borrowable, employ, in_season, names_for,
-  organizer, rules_body, set_lineup, set_rosters, set_score, spell, start_season, transfer_to,
+  add_match, add_player, add_team, advised_matches, borrowable, employ, home_verdicts, in_season,
+  names_for, organizer, rules_body, set_lineup, set_rosters, set_score, spell, start_season,
+  transfer_to,
 }
-import ./leagues { League, line_up, new_league, play }
+import ./leagues { December, League, line_up, new_december, new_league, play }
 
 with scenarios
 
@@ -81,6 +82,25 @@ test "a captain is warned of a tie that an unscored match would bring" {
     expect borrowable(nets).json_at("matches.0.people.0.may_be_tied_first") == "true"
     _ = set_score(aces.captain, third, 2, 0)
     expect names_for(borrowable(nets), 0) == [] and names_for(borrowable(aces), 0) == ["Bo"]
+  })
+}
+
+test "a list leaves out the opponent's lineup, and has nobody once the limit is 0" {
+  with_server(() => {
+    December { league, al, kim, dee, ned, .. } = new_december()
+    League { aces, kings, .. } = league
+    id = line_up("2026-12-22", aces, [al, dee], kings, [kim, ned])
+    week = "?week_of=2026-12-22"
+    expect names_for(borrowable(aces, week), 0) == ["Dee", "Lou"]
+    expect names_for(borrowable(kings, week), 0) == ["Lou", "Ned"]
+
+    expect organizer().put("/rules", rules_body(7, 0, 3)).status() == 200
+    for team in [aces, kings] {
+      advice = borrowable(team, week)
+      expect advised_matches(advice) == [id] and names_for(advice, 0) == []
+    }
+
+    expect home_verdicts(id) == ["own", "too_many_borrowed"]
   })
 }
 

@@ -205,6 +205,27 @@ test "a captain's walkover can't bar an eligible player of a team that has forfe
   })
 }
 
+test "a captain's walkover is told of the earliest match that it would spoil" {
+  with_server(() => {
+    december = new_december()
+    December { league, lobs, al, dee, ned, lou, .. } = copy december
+    League { aces, kings, digs, nets, .. } = league
+    _ = december.play_up(lou, ["2026-11-17", "2026-11-24"])
+    third = line_up_alone("2026-12-01", kings, aces, aces, [al, lou])
+    later = line_up("2026-12-10", lobs, [lou], nets, [ned])
+    earlier = line_up("2026-12-08", digs, [dee, lou], nets, [ned])
+
+    expect is_conflict_over(claim_walkover(aces.captain, third, aces), "needs_organizer", earlier)
+    expect set_lineup(digs.captain, earlier, digs, [dee]).status() == 200
+    expect is_conflict_over(claim_walkover(aces.captain, third, aces), "needs_organizer", later)
+    expect organizer().delete("/matches/{later}").status() == 204
+
+    claimed = claim_walkover(aces.captain, third, aces)
+    expect claimed.status() == 200
+    expect claimed.int_at("home.sets") == 0 and claimed.int_at("away.sets") == 3
+  })
+}
+
 // ## Races
 
 type Completion = score | walkover

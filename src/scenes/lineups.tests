@@ -127,6 +127,21 @@ test "after match day, a captain can't trim a lineup that borrowed too many" {
   })
 }
 
+test "who must stay in a lineup goes by the records so far, and by the lineup that's saved" {
+  with_server(() => {
+    December { league, al, dee, ned, lou, .. } = new_december()
+    League { digs, nets, .. } = league
+    id = line_up("2026-12-08", nets, [ned], digs, [dee, lou])
+    expect employ(lou, "2026-01-01", "2026-12-07").status() == 204
+    expect keeps_on_record(set_lineup(digs.captain, id, digs, [dee]), lou)
+    expect employ(lou, "2026-01-01", "2026-12-08").status() == 204
+    expect set_lineup(digs.captain, id, digs, [dee]).status() == 200
+
+    expect set_lineup(digs.captain, id, digs, [dee, al]).status() == 200
+    expect keeps_on_record(set_lineup(digs.captain, id, digs, [dee]), al)
+  })
+}
+
 test "a ringer who's left out is the last reason to refuse a lineup, and binds just their own team" {
   with_server(() => {
     December { league, al, ned, lou, .. } = new_december()

@@ -5,7 +5,7 @@ import ./api {
   Club, add_division, add_match, add_person, add_team, employ, history, is_conflict, move_match,
   organizer, place_team, roster_size, set_rosters, spell, team_body, try_match,
 }
-import ./leagues { League, new_league }
+import ./leagues { League, new_december, new_league }
 
 with scenarios
 
@@ -76,6 +76,20 @@ test "a period needs real dates, in order, and a person" {
     expect organizer().get("/people/{ann}/employment").text_at("periods.0.first_day")
       == "0001-01-01"
     expect employ(99, "2027-01-01").status() == 404
+  })
+}
+
+test "a person who's sent again under the same idempotency key is added once" {
+  with_server(() => {
+    _ = new_december()
+    replies = ["first", "first", "second"].map(
+      key => organizer().with_header("Idempotency-Key", key).post("/people", `{"name":"Zed"}`)
+    )
+
+    expect replies.all(reply => reply.status() == 201)
+    ids = replies.map(reply => reply.int_at("id"))
+    expect ids[1] == ids[0] and ids[2] != ids[0]
+    expect organizer().get("/people").int_at("items.size") == 7
   })
 }
 

@@ -48,6 +48,20 @@ test "a transfer that's sent twice says that the person is on that team already"
   })
 }
 
+test "a transfer needs a person and then a team, and a corrected roster needs a team too" {
+  with_server(() => {
+    December { league, dee, .. } = new_december()
+    stranger = Club { ..copy league.digs, id: 99 }
+    expect transfer_to(stranger, 99, "2026-12-01").status() == 404
+    moved = transfer_to(stranger, dee, "2026-12-01")
+    expect moved.status() == 400 and moved.text_at("field") == "team_id"
+    corrected = set_rosters(dee, [spell(stranger, "2026-01-01")])
+    expect corrected.status() == 400 and code_of(corrected) == "unknown_team"
+    expect organizer().get("/people/{dee}/rosters").body
+      == history([spell(league.digs, "2026-01-01")])
+  })
+}
+
 test "a transfer that was recorded late can lift a forfeit" {
   with_server(() => {
     League { aces, digs, nets, .. } = new_league()
@@ -260,6 +274,23 @@ test "a missing lineup is the last reason to refuse a transfer" {
     _ = (december.await_digs("2026-12-08"), december.line_up_digs("2026-12-09"))
     expect is_conflict(transfer_to(lobs, dee, "2026-01-01"), "not_rostered")
     expect is_conflict(transfer_to(lobs, dee, "2026-12-06"), "earlier_appearance")
+  })
+}
+
+test "a transfer is told of the earliest missing lineup, in whichever season" {
+  with_server(() => {
+    december = new_december()
+    December { league, lobs, dee, ned, .. } = copy december
+    League { digs, nets, .. } = league
+    expect start_season("2026-12-01").status() == 201
+    later = december.await_digs("2026-12-08")
+    earlier = line_up_alone("2026-11-24", nets, digs, nets, [ned])
+    for id in [earlier, later] {
+      expect is_conflict_over(transfer_to(lobs, dee, "2026-11-01"), "lineup_missing", id)
+      expect set_lineup(digs.captain, id, digs, []).status() == 200
+    }
+
+    expect transfer_to(lobs, dee, "2026-11-01").status() == 204
   })
 }
 
