@@ -114,11 +114,11 @@ pub fn seasons_for(organizer: Organizer) -> sql.Writable<Seasons, sql.Everyone> 
 }
 
 pub type Teams {}
-pub data Team is Row { id: Id<Teams>, name: Text }
+pub data TeamRow is Row { id: Id<Teams>, name: Text }
 
 Teams is tables.Unowned {
   name = "team"
-  Public = Team
+  Public = TeamRow
 }
 
 pub Teams is row_ids.Table {
@@ -126,7 +126,7 @@ pub Teams is row_ids.Table {
   fn column() -> row_ids.Column { Teams.whole().ids_in("id") }
 }
 
-pub fn teams() -> sql.Rows<Team> { Teams.readable() }
+pub fn teams() -> sql.Rows<TeamRow> { Teams.readable() }
 
 pub fn teams_for(organizer: Organizer) -> sql.Writable<Teams, sql.Everyone> {
   Teams.whole().for_staff(organizer)
@@ -169,6 +169,8 @@ pub fn people_for(organizer: Organizer) -> sql.Writable<People, sql.Everyone> {
 }
 
 pub type Employment {}
+pub data EmploymentRow is Row { person_id: Int, first_day: Date, last_day: Date? }
+
 Employment is tables.Shared { name = "employment" }
 
 pub fn employment_for(_: Organizer) -> sql.Writable<Employment, sql.Everyone> { Employment.rows() }
@@ -223,7 +225,7 @@ pub fn matches_for(organizer: Organizer) -> sql.Writable<Matches, sql.Everyone> 
 }
 
 pub type LeagueRules {}
-pub data RulesRow is Row { season_id: Int, numbers: Rules }
+pub data RulesRow is Row { season_id: Int, rules: Rules }
 
 LeagueRules is tables.Unowned {
   name = "league_rules"

@@ -8,7 +8,7 @@ import time { Date }
 import server/db { Tx }
 import server/http
 import server/verbs { Verbs }
-import ./access { Member, Team }
+import ./access { Member, TeamRow }
 import ./career { Career }
 import ./dates { CalendarDay }
 import ./eligibility { Fixture, Rules }
@@ -68,7 +68,7 @@ fn show_borrowable(member: Member, edit tx: Tx, id: Int, week: Week) -> Advice {
   }
 
   _ = access.act_for(member, id)
-  _ = error.found(tx.find<Team>(access.teams(), id))
+  _ = error.found(tx.find<TeamRow>(access.teams(), id))
   day = week.week_of else dates.today().plus_days(7) else panic("today is before the year 9999")
   monday = day.monday()
 
@@ -102,17 +102,17 @@ fn advice_in(edit tx: Tx, season_id: Int, team_id: Int, monday: Date) -> Advice 
   // Each match that was read has a list, which is this team's, by the season's numbers.
   claim if succeeds {
     any records.sheets returned found {
-      any league_rules.load(_, in_force) returned numbers {
+      any league_rules.load(_, in_force) returned rules {
         any prospects(_, played_in, _) returned people {
           in_force == season_id
             and played_in == season_id
-            and result.max_borrowed == numbers.max_borrowed
+            and result.max_borrowed == rules.max_borrowed
             and result.matches.size == found.size
             and every i in 0..found.size {
               result.matches[i].match_id == found[i].scheduled.id
-                and result.matches[i].max_borrowed == numbers.max_borrowed
+                and result.matches[i].max_borrowed == rules.max_borrowed
                 and result.matches[i].people
-                  == people.filter_map(person => entry(person, found[i], team_id, numbers))
+                  == people.filter_map(person => entry(person, found[i], team_id, rules))
             }
         }
       }

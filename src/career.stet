@@ -20,7 +20,8 @@ pub data Team { id: Int, tier: Int }
 // The team of a roster. It has no tier if it sits the season out.
 pub data RosterTeam { id: Int, tier: Int? }
 
-// A time on one team's roster.
+// A time on one team's roster, as the rules see it. The table has it as a `RosterRow`, and a
+// request or a reply as its `SpellFields`.
 pub data Spell { team: RosterTeam, period: Period }
 
 // A match that the person played in.

@@ -6,6 +6,7 @@ import ./career { Career, Day, Team, WaitDays }
 pub type Count = Int where it >= 0
 pub type PositiveCount = Int where it >= 1
 
+// A season's numbers, which the routes and the code call its rules.
 pub data Rules is Json, Row {
   transfer_wait_days: WaitDays,
   max_borrowed: Count,

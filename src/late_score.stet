@@ -19,12 +19,12 @@ pub fn find_spoiled(edit tx: Tx, scoring: Sheet) -> Sheet? {
         and if found.is_empty() {
           result is none
         } else {
-          any league_rules.load(_, in_force) returned numbers {
+          any league_rules.load(_, in_force) returned rules {
             any records.careers(_, played_in, _, counting) returned careers {
               in_force == scoring.season_id
                 and played_in == scoring.season_id
                 and counting is :completed_matches
-                and first_spoiled(found, scoring, careers, numbers) returned result
+                and first_spoiled(found, scoring, careers, rules) returned result
             }
           }
         }

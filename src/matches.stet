@@ -64,8 +64,8 @@ fn set_lineup(member: Member, edit tx: Tx, id: Int, team_id: Int, new: NewLineup
         wanted == id
           and people == new.players
           and found is some(read_sheet)
-          and every held in all_held {
-            not is_with_opponent(held.spell, read_sheet.scheduled, team_id)
+          and every (_, spell) in all_held {
+            not is_with_opponent(spell, read_sheet.scheduled, team_id)
           }
       }
     }
@@ -130,10 +130,10 @@ fn check_is_in(scheduled: Match, team_id: Int) {
 // Otherwise a captain could keep the opponent from naming its own player. This goes by the roster,
 // since a verdict shows only a player's first fault.
 fn check_none_is_opponents(edit tx: Tx, season_id: Int, players: [Int], fixture: Fixture) {
-  for held in records.spells(edit tx, season_id, players) {
-    if held.spell.team.id == fixture.opponent_id and held.spell.period.covers(fixture.day) {
+  for (person_id, spell) in records.spells(edit tx, season_id, players) {
+    if spell.team.id == fixture.opponent_id and spell.period.covers(fixture.day) {
       fail error.conflict(
-        "person {held.person_id} is on the opponent's roster on match day",
+        "person {person_id} is on the opponent's roster on match day",
         code: "opponents_player",
       )
     }

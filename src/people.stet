@@ -7,7 +7,7 @@ import server/http { Created, SignedIn }
 import server/owned
 import server/row
 import server/verbs { Verbs }
-import ./access { Name, Organizer, Person }
+import ./access { EmploymentRow, Name, Organizer, Person }
 import ./dates { CalendarDay }
 
 pub fn add_routes(edit router: http.Router<Text>) {
@@ -45,16 +45,15 @@ fn rename_person(organizer: Organizer, edit tx: Tx, id: Int, new: PersonFields) 
 // Fails with 404 if there's no such person.
 pub fn check_exists(edit tx: Tx, id: Int) { _ = error.found(tx.find<Person>(access.people(), id)) }
 
-data Employed is Json, Row { first_day: CalendarDay, last_day: CalendarDay? }
+data PeriodFields is Json, Row { first_day: CalendarDay, last_day: CalendarDay? }
   where dates.in_order(first_day, last_day), "can't end before it begins"
 
-data Employment is Json { periods: List<Employed> }
-data EmploymentRow is Row { person_id: Int, period: Employed }
+data EmploymentHistory is Json { periods: List<PeriodFields> }
 
-fn show_employment(organizer: Organizer, edit tx: Tx, id: Int) -> Employment {
+fn show_employment(organizer: Organizer, edit tx: Tx, id: Int) -> EmploymentHistory {
   check_exists(edit tx, id)
-  Employment {
-    periods: tx.all<Employed>("""
+  EmploymentHistory {
+    periods: tx.all<PeriodFields>("""
       select first_day, last_day from {access.employment_for(organizer)}
       where person_id = {id} order by first_day, last_day
       """),
@@ -62,9 +61,15 @@ fn show_employment(organizer: Organizer, edit tx: Tx, id: Int) -> Employment {
 }
 
 // This replaces the person's whole history, so a hire, a departure and a correction are all alike.
-fn set_employment(organizer: Organizer, edit tx: Tx, id: Int, new: Employment) {
+fn set_employment(organizer: Organizer, edit tx: Tx, id: Int, new: EmploymentHistory) {
   check_exists(edit tx, id)
   employment = access.employment_for(organizer)
   tx.execute("delete from {employment} where person_id = {id}")
-  _ = tx.insert_all(employment, new.periods.map(period => EmploymentRow { person_id: id, period }))
+  rows = new.periods.map(period => EmploymentRow {
+    person_id: id,
+    first_day: period.first_day,
+    last_day: period.last_day,
+  })
+
+  _ = tx.insert_all(employment, rows)
 }

@@ -2,7 +2,7 @@
 import sql { Row }
 import time { Date }
 import server/db { Tx }
-import ./access { Match, MatchRow }
+import ./access { EmploymentRow, Match, MatchRow, RosterRow }
 import ./career { Appearance, Career, RosterTeam, Spell }
 import ./dates
 
@@ -67,16 +67,13 @@ pub fn past_sheets(edit tx: Tx, matches: sql.Rows<MatchRow>, person_ids: [Int]) 
     """))
 }
 
-data Employed is Row { person_id: Int, first_day: Date, last_day: Date? }
-data Listed is Row { person_id: Int, team_id: Int, tier: Int?, first_day: Date, last_day: Date? }
+data RosterRowWithTier is Row { roster: RosterRow, tier: Int? }
 data Played is Row { person_id: Int, day: Date, tier: Int }
 
-pub data HeldSpell { person_id: Int, spell: Spell }
-
 // Every roster spell that any of the people has had, in any order, with its team's tier in the
-// season.
-pub fn spells(edit tx: Tx, season_id: Int, person_ids: [Int]) -> List<HeldSpell> {
-  rows = tx.all<Listed>("""
+// season. Each follows its person's id.
+pub fn spells(edit tx: Tx, season_id: Int, person_ids: [Int]) -> List<(Int, Spell)> {
+  rows = tx.all<RosterRowWithTier>("""
     select roster.*, division.tier from {access.rosters()}
     left join {access.entries_in(season_id)} on entry.team_id = roster.team_id
     left join {access.divisions()} on division.id = entry.division_id
@@ -84,9 +81,9 @@ pub fn spells(edit tx: Tx, season_id: Int, person_ids: [Int]) -> List<HeldSpell>
     """)
 
   rows.map(row => {
-    team = RosterTeam { id: row.team_id, tier: row.tier }
-    spell = Spell { team, period: dates.period(row.first_day, row.last_day) }
-    HeldSpell { person_id: row.person_id, spell }
+    RosterRow { person_id, team_id, first_day, last_day } = row.roster
+    team = RosterTeam { id: team_id, tier: row.tier }
+    (person_id, Spell { team, period: dates.period(first_day, last_day) })
   })
 }
 
@@ -106,16 +103,16 @@ pub fn careers(
   var found = Map.of(person_ids, id => (id, Career {}))
   ids = found.keys()
 
-  for row in tx.all<Employed>(
+  for row in tx.all<EmploymentRow>(
     "select * from {access.employment_for_judging()} where person_id = any({ids})"
   ) {
     edit person = found.get(row.person_id) else panic("only these people were asked for")
     person.employment.push(dates.period(row.first_day, row.last_day))
   }
 
-  for held in spells(edit tx, season_id, ids) {
-    edit person = found.get(held.person_id) else panic("only these people were asked for")
-    person.spells.push(held.spell)
+  for (person_id, spell) in spells(edit tx, season_id, ids) {
+    edit person = found.get(person_id) else panic("only these people were asked for")
+    person.spells.push(spell)
   }
 
   for row in tx.all<Played>("""

@@ -27,13 +27,13 @@ pub fn reports(edit tx: Tx, season_id: Int, sheets: [Sheet]) -> List<Report> {
   require sheets.all(sheet => sheet.season_id == season_id)
 
   claim if succeeds {
-    any league_rules.load(_, in_force) returned numbers {
+    any league_rules.load(_, in_force) returned rules {
       any records.careers(_, played_in, _, counting) returned found {
         in_force == season_id
           and played_in == season_id
           and counting is :completed_matches
           and result.size == sheets.size
-          and every i in 0..sheets.size { is_report_on(result[i], sheets[i], found, numbers) }
+          and every i in 0..sheets.size { is_report_on(result[i], sheets[i], found, rules) }
       }
     }
   }

@@ -6,7 +6,7 @@ import time { Date }
 import server/db { Tx }
 import server/http { SignedIn }
 import server/verbs { Verbs }
-import ./access { Organizer, Person, RosterRow, Team }
+import ./access { Organizer, Person, RosterRow, TeamRow }
 import ./dates { CalendarDay }
 import ./people
 import ./career { Career, RosterTeam, Spell }
@@ -28,7 +28,7 @@ data OnDay is http.Query { on: CalendarDay? = none }
 data Roster is Json { on: Date, players: List<Person> }
 
 fn show_roster(_: SignedIn<Text>, edit tx: Tx, id: Int, wanted: OnDay) -> Roster {
-  _ = error.found(tx.find<Team>(access.teams(), id))
+  _ = error.found(tx.find<TeamRow>(access.teams(), id))
   on = wanted.on else dates.today()
   players = tx.all<Person>("""
     select id, name from {access.people()} where id in (
@@ -40,15 +40,15 @@ fn show_roster(_: SignedIn<Text>, edit tx: Tx, id: Int, wanted: OnDay) -> Roster
   Roster { on, players }
 }
 
-data Listing is Json, Row { team_id: Int, first_day: CalendarDay, last_day: CalendarDay? }
+data SpellFields is Json, Row { team_id: Int, first_day: CalendarDay, last_day: CalendarDay? }
   where dates.in_order(first_day, last_day), "can't end before it begins"
 
-data History is Json { spells: List<Listing> }
+data RosterHistory is Json { spells: List<SpellFields> }
 
-fn show_history(_: SignedIn<Text>, edit tx: Tx, id: Int) -> History {
+fn show_history(_: SignedIn<Text>, edit tx: Tx, id: Int) -> RosterHistory {
   people.check_exists(edit tx, id)
-  History {
-    spells: tx.all<Listing>("""
+  RosterHistory {
+    spells: tx.all<SpellFields>("""
       select team_id, first_day, last_day from {access.rosters()}
       where person_id = {id} order by first_day
       """),
@@ -56,7 +56,7 @@ fn show_history(_: SignedIn<Text>, edit tx: Tx, id: Int) -> History {
 }
 
 // This replaces the person's whole history, so it can change the verdicts on past matches.
-fn set_history(organizer: Organizer, edit tx: Tx, id: Int, new: History) {
+fn set_history(organizer: Organizer, edit tx: Tx, id: Int, new: RosterHistory) {
   people.check_exists(edit tx, id)
   team_ids = Set.of(new.spells.map(spell => spell.team_id)).keys()
   known = tx.all<Int>("select id from {access.teams()} where id = any({team_ids})")
@@ -76,7 +76,7 @@ fn add_transfer(organizer: Organizer, edit tx: Tx, id: Int, new: NewTransfer) {
     "isn't a team",
   )
   tier = tx.one<Int>("select tier from {access.divisions()} where id = {team.division_id}")
-  held = records.spells(edit tx, season_id, [id]).map(each => each.spell)
+  held = records.spells(edit tx, season_id, [id]).map(((_, spell)) => spell)
   joining = RosterTeam { id: new.team_id, tier }
   spells = transfer.moved(held, joining, new.day.day_number()) catch e {
     fail match e {
@@ -95,17 +95,17 @@ fn add_transfer(organizer: Organizer, edit tx: Tx, id: Int, new: NewTransfer) {
   played = records.past_sheets(edit tx, access.matches().where("day >= {new.day}"), [id])
   by_season = played.chunks_by(sheet => sheet.season_id)
   before = by_season.map(sheets => judge(edit tx, id, sheets))
-  save(organizer, edit tx, id, spells.map(spell => listing(spell)))
+  save(organizer, edit tx, id, spells.map(spell => fields_of(spell)))
   for i, sheets in by_season { check_spoils_none(edit tx, id, sheets, before[i]) }
 
   left = held.first_where(spell => spell.period.covers(new.day.day_number()))
     else panic("a transfer leaves a spell")
-  check_lineups_are_in(edit tx, listing(left), new.day)
+  check_lineups_are_in(edit tx, fields_of(left), new.day)
 }
 
 // Until the old team's lineup is in, nothing shows whether the person played in a match that's in
 // the rest of the spell that they left.
-fn check_lineups_are_in(edit tx: Tx, left: Listing, since: Date) {
+fn check_lineups_are_in(edit tx: Tx, left: SpellFields, since: Date) {
   awaited = tx.one<Int>("""
     select id from {access.matches()}
     where {left.team_id} in (home_id, away_id) and home_sets is null
@@ -154,15 +154,15 @@ fn check_spoils_none(edit tx: Tx, person_id: Int, sheets: [Sheet], before: Judge
   }
 }
 
-fn listing(spell: Spell) -> Listing {
-  Listing {
+fn fields_of(spell: Spell) -> SpellFields {
+  SpellFields {
     team_id: spell.team.id,
     first_day: Date.from_day_number(spell.period.first),
     last_day: spell.period.last.map(day => Date.from_day_number(day)),
   }
 }
 
-fn save(organizer: Organizer, edit tx: Tx, person_id: Int, spells: [Listing]) {
+fn save(organizer: Organizer, edit tx: Tx, person_id: Int, spells: [SpellFields]) {
   rosters = access.rosters_for(organizer)
   tx.execute("delete from {rosters} where person_id = {person_id}")
   rows = spells.map(spell => RosterRow {

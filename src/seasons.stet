@@ -108,8 +108,8 @@ fn start_season(organizer: Organizer, edit tx: Tx, new: NewSeason) -> Created<Se
     )
   )
 
-  numbers = league_rules.load(edit tx, previous.id)
-  tx.insert(access.rules_for(organizer), RulesRow { season_id: id, numbers })
+  rules = league_rules.load(edit tx, previous.id)
+  tx.insert(access.rules_for(organizer), RulesRow { season_id: id, rules })
   entries = tx.all<EntryRow>("select * from {access.entries_in(previous.id)}")
   _ = tx.insert_all(
     access.entries_for(organizer),

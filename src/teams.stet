@@ -9,7 +9,7 @@ import server/owned
 import server/row
 import server/row_ids { Id }
 import server/verbs { Verbs }
-import ./access { Division, EntryRow, Name, Organizer, Team, Teams }
+import ./access { Division, EntryRow, Name, Organizer, TeamRow, Teams }
 import ./records
 import ./seasons
 
@@ -65,7 +65,7 @@ fn add_team(
   season_id = season.id(edit tx, request)
   check_division(edit tx, new.division_id)
   team = row.required(
-    tx.execute_one<Team>(
+    tx.execute_one<TeamRow>(
       "insert into {access.teams_for(organizer)} (name) values ({new.name}) returning id, name"
     )
   )

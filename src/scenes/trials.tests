@@ -33,14 +33,14 @@ pub fn date_of(day: Int) -> Text { "2027-02-{(day + 1).zero_pad(2)}" }
 // would be the model's day 28.
 pub fn time_since_today(league: Model) -> Duration { 24h * (28 - league.today) }
 
-fn numbers_of(season: model.Season) -> Text {
+fn rules_of(season: model.Season) -> Text {
   rules_body(season.wait_days, season.max_borrowed, season.play_ups_to_tie)
 }
 
 // Sets up the divisions, and the numbers and teams of the model's first season.
 pub fn new_clubs() -> List<Club> {
   first = model.Season {}
-  expect organizer().put("/rules", numbers_of(first)).status() == 200
+  expect organizer().put("/rules", rules_of(first)).status() == 200
   for tier in 1..=3 {
     expect add_division("Division {tier}", tier).int_at("id") == tier
   }
@@ -188,7 +188,7 @@ pub fn Trial.renumber(edit self, season: Int, play_ups_to_tie: Int) {
   }
 
   is_fixed = @model.games_in(season).any(game => game.sets is not none)
-  reply = organizer().put("/rules{in_season(@season_ids[season])}", numbers_of(drawn))
+  reply = organizer().put("/rules{in_season(@season_ids[season])}", rules_of(drawn))
   if is_fixed and drawn != @model.seasons[season] {
     expect is_conflict(reply, "league_started")
   } else {

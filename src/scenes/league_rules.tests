@@ -46,13 +46,13 @@ test "each season has its own numbers, and a week that spans two goes by both" {
   with_server(() => {
     Autumn { december, forfeited, .. } = new_autumn()
     League { aces, kings, .. } = december.league
-    (_, numbers) = (start_winter(), rules_body(14, 1, 5))
-    expect organizer().put("/rules", numbers).status() == 200
+    (_, changed) = (start_winter(), rules_body(14, 1, 5))
+    expect organizer().put("/rules", changed).status() == 200
     expect is_conflict(
-      organizer().put("/rules{in_season(first_season)}", numbers),
+      organizer().put("/rules{in_season(first_season)}", changed),
       "league_started",
     )
-    expect aces.captain.get("/rules").body == numbers
+    expect aces.captain.get("/rules").body == changed
     expect aces.captain.get("/rules{in_season(first_season)}").body == rules_body(7, 2, 3)
     expect home_verdicts(forfeited) == ["tied_to_stronger_division"]
 
