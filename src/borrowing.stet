@@ -181,13 +181,7 @@ fn candidate(person: Prospect, sheet: Sheet, team_id: Int, rules: Rules) -> Cand
   claim result == entry(person, sheet, team_id, rules)
 
   fixture = referee.fixture(sheet, team_id)
-  opponents = if team_id == sheet.scheduled.home_id {
-    sheet.away_players
-  } else {
-    sheet.home_players
-  }
-
-  if opponents is some(taken) and taken.has(person.id) { return none }
+  if sheet.named_against(team_id).has(person.id) { return none }
   if not eligibility.may_borrow(person.career, fixture, rules) { return none }
 
   own = person.career.team_on(fixture.day) else panic("a borrowed player is on a roster")

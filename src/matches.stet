@@ -292,18 +292,15 @@ fn walkover_score(sheet: Sheet, team_id: Int, today: Date) -> Score {
     fail error.conflict("match day isn't over", code: "too_early")
   }
 
-  (home, away) = (sheet.home_players else [], sheet.away_players else [])
-  is_at_home = team_id == scheduled.home_id
-  (own, opponents) = if is_at_home { (home, away) } else { (away, home) }
-  if own.is_empty() {
+  if sheet.named_by(team_id).is_empty() {
     fail error.conflict("the team hasn't named a player", code: "lineup_missing")
   }
 
-  if not opponents.is_empty() {
+  if not sheet.named_against(team_id).is_empty() {
     fail error.conflict("the opponent has named a player", code: "opponent_named")
   }
 
-  (home_sets, away_sets) = if is_at_home { (max_sets, 0) } else { (0, max_sets) }
+  (home_sets, away_sets) = if team_id == scheduled.home_id { (max_sets, 0) } else { (0, max_sets) }
   Score { home_sets, away_sets }
 }
 

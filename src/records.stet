@@ -19,13 +19,27 @@ pub data Sheet is Row {
 pub fn Sheet.players(self) -> List<Int> { (@home_players else []) + (@away_players else []) }
 
 // The players of `team_id`, which is one of the match's two teams.
-pub fn Sheet.named_by(self, team_id: Int) -> List<Int> {
+pub fn Sheet.named_by(self, team_id: Int) -> [Int] {
   claim if team_id == @scheduled.home_id { result == (@home_players else []) }
   claim if team_id == @scheduled.away_id and team_id != @scheduled.home_id {
     result == (@away_players else [])
   }
 
-  if team_id == @scheduled.home_id { @home_players else [] } else { @away_players else [] }
+  @players_at(home: team_id == @scheduled.home_id)
+}
+
+// The players of that team's opponent.
+pub fn Sheet.named_against(self, team_id: Int) -> [Int] {
+  claim if team_id == @scheduled.home_id { result == (@away_players else []) }
+  claim if team_id == @scheduled.away_id and team_id != @scheduled.home_id {
+    result == (@home_players else [])
+  }
+
+  @players_at(home: team_id != @scheduled.home_id)
+}
+
+fn Sheet.players_at(self, home: Bool) -> [Int] {
+  if home { @home_players else [] } else { @away_players else [] }
 }
 
 pub fn sheets(edit tx: Tx, matches: sql.Rows<MatchRow>) -> List<Sheet> {
