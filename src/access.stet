@@ -60,7 +60,7 @@ pub fn check_may_change(member: Member, scheduled: Match) {
 }
 
 // The right to act for one team, which only `act_for` gives.
-pub type ActingFor { team_id: Int }
+pub type ActingFor { pub readonly team_id: Int }
 
 // Fails with 403 unless the caller is the team's captain or the organizer.
 pub fn act_for(member: Member, team_id: Int) -> ActingFor {

@@ -14,6 +14,7 @@ import ./divisions
 import ./borrowing
 import ./standings
 import ./matches
+import ./lineups
 import ./league_rules
 import ./schedule
 import ./seasons
@@ -44,6 +45,7 @@ fn add_routes(edit router: http.Router<Text>) {
   schedule.add_routes(edit router)
   league_rules.add_routes(edit router)
   matches.add_routes(edit router)
+  lineups.add_routes(edit router)
   standings.add_routes(edit router)
   borrowing.add_routes(edit router)
   router.health("/healthz", database.is_answering)

@@ -1,16 +1,13 @@
-// Captains submit their lineups and scores, or claim a walkover. Anyone in the league can see how a
+// Captains submit their scores, or claim a walkover. Anyone in the league can see how a
 // match is judged.
 import error
 import json { Json }
-import sql { Row }
 import time { Date }
 import server/db { Tx }
 import server/http { SignedIn }
 import server/verbs { Verbs }
 import ./access { Match, Member, Organizer }
-import ./career { Spell }
 import ./dates
-import ./eligibility { Fixture }
 import ./late_score
 import ./records { Sheet }
 import ./referee { Report }
@@ -18,7 +15,6 @@ import ./results { Sets, max_sets }
 
 pub fn add_routes(edit router: http.Router<Text>) {
   router.query("GET /matches/:id", show_match)
-  router.change("PUT /matches/:id/lineups/:team_id", set_lineup)
   router.change("DELETE /matches/:id/score", remove_score)
 
   // A late score can have years of matches to judge, so it gets as much time as the standings.
@@ -28,136 +24,25 @@ pub fn add_routes(edit router: http.Router<Text>) {
   })
 }
 
-fn report(edit tx: Tx, id: Int) -> Report {
-  sheet = error.found(records.sheet(edit tx, id))
+// Fails with 404 if there's no such match.
+pub fn find(edit tx: Tx, id: Int) -> Sheet { error.found(records.sheet(edit tx, id)) }
+
+// It also fails with 404 if the team isn't one of the match's two.
+pub fn find_with_team(edit tx: Tx, id: Int, team_id: Int) -> Sheet {
+  sheet = find(edit tx, id)
+  if team_id != sheet.scheduled.home_id and team_id != sheet.scheduled.away_id {
+    fail error.not_found("that team isn't in this match")
+  }
+
+  sheet
+}
+
+pub fn report(edit tx: Tx, id: Int) -> Report {
+  sheet = find(edit tx, id)
   referee.reports(edit tx, sheet.season_id, [sheet])[0]
 }
 
 fn show_match(_: SignedIn<Text>, edit tx: Tx, id: Int) -> Report { report(edit tx, id) }
-
-type PlayerIds = List<Int>
-  where it.size <= 30 and Set.of(it).size == it.size,
-    "must list at most 30 people, each of them once"
-
-data NewLineup is Json { players: PlayerIds }
-data AppearanceRow is Row { match_id: Int, team_id: Int, person_id: Int }
-
-// A lineup with an ineligible player is still saved, since it's the record of who played. But only
-// the organizer may name one of the opponent's.
-fn set_lineup(member: Member, edit tx: Tx, id: Int, team_id: Int, new: NewLineup) -> Report {
-  claim before db.Db.write {
-    access.act_for(member, team_id) returned _ and access.check_may_change returned _
-  }
-
-  // A captain saves only for their own team, and only if this match was read and had no score.
-  claim before db.Db.write {
-    member.staff is not none
-      or (access.is_captain(member, team_id) and any records.sheet(_, wanted) returned found {
-        wanted == id and found is some(sheet) and sheet.scheduled.home_sets is none
-      })
-  }
-
-  // A captain saves nobody who, by the records that were read, is the opponent's on match day.
-  claim before db.Db.write {
-    member.staff is not none or any records.sheet(_, wanted) returned found {
-      any records.spells(_, _, people) returned all_held {
-        wanted == id
-          and people == new.players
-          and found is some(read_sheet)
-          and every (_, spell) in all_held {
-            not is_with_opponent(spell, read_sheet.scheduled, team_id)
-          }
-      }
-    }
-  }
-
-  // Once match day is over, a captain leaves out only those who are eligible in the lineup that was
-  // read first.
-  claim if succeeds and member.staff is none {
-    records.sheet.calls[0].result is some(some(read_sheet))
-      and every named in read_sheet.named_by(team_id) {
-        new.players.has(named)
-          or (any dates.today() returned today { today <= read_sheet.scheduled.day })
-          or any referee.reports(_, _, judged) returned reports {
-            judged == [read_sheet] and referee.is_eligible_in(reports[0], named)
-          }
-      }
-  }
-
-  team = access.act_for(member, team_id)
-  sheet = error.found(records.sheet(edit tx, id))
-  scheduled = sheet.scheduled
-  check_is_in(scheduled, team_id)
-  access.check_may_change(member, scheduled)
-  known = tx.all<Int>("select id from {access.people()} where id = any({new.players})")
-  error.check(
-    known.size == new.players.size,
-    "a player isn't a known person",
-    code: "unknown_person",
-  )
-
-  if member.staff is none {
-    check_none_is_opponents(edit tx, sheet.season_id, new.players, referee.fixture(sheet, team_id))
-  }
-
-  tx.execute("delete from {team.lineups()} where match_id = {id}")
-  tx.execute("insert into {team.lineups()} (match_id, team_id) values ({id}, {team_id})")
-  rows = new.players.map(person_id => AppearanceRow { match_id: id, team_id, person_id })
-  if tx.insert_all(team.appearances(), rows, on_conflict: "do nothing") < rows.size {
-    fail error.conflict("a player is already in the opponent's lineup", code: "in_both_lineups")
-  }
-
-  // This follows the save, so that `in_both_lineups` comes first. `sheet` still has the old lineup.
-  if member.staff is none and scheduled.day < dates.today() {
-    left_out = sheet.named_by(team_id).filter(person_id => not new.players.has(person_id))
-    check_none_is_ringer(edit tx, sheet, left_out)
-  }
-
-  // Once the absent team has a player, a walkover counts as played, and keeps its score.
-  if sheet.walkover_for is some(present) and present != team_id and not rows.is_empty() {
-    tx.must_change("update {access.match_to_score(member, scheduled)} set walkover_for = null")
-  }
-
-  report(edit tx, id)
-}
-
-fn check_is_in(scheduled: Match, team_id: Int) {
-  if team_id != scheduled.home_id and team_id != scheduled.away_id {
-    fail error.not_found("that team isn't in this match")
-  }
-}
-
-// Otherwise a captain could keep the opponent from naming its own player. This goes by the roster,
-// since a verdict shows only a player's first fault.
-fn check_none_is_opponents(edit tx: Tx, season_id: Int, players: [Int], fixture: Fixture) {
-  for (person_id, spell) in records.spells(edit tx, season_id, players) {
-    if spell.team.id == fixture.opponent_id and spell.period.covers(fixture.day) {
-      fail error.conflict(
-        "person {person_id} is on the opponent's roster on match day",
-        code: "opponents_player",
-      )
-    }
-  }
-}
-
-// Otherwise a captain could take a ringer off the record after the match, and keep the win.
-fn check_none_is_ringer(edit tx: Tx, sheet: Sheet, left_out: [Int]) {
-  if left_out.is_empty() { return }
-
-  eligible = referee.reports(edit tx, sheet.season_id, [sheet])[0].eligible_ids()
-  if left_out.first_where(person_id => not eligible.has(person_id)) is some(ringer) {
-    fail error.conflict(
-      "person {ringer} is ineligible and match day is over, so ask the organizer to leave them out",
-      code: "needs_organizer",
-    )
-  }
-}
-
-spec fn is_with_opponent(spell: Spell, scheduled: Match, team_id: Int) -> Bool {
-  spell.period.covers(scheduled.day.day_number())
-    and spell.team.id != team_id
-    and (spell.team.id == scheduled.home_id or spell.team.id == scheduled.away_id)
-}
 
 data Score is Json { home_sets: Sets, away_sets: Sets }
   where home_sets != away_sets, "can't be a draw"
@@ -187,7 +72,7 @@ fn set_score(member: Member, edit tx: Tx, id: Int, new: Score) -> Report {
     }
   }
 
-  sheet = error.found(records.sheet(edit tx, id))
+  sheet = find(edit tx, id)
   scheduled = sheet.scheduled
   to_score = access.match_to_score(member, scheduled)
 
@@ -253,9 +138,8 @@ fn claim_walkover(member: Member, edit tx: Tx, id: Int, team_id: Int) -> Report 
   }
 
   _ = access.act_for(member, team_id)
-  sheet = error.found(records.sheet(edit tx, id))
+  sheet = find_with_team(edit tx, id, team_id)
   scheduled = sheet.scheduled
-  check_is_in(scheduled, team_id)
   if sheet.walkover_for == team_id { return report(edit tx, id) }
 
   score = walkover_score(sheet, team_id, dates.today())
