@@ -15,6 +15,8 @@ import ./borrowing
 import ./standings
 import ./matches
 import ./lineups
+import ./scores
+import ./walkovers
 import ./league_rules
 import ./schedule
 import ./seasons
@@ -46,6 +48,8 @@ fn add_routes(edit router: http.Router<Text>) {
   league_rules.add_routes(edit router)
   matches.add_routes(edit router)
   lineups.add_routes(edit router)
+  scores.add_routes(edit router)
+  walkovers.add_routes(edit router)
   standings.add_routes(edit router)
   borrowing.add_routes(edit router)
   router.health("/healthz", database.is_answering)

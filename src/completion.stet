@@ -1,17 +1,58 @@
-// A score makes its match count as played. That can tie its players, and so reach the matches that
-// they've played in since.
-part proofs/late_score
+// A match is completed by its score, or by a walkover, which gives it one. Either makes it count as
+// played. That can tie its players, and so reach the matches that they've played in since.
+part proofs/completion
 
+import error
+import json { Json }
 import server/db { Tx }
-import ./access
+import ./access { Member }
 import ./career { Appearance, Career }
 import ./eligibility { Fixture, Rules }
 import ./league_rules
 import ./records { Careers, Sheet }
 import ./referee { SideReport, at_home, away_from_home, career_of }
+import ./results { Sets }
 
-// Finds a past match in which someone who's eligible wouldn't be, if `scoring` had a score.
-pub fn find_spoiled(edit tx: Tx, scoring: Sheet) -> Sheet? {
+pub data Score is Json { home_sets: Sets, away_sets: Sets }
+  where home_sets != away_sets, "can't be a draw"
+
+// A late score or walkover can have years of matches to judge, so its route gets as much time as
+// the standings.
+pub const cpu_limit = 2s
+
+// Saves the match's score, which is a walkover if `walkover_for` is a team. A captain gets 409 if
+// that would make an eligible past appearance illegal.
+pub fn complete(
+  member: Member,
+  edit tx: Tx,
+  sheet: Sheet,
+  score: Score,
+  walkover_for: Int? = none,
+) {
+  if member.staff is none and find_spoiled(edit tx, sheet) is some(spoiled) {
+    fail error.conflict(
+      "that would make an appearance in match {spoiled.scheduled.id} illegal, so ask the organizer",
+      code: "needs_organizer",
+    )
+  }
+
+  tx.must_change("""
+    update {access.match_to_score(member, sheet.scheduled)}
+    set home_sets = {score.home_sets}, away_sets = {score.away_sets}, walkover_for = {walkover_for}
+    """)
+}
+
+// The caller is the organizer, or this match has been read, and completing it has been found to
+// spoil no other. A route that completes a match claims this before it saves.
+pub spec fn is_cleared(member: Member, match_id: Int) -> Bool {
+  member.staff is not none or any records.sheet(_, wanted) returned found {
+    wanted == match_id and found is some(sheet) and find_spoiled(_, sheet) returned none
+  }
+}
+
+// Finds a past match in which someone who's eligible wouldn't be, if `scoring` were completed. Only
+// its players matter, so it's the same for any score or walkover.
+fn find_spoiled(edit tx: Tx, scoring: Sheet) -> Sheet? {
   // Every match that was read is checked, by the season's numbers and the scores that are in.
   claim if succeeds {
     any records.past_sheets(_, _, people) returned found {

@@ -1,5 +1,5 @@
-// What a score can do to other matches.
-part of late_score
+// What a score, including a walkover's, can do to other matches.
+part of completion
 
 // Each of the match's players has it as one more appearance, and nothing else differs.
 spec fn is_with_score(after: Careers, before: Careers, scoring: Sheet) -> Bool {
