@@ -1,4 +1,6 @@
 // Whether a person may play for a team in a match, as of match day.
+part proofs/eligibility
+
 import json { Json }
 import sql { Row }
 import ./career { Career, Day, Team, WaitDays }
@@ -167,37 +169,4 @@ pub spec fn is_guest(person: Career, fixture: Fixture) -> Bool {
 
 pub spec fn guests(players: [Frozen<Career>], fixture: Fixture, rules: Rules) -> Int {
   players.count(player => may_play(player, fixture, rules) and is_guest(player, fixture))
-}
-
-// Someone who has played up too often plays in no weaker division again that season, for any team.
-pub proof fn a_tie_lasts(person: Career, tier: Int, tied_by: Day, fixture: Fixture, rules: Rules) {
-  require times_played_up(person, tier, tied_by) >= rules.play_ups_to_tie
-  require fixture.day >= tied_by and fixture.team.tier > tier
-
-  claim not judge_player(person, fixture, rules).is_eligible
-}
-
-// A captain who adds no more than the limit of borrowable people to their own eligible players has
-// a legal lineup.
-pub proof fn advice_is_safe(players: [Frozen<Career>], fixture: Fixture, rules: Rules) {
-  require every player in players {
-    may_borrow(player, fixture, rules) or judge_player(player, fixture, rules) is :own
-  }
-
-  require players.count(player => is_guest(player, fixture)) <= rules.max_borrowed
-
-  claim every verdict in judge_lineup(players, fixture, rules) { verdict.is_eligible }
-}
-
-// They differ at most in their employment on other days, which only the organizer may know.
-pub spec fn look_alike(a: Career, b: Career, day: Day) -> Bool {
-  a.spells == b.spells
-    and a.appearances == b.appearances
-    and a.is_employed(day) == b.is_employed(day)
-}
-
-pub proof fn hides_employment_dates(a: Career, b: Career, fixture: Fixture, rules: Rules) {
-  require look_alike(a, b, fixture.day)
-
-  claim player_verdict(a, fixture, rules) == player_verdict(b, fixture, rules)
 }
