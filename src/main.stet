@@ -21,6 +21,7 @@ import ./league_rules
 import ./schedule
 import ./seasons
 import ./rosters
+import ./transfer
 import ./people
 import ./teams
 
@@ -44,6 +45,7 @@ fn add_routes(edit router: http.Router<Text>) {
   teams.add_routes(edit router)
   people.add_routes(edit router)
   rosters.add_routes(edit router)
+  transfer.add_routes(edit router)
   schedule.add_routes(edit router)
   league_rules.add_routes(edit router)
   matches.add_routes(edit router)

@@ -10,8 +10,8 @@ fn spell(team: RosterTeam, first: Day, last: Day? = none) -> Spell {
 }
 
 test "a transfer splits the spell that covers its day" {
-  expect moved([spell(blocks, 0)], cuts, 10) == [spell(blocks, 0, 9), spell(cuts, 10)]
-  expect moved([spell(blocks, 30), spell(blocks, 0, 10)], cuts, 10)
+  expect moved([spell(blocks, 0)], cuts, 10).spells == [spell(blocks, 0, 9), spell(cuts, 10)]
+  expect moved([spell(blocks, 30), spell(blocks, 0, 10)], cuts, 10).spells
     == [spell(blocks, 30), spell(blocks, 0, 9), spell(cuts, 10, 10)]
 }
 
@@ -40,7 +40,11 @@ test "judging a person or their transfer takes a few passes over their matches" 
     appearances,
   }
 
-  after = Career { ..copy before, spells: moved(before.spells, joining, 1 + rng.below(3650)) }
+  after = Career {
+    ..copy before,
+    spells: moved(before.spells, joining, 1 + rng.below(3650)).spells,
+  }
+
   fixture = Fixture { day: 4100, team: Team { id: joining.id, tier }, opponent_id: 3 }
 
   tasks.isolated(limits: tasks.Limits { cpu: :total(50ms) }, () => {

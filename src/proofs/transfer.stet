@@ -23,7 +23,7 @@ pub proof fn other_reports_are_untouched(
     and after.get(person_id) is some(now)
     and now.employment == was.employment
     and now.appearances == was.appearances
-    and now.spells == moved(was.spells, team, day)
+    and now.spells == moved(was.spells, team, day).spells
   require sheet.scheduled.day.day_number() < day or not sheet.players().has(person_id)
   require referee.report(sheet, before, rules) returns _
     and referee.report(sheet, after, rules) returns _
@@ -51,7 +51,7 @@ pub proof fn earlier_matches_are_untouched(
   rules: Rules,
 ) {
   require after.employment == before.employment and after.appearances == before.appearances
-  require after.spells == moved(before.spells, team, day)
+  require after.spells == moved(before.spells, team, day).spells
   require fixture.day < day
 
   claim eligibility.judge_player(after, fixture, rules)
@@ -65,7 +65,7 @@ pub proof fn earlier_matches_are_untouched(
 }
 
 proof fn same_roster(before: Career, after: Career, team: RosterTeam, day: Day, past: Day) {
-  require after.spells == moved(before.spells, team, day) and past < day
+  require after.spells == moved(before.spells, team, day).spells and past < day
 
   claim after.team_on(past) == before.team_on(past)
 }
