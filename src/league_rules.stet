@@ -7,7 +7,7 @@ import server/verbs { Verbs }
 import ./access { Organizer }
 import ./eligibility { Rules }
 import ./records
-import ./seasons
+import ./season_query
 
 pub fn add_routes(edit router: http.Router<Text>) {
   router.query("GET /rules", show_rules)
@@ -22,9 +22,9 @@ fn show_rules(
   _: SignedIn<Text>,
   edit tx: Tx,
   request: http.Request,
-  season: seasons.Chosen,
+  season: season_query.Unchecked,
 ) -> Rules {
-  season_id = season.id(edit tx, request)
+  season_id = season.check_query(request).find_or_current(edit tx)
   load(edit tx, season_id)
 }
 
@@ -34,10 +34,10 @@ fn set_rules(
   organizer: Organizer,
   edit tx: Tx,
   request: http.Request,
-  season: seasons.Chosen,
+  season: season_query.Unchecked,
   new: Rules,
 ) -> Rules {
-  season_id = season.id(edit tx, request)
+  season_id = season.check_query(request).find_or_current(edit tx)
   completed = access.matches_in(season_id).where("home_sets is not null")
   if records.has_any(edit tx, completed) and new != load(edit tx, season_id) {
     fail error.conflict("the rules are fixed once a match has a score", code: "league_started")

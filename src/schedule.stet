@@ -8,6 +8,7 @@ import server/row
 import server/verbs { Verbs }
 import ./access { Match, MatchRow, Organizer }
 import ./dates { CalendarDay }
+import ./season_query
 import ./seasons
 import ./teams { Placed }
 
@@ -24,11 +25,12 @@ fn list_matches(
   _: SignedIn<Text>,
   edit tx: Tx,
   request: http.Request,
-  season: seasons.Chosen,
+  season: season_query.Unchecked,
   filter: Filter,
   paging: owned.Wanted<100>,
 ) -> Page<Match> {
-  season_id = season.given(edit tx, request, other_names: ["team_id", "from", "after", "limit"])
+  other_names = season_query.names_in(filter) + season_query.names_in(paging)
+  season_id = season.check_query(request, other_names).find(edit tx)
   var rows = if season_id is some(id) { access.matches_in(id) } else { access.matches() }
   if filter.team_id is some(id) { rows = rows.where("{id} in (home_id, away_id)") }
   if filter.from is some(day) { rows = rows.where("day >= {day}") }

@@ -4,7 +4,6 @@ import error
 import json { Json }
 import sql { Row }
 import time { Date }
-import url
 import server/db { Page, Tx }
 import server/http { Created, SignedIn }
 import server/owned
@@ -42,31 +41,6 @@ pub fn ids_in_week(edit tx: Tx, monday: Date) -> List<Int> {
 // Fails with 404 if there's no such season.
 pub fn check_exists(edit tx: Tx, id: Int) {
   _ = error.found(tx.find<SeasonRow>(access.seasons(), id))
-}
-
-// A mistyped `?season_id=` mustn't be taken for one that was left out. So it can't be empty, and
-// it's only given out once the rest of the query has been checked.
-pub type Chosen { season_id: Int? = none }
-pub Chosen is http.Query { null_is_none = false }
-
-// The season that was asked for, if any. Fails with 400 if the query has a name that isn't one of
-// the route's `other_names`, and with 404 if the season is unknown.
-pub fn Chosen.given(self, edit tx: Tx, request: http.Request, other_names: [Str]) -> Int? {
-  (_, query) = request.target().cut('?')
-  for param in url.parse_query(query else "") {
-    if param.name != "season_id" and not other_names.has(param.name) {
-      fail error.with_field(error.bad_request("this route doesn't take it"), param.name)
-    }
-  }
-
-  id = try @season_id
-  check_exists(edit tx, id)
-  id
-}
-
-// The season that was asked for, or else today's. It fails as `given` does.
-pub fn Chosen.id(self, edit tx: Tx, request: http.Request, other_names: [Str] = []) -> Int {
-  @given(edit tx, request, other_names) else id_on(edit tx, dates.today())
 }
 
 data Season is Json { id: Int, first_day: Date?, last_day: Date? }

@@ -12,7 +12,7 @@ import ./access { Division }
 import ./records
 import ./referee { Report }
 import ./results { Completed, Ending, Record }
-import ./seasons
+import ./season_query
 
 pub fn add_routes(edit router: http.Router<Text>) {
   // This judges every match that the division has played in a season, so it gets more time than
@@ -31,7 +31,7 @@ fn show_standings(
   edit tx: Tx,
   id: Int,
   request: http.Request,
-  season: seasons.Chosen,
+  season: season_query.Unchecked,
 ) -> Standings {
   // Each match that was read counts once for both of its teams, as its own report says it ended.
   claim if succeeds {
@@ -44,9 +44,13 @@ fn show_standings(
 
   // Only the chosen season's matches count.
   claim if succeeds {
-    any seasons.Chosen.id(wanted, _, _, _) returned chosen {
-      any referee.reports(_, _, judged) returned _ {
-        wanted == season and every sheet in judged { sheet.season_id == chosen }
+    any season_query.Unchecked.check_query(wanted, _, _) returned checked {
+      any season_query.Checked.find_or_current(sought, _) returned chosen {
+        any referee.reports(_, _, judged) returned _ {
+          wanted == season
+            and sought == checked
+            and every sheet in judged { sheet.season_id == chosen }
+        }
       }
     }
   }
@@ -54,7 +58,7 @@ fn show_standings(
   // The places, the order and the sets reach the reply as they were ranked.
   claim if succeeds { ranked returned result.teams }
 
-  season_id = season.id(edit tx, request)
+  season_id = season.check_query(request).find_or_current(edit tx)
   _ = error.found(tx.find<Division>(access.divisions(), id))
   teams = tx.all<Entrant>("""
     select id, name from {access.teams()} where id in (

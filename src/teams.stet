@@ -11,6 +11,7 @@ import server/row_ids { Id }
 import server/verbs { Verbs }
 import ./access { Division, EntryRow, Name, Organizer, TeamRow, Teams }
 import ./records
+import ./season_query
 import ./seasons
 
 pub fn add_routes(edit router: http.Router<Text>) {
@@ -37,10 +38,10 @@ fn list_teams(
   _: SignedIn<Text>,
   edit tx: Tx,
   request: http.Request,
-  season: seasons.Chosen,
+  season: season_query.Unchecked,
   paging: owned.Wanted<100>,
 ) -> Page<Placed> {
-  season_id = season.id(edit tx, request, other_names: ["after", "limit"])
+  season_id = season.check_query(request, season_query.names_in(paging)).find_or_current(edit tx)
   tx.page<Placed>(placed_in(season_id), "id", paging.page())
 }
 
@@ -59,10 +60,10 @@ fn add_team(
   organizer: Organizer,
   edit tx: Tx,
   request: http.Request,
-  season: seasons.Chosen,
+  season: season_query.Unchecked,
   new: TeamFields,
 ) -> Created<Placed> {
-  season_id = season.id(edit tx, request)
+  season_id = season.check_query(request).find_or_current(edit tx)
   check_division(edit tx, new.division_id)
   team = row.required(
     tx.execute_one<TeamRow>(
@@ -83,10 +84,10 @@ fn correct_team(
   edit tx: Tx,
   id: Int,
   request: http.Request,
-  season: seasons.Chosen,
+  season: season_query.Unchecked,
   new: TeamFields,
 ) -> Placed {
-  season_id = season.id(edit tx, request)
+  season_id = season.check_query(request).find_or_current(edit tx)
   check_division(edit tx, new.division_id)
   tx.must_change("update {access.teams_for(organizer)} set name = {new.name} where id = {id}")
   place(organizer, edit tx, season_id, id, new.division_id)
