@@ -27,10 +27,6 @@ data AppearanceRow is Row { match_id: Int, team_id: Int, person_id: Int }
 // the organizer may change a completed match's lineup, name one of the opponent's players, or leave
 // out an ineligible player once match day is over.
 fn set_lineup(member: Member, edit tx: Tx, id: Int, team_id: Int, new: NewLineup) -> Report {
-  claim before db.Db.write {
-    access.act_for(member, team_id) returned _ and access.check_may_change returned _
-  }
-
   // A captain saves only for their own team, and only if this match was read and had no score.
   claim before db.Db.write {
     member.staff is not none

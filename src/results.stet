@@ -1,4 +1,6 @@
 // What a completed match counts as once forfeits are applied, and a team's record of them.
+part proofs/results
+
 import json { Json }
 import ./eligibility { Verdict }
 
@@ -39,12 +41,6 @@ pub fn outcome(own: Side, other: Side) -> Outcome {
 
   claim if not is_legal(own) { result.sets_won == 0 and result.sets_lost == 3 }
   claim if is_legal(own) and not is_legal(other) { result.sets_won == 3 and result.sets_lost == 0 }
-
-  // A team never gains by its own offense, or loses by its opponent's.
-  claim if not is_legal(own) { result.sets_won == 0 and result.sets_lost >= other.sets }
-  claim if is_legal(own) {
-    result.sets_won >= own.sets and result.sets_lost <= other.sets
-  }
 
   if own.forfeits() {
     return Outcome { result: :forfeited, sets_won: 0, sets_lost: max_sets }

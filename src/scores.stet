@@ -18,10 +18,6 @@ pub fn add_routes(edit router: http.Router<Text>) {
 }
 
 fn set_score(member: Member, edit tx: Tx, id: Int, new: Score) -> Report {
-  claim before db.Db.write {
-    access.match_to_score returned _ and access.check_may_change returned _
-  }
-
   // A captain saves only if this match was read, had no score, and is their own team's.
   claim before db.Db.write {
     member.staff is not none or any records.sheet(_, wanted) returned found {

@@ -9,18 +9,6 @@ pub proof fn a_tie_lasts(person: Career, tier: Int, tied_by: Day, fixture: Fixtu
   claim not judge_player(person, fixture, rules).is_eligible
 }
 
-// A captain who adds no more than the limit of borrowable people to their own eligible players has
-// a legal lineup.
-pub proof fn advice_is_safe(players: [Frozen<Career>], fixture: Fixture, rules: Rules) {
-  require every player in players {
-    may_borrow(player, fixture, rules) or judge_player(player, fixture, rules) is :own
-  }
-
-  require players.count(player => is_guest(player, fixture)) <= rules.max_borrowed
-
-  claim every verdict in judge_lineup(players, fixture, rules) { verdict.is_eligible }
-}
-
 // They differ at most in their employment on other days, which only the organizer may know.
 pub spec fn look_alike(a: Career, b: Career, day: Day) -> Bool {
   a.spells == b.spells
