@@ -51,16 +51,20 @@ fn set_lineup(member: Member, edit tx: Tx, id: Int, team_id: Int, new: NewLineup
 
   // Once match day is over, a captain leaves out only those who are eligible in the lineup that was
   // read first.
-  claim if succeeds and member.staff is none {
-    records.sheet.calls[0].result is some(some(read_sheet))
-      and every named in read_sheet.named_by(team_id) {
-        new.players.has(named)
-          or (any dates.today() returned today { today <= read_sheet.scheduled.day })
-          or any referee.reports(_, _, judged) returned reports {
-            judged == [read_sheet] and referee.is_eligible_in(reports[0], named)
-          }
-      }
+  claim before db.Db.write {
+    member.staff is not none
+      or (records.sheet.calls[0].result is some(some(read_sheet))
+        and every named in read_sheet.named_by(team_id) {
+          new.players.has(named)
+            or (any dates.today() returned today { today <= read_sheet.scheduled.day })
+            or any referee.reports(_, _, judged) returned reports {
+              judged == [read_sheet] and referee.is_eligible_in(reports[0], named)
+            }
+        })
   }
+
+  // No lineup is accepted without a save, so the claims above cover each one that is.
+  claim if succeeds { db.Db.write called }
 
   team = access.act_for(member, team_id)
   sheet = matches.find_with_team(edit tx, id, team_id)
