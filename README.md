@@ -1,41 +1,102 @@
 # Ringers in the Lunch League
 
-An HTTP service for a company volleyball league, which keeps its data in Postgres. The organizer
-records employment, rosters and transfers, and captains submit lineups and scores, or claim walkovers.
-The service judges each appearance as of match day, turns ineligible players into forfeits, and tells
-captains whom they may borrow. Verdicts and standings are worked out on each request, so a correction
-reaches them at once. The league runs season after season, with the same people and rosters. NOTES.md
-has its rules.
+This is an HTTP service for a company volleyball league, in which teams borrow players whenever meetings
+leave them short. The organizer records who's employed, who's on each roster, and the matches. Captains
+send their lineups and scores. The service judges each player as of match day, makes a team forfeit if it
+fielded someone ineligible, keeps the standings, and tells captains whom they may borrow.
+
+Verdicts and standings are worked out on each request, so a correction reaches them at once. The league runs
+season after season, with the same people and rosters. NOTES.md has the rules that must always hold, and the
+finer points that this page leaves out.
 
 ## Running it
-`stet build` writes the program to tmp/main. It needs Postgres 14 or later, and creates its own tables.
+The service keeps its data in Postgres 14 or later, and creates its own tables. These commands build it,
+and serve http://127.0.0.1:8080 on a development database:
 
+    stet build
     export ORGANIZER_TOKEN=$(openssl rand -hex 16)
     kit/bin/with-database tmp/main &
 
-That serves http://127.0.0.1:8080, on a development database. For a real one, set `DATABASE_URL` and
-run the program by itself. `HOST` and `PORT` say where it listens, and `HOSTS` lists its public names.
+It prints `ready 8080` once it's listening. For a real database, set `DATABASE_URL` and run tmp/main by
+itself. `HOST` and `PORT` say where it listens, and `HOSTS` lists its public names.
 
-A database from before there were seasons opens with everything in the first one. Stop a build from
-before walkovers before you start this one, since it can't use the database afterward.
+## A league's first match
+This example needs an empty database, and curl 7.82 or later. Run it in the shell that started the service.
 
-Here the Aces win on the court, but their only player had left the company, so the Kings lead:
+**The organizer sets up the league.** The Aces and the Kings play in the top division, and the Digs play
+below them. Al is on the Aces' roster, but he left the company on 31 October.
 
-    api() { curl -s -X "$1" "127.0.0.1:8080$2" -H "Authorization: Bearer $ORGANIZER_TOKEN" ${3:+--json "$3"}; echo; }
-    api POST /divisions '{"name": "Premier", "tier": 1}'
-    api POST /teams '{"name": "Aces", "division_id": 1}'
-    api POST /teams '{"name": "Kings", "division_id": 1}'
-    api POST /people '{"name": "Ann"}'
-    api POST /people '{"name": "Bo"}'
-    api PUT /people/1/employment '{"periods": [{"first_day": "2025-01-01", "last_day": "2026-10-31"}]}'
-    api PUT /people/2/employment '{"periods": [{"first_day": "2025-01-01"}]}'
-    api PUT /people/1/rosters '{"spells": [{"team_id": 1, "first_day": "2026-09-01"}]}'
-    api PUT /people/2/rosters '{"spells": [{"team_id": 2, "first_day": "2026-09-01"}]}'
-    api POST /matches '{"day": "2026-11-03", "home_id": 1, "away_id": 2}'
-    api PUT /matches/1/lineups/1 '{"players": [1]}'
-    api PUT /matches/1/lineups/2 '{"players": [2]}'
-    api PUT /matches/1/score '{"home_sets": 2, "away_sets": 0}'
-    api GET /divisions/1/standings
+    api() { curl -s -X "$2" "127.0.0.1:8080$3" -H "Authorization: Bearer $1" ${4:+--json} ${4:+"$4"} | awk 1; }
+    organizer() { api "$ORGANIZER_TOKEN" "$@"; }
+
+    organizer POST /divisions '{"name": "Premier", "tier": 1}'
+    organizer POST /divisions '{"name": "Second", "tier": 2}'
+    organizer POST /teams '{"name": "Aces", "division_id": 1}'
+    organizer POST /teams '{"name": "Kings", "division_id": 1}'
+    organizer POST /teams '{"name": "Digs", "division_id": 2}'
+    organizer POST /people '{"name": "Al"}'
+    organizer POST /people '{"name": "Kim"}'
+    organizer POST /people '{"name": "Dee"}'
+    organizer PUT /people/1/employment '{"periods": [{"first_day": "2026-01-01", "last_day": "2026-10-31"}]}'
+    organizer PUT /people/2/employment '{"periods": [{"first_day": "2026-01-01"}]}'
+    organizer PUT /people/3/employment '{"periods": [{"first_day": "2026-01-01"}]}'
+    organizer PUT /people/1/rosters '{"spells": [{"team_id": 1, "first_day": "2026-01-01"}]}'
+    organizer PUT /people/2/rosters '{"spells": [{"team_id": 2, "first_day": "2026-01-01"}]}'
+    organizer PUT /people/3/rosters '{"spells": [{"team_id": 3, "first_day": "2026-01-01"}]}'
+    organizer POST /matches '{"day": "2026-11-03", "home_id": 1, "away_id": 2}'
+    organizer POST /matches '{"day": "2026-11-10", "home_id": 2, "away_id": 1}'
+
+Each `POST` prints the record that it made, and these `PUT`s print nothing:
+
+    {"id":1,"name":"Premier","tier":1}
+    {"id":2,"name":"Second","tier":2}
+    {"id":1,"name":"Aces","division_id":1}
+    {"id":2,"name":"Kings","division_id":1}
+    {"id":3,"name":"Digs","division_id":2}
+    {"id":1,"name":"Al"}
+    {"id":2,"name":"Kim"}
+    {"id":3,"name":"Dee"}
+    {"id":1,"day":"2026-11-03","division_id":1,"home_id":1,"away_id":2}
+    {"id":2,"day":"2026-11-10","division_id":1,"home_id":2,"away_id":1}
+
+**The captains send their lineups,** each with a token that the organizer has made for them. The Aces name
+Al. The Kings name Kim, and borrow Dee from the Digs.
+
+    aces=$(organizer POST /teams/1/token | cut -d '"' -f 4)
+    kings=$(organizer POST /teams/2/token | cut -d '"' -f 4)
+    api "$aces" PUT /matches/1/lineups/1 '{"players": [1]}'
+    api "$kings" PUT /matches/1/lineups/2 '{"players": [2, 3]}'
+
+Each reply is the match's report, with a verdict on every player so far. Al is ineligible, but his lineup
+is saved, since it's the record of who played.
+
+    {"id":1,"day":"2026-11-03","home":{"team_id":1,"players":[{"person_id":1,"verdict":"not_employed"}]},"away":{"team_id":2}}
+    {"id":1,"day":"2026-11-03","home":{"team_id":1,"players":[{"person_id":1,"verdict":"not_employed"}]},"away":{"team_id":2,"players":[{"person_id":2,"verdict":"own"},{"person_id":3,"verdict":"borrowed"}]}}
+
+**A captain sends the score.** The Aces won 2-0 on the court.
+
+    api "$aces" PUT /matches/1/score '{"home_sets": 2, "away_sets": 0}'
+
+The report now shows that they forfeit, because they fielded Al:
+
+    {"id":1,"day":"2026-11-03","home":{"team_id":1,"players":[{"person_id":1,"verdict":"not_employed"}],"sets":2,"outcome":{"result":"forfeited","sets_won":0,"sets_lost":3}},"away":{"team_id":2,"players":[{"person_id":2,"verdict":"own"},{"person_id":3,"verdict":"borrowed"}],"sets":0,"outcome":{"result":"won","sets_won":3,"sets_lost":0}}}
+
+**Any captain can read the standings.**
+
+    api "$kings" GET /divisions/1/standings
+
+The Kings lead, with 2 points:
+
+    {"teams":[{"place":1,"team_id":2,"name":"Kings","record":{"played":1,"won":1,"lost":0,"forfeited":0,"sets_won":3,"sets_lost":0,"points":2}},{"place":2,"team_id":1,"name":"Aces","record":{"played":1,"won":0,"lost":0,"forfeited":1,"sets_won":0,"sets_lost":3,"points":0}}]}
+
+**The Kings' captain asks whom they may borrow** for the return match. Without `week_of`, the list is for
+next week.
+
+    api "$kings" GET '/teams/2/borrowable?week_of=2026-11-10'
+
+They may borrow Dee again, who has now played up once:
+
+    {"week_of":"2026-11-09","max_borrowed":2,"matches":[{"match_id":2,"day":"2026-11-10","opponent_id":1,"max_borrowed":2,"people":[{"person_id":3,"name":"Dee","team_id":3,"play_ups":1,"may_be_tied_first":false}]}]}
 
 ## Routes
 Every route but `GET /healthz` needs a bearer token: the organizer's, or a captain's. The organizer may
@@ -112,102 +173,57 @@ Nobody confirms a match, and a score may come at any time on match day or later.
 - With 12,000 matches in one season and lineups of ten, some borrowing lists ran out of CPU time and got 500
   when eight or more captains asked at once.
 
+## Upgrading
+A database from before there were seasons opens with everything in the first one. Stop a build from
+before walkovers before you start this one, since it can't use the database afterward.
+
 ## What's proved
-Each heading gives the numbers of its rules in NOTES.md, and the text says how much of them is proved.
+The numbers in parentheses are those of the rules in NOTES.md. Each proof is about one request that doesn't
+crash. It starts from the records that the request read, and ends at its answer or its decision to save.
 
-The proofs are about one request at a time. They start from the records that it read, whatever those are,
-and end at its answer or its decision to save. They say nothing of a request that crashes. So for every
-rule below, these are only tested:
-- that the right records are read, including that only this season's scored matches count toward a tie
-- that the right thing is saved, and that the reply has the right JSON or error code
-- that the rule still holds when several requests come at once
-- that a lineup, score or walkover is accepted when it should be.
-
-Within those limits, this is proved:
-- **Verdicts (1).** A player is eligible exactly when, on match day, they're employed, on the roster of
-  a team that isn't sitting out, past any transfer wait, not tied to a stronger division, and either the
-  team's own or lawfully borrowed within the limit. Otherwise they're shown the first fault that applies.
-  A match's report judges each side's own lineup, against the other team, on the match's day.
-- **Transfers (2).** A transfer changes no verdict or outcome in a match before its day, or in one that
-  the person isn't in. Their past matches from its day on are checked at run time instead, as below. It
-  puts them on the new team for the rest of the spell that they left, changes no other day, and makes no
-  overlap. It's refused as already made exactly when they're on the new team's roster that day.
-- **Ties (3).** Someone who has played up too often is ineligible in every weaker division on every
-  later day of that season. Nobody plays up from a team that's sitting out.
+- **Verdicts (1).** A player is eligible exactly when, on match day, they're employed, on the roster of a
+  team that isn't sitting out, past any transfer wait, not tied to a stronger division, and either the team's
+  own or lawfully borrowed within the limit.
+- **Transfers (2).** A transfer puts the person on the new team for the rest of the spell that they left, and
+  changes no other day. It changes no verdict or outcome in a match before its day, or in one that they aren't in.
+- **Ties (3).** Someone who has played up too often is ineligible in every weaker division on every later day
+  of that season.
 - **Forfeits (4).** In a completed match, a side forfeits exactly when it fields an ineligible player or
-  nobody, whatever its opponent did. That counts as 0-3, and as 3-0 for an opponent that didn't forfeit
-  too. Any other completed match counts as it was played.
-- **Standings (5).** A team's record counts each of its completed matches once, as the win, loss or
-  forfeit that the match's report shows, and its sets and points follow from those. Each team has one
-  line. Its place is one more than the number of teams ahead of it, and it's listed below them.
-- **Borrowing (6).** A match's list has exactly the people whom the team may borrow, each with the right
-  team, `play_ups` and warning. A lineup of the team's own eligible players, and people from the list up
-  to the limit, is all eligible as long as the records don't change. Each match's limit is its season's,
-  and the week's is the lowest of its seasons'.
-- **Access (7).** Every route, including any that's added later, is the organizer's alone unless it's
-  listed in src/main.stet. Only the health check is public. A captain can save only their own team's
-  lineup, its match's score or its walkover, and only while the match has no score. Only a team's captain
-  or the organizer gets its borrowing list. That a token signs in the right caller, as a captain or as the
-  organizer, is only tested.
-- **A captain's score or walkover (8).** It's saved only if everyone who's eligible in its players'
-  other past matches stays eligible, and then each of those matches ends as it did. Only their later
-  matches in weaker divisions need that check, since a score changes no other match's report.
-- **Walkovers (11).** Whoever claims one, it's saved only if the match had no score, the team had named
-  a player and its opponent had named nobody.
-- **A captain's lineup (7, 9).** It's saved only if none of its players is on the opponent's roster on
-  match day. Once match day is over, it's accepted only if everyone whom it leaves out was eligible in that
-  match. That refusal comes after the write, and it's only tested that it undoes it.
-- **Employment dates.** A match's report and its borrowing list show nothing of anyone's employment but
-  whether it covers that match's day. For other replies, and for refusals, that's only tested.
+  nobody, whatever its opponent did.
+- **Standings (5).** A team's record counts each of its completed matches once, as the match's report shows it.
+  Its place is one more than the number of teams ahead of it.
+- **Borrowing (6).** A match's list has exactly the people whom the team may borrow. A lineup of its own
+  eligible players, and people from the list up to the limit, is all eligible as long as the records don't change.
+- **Access (7).** A route is the organizer's alone unless it's listed in src/main.stet. A captain can save only
+  their own team's lineup, score or walkover, and only while the match has no score.
+- **A captain's lineup (7, 9).** It's saved only if none of its players is on the opponent's roster on match
+  day. Once match day is over, it's saved only if everyone whom it leaves out was eligible in that match.
+- **A captain's score or walkover (8).** It's saved only if everyone who's eligible in its players' other past
+  matches stays eligible, and then each of those matches ends as it did.
+- **Walkovers (11).** One is saved only if the match had no score, the team had named a player and its
+  opponent had named nobody.
+- **Employment dates.** A match's report and its borrowing list show nothing of anyone's employment but whether
+  it covers that match's day.
 
-## What's checked at run time
-- Each transfer rejudges the person's past matches from its day on, and is refused if an eligible
-  player would become ineligible. It's proved that a match which passes keeps every eligible player and
-  gains no forfeit, given that nobody is named twice in it. The transfer is also refused if it turns a
-  match into one played up, and scores that are still to come could make that part of a tie. It's
-  proved that where this passes, it brings no tie by that match's day, whichever of those scores come.
-  Finding the matches, and checking each of them, is only tested.
-- Each report is checked to be on a match of the season whose numbers and careers were asked for. So no
-  match that's recorded in another season counts in the standings.
-- The database refuses overlapping rosters, a person in both lineups, a match whose teams aren't both in
-  its division that season, a match that's entered twice, a draw, and a score without both lineups. A
-  walkover needs just the lineup of the team that turned up, and has to be 3-0 to that team.
+Some rules are checked on every call instead. A backdated transfer (2) judges the person's past matches again,
+from its day on, and is refused if an eligible player would become ineligible. The database refuses overlapping
+rosters, a person in both lineups, a match whose teams aren't both in its division that season, a match that's
+entered twice, a draw, and a score without both lineups. A walkover needs just the lineup of the team that
+turned up, and has to be 3-0 to that team.
 
 ## What's only tested
-Everything between the rules and the caller. The tests run the real server on Postgres.
-- **The SQL and the handlers:** that the right people, matches and weeks are read, that their rows
-  become the right careers, that a match's routes reply with its own report, that a change saves what
-  was sent, what "today" is, that a season's numbers are fixed by its first score, and that level
-  teams are listed by name. Besides examples, the server is compared with a plain model over random
-  leagues of one season or several, over drawn transfers with late scores and with the clock on any day,
-  and over captains' lineups, scores and repeated walkovers in any order, which must leave every completed
-  match ending as it did. Drawn scores and walkovers, three at a time, must leave every eligible past
-  appearance eligible (8).
-- **Missing lineups (12).** After each drawn transfer, every team that owes a lineup must still have all
-  of that day's roster, and the transfer must have been refused just when the model says.
-- **Mistyped seasons.** Each route that takes a season is sent odd queries, and must refuse them and save
-  nothing. Every other route must ignore them.
-- **The health check,** with the database down, silent, hanging up or slow, and once it's back.
-- **Seasons (5, 10):** that a match is recorded in the season of its day, and each refusal that keeps it
-  there. After each drawn change to one season, the others' standings and reports must read exactly as
-  they did. A database from before seasons is opened too. The refusal to sit a team out once its
-  players have appeared is only tested as well.
-- **Races,** each in some of its possible orders: a transfer against a lineup or another transfer, and
-  a score against a lineup, a new match day or a change of the numbers. Two captains also race for one
-  player, and for the score. A score that would bring a tie races another, and the match that it would
-  spoil. A new match races the start of a season, its removal, and a change of its team's division. A
-  season's start also races a move, a removal and another start. A walkover (5, 11) races the same
-  claim, the opponent's lineup and a score, and one that would bring a tie races another, and the match
-  that it would spoil. Sitting out races a lineup, and a late lineup that names a ringer races one that
-  doesn't. A score outlasts a lost reply and a restart.
-- **Access.** A captain tries every route, including new ones, and mustn't change a completed match,
-  another team's lineup or the organizer's records. One whose team has no matches may save nothing.
-  That search can miss a request that needs several ids to agree, so a new route for captains needs a
-  test of its own too. A captain who's replaced early in a ten-second request saves nothing.
-- **Employment dates.** Captains get the same replies from every route in two leagues that differ only
-  in one person's dates between match days.
-- **Size.** test/large-league.py drives the built program. With 480 people and 12,000 matches in one
-  season, a division's standings took from 0.2 to 0.7 s. A captain's score for the oldest match, with 60
-  players from weaker teams, took 0.9 s, and a walkover with 30 took 0.5 s. Sitting a team out took
-  0.8 s, and so did a transfer that was backdated across 100 seasons.
-  Other tests limit the work of judging a long career, whatever the league's numbers are.
+The tests run the real server on Postgres. Besides trying examples, they compare it with a plain model of the
+rules over random leagues. These things are only tested:
+- A request reads the right records and today's date, saves what was sent, and replies with the right JSON or
+  error code. That includes finding the matches that a transfer, a score or a walkover could spoil.
+- A lineup, a score or a walkover is accepted when it should be.
+- The rules still hold when several requests come at once. Each race is tried in just some of its possible orders.
+- A match counts in its own season (5), and a change to one season leaves the others as they were (10).
+- A transfer waits for a missing lineup (12), and a team can't sit out once its players have appeared.
+- A token signs in the right caller.
+- A captain's other replies, and refusals, show no more of anyone's employment than the reports and lists do.
+- A mistyped season is refused, the health check notices a database that's down, and old databases open.
+
+`stet prove --thorough` checks the proofs, and `stet test --thorough --scripts` runs the tests. The second also
+drives the built program through a large league, by test/large-league.py. With 480 people and 12,000 matches in
+one season, the standings, a score, a walkover and a transfer each took under a second.
