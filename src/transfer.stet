@@ -80,8 +80,8 @@ fn Refusal.conflict(self) -> error.Error {
 // All of a person's spells after a transfer, and the one that they left, as it was before.
 data Move { spells: List<Spell>, left: Spell }
 
-// Moves the person to `team` on `day`. The spell that covered that day is split there,
-// so the new team's part ends when the old one would have.
+// Moves the person to `team` on `day`. The spell that covered that day is split there, so the new
+// team's part ends when the old one would have.
 fn moved(spells: [Spell], team: RosterTeam, day: Day) -> Move {
   claim succeeds
     == (spells.first_where(spell => spell.period.covers(day)) is some(current)
